@@ -1,0 +1,1 @@
+// Steadies shaky video.
