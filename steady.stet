@@ -1,1 +1,3 @@
 // Steadies shaky video.
+
+import ./format
