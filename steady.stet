@@ -1,3 +1,4 @@
 // Steadies shaky video.
 
 import ./format
+import ./window

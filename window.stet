@@ -1,0 +1,118 @@
+// The part of a source frame that an output frame shows.
+//
+// The path is planned in floats, and only proposes a pose. `Window.fit` decides, in exact integers,
+// so no mistake in tracking or planning can show the outside of a frame or crop too much.
+
+must only panic explicitly
+
+import ./format { Side }
+
+// Positions are counted in these parts of a pixel. The center of the top left pixel is at 0, 0.
+pub const unit = 65_536
+
+// The most that may be cropped, as a percentage of the width, and likewise of the height.
+pub type Allowance = Int where 0 <= it <= 100
+
+// Where the planner would like a window to be. `size` is its share of the frame's width and height,
+// and `roll` is clockwise, in radians. `x` and `y` are the pixels from the frame's center to its
+// own.
+pub data Pose { size: F64 = 1.0, roll: F64 = 0.0, x: F64 = 0.0, y: F64 = 0.0 }
+
+pub type Along = Int where 0 <= it <= unit
+pub type Across = Int where -unit <= it <= unit
+pub type Position = Int where 0 <= it <= format.max_side * unit
+
+// The output's top left pixel comes from `left`, `top`. With each pixel to the right, the source
+// moves right by `along` and down by `across`.
+pub type Window {
+  pub readonly width: Side,
+  pub readonly height: Side,
+  pub readonly left: Position,
+  pub readonly top: Position,
+  pub readonly along: Along,
+  pub readonly across: Across,
+}
+  // The four corners are inside the frame.
+  claim @is_inside(0, 0) and @is_inside(@width - 1, 0)
+  claim @is_inside(0, @height - 1) and @is_inside(@width - 1, @height - 1)
+
+// These two say where the output's pixel at `x`, `y` comes from.
+pub spec fn Window.source_x(self, x: Int, y: Int) -> Int { @left + @along * x - @across * y }
+
+pub spec fn Window.source_y(self, x: Int, y: Int) -> Int { @top + @across * x + @along * y }
+
+pub spec fn Window.is_inside(self, x: Int, y: Int) -> Bool {
+  0 <= @source_x(x, y) <= (@width - 1) * unit and 0 <= @source_y(x, y) <= (@height - 1) * unit
+}
+
+// Each of the output's rows spans all but the allowance of the frame's width, and each of its
+// columns all but the allowance of the frame's height.
+pub spec fn Window.keeps_enough(self, allowance: Int) -> Bool {
+  100 * @along >= (100 - allowance) * unit
+}
+
+// Returns the window that's nearest to `pose`, of those that the frame and the allowance permit.
+pub fn Window.fit(width: Side, height: Side, allowance: Allowance, pose: Pose) -> Window {
+  claim result.width == width and result.height == height
+  claim result.keeps_enough(allowance)
+
+  (last_x, last_y) = (width - 1, height - 1)
+  least_along = ((100 - allowance) * unit).ceil_div(100)
+  along = in_units(pose.size * pose.roll.cos(), least_along, unit)
+
+  // The border that's cropped is the room in which the window can turn and slide.
+  (room_x, room_y) = ((unit - along) * last_x, (unit - along) * last_y)
+  most_across = min(steepest(room_x, last_y), steepest(room_y, last_x))
+  across = in_units(pose.size * pose.roll.sin(), -most_across, most_across)
+
+  left = place(room_x, -across * last_y, pose.x)
+  top = place(room_y, across * last_x, pose.y)
+  Window { width, height, left, top, along, across }
+}
+
+// Returns the greatest slope at which a side of this length stays within `room`.
+fn steepest(room: Position, length: Size) -> Along {
+  claim result * length <= room
+
+  if length == 0 { 0 } else { min(room / length, unit) }
+}
+
+// Returns where a side of the window starts, `offset` pixels from where it would be if the window
+// were centered. Its other end is `lean` further on, and both have to be within `room`.
+fn place(room: Position, lean: Int, offset: F64) -> Position {
+  require -room <= lean <= room
+  claim 0 <= result <= room and 0 <= result + lean <= room
+
+  centered = F64(room - lean) / F64(2 * unit)
+  in_units(centered + offset, max(0, -lean), min(room, room - lean))
+}
+
+fn in_units(pixels: F64, low: Int, high: Int) -> Int {
+  require low <= high
+  claim low <= result <= high
+
+  (pixels * F64(unit)).round().to_int_clamped(low, high)
+}
+
+// **Nothing is made up.** Every pixel of the output comes from inside the frame.
+pub proof fn every_pixel_is_inside(window: Window, x: Int, y: Int) {
+  require 0 <= x < window.width, 0 <= y < window.height
+  claim window.is_inside(x, y)
+}
+
+// **No more border is lost than was allowed,** at any point along any edge, or at two opposite
+// edges together.
+pub proof fn little_is_lost(window: Window, allowance: Allowance, x: Int, y: Int) {
+  require window.keeps_enough(allowance), 0 <= x < window.width, 0 <= y < window.height
+
+  spec full_width = (window.width - 1) * unit
+  spec full_height = (window.height - 1) * unit
+  spec lost_left = window.source_x(0, y)
+  spec lost_right = full_width - window.source_x(window.width - 1, y)
+  spec lost_top = window.source_y(x, 0)
+  spec lost_bottom = full_height - window.source_y(x, window.height - 1)
+
+  claim lost_left >= 0 and lost_right >= 0 and lost_top >= 0 and lost_bottom >= 0
+  claim 100 * (lost_left + lost_right) <= allowance * full_width
+  claim 100 * (lost_top + lost_bottom) <= allowance * full_height
+}
