@@ -1,4 +1,4 @@
 // Steadies shaky video.
 
 import ./format
-import ./window
+import ./warp
