@@ -10,11 +10,110 @@ pub data Samples { bytes: [u8], width: format.Side, height: format.Side, channel
 pub fn warp(source: Samples, view: Window, edit output: [u8]) {
   require view.width == source.width, view.height == source.height
   require output.size == source.bytes.size
+  tested claim same as plain_warp
+
+  lanes = Lanes.new(view, source.channels)
+  row_size = source.width * source.channels
+  for y in 0..source.height {
+    edit row = output[y * row_size..(y + 1) * row_size]
+    done = warp_blocks(source, view, lanes, y, edit row)
+    warp_pixels(source, view, y, done, edit row)
+  }
+}
+
+fn plain_warp(source: Samples, view: Window, edit output: [u8]) {
+  require view.width == source.width, view.height == source.height
+  require output.size == source.bytes.size
 
   row_size = source.width * source.channels
   for y in 0..source.height {
     warp_pixels(source, view, y, 0, edit output[y * row_size..(y + 1) * row_size])
   }
+}
+
+// The bytes of output that are made at once.
+const block = 16
+
+// Where each byte of a block comes from, compared with the block's first byte.
+data Lanes { byte: [u16; block], right: [u16; block], down: [u16; block] }
+
+fn Lanes.new(view: Window, channels: Channels) -> Lanes {
+  var lanes = Lanes { byte: [0; block], right: [0; block], down: [0; block] }
+  for k in 0..block {
+    pixel = k / channels
+    lanes.byte[k] = u16(pixel * view.along / unit * channels + k % channels)
+
+    // These wrap, so as to keep just the fraction of a pixel.
+    lanes.right[k] = u16.wrap(pixel * view.along)
+    lanes.down[k] = u16.wrap(pixel * view.across)
+  }
+
+  lanes
+}
+
+// Fills row `y` of the output for as long as a whole block can be read and written, and returns the
+// number of pixels that it finished.
+//
+// A window is never larger than its frame, so a block of output comes from at most a block of each
+// of two source rows, and shuffles can do the work of gathers. Where a rolled window crosses into
+// another row, the rest of the block is wrong, so the next block starts there and writes over it.
+simd fn warp_blocks(source: Samples, view: Window, lanes: Lanes, y: Size, edit row: [u8]) -> Size {
+  require y < source.height
+
+  (bytes, channels) = (source.bytes, source.channels)
+  row_size = source.width * channels
+  block_pixels = block / channels
+  var x = 0, from_x = view.left - view.across * y, from_y = view.top + view.along * y
+  while x * channels + block <= row.size {
+    at = (from_y >> 16) * row_size + (from_x >> 16) * channels
+    if at + row_size + channels + block > bytes.size { break }
+
+    (first_right, first_down) = (u16.wrap(from_x), u16.wrap(from_y))
+    var right = [u16(0); block], down = [u16(0); block], picks = [u8(0); block]
+    for k in 0..block { right[k] = first_right +% lanes.right[k] }
+    for k in 0..block { down[k] = first_down +% lanes.down[k] }
+    for k in 0..block {
+      carry = if right[k] < first_right { u16(channels) } else { 0 }
+      picks[k] = u8.wrap(lanes.byte[k] +% carry)
+    }
+
+    top_left = pick(bytes, at, picks)
+    top_right = pick(bytes, at + channels, picks)
+    bottom_left = pick(bytes, at + row_size, picks)
+    bottom_right = pick(bytes, at + row_size + channels, picks)
+
+    var blended = [u8(0); block]
+    for k in 0..block {
+      blended[k] =
+        blend(top_left[k], top_right[k], bottom_left[k], bottom_right[k], right[k], down[k])
+    }
+
+    edit written = row[x * channels..][..block]
+    for k in 0..block { written[k] = blended[k] }
+
+    pixels = pixels_in_row(first_down, view.across, block_pixels)
+    (x, from_x, from_y) = (x + pixels, from_x + view.along * pixels, from_y + view.across * pixels)
+  }
+
+  x
+}
+
+inline fn pick(bytes: [u8], at: Int, picks: [u8; block]) -> [u8; block] {
+  loaded = bytes[at..at + block]
+  var choices = [u8(0); block], picked = [u8(0); block]
+  for k in 0..block { choices[k] = loaded[k] }
+
+  // The mask only changes the last lane of an RGB block, which isn't part of a whole pixel.
+  for k in 0..block { picked[k] = choices[picks[k] & 15] }
+  picked
+}
+
+// Counts the pixels, up to `most`, that come from the same source row as one that's `down` below
+// it.
+inline fn pixels_in_row(down: u16, across: Int, most: Int) -> Int {
+  if 0 <= down + across * (most - 1) < unit { return most }
+  room = if across > 0 { unit - 1 - Int(down) } else { Int(down) }
+  room / across.abs() + 1
 }
 
 // Fills row `y` of the output, from the pixel `first` to its end.

@@ -72,3 +72,32 @@ test "each output pixel is a blend of those around its place in the source" (
     expect F64(byte).is_near(textbook_sample(source, from_x, from_y, at % channels), 1.51)
   }
 }
+
+test "blocks give exactly what single pixels give" (
+  width: SmallSide,
+  height: SmallSide,
+  channels: Channels,
+  nudge: Nudge,
+) {
+  source = Samples { bytes: noise(3, width * height * channels), width, height, channels }
+  view = Window.fit(width, height, 50, nudge.pose())
+  var expected = List.filled(source.bytes.size, u8(0))
+  plain_warp(source, view, edit expected)
+  expect warped(source, view) == expected
+}
+
+test "blocks are exact for a window that's pushed into a corner, at any roll" {
+  channels = each(1..=4)
+  source = Samples { bytes: noise(4, 53 * 37 * channels), width: 53, height: 37, channels }
+  pose = Pose {
+    size: each(0.5, 0.999),
+    roll: each(-0.6, 0.0, 0.02),
+    x: each(-99.0, 99.0),
+    y: each(-99.0, 99.0),
+  }
+
+  view = Window.fit(53, 37, 60, pose)
+  var expected = List.filled(source.bytes.size, u8(0))
+  plain_warp(source, view, edit expected)
+  expect warped(source, view) == expected
+}
