@@ -2,3 +2,4 @@
 
 import ./format
 import ./warp
+import ./picture
