@@ -1,0 +1,47 @@
+// An endless made-up garden, and a camera to film it with.
+
+import ./picture { Length, Picture }
+
+// `x` and `y` are the spot in the garden that's in the middle of the picture.
+pub data Camera { x: F64 = 0.0, y: F64 = 0.0, roll: F64 = 0.0 }
+
+// Returns the brightness at a spot. Like a real scene, it has detail at every size.
+pub fn brightness(seed: Int, x: F64, y: F64) -> F64 {
+  70.0 * blotches(seed, x / 37.0, y / 37.0)
+    + 80.0 * blotches(seed + 100, x / 11.0, y / 11.0)
+    + 70.0 * blotches(seed + 200, x / 3.7, y / 3.7)
+}
+
+// Returns a number from 0 to 1 that's random at whole coordinates, and changes evenly between them.
+fn blotches(seed: Int, x: F64, y: F64) -> F64 {
+  (column, row) = (x.floor().to_int_clamped(), y.floor().to_int_clamped())
+  (right, down) = (x - F64(column), y - F64(row))
+  top = scatter(seed, column, row) * (1.0 - right) + scatter(seed, column + 1, row) * right
+  bottom =
+    scatter(seed, column, row + 1) * (1.0 - right) + scatter(seed, column + 1, row + 1) * right
+  top * (1.0 - down) + bottom * down
+}
+
+fn scatter(seed: Int, column: Int, row: Int) -> F64 {
+  mixed = u64.wrap(seed * 1_000_003 + column * 7919 + row * 15_485_863) *% 0x9e37_79b9_7f4a_7c15
+  F64(((mixed ^ (mixed >> 31)) *% 0xbf58_476d_1ce4_e5b9) >> 40) / 16_777_216.0
+}
+
+// Makes a picture from a function of the distance right of its middle, and down from it.
+pub fn paint(width: Length, height: Length, level: fn(F64, F64) -> F64) -> Picture {
+  levels = List.filled_by(width * height, at => {
+    (x, y) = (F64(at % width) - F64(width - 1) / 2.0, F64(at / width) - F64(height - 1) / 2.0)
+    u8(level(x, y).round().to_int_clamped(0, 255))
+  })
+
+  Picture { width, height, levels }
+}
+
+pub fn film(seed: Int, camera: Camera, width: Length, height: Length) -> Picture {
+  (cos, sin) = (camera.roll.cos(), camera.roll.sin())
+  paint(
+    width,
+    height,
+    (x, y) => brightness(seed, camera.x + cos * x - sin * y, camera.y + sin * x + cos * y),
+  )
+}

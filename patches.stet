@@ -1,0 +1,78 @@
+// Picks patches that have enough texture to be found again, spread over the whole picture.
+
+import ./picture { Picture }
+
+// A patch is a square of this many pixels each way.
+pub const side = 16
+
+// A patch's slopes are measured from its neighbors, so it stays this far from the edges.
+pub const rim = 1
+
+// The picture is divided into about this many cells, and each gives at most one patch.
+const wanted_cells = 160
+
+// In squared levels per pixel. Less than this is a blank wall, the sky or a straight edge.
+const least_texture = 1.5
+
+// `x` and `y` are a patch's top left pixel. A cell has the same number in each frame of a clip.
+pub data Patch { cell: Size, x: Int, y: Int }
+
+pub fn pick(picture: Picture) -> List<Patch> {
+  // These count the places where a patch's top left pixel could be.
+  (places_x, places_y) = (picture.width - side - 2 * rim + 1, picture.height - side - 2 * rim + 1)
+  if places_x < 1 or places_y < 1 { return [] }
+
+  cell_side = max((places_x * places_y / wanted_cells).isqrt(), side * 3 / 4)
+  (columns, rows) = (max(places_x / cell_side, 1), max(places_y / cell_side, 1))
+  var patches = List<Patch>()
+  for cell in 0..columns * rows {
+    // Each cell tries three places across by three down.
+    candidates = List.filled_by(9, k => Patch {
+      cell,
+      x: rim + spread(3 * (cell % columns) + k % 3, 3 * columns, places_x),
+      y: rim + spread(3 * (cell / columns) + k / 3, 3 * rows, places_y),
+    })
+
+    textures = candidates.map(patch => texture(picture, patch.x, patch.y))
+    best = textures.find_max_by(amount => amount) else never
+    if textures[best] >= least_texture { patches.push(candidates[best]) }
+  }
+
+  patches
+}
+
+// Returns the middle of part `index`, when `length` is cut into `count` equal parts.
+fn spread(index: Int, count: Int, length: Int) -> Int { (2 * index + 1) * length / (2 * count) }
+
+// Measures how much a patch changes when it slides in the direction that changes it least (Shi and
+// Tomasi's measure). An even slope doesn't count, since sliding it looks like a change of exposure.
+simd fn texture(picture: Picture, x: Int, y: Int) -> F64 {
+  var across = [i32(0); side], down = [i32(0); side]
+  var across_squared = [i32(0); side], down_squared = [i32(0); side], product = [i32(0); side]
+  for row in y..y + side {
+    (left, right) = (picture.span(x - 1, row, side), picture.span(x + 1, row, side))
+    (above, below) = (picture.span(x, row - 1, side), picture.span(x, row + 1, side))
+
+    // None of these can wrap, since each adds up only 16 numbers of 17 bits.
+    for k in 0..side {
+      (dx, dy) = (i32(right[k]) - i32(left[k]), i32(below[k]) - i32(above[k]))
+      across[k] +%= dx
+      down[k] +%= dy
+      across_squared[k] +%= dx *% dx
+      down_squared[k] +%= dy *% dy
+      product[k] +%= dx *% dy
+    }
+  }
+
+  xx = mean(across_squared) - mean(across) * mean(across)
+  yy = mean(down_squared) - mean(down) * mean(down)
+  xy = mean(product) - mean(across) * mean(down)
+  least_eigenvalue = (xx + yy - ((xx - yy) * (xx - yy) + 4.0 * xy * xy).sqrt()) / 2.0
+  least_eigenvalue / 4.0  // Each difference spanned two pixels.
+}
+
+inline fn mean(column_sums: [i32; side]) -> F64 {
+  var total: i32 = 0
+  for k in 0..side { total +%= column_sums[k] }
+  F64(total) / F64(side * side)
+}
