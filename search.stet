@@ -1,0 +1,90 @@
+// Finds roughly where a spot has moved to, by trying every shift in a small picture.
+
+import ./picture { Picture }
+import ./point { Point }
+
+// The longest shift that's tried, in pixels.
+const reach = 16
+
+// The square that's compared is this many pixels each way.
+const side = 8
+
+// The level of a pixel that's the same as its surroundings.
+const flat = 128
+
+// How much lighter or darker each pixel is than its surroundings, which a change of exposure hardly
+// affects. It has a flat border of `reach` pixels, so that every shift can be read.
+pub type Relief { padded: Picture }
+
+pub fn Relief.new(picture: Picture) -> Relief {
+  (width, height) = (picture.width + 2 * reach, picture.height + 2 * reach)
+  var levels = List.filled(width * height, u8(flat)), sums = List.filled(picture.width + 4, u16(0))
+  if picture.width > 0 {
+    for y in 0..picture.height {
+      fill_row(picture, y, edit sums, edit levels[(y + reach) * width + reach..][..picture.width])
+    }
+  }
+
+  Relief { padded: Picture { width, height, levels } }
+}
+
+// A pixel's surroundings are the five by five around it, with the picture's edges repeated.
+simd fn fill_row(picture: Picture, y: Int, edit column_sums: [u16], edit relief: [u8]) {
+  width = relief.size
+  column_sums.fill(0)
+  for nearby in y - 2..=y + 2 {
+    for x, level in picture.row(nearby.clamp(0, picture.height - 1)) {
+      column_sums[x + 2] += u16(level)
+    }
+  }
+
+  (first, last) = (column_sums[2], column_sums[width + 1])
+  column_sums[..2].fill(first)
+  column_sums[width + 2..].fill(last)
+  for x, level in picture.row(y) {
+    around = Int(column_sums[x..x + 5].sum()) / 25
+    relief[x] = u8((flat + Int(level) - around).clamp(0, 255))
+  }
+}
+
+// Returns the whole number of pixels by which the surroundings of `spot` seem to have moved.
+pub simd fn search(before: Relief, after: Relief, spot: Point) -> Point {
+  x = corner(spot.x, before.padded.width)
+  y = corner(spot.y, before.padded.height)
+
+  var least_cost = u16.max_value(), best = Point {}
+  for down in -reach..=reach {
+    // Each lane tries one shift across. In a scene that repeats, such as a fence, several shifts
+    // are equally good, so longer ones start with a small handicap.
+    var costs = [u16(0); 2 * reach]
+    for k in 0..2 * reach { costs[k] = handicaps[k] +% u16(down.abs()) }
+    for row in y..y + side {
+      wanted = before.padded.span(x, row, side)
+      seen = after.padded.span(x - reach, row + down, side + 2 * reach)
+      for column in 0..side {
+        level = wanted[column]
+        for k in 0..2 * reach {
+          // This can't wrap, since it adds up only 64 differences of bytes.
+          costs[k] +%= u16(max(level, seen[column + k]) - min(level, seen[column + k]))
+        }
+      }
+    }
+
+    var cost = u16.max_value()
+    for k in 0..2 * reach { cost = min(cost, costs[k]) }
+    if cost < least_cost {
+      across = (costs.find(cost) else never) - reach
+      (least_cost, best) = (cost, Point { x: F64(across), y: F64(down) })
+    }
+  }
+
+  best
+}
+
+const handicaps: List<u16> = List.filled_by(2 * reach, k => u16((k - reach).abs()))
+
+// Returns where the square that's nearest to being centered on `middle` starts, in a padded
+// picture.
+fn corner(middle: F64, padded_length: Int) -> Int {
+  (middle.round() + F64(reach - side / 2)).to_int_clamped(reach, padded_length - reach - side)
+}
