@@ -2,4 +2,4 @@
 
 import ./format
 import ./warp
-import ./tracking
+import ./consensus

@@ -1,0 +1,126 @@
+// Works out how the camera moved, from the largest group of patches that moved together. The others
+// are on moving subjects, or were tracked wrongly.
+
+import random
+import ./point { Point }
+import ./tracking { Track }
+
+// How the background moved from one frame to the next. `shift` is the way that the middle of the
+// picture went, in pixels, and `roll` is clockwise, in radians.
+pub data Motion { shift: Point = Point {}, roll: F64 = 0.0 }
+
+// `agreeing` has the cells whose patches moved together. If they're too few, there's no motion.
+pub data Verdict { motion: Motion?, agreeing: List<Size> }
+
+// Three patches always agree, and a few more can by chance, or because they're on a date stamp.
+const least_agreeing = 8
+
+// If a third of the tracks are right, this many tries all but surely include three right ones.
+const tries = 256
+const refinements = 5
+
+// Good tracks are this exact, in pixels.
+const precision = 0.25
+
+// `picked` is the number of patches that were looked for, including those that weren't found.
+pub fn judge(tracks: [Track], picked: Size) -> Verdict {
+  // A motion is believed exactly when eight patches agree on it, and a fifth of those looked for.
+  claim (result.motion is not none)
+    == (result.agreeing.size >= 8 and 5 * result.agreeing.size >= picked)
+
+  flow = best_flow(tracks) else return Verdict { motion: none, agreeing: [] }
+  agreeing = tracks.filter(track => flow.agrees_with(track)).map(track => track.cell)
+  if agreeing.size < least_agreeing or 5 * agreeing.size < picked {
+    return Verdict { motion: none, agreeing }
+  }
+
+  Verdict { motion: Motion { shift: flow.shift, roll: flow.roll }, agreeing }
+}
+
+fn best_flow(tracks: [Track]) -> Flow? {
+  if tracks.size < 3 { return none }
+
+  // The seed is fixed, so that a clip is always steadied in the same way.
+  var rng = random.new(1), best: Flow? = none, best_support = 0.0
+  for _ in 0..tries {
+    (a, b, c) = (rng.below(tracks.size), rng.below(tracks.size), rng.below(tracks.size))
+    flow = Flow.fit([tracks[a], tracks[b], tracks[c]], [1.0; 3]) else continue
+    support = tracks.sum(track => flow.closeness(track))
+    if support > best_support { (best, best_support) = (flow, support) }
+  }
+
+  var refined = try best
+  for _ in 0..refinements {
+    weights = tracks.map(track => if refined.agrees_with(track) {
+      refined.closeness(track).powi(2)
+    } else {
+      0.0
+    })
+
+    refined = try Flow.fit(tracks, weights)
+  }
+
+  refined
+}
+
+// How the whole background moved: by `shift` in the middle, and by `per_x` and `per_y` more for
+// each pixel right and down. Only shift and roll are steadied, but patches would seem to disagree
+// if this couldn't also grow as the camera comes closer, and lean as a rolling shutter makes it.
+data Flow { shift: Point, per_x: Point, per_y: Point, roll: F64 }
+
+fn Flow.squared_error(self, track: Track) -> F64 {
+  expected = @shift.plus(@per_x.times(track.from.x)).plus(@per_y.times(track.from.y))
+  track.shift.minus(expected).squared_length()
+}
+
+// A fast movement blurs the patches, so it's allowed a larger error.
+fn Flow.agrees_with(self, track: Track) -> Bool {
+  @squared_error(track) <= 1.0 + 0.05 * 0.05 * @shift.squared_length()
+}
+
+// This falls quickly from 1, so that a flow that fits the background exactly beats one that roughly
+// fits both the background and a slow subject.
+fn Flow.closeness(self, track: Track) -> F64 {
+  1.0 / (1.0 + @squared_error(track) / (precision * precision))
+}
+
+// How strongly a flow is drawn toward a plain turn and zoom. That decides it where the tracks
+// can't, as when they're all along a horizon.
+const stiffness = 0.005
+
+// Fits a flow by weighted least squares. Returns none if the tracks are all in one place.
+fn Flow.fit(tracks: [Track], weights: [F64]) -> Flow? {
+  require weights.size == tracks.size
+
+  total = weights.sum()
+  if total <= 0.0 { return none }
+
+  var center = Point {}, mean = Point {}
+  for at, track in tracks {
+    center = center.plus(track.from.times(weights[at] / total))
+    mean = mean.plus(track.shift.times(weights[at] / total))
+  }
+
+  var xx = 0.0, xy = 0.0, yy = 0.0, by_x = Point {}, by_y = Point {}
+  for at, track in tracks {
+    (from, shift) = (track.from.minus(center), track.shift.minus(mean))
+    weighted = from.times(weights[at] / total)
+    (xx, xy, yy) = (xx + weighted.x * from.x, xy + weighted.x * from.y, yy + weighted.y * from.y)
+    (by_x, by_y) = (by_x.plus(shift.times(weighted.x)), by_y.plus(shift.times(weighted.y)))
+  }
+
+  spread = xx + yy
+  if spread < 1.0 { return none }
+  (zoom, turn) = ((by_x.x + by_y.y) / spread, (by_x.y - by_y.x) / spread)
+
+  pull = stiffness * spread
+  (xx, yy) = (xx + pull, yy + pull)
+  by_x = by_x.plus(Point { x: zoom, y: turn }.times(pull))
+  by_y = by_y.plus(Point { x: -turn, y: zoom }.times(pull))
+
+  determinant = xx * yy - xy * xy
+  per_x = by_x.times(yy / determinant).minus(by_y.times(xy / determinant))
+  per_y = by_y.times(xx / determinant).minus(by_x.times(xy / determinant))
+  shift = mean.minus(per_x.times(center.x)).minus(per_y.times(center.y))
+  Flow { shift, per_x, per_y, roll: turn.atan2(1.0 + zoom) }
+}
