@@ -1,0 +1,3 @@
+//! A small caller of the steady library.
+
+pub mod garden;

@@ -1,0 +1,75 @@
+//! Compares what the library measures with how the camera really moved.
+
+use steadier::garden::{self, Camera, Garden};
+use stet_steady::{stet, Format, Motion, Problem, Survey};
+
+/// Returns how far wrong a motion puts a point that's `radius` from the middle, at most, in pixels.
+fn error(motion: &Motion, before: Camera, after: Camera, radius: f64) -> f64 {
+    let (sin, cos) = after.roll.sin_cos();
+    let (x, y) = (before.x - after.x, before.y - after.y);
+    let shift = (motion.shift.x - (cos * x + sin * y)).hypot(motion.shift.y - (cos * y - sin * x));
+    shift + radius * (motion.roll - (before.roll - after.roll)).abs()
+}
+
+/// Films a tremor with `film`, which is given each frame's number, and returns the worst error.
+fn worst_error(format: &Format, frames: usize, film: impl Fn(usize, Camera) -> Vec<u8>) -> f64 {
+    let width = format.width as f64;
+    let camera = |index: usize| Camera::trembling(index as f64 / 30.0, width / 30.0);
+    let mut survey = Survey::new(format).unwrap();
+    survey.add(&film(0, camera(0))).unwrap();
+    let errors = (1..frames).map(|index| {
+        let measurement = survey.add(&film(index, camera(index))).unwrap();
+        let motion = measurement.motion.unwrap_or_else(|| panic!("frame {index} was lost"));
+        error(&motion, camera(index - 1), camera(index), width / 2.0)
+    });
+    let worst = errors.fold(0.0, f64::max);
+    println!("the worst error is {worst:.3} pixels");
+    worst
+}
+
+#[test]
+fn a_tremor_is_measured_to_a_fifth_of_a_pixel() {
+    let scene = Garden::new(1);
+    for (width, height) in [(640, 360), (721, 1281), (1920, 1080)] {
+        let format = garden::format(width, height);
+        assert!(worst_error(&format, 12, |_, camera| scene.film(&format, camera)) < 0.2);
+    }
+}
+
+#[test]
+fn noise_and_a_flickering_exposure_make_little_difference() {
+    let (scene, format) = (Garden::new(2), garden::format(640, 360));
+    let film = |index: usize, camera| {
+        let gain = [0.5, 0.65, 0.4][index % 3];
+        garden::film(&format, camera, |x, y, part| {
+            let noise = ((x * 12.9898 + y * 78.233).sin() * 43758.5453).fract();
+            gain * scene.color(x, y, part) + 10.0 * noise
+        })
+    };
+    assert!(worst_error(&format, 30, film) < 0.4);
+}
+
+#[test]
+fn every_cut_is_noticed_even_under_a_date_stamp() {
+    let (scene, format) = (Garden::new(3), garden::format(640, 360));
+    let mut survey = Survey::new(&format).unwrap();
+    let stamp = scene.film(&format, Camera { y: 1500.0, ..Camera::default() });
+    for index in 0..40 {
+        let camera = Camera { x: 900.0 * index as f64, y: 500.0 * index as f64, roll: 0.0 };
+        let mut frame = scene.film(&format, camera);
+        for start in (310..350).map(|row| row * 640 + 380) {
+            frame[start..start + 240].copy_from_slice(&stamp[start..start + 240]);
+        }
+        assert!(survey.add(&frame).unwrap().motion.is_none(), "cut {index} was missed");
+    }
+}
+
+#[test]
+fn bad_arguments_come_back_as_errors() {
+    assert!(Survey::new(&garden::format(0, 360)).is_err());
+    assert!(Survey::new(&Format { frames_per_second: f64::NAN, ..garden::format(8, 8) }).is_err());
+
+    let mut survey = Survey::new(&garden::format(8, 8)).unwrap();
+    assert!(matches!(survey.add(&[0; 95]), Err(stet::Error::Failed(Problem::WrongSize(_)))));
+    assert!(survey.add(&[0; 96]).is_ok());
+}
