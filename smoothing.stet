@@ -1,0 +1,32 @@
+// Separates shake from deliberate movement, along one axis.
+
+// Returns how far each position is from a smooth path through them all. `span` is the number of
+// frames over which movement is averaged.
+//
+// The path is a Gaussian average, which never swings past the start or the end of a pan. Near the
+// ends of a shot that would lag behind a pan, so each point comes from a fitted line and not from a
+// mean.
+pub fn shake(positions: [F64], span: F64) -> List<F64> {
+  claim result.size == positions.size
+
+  reach = (4.0 * span).ceil().to_int_clamped(0, positions.size)
+  weights = List.filled_by(reach + 1, distance => (-0.5 * (F64(distance) / span).powi(2)).exp())
+  List.filled_by(positions.size, at => -line_at(positions, weights, at))
+}
+
+// Fits a line to the positions around `at`, and returns how far above that one it passes. `weights`
+// has the weight for each distance.
+fn line_at(positions: [F64], weights: [F64], at: Int) -> F64 {
+  var total = 0.0, sum_t = 0.0, sum_tt = 0.0, sum_y = 0.0, sum_ty = 0.0
+  for other in max(at - weights.size + 1, 0)..min(at + weights.size, positions.size) {
+    (weight, t, y) =
+      (weights[(other - at).abs()], F64(other - at), positions[other] - positions[at])
+    total += weight
+    (sum_t, sum_tt) = (sum_t + weight * t, sum_tt + weight * t * t)
+    (sum_y, sum_ty) = (sum_y + weight * y, sum_ty + weight * t * y)
+  }
+
+  // With no neighbor that counts, any line goes through the position itself.
+  determinant = total * sum_tt - sum_t * sum_t
+  if determinant > 0.0 { (sum_tt * sum_y - sum_t * sum_ty) / determinant } else { 0.0 }
+}
