@@ -10,3 +10,9 @@ pub fn Point.times(self, factor: F64) -> Point { Point { x: @x * factor, y: @y *
 pub fn Point.dot(self, other: Point) -> F64 { @x * other.x + @y * other.y }
 
 pub fn Point.squared_length(self) -> F64 { @dot(self) }
+
+// Turns it clockwise, in radians.
+pub fn Point.turned(self, angle: F64) -> Point {
+  (cos, sin) = (angle.cos(), angle.sin())
+  Point { x: cos * @x - sin * @y, y: sin * @x + cos * @y }
+}

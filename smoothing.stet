@@ -1,12 +1,27 @@
 // Separates shake from deliberate movement, along one axis.
 
+// Returns the shake, with its slower part kept under `limit`. A sudden pan is far from the smooth
+// path, and a detour around all of that would first swing the wrong way. This gives way to a
+// quicker average instead, and any blend of the two still only moves forward.
+pub fn shake_within(positions: [F64], span: F64, limit: F64) -> List<F64> {
+  claim result.size == positions.size
+
+  (whole, quick) = (shake(positions, span), shake(positions, span / 4.0))
+  List.filled_by(positions.size, at => quick[at] + soften(whole[at] - quick[at], limit))
+}
+
+// Leaves an amount that's well under `limit` almost as it is, and brings any other just under it.
+fn soften(amount: F64, limit: F64) -> F64 {
+  if limit > 0.0 { amount / (1.0 + (amount / limit).powi(4)).sqrt().sqrt() } else { 0.0 }
+}
+
 // Returns how far each position is from a smooth path through them all. `span` is the number of
 // frames over which movement is averaged.
 //
 // The path is a Gaussian average, which never swings past the start or the end of a pan. Near the
 // ends of a shot that would lag behind a pan, so each point comes from a fitted line and not from a
 // mean.
-pub fn shake(positions: [F64], span: F64) -> List<F64> {
+fn shake(positions: [F64], span: F64) -> List<F64> {
   claim result.size == positions.size
 
   reach = (4.0 * span).ceil().to_int_clamped(0, positions.size)

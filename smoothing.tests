@@ -34,3 +34,12 @@ test "a pan between two holds arrives, and never swings back" {
 test "frames that are far apart in time are left alone" {
   expect shake([0.0, 50.0, -20.0], each(1e-300, 0.01, 0.1)).all(offset => offset.abs() < 1e-6)
 }
+
+test "a sudden pan stays near a narrow limit, and still never swings back" {
+  positions = List.filled_by(300, at => 30.0 * F64(at.clamp(120, 180) - 120))
+  offsets = shake_within(positions, half_second, 20.0)
+  expect shake(positions, half_second)[120] < -170.0 and offsets[120] > -70.0
+  for at in 1..300 {
+    expect positions[at] - offsets[at] >= positions[at - 1] - offsets[at - 1] - 1e-6
+  }
+}

@@ -1,0 +1,107 @@
+import math { tau }
+import random
+import ./garden { Camera }
+import ./window { Window, unit }
+
+const hd = Format { width: 1280, height: 720, pixels: :i420, frames_per_second: 30.0 }
+
+fn trembling(frame: Int, size: F64) -> Camera {
+  phase = tau * F64(frame) / 30.0
+  Camera {
+    x: size * (5.1 * phase).sin(),
+    y: size * (6.3 * phase).cos(),
+    roll: size / 2000.0 * (4.4 * phase).sin(),
+  }
+}
+
+fn panned(camera: Camera, x: F64) -> Camera { Camera { ..camera, x: camera.x + x } }
+
+// Returns what a perfect tracker would measure.
+fn motions_of(cameras: [Camera]) -> List<Motion?> {
+  List.filled_by(cameras.size, at => {
+    before = try cameras.get(at - 1)
+    after = cameras[at]
+    shift = Point { x: before.x - after.x, y: before.y - after.y }.turned(-after.roll)
+    Motion { shift, roll: before.roll - after.roll }
+  })
+}
+
+// Returns the cameras that the output seems to have been filmed with.
+fn steadied(cameras: [Camera], allowance: Allowance) -> List<Camera> {
+  poses = plan(hd, allowance, motions_of(cameras))
+  List.filled_by(cameras.size, at => {
+    (camera, pose) = (cameras[at], poses[at])
+    offset = Point { x: pose.x, y: pose.y }.turned(camera.roll)
+    Camera { x: camera.x + offset.x, y: camera.y + offset.y, roll: camera.roll + pose.roll }
+  })
+}
+
+// Returns the sharpest change of speed, in pixels per frame per frame at the picture's side.
+fn worst_jerk(cameras: [Camera]) -> F64 {
+  var worst = 0.0
+  for at in 2..cameras.size {
+    (a, b, c) = (cameras[at - 2], cameras[at - 1], cameras[at])
+    shift = (a.x - 2.0 * b.x + c.x).hypot(a.y - 2.0 * b.y + c.y)
+    worst = max(worst, shift + 640.0 * (a.roll - 2.0 * b.roll + c.roll).abs())
+  }
+
+  worst
+}
+
+test "a tremor goes, and a pan stays" {
+  speed = each(0.0, 1.0, -12.0)
+  cameras = List.filled_by(200, at => panned(trembling(at, 20.0), speed * F64(at)))
+  output = steadied(cameras, 10)
+  expect worst_jerk(cameras) > 30.0 and worst_jerk(output) < 0.1
+  for at, camera in output { expect camera.x.is_near(speed * F64(at), 3.0) }
+}
+
+test "a pan that's too sudden for the border is eased, doesn't swing back, and arrives" {
+  cameras =
+    List.filled_by(300, at => panned(trembling(at, 10.0), 30.0 * F64(at.clamp(120, 180) - 120)))
+  output = steadied(cameras, 10)
+  expect worst_jerk(output) < 4.0
+  for at in 1..300 { expect output[at].x > output[at - 1].x - 0.5 }
+  expect output[0].x.is_near(0.0, 2.0) and output[299].x.is_near(1800.0, 2.0)
+}
+
+test "a tremor that's too large for the border is still lessened" {
+  cameras = List.filled_by(200, at => trembling(at, 20.0))
+  expect worst_jerk(steadied(cameras, 6)) < worst_jerk(cameras) / 2.0
+}
+
+test "no more is cropped than the shake needs" {
+  expect plan(hd, 30, motions_of(List.filled(50, Camera {}))).all(pose => pose == Pose {})
+  slight = plan(hd, 30, motions_of(List.filled_by(50, at => trembling(at, 3.0))))
+  expect slight.all(pose => pose.size == slight[0].size and 0.98 < pose.size < 0.995)
+}
+
+test "a pan before a cut doesn't move the shot after it" {
+  pan = motions_of(List.filled_by(40, at => panned(trembling(at, 10.0), 15.0 * F64(at))))
+  poses = plan(hd, 10, pan + motions_of(List.filled(40, Camera {})) + pan)
+  expect poses[40..80].all(pose => (pose.x, pose.y, pose.roll) == (0.0, 0.0, 0.0))
+  expect poses[..40] == plan(hd, 10, pan) and poses[80..] == poses[..40]
+}
+
+test "a clip with no frames has no poses, and a lone frame is left alone" {
+  expect plan(hd, 10, []).is_empty() and plan(hd, 10, [none]) == [Pose {}]
+}
+
+// If it did, the picture would be safe, but would jerk.
+test "the window never has to overrule the plan" (format: Format, allowance: Allowance, seed: u32) {
+  var rng = random.new(seed), motions: List<Motion?> = [none]
+  (width, height) = (F64(format.width), F64(format.height))
+  for _ in 0..60 {
+    shift = Point { x: 0.05 * width * rng.normal(), y: 0.05 * height * rng.normal() }
+    motions.push(if rng.chance(0.05) { none } else { Motion { shift, roll: 0.03 * rng.normal() } })
+  }
+
+  for pose in plan(format, allowance, motions) {
+    view = Window.fit(format.width, format.height, allowance, pose)
+    (x, y) = ((width - 1.0) / 2.0, (height - 1.0) / 2.0)
+    corner = Point { x: -x, y: -y }.times(pose.size).turned(pose.roll)
+    rounding = 0.5 + 2.0 * (width + height) / F64(unit)
+    expect (F64(view.left) / F64(unit)).is_near(x + pose.x + corner.x, rounding)
+    expect (F64(view.top) / F64(unit)).is_near(y + pose.y + corner.y, rounding)
+  }
+}
