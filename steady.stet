@@ -1,13 +1,18 @@
 // Steadies shaky video.
 
 import ./consensus { Motion }
-import ./format { Format, frame_size }
+import ./format { Format, Plane, frame_size }
+import ./path
 import ./picture { Picture }
 import ./tracking { Sight }
+import ./warp { Samples, warp }
+import ./window { Allowance, Pose, Window }
 
 pub type Problem =
   // A buffer doesn't have the number of bytes that the clip's format calls for.
   | wrong_size(WrongSize)
+  // The clip has no frame with this index.
+  | no_such_frame(Size)
 
 pub data WrongSize { expected: Size, given: Size }
 
@@ -15,6 +20,7 @@ Problem is Shown {
   fn text(self) -> Text {
     match self {
       :wrong_size(size) => "a frame has {size.expected} bytes, but this buffer has {size.given}"
+      :no_such_frame(index) => "the clip has no frame {index}"
     }
   }
 }
@@ -73,4 +79,54 @@ fn measure(before: Sight, after: Sight) -> Measurement {
   scale = F64(before.pyramid.scale)
   motion = verdict.motion.map(found => Motion { ..found, shift: found.shift.times(scale) })
   Measurement { motion, patches, agreeing: verdict.agreeing.size }
+}
+
+// Plans a smooth path for the frames so far. `allowance` is the most that may be cropped, as a
+// percentage of the width, and likewise of the height. It's quick, so it can be tried with several.
+export fn Survey.plan(self, allowance: Allowance) -> Plan {
+  claim result.frame_count() == @frame_count()
+  claim result.allowance == allowance and identical(result.format, @format)
+
+  Plan { format: @format, allowance, poses: path.plan(@format, allowance, @motions) }
+}
+
+// The second pass over a clip, which steadies its frames. It never changes, so frames can be
+// rendered in any order, and on several threads at once.
+pub type Plan { format: Format, allowance: Allowance, poses: List<Pose> }
+
+export fn Plan.frame_count(self) -> Size { @poses.size }
+
+// Returns how much of the allowance the clip needs, as a percentage of its width and of its height.
+export fn Plan.crop(self) -> F64 {
+  pose = @poses.first() else return 0.0
+  (100.0 * (1.0 - pose.size)).clamp(0.0, F64(@allowance))
+}
+
+// Steadies the frame that was added to the survey at `index`, counting from 0. `output` gets a
+// frame of the same size and format.
+export fn Plan.render(self, index: Size, source: [u8], edit output: [u8]) fails Problem {
+  // **Every frame comes back,** and a call that's refused writes nothing.
+  claim succeeds
+    == (index < @frame_count()
+      and source.size == frame_size(@format)
+      and output.size == source.size)
+  claim if fails { output == old output }
+
+  pose = @poses.get(index) else fail :no_such_frame(index)
+  check_size(@format, source)
+  check_size(@format, output)
+  for plane in @format.planes() {
+    bytes = source[plane.start..plane.end()]
+    samples = Samples { bytes, width: plane.width, height: plane.height, channels: plane.channels }
+    warp(samples, @view(pose, plane), edit output[plane.start..plane.end()])
+  }
+}
+
+fn Plan.view(self, pose: Pose, plane: Plane) -> Window {
+  // **No more border is lost than was allowed,** in brightness or in color.
+  claim result.keeps_enough(@allowance)
+  claim result.width == plane.width and result.height == plane.height
+
+  scaled = if plane.is_halved { Pose { ..pose, x: pose.x / 2.0, y: pose.y / 2.0 } } else { pose }
+  Window.fit(plane.width, plane.height, @allowance, scaled)
 }

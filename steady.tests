@@ -1,3 +1,5 @@
+import random
+import ./format { Pixels }
 import ./garden
 import ./garden { Camera }
 
@@ -30,4 +32,77 @@ test "a frame of the wrong size is refused, and isn't counted" {
   var survey = Survey.new(gray)
   expect survey.add([1, 2, 3]) fails :wrong_size(WrongSize { expected: 15_360, given: 3 })
   expect survey.frame_count() == 0
+}
+
+fn plan_of(format: Format, frames: [List<u8>], allowance: Allowance) -> Plan {
+  var survey = Survey.new(format)
+  for frame in frames { _ = survey.add(frame) }
+  survey.plan(allowance)
+}
+
+fn steadied(format: Format, frames: [List<u8>], allowance: Allowance) -> List<List<u8>> {
+  plan = plan_of(format, frames, allowance)
+  List.filled_by(plan.frame_count(), index => {
+    var output = List.filled(frame_size(format), u8(0))
+    plan.render(index, frames[index], edit output)
+    output
+  })
+}
+
+fn shaky_frames(count: Size) -> List<List<u8>> {
+  List.filled_by(count, at => {
+    time = F64(at)
+    frame_of(1, Camera {
+      x: 4.0 * (2.0 * time).sin(),
+      y: 3.0 * (2.4 * time).cos(),
+      roll: 0.01 * (1.7 * time).sin(),
+    })
+  })
+}
+
+test "a steadied clip hardly moves when it's measured again" {
+  var survey = Survey.new(gray)
+  for index, frame in steadied(gray, shaky_frames(16), 15) {
+    motion = survey.add(frame).motion
+    if index > 0 {
+      expect motion is some(left)
+        and left.shift.squared_length() < 0.25 * 0.25
+        and left.roll.abs() < 0.002
+    }
+  }
+}
+
+test "with no allowance, every frame comes back as it was" {
+  frames = shaky_frames(4)
+  expect steadied(gray, frames, 0) == frames and plan_of(gray, frames, 0).crop() == 0.0
+}
+
+test "a clip from a tripod comes back as it was" {
+  frames = List.filled(4, frame_of(1, Camera {}))
+  expect steadied(gray, frames, 20) == frames and plan_of(gray, frames, 20).crop() == 0.0
+}
+
+type SmallSide = Int where 1 <= it <= 40
+type FewFrames = Int where 0 <= it <= 3
+
+test "frames of noise, in any format, come back as they were" (
+  width: SmallSide,
+  height: SmallSide,
+  pixels: Pixels,
+  count: FewFrames,
+  allowance: Allowance,
+) {
+  var rng = random.new(1)
+  format = Format { ..gray, width, height, pixels }
+  frames = List.filled_by(count, _ => rng.bytes(frame_size(format)))
+  expect steadied(format, frames, allowance) == frames
+}
+
+test "a frame that isn't in the clip, or a buffer of the wrong size, is refused" {
+  frames = shaky_frames(2)
+  plan = plan_of(gray, frames, 10)
+  var output = List.filled(15_360, u8(0))
+  expect plan.render(2, frames[0], edit output) fails :no_such_frame(2)
+  expect plan.render(0, frames[0][1..], edit output) fails :wrong_size(_)
+  expect plan.render(0, frames[0], edit output[1..]) fails :wrong_size(_)
 }
