@@ -1,5 +1,6 @@
 // Steadies shaky video.
 
+import crc
 import ./consensus { Motion }
 import ./format { Format, Plane, frame_size }
 import ./path
@@ -13,6 +14,8 @@ pub type Problem =
   | wrong_size(WrongSize)
   // The clip has no frame with this index.
   | no_such_frame(Size)
+  // This isn't the frame that the survey was given at this index.
+  | different_frame(Size)
 
 pub data WrongSize { expected: Size, given: Size }
 
@@ -21,6 +24,7 @@ Problem is Shown {
     match self {
       :wrong_size(size) => "a frame has {size.expected} bytes, but this buffer has {size.given}"
       :no_such_frame(index) => "the clip has no frame {index}"
+      :different_frame(index) => "frame {index} isn't the one that was measured"
     }
   }
 }
@@ -38,12 +42,13 @@ pub data Measurement {
 
 // The first pass over a clip, which measures how the camera moved. It keeps a small copy of the
 // latest frame, and a few numbers for each of the others.
-pub type Survey { format: Format, latest: Sight?, motions: List<Motion?> }
+pub type Survey { format: Format, latest: Sight?, motions: List<Motion?>, checksums: List<u32> }
+  where checksums.size == motions.size
 
 export fn Survey.new(format: Format) -> Survey {
   claim result.frame_count() == 0
 
-  Survey { format, latest: none, motions: [] }
+  Survey { format, latest: none, motions: [], checksums: [] }
 }
 
 export fn Survey.frame_count(self) -> Size { @motions.size }
@@ -53,6 +58,7 @@ export fn Survey.add(edit self, frame: [u8]) -> Measurement fails Problem {
   // **Every frame counts once,** whatever it shows, and one that's refused changes nothing.
   claim fails == (frame.size != frame_size(@format))
   claim if succeeds { identical(@motions, old @motions + [result.motion]) }
+  claim if succeeds { @checksums == old @checksums + [checksum(frame)] }
   claim if fails { identical(self, old self) }
 
   check_size(@format, frame)
@@ -63,9 +69,12 @@ export fn Survey.add(edit self, frame: [u8]) -> Measurement fails Problem {
   }
 
   @motions.push(measurement.motion)
+  @checksums.push(checksum(frame))
   @latest = sight
   measurement
 }
+
+fn checksum(frame: [u8]) -> u32 { crc.crc32c(0, frame) }
 
 fn check_size(format: Format, buffer: [u8]) fails Problem {
   expected = frame_size(format)
@@ -86,13 +95,16 @@ fn measure(before: Sight, after: Sight) -> Measurement {
 export fn Survey.plan(self, allowance: Allowance) -> Plan {
   claim result.frame_count() == @frame_count()
   claim result.allowance == allowance and identical(result.format, @format)
+  claim result.checksums == @checksums
 
-  Plan { format: @format, allowance, poses: path.plan(@format, allowance, @motions) }
+  poses = path.plan(@format, allowance, @motions)
+  Plan { format: @format, allowance, poses, checksums: @checksums }
 }
 
 // The second pass over a clip, which steadies its frames. It never changes, so frames can be
 // rendered in any order, and on several threads at once.
-pub type Plan { format: Format, allowance: Allowance, poses: List<Pose> }
+pub type Plan { format: Format, allowance: Allowance, poses: List<Pose>, checksums: List<u32> }
+  where checksums.size == poses.size
 
 export fn Plan.frame_count(self) -> Size { @poses.size }
 
@@ -105,16 +117,22 @@ export fn Plan.crop(self) -> F64 {
 // Steadies the frame that was added to the survey at `index`, counting from 0. `output` gets a
 // frame of the same size and format.
 export fn Plan.render(self, index: Size, source: [u8], edit output: [u8]) fails Problem {
-  // **Every frame comes back,** and a call that's refused writes nothing.
+  // **Every frame comes back, in its place,** and a call that's refused writes nothing.
   claim succeeds
     == (index < @frame_count()
       and source.size == frame_size(@format)
-      and output.size == source.size)
+      and output.size == source.size
+      and checksum(source) == @checksums[index])
   claim if fails { output == old output }
 
   pose = @poses.get(index) else fail :no_such_frame(index)
   check_size(@format, source)
   check_size(@format, output)
+
+  // If the second pass dropped or repeated a frame, each later one would get its neighbor's
+  // correction, which shakes it more and not less.
+  if checksum(source) != @checksums[index] { fail :different_frame(index) }
+
   for plane in @format.planes() {
     bytes = source[plane.start..plane.end()]
     samples = Samples { bytes, width: plane.width, height: plane.height, channels: plane.channels }

@@ -106,3 +106,11 @@ test "a frame that isn't in the clip, or a buffer of the wrong size, is refused"
   expect plan.render(0, frames[0][1..], edit output) fails :wrong_size(_)
   expect plan.render(0, frames[0], edit output[1..]) fails :wrong_size(_)
 }
+
+test "a frame that's given in another's place is refused, and nothing is written" {
+  frames = shaky_frames(3)
+  plan = plan_of(gray, frames, 10)
+  var output = List.filled(15_360, u8(7))
+  expect plan.render(1, frames[each(0, 2)], edit output) fails :different_frame(1)
+  expect output.all(byte => byte == 7)
+}
