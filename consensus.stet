@@ -22,13 +22,20 @@ const refinements = 5
 // Good tracks are this exact, in pixels.
 const precision = 0.25
 
+// A track has this much of a vote if its cell wasn't background in the frame before. So a subject
+// that walks in is still left out when it outnumbers the background, and two groups of about the
+// same size don't take turns.
+const stranger_vote = 0.25
+
 // `picked` is the number of patches that were looked for, including those that weren't found.
-pub fn judge(tracks: [Track], picked: Size) -> Verdict {
+// `background` has the cells that agreed in the frame before.
+pub fn judge(tracks: [Track], picked: Size, background: [Size] = []) -> Verdict {
   // A motion is believed exactly when eight patches agree on it, and a fifth of those looked for.
   claim (result.motion is not none)
     == (result.agreeing.size >= 8 and 5 * result.agreeing.size >= picked)
 
-  flow = best_flow(tracks) else return Verdict { motion: none, agreeing: [] }
+  votes = tracks.map(track => if background.has(track.cell) { 1.0 } else { stranger_vote })
+  flow = best_flow(tracks, votes) else return Verdict { motion: none, agreeing: [] }
   agreeing = tracks.filter(track => flow.agrees_with(track)).map(track => track.cell)
   if agreeing.size < least_agreeing or 5 * agreeing.size < picked {
     return Verdict { motion: none, agreeing }
@@ -37,7 +44,9 @@ pub fn judge(tracks: [Track], picked: Size) -> Verdict {
   Verdict { motion: Motion { shift: flow.shift, roll: flow.roll }, agreeing }
 }
 
-fn best_flow(tracks: [Track]) -> Flow? {
+fn best_flow(tracks: [Track], votes: [F64]) -> Flow? {
+  require votes.size == tracks.size
+
   if tracks.size < 3 { return none }
 
   // The seed is fixed, so that a clip is always steadied in the same way.
@@ -45,7 +54,8 @@ fn best_flow(tracks: [Track]) -> Flow? {
   for _ in 0..tries {
     (a, b, c) = (rng.below(tracks.size), rng.below(tracks.size), rng.below(tracks.size))
     flow = Flow.fit([tracks[a], tracks[b], tracks[c]], [1.0; 3]) else continue
-    support = tracks.sum(track => flow.closeness(track))
+    var support = 0.0
+    for at, track in tracks { support += votes[at] * flow.closeness(track) }
     if support > best_support { (best, best_support) = (flow, support) }
   }
 

@@ -80,3 +80,11 @@ test is_believed {
   28, 144 => false
   29, 144 => true
 }
+
+test "the background of the frame before outvotes a larger subject" {
+  tracks =
+    tracks_of(from => background(from).plus(Point { x: if from.x < 120.0 { 9.0 } else { 0.0 } }))
+  known = tracks.filter(track => track.from.x > 120.0).map(track => track.cell)
+  expect known.size == 54 and not is_background(judge(tracks, 144))
+  expect is_background(judge(tracks, 144, known))
+}

@@ -42,8 +42,11 @@ pub data Measurement {
 
 // The first pass over a clip, which measures how the camera moved. It keeps a small copy of the
 // latest frame, and a few numbers for each of the others.
-pub type Survey { format: Format, latest: Sight?, motions: List<Motion?>, checksums: List<u32> }
+pub type Survey { format: Format, latest: Latest?, motions: List<Motion?>, checksums: List<u32> }
   where checksums.size == motions.size
+
+// The latest frame, and the cells that showed background on the way to it.
+data Latest { sight: Sight, background: List<Size> }
 
 export fn Survey.new(format: Format) -> Survey {
   claim result.frame_count() == 0
@@ -63,14 +66,14 @@ export fn Survey.add(edit self, frame: [u8]) -> Measurement fails Problem {
 
   check_size(@format, frame)
   sight = Sight.new(Picture.of(frame, @format.first_plane()))
-  measurement = match @latest {
+  (measurement, background) = match @latest {
     some(before) => measure(before, sight)
-    none => Measurement { motion: none, patches: 0, agreeing: 0 }
+    none => (Measurement { motion: none, patches: 0, agreeing: 0 }, [])
   }
 
   @motions.push(measurement.motion)
   @checksums.push(checksum(frame))
-  @latest = sight
+  @latest = Latest { sight, background }
   measurement
 }
 
@@ -81,13 +84,15 @@ fn check_size(format: Format, buffer: [u8]) fails Problem {
   if buffer.size != expected { fail :wrong_size(WrongSize { expected, given: buffer.size }) }
 }
 
-// A cut needs no test of its own, since the old scene's patches aren't in the new one.
-fn measure(before: Sight, after: Sight) -> Measurement {
-  patches = before.patches.size
-  verdict = consensus.judge(tracking.track(before, after), patches)
-  scale = F64(before.pyramid.scale)
+// Also returns the cells that showed background. A cut needs no test of its own, since the old
+// scene's patches aren't in the new one.
+fn measure(before: Latest, after: Sight) -> (Measurement, List<Size>) {
+  patches = before.sight.patches.size
+  verdict = consensus.judge(tracking.track(before.sight, after), patches, before.background)
+  scale = F64(after.pyramid.scale)
   motion = verdict.motion.map(found => Motion { ..found, shift: found.shift.times(scale) })
-  Measurement { motion, patches, agreeing: verdict.agreeing.size }
+  measurement = Measurement { motion, patches, agreeing: verdict.agreeing.size }
+  (measurement, if motion is none { [] } else { verdict.agreeing })
 }
 
 // Plans a smooth path for the frames so far. `allowance` is the most that may be cropped, as a

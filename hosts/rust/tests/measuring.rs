@@ -73,3 +73,34 @@ fn bad_arguments_come_back_as_errors() {
     assert!(matches!(survey.add(&[0; 95]), Err(stet::Error::Failed(Problem::WrongSize(_)))));
     assert!(survey.add(&[0; 96]).is_ok());
 }
+
+/// Films a garden in which everything left of `edge` is a subject that has moved by `x`, `y`.
+fn with_subject(scene: &Garden, camera: Camera, edge: f64, (x, y): (f64, f64)) -> Vec<u8> {
+    garden::film(&garden::format(640, 360), camera, |across, down, part| {
+        if across < edge {
+            scene.color(across - x + 1000.0, down - y, part)
+        } else {
+            scene.color(across, down, part)
+        }
+    })
+}
+
+#[test]
+fn a_swaying_bush_is_ignored() {
+    let scene = Garden::new(4);
+    let film = |index: usize, camera| {
+        let phase = index as f64 / 3.0;
+        with_subject(&scene, camera, -100.0, (9.0 * phase.sin(), 9.0 * phase.cos()))
+    };
+    assert!(worst_error(&garden::format(640, 360), 40, film) < 0.3);
+}
+
+#[test]
+fn a_subject_that_walks_in_is_ignored_even_once_it_fills_most_of_the_picture() {
+    let scene = Garden::new(5);
+    let film = |index: usize, camera| {
+        let x = 6.0 * index as f64;
+        with_subject(&scene, camera, x - 340.0, (x, 4.0 * (index as f64).sin()))
+    };
+    assert!(worst_error(&garden::format(640, 360), 70, film) < 0.5);
+}
