@@ -1,0 +1,74 @@
+//! Runs the built program on files.
+
+use std::fs;
+use std::process::Command;
+use steadier::garden::{self, Camera, Garden};
+use steadier::y4m::write_frame;
+
+/// Returns what the program printed, or its complaint, and the output file if there is one.
+fn run(
+    name: &str,
+    clip: &[u8],
+    existing: Option<&[u8]>,
+) -> (Result<String, String>, Option<Vec<u8>>) {
+    let folder = format!("{}/{name}", env!("CARGO_TARGET_TMPDIR"));
+    let (input, output) = (format!("{folder}/in.y4m"), format!("{folder}/out.y4m"));
+    let _ = fs::remove_dir_all(&folder);
+    fs::create_dir_all(&folder).unwrap();
+    fs::write(&input, clip).unwrap();
+    if let Some(contents) = existing {
+        fs::write(&output, contents).unwrap();
+    }
+
+    let ran = Command::new(env!("CARGO_BIN_EXE_steadier"))
+        .args([&input, &output, "10"])
+        .output()
+        .unwrap();
+    let text = |bytes| String::from_utf8(bytes).unwrap();
+    let said = if ran.status.success() { Ok(text(ran.stdout)) } else { Err(text(ran.stderr)) };
+    (said, fs::read(&output).ok())
+}
+
+#[test]
+fn each_frame_comes_back_in_its_place() {
+    let (scene, format) = (Garden::new(1), garden::format(320, 180));
+    let header = b"YUV4MPEG2 W320 H180 F30000:1001 Ip Cmono\n";
+    let mut clip = header.to_vec();
+    for index in 0..40 {
+        // Each frame has its number on a card in the middle.
+        let mut frame = scene.film(&format, Camera::trembling(f64::from(index) / 30.0, 4.0));
+        (75..105).for_each(|row| frame[row * 320 + 145..][..30].fill(index));
+        write_frame(&mut clip, &frame[..320 * 180]).unwrap();
+    }
+
+    let (said, output) = run("order", &clip, None);
+    assert!(said.unwrap().starts_with("frames: 40, shots: 1, cropped: "));
+    let output = output.unwrap();
+    assert!(output.len() == clip.len() && output.starts_with(header) && output != clip);
+    let numbers =
+        output[header.len()..].chunks(6 + 320 * 180).map(|frame| frame[6 + 90 * 320 + 160]);
+    assert!(numbers.eq(0..40));
+}
+
+#[test]
+fn a_clip_that_cannot_be_read_leaves_no_output() {
+    for (clip, complaint) in [
+        ("hello", "isn't a .y4m file"),
+        ("YUV4MPEG2 W2 H2 F30:1\nFRAME\nabc", "can't read a frame"),
+        ("YUV4MPEG2 W2 H2 F30:1 It\n", "interlaced"),
+        ("YUV4MPEG2 W2 H2 F30:1 C420p10\n", "isn't 8-bit"),
+        ("YUV4MPEG2 W999999 H2 F30:1\n", "width"),
+        ("YUV4MPEG2 W2 H2 F0:0\n", "frames_per_second"),
+    ] {
+        let (said, output) = run("unreadable", clip.as_bytes(), None);
+        assert!(said.as_ref().is_err_and(|text| text.contains(complaint)), "{said:?}");
+        assert_eq!(output, None);
+    }
+}
+
+#[test]
+fn an_existing_file_is_never_replaced() {
+    let (said, output) =
+        run("existing", b"YUV4MPEG2 W2 H2 F30:1\nFRAME\nabcdef", Some(b"precious"));
+    assert!(said.is_err() && output.unwrap() == b"precious");
+}
