@@ -9,6 +9,8 @@ pub data Picture { width: Length, height: Length, levels: List<u8> }
 
 // Returns the brightness of a frame's first plane.
 pub fn Picture.of(frame: [u8], plane: Plane) -> Picture {
+  require plane.end() <= frame.size
+
   bytes = frame[plane.start..plane.end()]
   levels = match plane.channels {
     1 => copy bytes
