@@ -104,3 +104,34 @@ fn a_subject_that_walks_in_is_ignored_even_once_it_fills_most_of_the_picture() {
     };
     assert!(worst_error(&garden::format(640, 360), 70, film) < 0.5);
 }
+
+#[test]
+fn a_phone_is_followed_through_blur_and_a_rolling_shutter_under_a_noisy_sky() {
+    let (scene, format) = (Garden::new(6), garden::format(640, 360));
+
+    // Each row is exposed for a third of a frame's time, and the last starts 0.6 of a frame late.
+    let film = |index: usize, _| {
+        let mut frame = vec![128; 640 * 360 * 3 / 2];
+        for (row, levels) in frame.chunks_mut(640).take(360).enumerate() {
+            let y = row as f64 - 179.5;
+            let cameras = [-0.13, -0.065, 0.0, 0.065, 0.13].map(|moment| {
+                Camera::trembling((index as f64 + moment + 0.6 * y / 360.0) / 30.0, 640.0 / 30.0)
+            });
+            for (column, level) in levels.iter_mut().enumerate() {
+                let x = column as f64 - 319.5;
+                let seen = cameras.iter().map(|camera| {
+                    let (x, y) = (camera.x + x - camera.roll * y, camera.y + y + camera.roll * x);
+                    if y < -30.0 {
+                        220.0
+                    } else {
+                        scene.color(x, y, 0)
+                    }
+                });
+                let noise = ((x * 12.9898 + y * 78.233 + index as f64).sin() * 43758.5453).fract();
+                *level = (seen.sum::<f64>() / 5.0 + 4.0 * noise) as u8;
+            }
+        }
+        frame
+    };
+    assert!(worst_error(&format, 30, film) < 3.0);
+}
