@@ -10,3 +10,15 @@
 4. **One shot never drags the next.** Smoothing starts afresh at a cut, or wherever too few patches agree.
 5. **The shake goes and my pans stay.**
 6. **Something that moves through the picture doesn't pull the picture with it.**
+
+## Other rules that a user would notice
+- A clip has one crop from start to end, even across cuts, so the picture never zooms. It's the least that the planned path needs, so a clip whose frames don't move comes back unchanged.
+- The allowance is a whole percentage from 0 to 100. With 0, every frame comes back unchanged.
+- Shake that's too large for the allowance is lessened as far as the border lets it be, and the rest stays.
+- Movement that takes less than about two seconds to swing and return counts as shake. A pan starts about half a second early and ends as much late, and goes the same distance.
+- Roll may use 70% of the border. At 16:9 with an allowance of 10%, that's 2.3° each way. A horizon that's tilted all the time stays tilted.
+- A jump of more than 10% to 20% of the picture's longer side between two frames, depending on the frame size, can't be tracked, so smoothing restarts there.
+- A frame with a restart on both sides, such as a blank one, is cropped like the rest and isn't moved. Frames that are too small for 8 patches are all like that.
+- A cut is noticed by the old scene's patches being gone. So a cut to nearly the same view counts as shake, and a cut is missed if a fixed overlay has over a fifth of the patches.
+- The background is the largest group of patches that move together, and the group that was background a frame ago counts four times over. A subject that has most of the patches when a shot starts is taken for the background.
+- Frames are taken to be evenly spaced in time, at up to 1,000 a second.

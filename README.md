@@ -1,3 +1,61 @@
 # steady
 
-A library that steadies shaky video, for a Rust program to call. SPEC.md says what it's to do, and NOTES.md lists its rules.
+A library that steadies shaky video, for a Rust program to call. It tracks textured patches, leaves out those on moving subjects, and smooths the camera's shift and roll within the border that you're willing to lose. Deliberate pans stay. Decoding, sound and saving are up to the caller.
+
+## Try it
+This films a made-up garden with a tremor, and steadies it with an allowance of 10%. A `.y4m` file is plain decoded video, which players such as mpv and VLC open.
+```sh
+stet build --lib rust steady.stet -o dist/rust
+cd hosts/rust
+cargo run --release --example shaky_garden > target/shaky.y4m
+cargo run --release -- target/shaky.y4m target/steady.y4m 10
+```
+It prints `frames: 270, shots: 2, cropped: 8.7%`. It never replaces a file, so remove the output before you run it again.
+
+## Call it
+Build the crate as above, or with `stet release` in place of `stet build` to ship it, and add `stet_steady = { path = "…/dist/rust" }` to your dependencies.
+
+You go through a clip twice. The library doesn't keep the frames, so you can decode them again for the second pass, as hosts/rust/src/main.rs does.
+```rust
+use stet_steady::{frame_size, Format, Pixels, Survey};
+
+fn main() -> Result<(), Box<dyn std::error::Error>> {
+    let format = Format { width: 1280, height: 720, pixels: Pixels::I420, frames_per_second: 30.0 };
+    let frames = vec![vec![128; frame_size(&format)?]; 3]; // Your decoder's frames go here.
+
+    let mut survey = Survey::new(&format)?;
+    for frame in &frames {
+        survey.add(frame)?;
+    }
+
+    let plan = survey.plan(10)?; // Keep at least 90% of the width, and 90% of the height.
+    println!("{:.1}% will be cropped", plan.crop()?);
+
+    let mut steadied = vec![0; frame_size(&format)?];
+    for (index, frame) in frames.iter().enumerate() {
+        plan.render(index, frame, &mut steadied)?;
+        // Show or encode `steadied` here.
+    }
+    Ok(())
+}
+```
+- **Frames** are 8-bit gray, RGB, RGBA, I420 or NV12, with no padding between rows, and up to 16,384 pixels each way. The output has the same size and format, so what's kept is enlarged to fill it.
+- **`add`** returns the motion that it measured, which is `None` where smoothing restarts.
+- **`plan`** can be called again with another allowance, without measuring again.
+- **`render`** can be called in any order, and from several threads. It refuses a frame that isn't byte for byte the one that was added at that index, so apply any filters afterward.
+
+It doesn't remove motion blur, a rolling shutter's wobble or the parallax of walking.
+
+On one core of a recent Xeon, a 1080p I420 frame takes about 2.5 ms to measure and 4 ms to render, and a 4K one 6 ms and 18 ms. An hour of video takes 0.3 s to plan. `cargo run --release --example timing` measures those.
+
+## What's proved
+These hold for every call that returns.
+- **Nothing comes from outside the frame.** Whatever the tracker and the planner propose, each output pixel's place is inside the source frame, and the plain warp reads only pixels of that frame. The vector warp, which does most of the work, is only tested to give the same bytes as the plain one.
+- **The crop never exceeds the allowance.** The window that's chosen for each plane loses no more than that at any edge, or at two opposite edges together. That the output shows that window is only tested.
+- **Every frame comes back, in its place.** A survey takes every frame of the right size and counts it once, and its plan has as many frames. `render` succeeds exactly when the buffers have the right size and the frame has the checksum that was recorded at that index. Otherwise it writes nothing. Rendering each index once is the caller's job.
+- **Smoothing restarts.** No motion is believed unless 8 patches agree on it, and a fifth of those that were looked for. From one restart to the next, shift and roll are planned as if that were the whole clip. Deciding which patches agree, and so noticing a cut, is only tested.
+
+## What's only tested
+That the shake is measured well, that subjects are ignored, that pans are kept and that no call panics. Indexes and arithmetic that aren't proved safe are checked at run time, and a failed check reaches Rust as an error.
+
+The tests film made-up scenes with a known camera path, with cuts, moving subjects, noise, changes of exposure, blur and a rolling shutter. **No footage from a real camera has been tried.** The library's tests are in the .tests files, and test/hosts.sh runs those of the Rust caller.

@@ -1,4 +1,5 @@
-// Steadies shaky video.
+// Steadies shaky video, in two passes. A Survey measures each frame, and its Plan then renders
+// them.
 
 import crc
 import ./consensus { Motion }
