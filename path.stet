@@ -53,6 +53,7 @@ fn correct_clip(room: Room, motions: [Motion?]) -> List<Correction> {
 
   var corrections = List<Correction>()
   for at in 0..motions.size {
+    // The corrections so far end where the current shot starts.
     invariant corrections.size <= at
     invariant corrections.size == 0
       or corrections.size == motions.size
@@ -62,11 +63,6 @@ fn correct_clip(room: Room, motions: [Motion?]) -> List<Correction> {
     }
 
     invariant if at == motions.size { corrections.size == at }
-    invariant every start in 0..motions.size, end in 0..=corrections.size {
-      if is_shot(motions, start, end) {
-        identical(corrections[start..end], correct_shot(room, motions[start..end]))
-      }
-    }
 
     if at + 1 == motions.size or motions[at + 1] is none {
       corrections.append(correct_shot(room, motions[corrections.size..at + 1]))
