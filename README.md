@@ -7,6 +7,7 @@ This films a made-up garden with a tremor, and steadies it with an allowance of 
 ```sh
 stet build --lib rust steady.stet -o dist/rust
 cd hosts/rust
+mkdir -p target
 cargo run --release --example shaky_garden > target/shaky.y4m
 cargo run --release -- target/shaky.y4m target/steady.y4m 10
 ```
