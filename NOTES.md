@@ -2,6 +2,7 @@
 
 ## Open questions
 - **Is the allowance for each edge, or for both together?** The spec says "the most border he is willing to lose". We take the stricter reading. An allowance of 10% keeps at least 90% of the width and 90% of the height, so no one edge loses more than 10% either. That can be 19% of the area.
+- **Should a shot be left shaky on both sides of a lost frame?** The spec has smoothing restart wherever too few patches agree, just as at a cut, and we can't tell the two apart. Each side is steadied right up to the restart, so the picture can jump there further than the camera did (README.md has figures). Fading the steadying out and in again would soften that, but would leave some shake around every real cut. We don't fade.
 
 ## Rules that must always hold
 1. **Nothing is made up.** Every pixel that I get comes from inside the frame that I filmed, so there's never a black wedge or a smeared edge.
@@ -18,7 +19,8 @@
 - Movement that takes less than about two seconds to swing and return counts as shake. A pan starts about half a second early and ends as much late, and goes the same distance.
 - Roll may use 70% of the border. At 16:9 with an allowance of 10%, that's 2.3° each way. A horizon that's tilted all the time stays tilted.
 - A jump of more than 10% to 20% of the picture's longer side between two frames, depending on the frame size, can't be tracked, so smoothing restarts there.
+- A frame whose fine detail is blurred away is tracked in smaller copies of the picture, less exactly. There it takes 16 patches to agree and not 8, and patches that stay put don't count.
 - A frame with a restart on both sides, such as a blank one, is cropped like the rest and isn't moved. Frames that are too small for 8 patches are all like that.
-- A cut is noticed by the old scene's patches being gone. So a cut to nearly the same view counts as shake, and a cut is missed if a fixed overlay has over a fifth of the patches.
+- A cut is noticed by the old scene's patches being gone. So a cut to nearly the same view counts as shake, and a cut is missed if a fixed overlay has over a fifth of the patches. With 40 patches or fewer, as in a thumbnail that's mostly sky, about one cut in 400 is missed by chance.
 - The background is the largest group of patches that move together, and the group that was background a frame ago counts four times over. A subject that has most of the patches when a shot starts is taken for the background.
 - Frames are taken to be evenly spaced in time, at up to 1,000 a second.

@@ -47,6 +47,16 @@ fn main() -> Result<(), Box<dyn std::error::Error>> {
 
 It doesn't remove motion blur, a rolling shutter's wobble or the parallax of walking.
 
+**A long blur can still defeat it.** These figures are for 720p at 30 frames a second, with each frame exposed for its whole time, a tremor of 4 to 8 Hz and an allowance of 15%. A jolt is the second difference of the picture's position. Smoothing restarts at each frame that can't be tracked, and the picture can jump there further than the camera did.
+
+| Tremor, each way | Restarts in 2 seconds | Mean jolt, against the source's | Worst jolt, against the source's |
+|-|-|-|-|
+| 20 pixels | none | under a tenth | under a quarter |
+| 30 pixels | up to 5 | under a fifth | smaller, but only just if restarts come close together |
+| 45 pixels | 4 or more | under two thirds | **up to half as large again,** at a restart |
+
+Beyond that, most of the shake stays, and the worst jolt can be nearly twice the source's.
+
 On one core of a recent Xeon, a 1080p I420 frame takes about 2.5 ms to measure and 4 ms to render, and a 4K one 6 ms and 18 ms. An hour of video takes 0.3 s to plan. `cargo run --release --example timing` measures those.
 
 ## What's proved

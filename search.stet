@@ -7,7 +7,7 @@ import ./point { Point }
 const reach = 16
 
 // The square that's compared is this many pixels each way.
-const side = 8
+pub type Side = Int where 1 <= it <= 16
 
 // The level of a pixel that's the same as its surroundings.
 const flat = 128
@@ -48,9 +48,9 @@ simd fn fill_row(picture: Picture, y: Int, edit column_sums: [u16], edit relief:
 }
 
 // Returns the whole number of pixels by which the surroundings of `spot` seem to have moved.
-pub simd fn search(before: Relief, after: Relief, spot: Point) -> Point {
-  x = corner(spot.x, before.padded.width)
-  y = corner(spot.y, before.padded.height)
+pub simd fn search(before: Relief, after: Relief, spot: Point, side: Side = 8) -> Point {
+  x = corner(spot.x, before.padded.width, side)
+  y = corner(spot.y, before.padded.height, side)
 
   var least_cost = u16.max_value(), best = Point {}
   for down in -reach..=reach {
@@ -64,7 +64,7 @@ pub simd fn search(before: Relief, after: Relief, spot: Point) -> Point {
       for column in 0..side {
         level = wanted[column]
         for k in 0..2 * reach {
-          // This can't wrap, since it adds up only 64 differences of bytes.
+          // This can't wrap, since it adds up at most 256 differences of bytes.
           costs[k] +%= u16(max(level, seen[column + k]) - min(level, seen[column + k]))
         }
       }
@@ -85,6 +85,6 @@ const handicaps: List<u16> = List.filled_by(2 * reach, k => u16((k - reach).abs(
 
 // Returns where the square that's nearest to being centered on `middle` starts, in a padded
 // picture.
-fn corner(middle: F64, padded_length: Int) -> Int {
+fn corner(middle: F64, padded_length: Int, side: Side) -> Int {
   (middle.round() + F64(reach - side / 2)).to_int_clamped(reach, padded_length - reach - side)
 }

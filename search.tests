@@ -6,7 +6,8 @@ type Shift = Int where -reach <= it < reach
 test "any shift within reach is found" (x: Shift, y: Shift) {
   before = Relief.new(garden.film(1, Camera {}, 50, 50))
   after = Relief.new(garden.film(1, Camera { x: F64(-x), y: F64(-y) }, 50, 50))
-  expect search(before, after, Point { x: 25.0, y: 25.0 }) == Point { x: F64(x), y: F64(y) }
+  expect search(before, after, Point { x: 25.0, y: 25.0 }, each(8, 16))
+    == Point { x: F64(x), y: F64(y) }
 }
 
 test "a brighter picture has the same relief" {

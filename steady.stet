@@ -2,7 +2,7 @@
 // them.
 
 import crc
-import ./consensus { Motion }
+import ./consensus { Motion, Verdict }
 import ./format { Format, Plane, frame_size }
 import ./path
 import ./picture { Picture }
@@ -88,12 +88,32 @@ fn check_size(format: Format, buffer: [u8]) fails Problem {
 // Also returns the cells that showed background. A cut needs no test of its own, since the old
 // scene's patches aren't in the new one.
 fn measure(before: Latest, after: Sight) -> (Measurement, List<Size>) {
-  patches = before.sight.patches.size
-  verdict = consensus.judge(tracking.track(before.sight, after), patches, before.background)
-  scale = F64(after.pyramid.scale)
-  motion = verdict.motion.map(found => Motion { ..found, shift: found.shift.times(scale) })
+  var verdict = judge_at(0, before, after)
+
+  // A fast shake blurs each frame differently, so that only the smaller pictures still match.
+  for level in 1..after.pyramid.pictures.size {
+    if verdict.motion is not none { break }
+    retried = judge_at(level, before, after)
+    if retried.motion is not none and retried.agreeing.size >= least_overlapping {
+      verdict = retried
+    }
+  }
+
+  (motion, patches) = (verdict.motion, before.sight.patches.size)
   measurement = Measurement { motion, patches, agreeing: verdict.agreeing.size }
   (measurement, if motion is none { [] } else { verdict.agreeing })
+}
+
+// In a smaller picture each patch overlaps its neighbors, so more of them agree by chance.
+const least_overlapping = 16
+
+// Tracks the patches at one level of the pyramid. The motion is in the frame's own pixels.
+fn judge_at(level: Size, before: Latest, after: Sight) -> Verdict {
+  tracks = tracking.track(before.sight, after, level)
+  verdict = consensus.judge(tracks, before.sight.patches.size, before.background)
+  scale = F64(after.pyramid.scale << level)
+  motion = verdict.motion.map(found => Motion { ..found, shift: found.shift.times(scale) })
+  Verdict { motion, agreeing: verdict.agreeing }
 }
 
 // Plans a smooth path for the frames so far. `allowance` is the most that may be cropped, as a

@@ -9,6 +9,10 @@ import ./search { Relief, search }
 // A patch that's less alike than this has been covered up, or was never there.
 const least_likeness = 0.75
 
+// The search compares a square of this many pixels each way. A blur leaves less detail to go by.
+const sharp_square = 8
+const blurred_square = 16
+
 // All that tracking needs of one frame.
 pub type Sight { pub readonly pyramid: Pyramid, pub readonly patches: List<Patch>, relief: Relief }
 
@@ -19,22 +23,30 @@ pub fn Sight.new(take picture: Picture) -> Sight {
 }
 
 // A patch that was found again. `from` is its middle, measured from the middle of the picture. Both
-// it and `shift` are in the pixels of the pyramid's finest picture.
+// it and `shift` are in the pixels of the picture that it was tracked in.
 pub data Track { cell: Size, from: Point, shift: Point }
 
-pub fn track(before: Sight, after: Sight) -> List<Track> {
-  before.patches.filter_map(patch => follow(before, after, patch))
+// Tracks the patches in the pyramid's picture at `level`, where 0 is the finest. A patch has as
+// many pixels in a smaller picture, so it takes in more of the scene, and outlasts a longer blur.
+pub fn track(before: Sight, after: Sight, level: Size = 0) -> List<Track> {
+  before.patches.filter_map(patch => follow(before, after, patch, level))
 }
 
 // Each patch has its own search, so that a large subject can't mislead those on the background.
-fn follow(before: Sight, after: Sight, patch: Patch) -> Track? {
+fn follow(before: Sight, after: Sight, patch: Patch, last_level: Size) -> Track? {
   middle = Point { x: F64(patch.x + side / 2), y: F64(patch.y + side / 2) }
   coarsest = before.pyramid.pictures.size - 1
 
-  var shift = search(before.relief, after.relief, at_level(middle, coarsest))
-  for level in reverse 0..coarsest {
+  // A patch that doesn't fit is lost. If the nearest stood in for it, that one would vote twice.
+  (picture, spot) = (before.pyramid.pictures[last_level], at_level(middle, last_level))
+  x = try (spot.x - F64(side / 2)).to_int(rim, picture.width - side - rim)
+  y = try (spot.y - F64(side / 2)).to_int(rim, picture.height - side - rim)
+
+  square = if last_level == 0 { sharp_square } else { blurred_square }
+  var shift = search(before.relief, after.relief, at_level(middle, coarsest), square)
+  for level in reverse last_level..coarsest {
     shift = shift.times(2.0)
-    if level > 0 {
+    if level > last_level {
       shift = improve(
         before.pyramid.pictures[level],
         after.pyramid.pictures[level],
@@ -44,11 +56,13 @@ fn follow(before: Sight, after: Sight, patch: Patch) -> Track? {
     }
   }
 
-  finest = before.pyramid.finest()
-  found = try align(finest, after.pyramid.finest(), patch.x, patch.y, shift)
+  found = try align(picture, after.pyramid.pictures[last_level], x, y, shift)
   if found.likeness < least_likeness { return none }
 
-  from = middle.minus(Point { x: F64(finest.width), y: F64(finest.height) }.times(0.5))
+  // In a smaller picture a caption would hold every patch near it still, and so could hide a cut.
+  if last_level > 0 and found.shift.squared_length() < 1.0 { return none }
+
+  from = spot.minus(Point { x: F64(picture.width), y: F64(picture.height) }.times(0.5))
   Track { cell: patch.cell, from, shift: found.shift }
 }
 

@@ -11,6 +11,19 @@ test "most patches are followed through a jolt, to a quarter of a pixel" {
   expect 10 * right >= 6 * before.patches.size and 10 * right >= 8 * tracks.size
 }
 
+test "in a smaller picture, a track is in that picture's pixels" {
+  tracks = track(sight(1, Camera {}), sight(1, Camera { x: -12.0, y: 5.0 }), 1)
+  right =
+    tracks.count(found => found.shift.minus(Point { x: 6.0, y: -2.5 }).squared_length() < 0.0625)
+  expect right >= 90
+    and tracks.all(found => found.from.x.abs() < 85.0 and found.from.y.abs() < 50.0)
+}
+
+test "in a smaller picture, patches that stay put aren't counted" {
+  still = sight(1, Camera {})
+  expect track(still, still).size >= 140 and track(still, still, 1).is_empty()
+}
+
 test "a track's place is measured from the middle of the picture" {
   tracks = track(sight(1, Camera {}), sight(1, Camera { roll: -0.02 }))
   right = tracks.count(found => {
@@ -26,5 +39,7 @@ type SmallLength = Int where 1 <= it <= 50
 test "a picture of any shape can be tracked" (width: SmallLength, height: SmallLength) {
   before = Sight.new(garden.film(1, Camera {}, 8 * width, height))
   after = Sight.new(garden.film(1, Camera { x: 3.0, y: 1.0 }, 8 * width, height))
-  expect track(before, after).size <= before.patches.size
+  for level in 0..before.pyramid.pictures.size {
+    expect track(before, after, level).size <= before.patches.size
+  }
 }

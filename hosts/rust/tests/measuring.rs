@@ -64,6 +64,41 @@ fn every_cut_is_noticed_even_under_a_date_stamp() {
     }
 }
 
+/// Lists the cuts that are missed among 80 unrelated views. `cover` is given a frame's number and a
+/// pixel's column and row, and returns the level that hides the garden there, if any does.
+fn missed_cuts(
+    width: usize,
+    height: usize,
+    cover: impl Fn(usize, usize, usize) -> Option<u8>,
+) -> Vec<usize> {
+    let (scene, format) = (Garden::new(3), garden::format(width, height));
+    let mut survey = Survey::new(&format).unwrap();
+    let is_missed = |&index: &usize| {
+        let camera = Camera { x: 900.0 * index as f64, y: 500.0 * index as f64, roll: 0.0 };
+        let mut frame = scene.film(&format, camera);
+        for (at, level) in frame[..width * height].iter_mut().enumerate() {
+            *level = cover(index, at % width, at / width).unwrap_or(*level);
+        }
+        survey.add(&frame).unwrap().motion.is_some()
+    };
+    (0..80).filter(is_missed).collect()
+}
+
+/// A strong edge reaches many patches in the smaller pictures, where a blurred frame is tracked.
+#[test]
+fn a_cut_is_not_taken_for_a_blur_inside_a_black_border_or_under_the_same_sky() {
+    let border = |_, x, y| (!(100..220).contains(&x) || !(23..158).contains(&y)).then_some(0);
+    assert_eq!(missed_cuts(320, 180, border), []);
+
+    let sky = |index, _, y| (y < 100 + index * 7 % 20).then_some(230);
+    assert_eq!(missed_cuts(320, 180, sky), []);
+
+    // With only 40 patches, eight agree by chance at one cut in the finest picture, as NOTES.md
+    // warns. The smaller pictures add no more.
+    let sky = |index, _, y| (y < 70 + index * 7 % 12).then_some(230);
+    assert_eq!(missed_cuts(200, 112, sky), [57]);
+}
+
 #[test]
 fn bad_arguments_come_back_as_errors() {
     assert!(Survey::new(&garden::format(0, 360)).is_err());
