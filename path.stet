@@ -20,6 +20,7 @@ const sway_share = 0.75
 // Returns a pose for each frame. `motions` has none where smoothing restarts.
 pub fn plan(format: Format, allowance: Allowance, motions: [Motion?]) -> List<Pose> {
   claim result.size == motions.size
+  claim every pose in result { identical(pose.size, result[0].size) }
 
   room = Room.new(format, allowance)
   corrections = correct_clip(room, motions)

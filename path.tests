@@ -99,6 +99,7 @@ test "the window never has to overrule the plan" (format: Format, allowance: All
   for pose in plan(format, allowance, motions) {
     view = Window.fit(format.width, format.height, allowance, pose)
     (x, y) = ((width - 1.0) / 2.0, (height - 1.0) / 2.0)
+    expect F64(view.along).is_near(pose.size * pose.roll.cos() * F64(unit), 1.0)
     corner = Point { x: -x, y: -y }.times(pose.size).turned(pose.roll)
     rounding = 0.5 + 2.0 * (width + height) / F64(unit)
     expect (F64(view.left) / F64(unit)).is_near(x + pose.x + corner.x, rounding)

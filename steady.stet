@@ -131,13 +131,17 @@ export fn Survey.plan(self, allowance: Allowance) -> Plan {
 // rendered in any order, and on several threads at once.
 pub type Plan { format: Format, allowance: Allowance, poses: List<Pose>, checksums: List<u32> }
   where checksums.size == poses.size
+  // The picture never zooms, so the first frame's crop is every frame's.
+  claim every pose in @poses { identical(pose.size, @poses[0].size) }
 
 export fn Plan.frame_count(self) -> Size { @poses.size }
 
 // Returns how much of the allowance the clip needs, as a percentage of its width and of its height.
+// This is what the planner asked for, and isn't held to the allowance as the window is, so a plan
+// that asked for too much would show here.
 export fn Plan.crop(self) -> F64 {
   pose = @poses.first() else return 0.0
-  (100.0 * (1.0 - pose.size)).clamp(0.0, F64(@allowance))
+  100.0 * (1.0 - pose.size)
 }
 
 // Steadies the frame that was added to the survey at `index`, counting from 0. `output` gets a

@@ -2,6 +2,7 @@ import random
 import ./format { Pixels }
 import ./garden
 import ./garden { Camera }
+import ./point { Point }
 
 const gray = Format { width: 160, height: 96, pixels: :gray, frames_per_second: 30.0 }
 
@@ -80,6 +81,35 @@ test "with no allowance, every frame comes back as it was" {
 test "a clip from a tripod comes back as it was" {
   frames = List.filled(4, frame_of(1, Camera {}))
   expect steadied(gray, frames, 20) == frames and plan_of(gray, frames, 20).crop() == 0.0
+}
+
+test "a plan that asked for more than its allowance would say so" {
+  plan = Plan { format: gray, allowance: 10, poses: [Pose { size: 0.75 }], checksums: [0] }
+  expect plan.crop() == 25.0
+}
+
+// Plans a shake that's far too large for any border.
+fn violent_plan(format: Format, allowance: Allowance, seed: Int) -> Plan {
+  var rng = random.new(seed), motions: List<Motion?> = [none]
+  for _ in 0..40 {
+    shift = Point { x: F64(format.width) * rng.normal(), y: F64(format.height) * rng.normal() }
+    motions.push(Motion { shift, roll: 0.3 * rng.normal() })
+  }
+
+  Survey { format, latest: none, motions, checksums: List.filled(41, u32(0)) }.plan(allowance)
+}
+
+test "no shake makes a plan ask for more than its allowance" (
+  format: Format,
+  allowance: Allowance,
+  seed: u32,
+) {
+  expect 0.0 <= violent_plan(format, allowance, seed).crop() <= F64(allowance)
+}
+
+test "a violent shake uses nearly all of any allowance, and no more" {
+  allowance = each(0..=100)
+  expect F64(allowance) - 3.0 <= violent_plan(gray, allowance, 1).crop() <= F64(allowance)
 }
 
 type SmallSide = Int where 1 <= it <= 40
