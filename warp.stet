@@ -1,5 +1,7 @@
 // Fills a plane of the output from a window on the same plane of the source.
 
+part proofs/warp
+
 import ./format { Channels }
 import ./window { Position, Window, unit }
 
@@ -7,14 +9,81 @@ import ./window { Position, Window, unit }
 pub data Samples { bytes: [u8], width: format.Side, height: format.Side, channels: Channels }
   where bytes.size == width * channels * height
 
+// What byte `at` of the output has to be.
+pub spec fn Samples.seen_through(self, view: Window, at: Int) -> Int {
+  @seen_in_row(view, at / (@width * @channels), at % (@width * @channels))
+}
+
+// The same, for byte `at` of row `y`.
+spec fn Samples.seen_in_row(self, view: Window, y: Int, at: Int) -> Int {
+  opaque
+
+  x = at / @channels
+  @level_at(view.source_x(x, y), view.source_y(x, y), at % @channels)
+}
+
+// The blend of the pixels on each side of a position. A spec needs a value everywhere, so this and
+// `pixel` give 0 outside the frame, but `nothing_is_made_up` shows that no window goes there.
+spec fn Samples.level_at(self, x: Int, y: Int, channel: Int) -> Int {
+  opaque
+
+  if x < 0 or y < 0 { return 0 }
+  blend(
+    @pixel(x / unit, y / unit, channel),
+    @pixel(x.ceil_div(unit), y / unit, channel),
+    @pixel(x / unit, y.ceil_div(unit), channel),
+    @pixel(x.ceil_div(unit), y.ceil_div(unit), channel),
+    u16(x % unit),
+    u16(y % unit),
+  )
+}
+
+spec fn Samples.pixel(self, x: Int, y: Int, channel: Int) -> u8 {
+  claim if 0 <= x < @width and 0 <= y < @height and 0 <= channel < @channels {
+    (y * @width + x) * @channels + channel < @bytes.size
+  }
+
+  @bytes.get((y * @width + x) * @channels + channel) else 0
+}
+
+// **Nothing is made up.** Each byte of the output is no darker or brighter than the same channel of
+// the pixels next to its place, and those are all inside the frame.
+pub proof fn nothing_is_made_up(source: Samples, view: Window, x: Int, y: Int, channel: Int) {
+  require view.width == source.width, view.height == source.height
+  require 0 <= x < source.width, 0 <= y < source.height, 0 <= channel < source.channels
+
+  spec left = view.source_x(x, y).floor_div(unit)
+  spec right = view.source_x(x, y).ceil_div(unit)
+  spec top = view.source_y(x, y).floor_div(unit)
+  spec bottom = view.source_y(x, y).ceil_div(unit)
+  spec a = source.pixel(left, top, channel)
+  spec b = source.pixel(right, top, channel)
+  spec c = source.pixel(left, bottom, channel)
+  spec d = source.pixel(right, bottom, channel)
+  spec level = source.seen_through(view, (y * source.width + x) * source.channels + channel)
+
+  claim 0 <= left <= right < source.width and 0 <= top <= bottom < source.height
+  claim min(min(a, b), min(c, d)) <= level <= max(max(a, b), max(c, d))
+
+  window.every_pixel_is_inside(view, x, y)
+  byte_of_pixel(source, view, x, y, channel)
+  (at, row_size) = (x * source.channels + channel, source.width * source.channels)
+  prove 0 <= at < row_size
+  prove (y * row_size + at) / row_size == y and (y * row_size + at) % row_size == at
+  prove level == source.seen_in_row(view, y, at)
+}
+
 pub fn warp(source: Samples, view: Window, edit output: [u8]) {
   require view.width == source.width, view.height == source.height
   require output.size == source.bytes.size
-  tested claim same as plain_warp
+  claim every at in 0..output.size { output[at] == source.seen_through(view, at) }
+  claim same as plain_warp
 
   lanes = Lanes.new(view, source.channels)
   row_size = source.width * source.channels
   for y in 0..source.height {
+    invariant every at in 0..y * row_size { output[at] == source.seen_through(view, at) }
+
     edit row = output[y * row_size..(y + 1) * row_size]
     done = warp_blocks(source, view, lanes, y, edit row)
     warp_pixels(source, view, y, done, edit row)
@@ -24,9 +93,12 @@ pub fn warp(source: Samples, view: Window, edit output: [u8]) {
 fn plain_warp(source: Samples, view: Window, edit output: [u8]) {
   require view.width == source.width, view.height == source.height
   require output.size == source.bytes.size
+  claim every at in 0..output.size { output[at] == source.seen_through(view, at) }
 
   row_size = source.width * source.channels
   for y in 0..source.height {
+    invariant every at in 0..y * row_size { output[at] == source.seen_through(view, at) }
+
     warp_pixels(source, view, y, 0, edit output[y * row_size..(y + 1) * row_size])
   }
 }
@@ -37,7 +109,18 @@ const block = 16
 // Where each byte of a block comes from, compared with the block's first byte.
 data Lanes { byte: [u16; block], right: [u16; block], down: [u16; block] }
 
+spec fn Lanes.is_right_at(self, view: Window, channels: Channels, k: Int) -> Bool {
+  pixel = k / channels
+  0 <= k < block
+    and @byte[k] == pixel * view.along / unit * channels + k % channels
+    and @right[k] == (pixel * view.along).floor_mod(unit)
+    and @down[k] == (pixel * view.across).floor_mod(unit)
+}
+
 fn Lanes.new(view: Window, channels: Channels) -> Lanes {
+  claim every k in 0..block { result.is_right_at(view, channels, k) }
+  claim never panics
+
   var lanes = Lanes { byte: [0; block], right: [0; block], down: [0; block] }
   for k in 0..block {
     pixel = k / channels
@@ -58,47 +141,89 @@ fn Lanes.new(view: Window, channels: Channels) -> Lanes {
 // of two source rows, and shuffles can do the work of gathers. Where a rolled window crosses into
 // another row, the rest of the block is wrong, so the next block starts there and writes over it.
 simd fn warp_blocks(source: Samples, view: Window, lanes: Lanes, y: Size, edit row: [u8]) -> Size {
-  require y < source.height
+  proved require view.width == source.width, view.height == source.height
+  proved require y < source.height, row.size == source.width * source.channels
+  proved require every k in 0..block { lanes.is_right_at(view, source.channels, k) }
+  claim result <= source.width
+  claim every at in 0..result * source.channels { row[at] == source.seen_in_row(view, y, at) }
+  claim never panics
+  claim terminates
 
   (bytes, channels) = (source.bytes, source.channels)
   row_size = source.width * channels
   block_pixels = block / channels
   var x = 0, from_x = view.left - view.across * y, from_y = view.top + view.along * y
   while x * channels + block <= row.size {
+    invariant 0 <= x <= source.width
+    invariant from_x == view.source_x(x, y) and from_y == view.source_y(x, y)
+    invariant every done in 0..x * channels { row[done] == source.seen_in_row(view, y, done) }
+    decreases source.width - x
+
+    proof window.every_pixel_is_inside(view, x, y)
     at = (from_y >> 16) * row_size + (from_x >> 16) * channels
     if at + row_size + channels + block > bytes.size { break }
 
     (first_right, first_down) = (u16.wrap(from_x), u16.wrap(from_y))
-    var right = [u16(0); block], down = [u16(0); block], picks = [u8(0); block]
-    for k in 0..block { right[k] = first_right +% lanes.right[k] }
-    for k in 0..block { down[k] = first_down +% lanes.down[k] }
-    for k in 0..block {
-      carry = if right[k] < first_right { u16(channels) } else { 0 }
-      picks[k] = u8.wrap(lanes.byte[k] +% carry)
-    }
-
-    top_left = pick(bytes, at, picks)
-    top_right = pick(bytes, at + channels, picks)
-    bottom_left = pick(bytes, at + row_size, picks)
-    bottom_right = pick(bytes, at + row_size + channels, picks)
-
-    var blended = [u8(0); block]
-    for k in 0..block {
-      blended[k] =
-        blend(top_left[k], top_right[k], bottom_left[k], bottom_right[k], right[k], down[k])
+    blended = blend_block(source, lanes, at, first_right, first_down)
+    pixels = pixels_in_row(first_down, view.across, block_pixels)
+    prove every k in 0..pixels * channels {
+      blended[k] == source.seen_in_row(view, y, x * channels + k)
+    } by {
+      lane_is_right(source, view, lanes, x, y, pixels, k)
     }
 
     edit written = row[x * channels..][..block]
     for k in 0..block { written[k] = blended[k] }
 
-    pixels = pixels_in_row(first_down, view.across, block_pixels)
     (x, from_x, from_y) = (x + pixels, from_x + view.along * pixels, from_y + view.across * pixels)
   }
 
   x
 }
 
+// Makes the block whose first pixel is `first_right` and `first_down` from the source's byte `at`.
+inline fn blend_block(
+  source: Samples,
+  lanes: Lanes,
+  at: Size,
+  first_right: u16,
+  first_down: u16,
+) -> [u8; block] {
+  proved require at + source.width * source.channels + source.channels + block <= source.bytes.size
+  claim every k in 0..block {
+    result[k] == lane(source, lanes, at, first_right, first_down, k)
+  }
+
+  claim never panics
+
+  (bytes, channels) = (source.bytes, source.channels)
+  row_size = source.width * channels
+  var right = [u16(0); block], down = [u16(0); block], picks = [u8(0); block]
+  for k in 0..block { right[k] = first_right +% lanes.right[k] }
+  for k in 0..block { down[k] = first_down +% lanes.down[k] }
+  for k in 0..block {
+    carry = if right[k] < first_right { u16(channels) } else { 0 }
+    picks[k] = u8.wrap(lanes.byte[k] +% carry)
+  }
+
+  top_left = pick(bytes, at, picks)
+  top_right = pick(bytes, at + channels, picks)
+  bottom_left = pick(bytes, at + row_size, picks)
+  bottom_right = pick(bytes, at + row_size + channels, picks)
+
+  var blended = [u8(0); block]
+  for k in 0..block {
+    blended[k] =
+      blend(top_left[k], top_right[k], bottom_left[k], bottom_right[k], right[k], down[k])
+  }
+
+  blended
+}
+
 inline fn pick(bytes: [u8], at: Int, picks: [u8; block]) -> [u8; block] {
+  proved require 0 <= at <= bytes.size - block
+  claim every k in 0..block { result[k] == bytes[at + picks[k] % 16] }
+
   loaded = bytes[at..at + block]
   var choices = [u8(0); block], picked = [u8(0); block]
   for k in 0..block { choices[k] = loaded[k] }
@@ -111,6 +236,9 @@ inline fn pick(bytes: [u8], at: Int, picks: [u8; block]) -> [u8; block] {
 // Counts the pixels, up to `most`, that come from the same source row as one that's `down` below
 // it.
 inline fn pixels_in_row(down: u16, across: Int, most: Int) -> Int {
+  proved require 1 <= most <= block, -unit <= across <= unit
+  claim 1 <= result <= most and 0 <= down + across * (result - 1) < unit
+
   if 0 <= down + across * (most - 1) < unit { return most }
   room = if across > 0 { unit - 1 - Int(down) } else { Int(down) }
   room / across.abs() + 1
@@ -120,12 +248,26 @@ inline fn pixels_in_row(down: u16, across: Int, most: Int) -> Int {
 fn warp_pixels(source: Samples, view: Window, y: Size, first: Size, edit row: [u8]) {
   require view.width == source.width, view.height == source.height
   require y < source.height, row.size == source.width * source.channels
+  proved require first <= source.width
+  proved require every at in 0..first * source.channels {
+    row[at] == source.seen_in_row(view, y, at)
+  }
+
+  claim every at in 0..row.size { row[at] == source.seen_in_row(view, y, at) }
+  claim never panics
 
   for x in first..source.width {
+    invariant every at in 0..x * source.channels { row[at] == source.seen_in_row(view, y, at) }
+
     proof window.every_pixel_is_inside(view, x, y)
     from_x = view.left + view.along * x - view.across * y
     from_y = view.top + view.across * x + view.along * y
     for channel in 0..source.channels {
+      invariant every at in 0..x * source.channels + channel {
+        row[at] == source.seen_in_row(view, y, at)
+      }
+
+      proof byte_of_pixel(source, view, x, y, channel)
       row[x * source.channels + channel] = source.sample(from_x, from_y, channel)
     }
   }
@@ -134,6 +276,8 @@ fn warp_pixels(source: Samples, view: Window, y: Size, first: Size, edit row: [u
 // Blends the four pixels around a position.
 fn Samples.sample(self, x: Position, y: Position, channel: Size) -> u8 {
   proved require x <= (@width - 1) * unit, y <= (@height - 1) * unit, channel < @channels
+  claim result == @level_at(x, y, channel)
+  claim never panics
 
   // A position that's exactly on a column or a row needs no neighbor, and may have none.
   (left, right) = (x / unit, x.ceil_div(unit))
@@ -151,6 +295,8 @@ fn Samples.sample(self, x: Position, y: Position, channel: Size) -> u8 {
 fn Samples.at(self, x: Size, y: Size, channel: Size) -> u8 {
   // **Nothing is made up.** A column past the edge would be read from the next row, with no panic.
   proved require x < @width, y < @height, channel < @channels
+  claim result == @pixel(x, y, channel)
+  claim never panics
 
   @bytes[(y * @width + x) * @channels + channel]
 }

@@ -1,0 +1,95 @@
+// Shows that the lanes of a block give what single pixels would.
+
+part of warp
+
+// What `blend_block` leaves in lane `k`.
+spec fn lane(
+  source: Samples,
+  lanes: Lanes,
+  at: Int,
+  first_right: u16,
+  first_down: u16,
+  k: Int,
+) -> Int {
+  if not 0 <= k < block { return 0 }
+  (right, down) = (first_right +% lanes.right[k], first_down +% lanes.down[k])
+  carry = if right < first_right { source.channels } else { 0 }
+  source.blend_from(at + (lanes.byte[k] + carry) % 16, right, down)
+}
+
+// Blends the byte `at` with the next pixel's and the next row's, whether or not those are its
+// neighbors.
+spec fn Samples.blend_from(self, at: Int, right: u16, down: u16) -> Int {
+  row_size = @width * @channels
+  blend(
+    @bytes.get(at) else 0,
+    @bytes.get(at + @channels) else 0,
+    @bytes.get(at + row_size) else 0,
+    @bytes.get(at + row_size + @channels) else 0,
+    right,
+    down,
+  )
+}
+
+proof fn byte_of_pixel(source: Samples, view: Window, x: Int, y: Int, channel: Int) {
+  require x >= 0, 0 <= channel < source.channels
+  claim source.seen_in_row(view, y, x * source.channels + channel)
+    == source.level_at(view.source_x(x, y), view.source_y(x, y), channel)
+}
+
+// A block also reads past a pixel on the right edge, into the next row, but gives that no weight.
+proof fn neighbors_are_harmless(source: Samples, x: Int, y: Int, channel: Int) {
+  require x >= 0, y >= 0
+  claim source.level_at(x, y, channel) == source.blend_from(
+    (y / unit * source.width + x / unit) * source.channels + channel,
+    u16(x % unit),
+    u16(y % unit),
+  )
+}
+
+proof fn lane_is_right(
+  source: Samples,
+  view: Window,
+  lanes: Lanes,
+  x: Int,
+  y: Int,
+  pixels: Int,
+  k: Int,
+) {
+  spec channels = source.channels
+  spec from_x = view.source_x(x, y)
+  spec from_y = view.source_y(x, y)
+
+  require x >= 0,
+    from_x >= 0,
+    from_y >= 0,
+    0 <= k < pixels * channels,
+    lanes.is_right_at(view, channels, k)
+  require 0 <= from_y % unit + view.across * (pixels - 1) < unit
+
+  spec at = from_y / unit * (source.width * channels) + from_x / unit * channels
+  claim lane(source, lanes, at, u16(from_x % unit), u16(from_y % unit), k)
+    == source.seen_in_row(view, y, x * channels + k)
+
+  (pixel, channel) = (k / channels, k % channels)
+  (to_x, to_y) = (from_x + pixel * view.along, from_y + pixel * view.across)
+  prove 0 <= pixel < pixels
+  prove 0 <= from_y % unit + pixel * view.across < unit
+  prove to_y >= 0 and to_y / unit == from_y / unit
+  prove 0 <= pixel * view.along <= pixel * unit
+  prove to_x == view.source_x(x + pixel, y) and to_y == view.source_y(x + pixel, y)
+  (first_right, first_down) = (u16(from_x % unit), u16(from_y % unit))
+  prove first_right +% lanes.right[k] == to_x % unit
+  prove first_down +% lanes.down[k] == to_y % unit
+  carry = if to_x % unit < first_right { channels } else { 0 }
+  columns = to_x / unit - from_x / unit
+  prove 0 <= columns <= pixel
+  prove columns == pixel * view.along / unit + if to_x % unit < first_right { 1 } else { 0 }
+  prove lanes.byte[k] + carry == columns * channels + channel
+  prove 0 <= columns * channels + channel <= k
+  prove at + (lanes.byte[k] + carry) % 16
+    == (to_y / unit * source.width + to_x / unit) * channels + channel
+  prove x * channels + k == (x + pixel) * channels + channel
+  byte_of_pixel(source, view, x + pixel, y, channel)
+  neighbors_are_harmless(source, to_x, to_y, channel)
+}
