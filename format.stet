@@ -53,11 +53,33 @@ pub fn Format.first_plane(self) -> Plane {
   Plane { start: 0, width: @width, height: @height, channels }
 }
 
+// The plane that byte `at` of a frame belongs to, as `Pixels` describes them.
+pub spec fn Format.plane_at(self, at: Int) -> Plane {
+  (width, height, area) = (@width, @height, @width * @height)
+  color = Plane {
+    start: area,
+    width: width.ceil_div(2),
+    height: height.ceil_div(2),
+    channels: 1,
+    is_halved: true,
+  }
+
+  match @pixels {
+    :gray => Plane { start: 0, width, height, channels: 1 }
+    :rgb => Plane { start: 0, width, height, channels: 3 }
+    :rgba => Plane { start: 0, width, height, channels: 4 }
+    :i420 | :nv12 if at < area => Plane { start: 0, width, height, channels: 1 }
+    :nv12 => Plane { ..color, channels: 2 }
+    :i420 => if at < color.end() { color } else { Plane { ..color, start: color.end() } }
+  }
+}
+
 pub fn Format.planes(self) -> List<Plane> {
   // The planes cover the buffer, with no gap or overlap.
   claim result.size >= 1 and result[0].start == 0
   claim every i in 1..result.size { result[i].start == result[i - 1].end() }
   claim result[result.size - 1].end() == frame_size(self)
+  claim every plane in result, at in plane.start..plane.end() { @plane_at(at) == plane }
 
   first = @first_plane()
   match @pixels {

@@ -155,6 +155,11 @@ export fn Plan.render(self, index: Size, source: [u8], edit output: [u8]) fails 
       and checksum(source) == @checksums[index])
   claim if fails { output == old output }
 
+  // Every byte is written, from this frame's own window, and **that keeps to the allowance.**
+  claim if succeeds {
+    every at in 0..output.size { output[at] == @steadied(index, source, at) }
+  }
+
   pose = @poses.get(index) else fail :no_such_frame(index)
   check_size(@format, source)
   check_size(@format, output)
@@ -163,17 +168,37 @@ export fn Plan.render(self, index: Size, source: [u8], edit output: [u8]) fails 
   // correction, which shakes it more and not less.
   if checksum(source) != @checksums[index] { fail :different_frame(index) }
 
-  for plane in @format.planes() {
-    bytes = source[plane.start..plane.end()]
-    samples = Samples { bytes, width: plane.width, height: plane.height, channels: plane.channels }
-    warp(samples, @view(pose, plane), edit output[plane.start..plane.end()])
+  planes = @format.planes()
+  for done, plane in planes {
+    invariant done == 0
+      or every at in 0..planes[done - 1].end() { output[at] == @steadied(index, source, at) }
+
+    warp(samples_of(source, plane), @view(pose, plane), edit output[plane.start..plane.end()])
   }
+}
+
+// What byte `at` of the steadied frame has to be.
+spec fn Plan.steadied(self, index: Size, source: [u8], at: Int) -> Int {
+  require index < @poses.size, source.size == frame_size(@format)
+
+  plane = @format.plane_at(at)
+  samples_of(source, plane).seen_through(@view(@poses[index], plane), at - plane.start)
+}
+
+fn samples_of(frame: [u8], plane: Plane) -> Samples {
+  require plane.end() <= frame.size
+  claim result.bytes == frame[plane.start..plane.end()] and result.channels == plane.channels
+  claim result.width == plane.width and result.height == plane.height
+
+  bytes = frame[plane.start..plane.end()]
+  Samples { bytes, width: plane.width, height: plane.height, channels: plane.channels }
 }
 
 fn Plan.view(self, pose: Pose, plane: Plane) -> Window {
   // **No more border is lost than was allowed,** in brightness or in color.
   claim result.keeps_enough(@allowance)
   claim result.width == plane.width and result.height == plane.height
+  claim plane.is_halved or result == Window.fit(plane.width, plane.height, @allowance, pose)
 
   scaled = if plane.is_halved { Pose { ..pose, x: pose.x / 2.0, y: pose.y / 2.0 } } else { pose }
   Window.fit(plane.width, plane.height, @allowance, scaled)
