@@ -22,6 +22,13 @@ pub fn plan(format: Format, allowance: Allowance, motions: [Motion?]) -> List<Po
   claim result.size == motions.size
   claim every pose in result { identical(pose.size, result[0].size) }
 
+  // **One shot never drags the next.** Only the window's size is shared between shots.
+  claim every start in 0..motions.size, end in 0..=motions.size {
+    if is_shot(motions, start, end) {
+      is_placed_alone(format, allowance, motions[start..end], result[start..end])
+    }
+  }
+
   room = Room.new(format, allowance)
   corrections = correct_clip(room, motions)
 
@@ -35,11 +42,27 @@ pub fn plan(format: Format, allowance: Allowance, motions: [Motion?]) -> List<Po
 data Correction { offset: Point, roll: F64 }
 
 // Whether the frames from `start` up to `end` run from one restart to the next.
-spec fn is_shot(motions: [Motion?], start: Int, end: Int) -> Bool {
+pub spec fn is_shot(motions: [Motion?], start: Int, end: Int) -> Bool {
   0 <= start < end <= motions.size
     and (start == 0 or motions[start] is none)
     and (end == motions.size or motions[end] is none)
     and every at in start + 1..end { motions[at] is not none }
+}
+
+// Whether `poses` have the shift and roll that come from planning just this shot.
+pub spec fn is_placed_alone(
+  format: Format,
+  allowance: Allowance,
+  shot: [Motion?],
+  poses: [Pose],
+) -> Bool {
+  alone = correct_shot(Room.new(format, allowance), shot)
+  poses.size == shot.size and every at in 0..shot.size {
+    identical(
+      Correction { offset: Point { x: poses[at].x, y: poses[at].y }, roll: poses[at].roll },
+      alone[at],
+    )
+  }
 }
 
 fn correct_clip(room: Room, motions: [Motion?]) -> List<Correction> {

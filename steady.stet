@@ -1,6 +1,8 @@
 // Steadies shaky video, in two passes. A Survey measures each frame, and its Plan then renders
 // them.
 
+part proved
+
 import crc
 import ./consensus { Motion, Verdict }
 import ./format { Format, Plane, frame_size }
@@ -45,12 +47,14 @@ pub data Measurement {
 // latest frame, and a few numbers for each of the others.
 pub type Survey { format: Format, latest: Latest?, motions: List<Motion?>, checksums: List<u32> }
   where checksums.size == motions.size
+  // A clip starts with a restart.
+  claim if @motions.is_empty() { @latest is none } else { @motions[0] is none }
 
 // The latest frame, and the cells that showed background on the way to it.
 data Latest { sight: Sight, background: List<Size> }
 
 export fn Survey.new(format: Format) -> Survey {
-  claim result.frame_count() == 0
+  claim result.frame_count() == 0 and identical(result.format, format)
 
   Survey { format, latest: none, motions: [], checksums: [] }
 }
@@ -64,6 +68,13 @@ export fn Survey.add(edit self, frame: [u8]) -> Measurement fails Problem {
   claim if succeeds { identical(@motions, old @motions + [result.motion]) }
   claim if succeeds { @checksums == old @checksums + [checksum(frame)] }
   claim if fails { identical(self, old self) }
+  claim identical(@format, old @format)
+
+  // **Smoothing restarts** exactly where fewer than eight patches agree, or less than a fifth.
+  claim if succeeds {
+    result.patches == ((old @latest)?.sight.patches.size else 0)
+      and (result.motion is none) == (result.agreeing < 8 or 5 * result.agreeing < result.patches)
+  }
 
   check_size(@format, frame)
   sight = Sight.new(Picture.of(frame, @format.first_plane()))
@@ -122,6 +133,13 @@ export fn Survey.plan(self, allowance: Allowance) -> Plan {
   claim result.frame_count() == @frame_count()
   claim result.allowance == allowance and identical(result.format, @format)
   claim result.checksums == @checksums
+
+  // **One shot never drags the next.**
+  claim every start in 0..@motions.size, end in 0..=@motions.size {
+    if path.is_shot(@motions, start, end) {
+      path.is_placed_alone(@format, allowance, @motions[start..end], result.poses[start..end])
+    }
+  }
 
   poses = path.plan(@format, allowance, @motions)
   Plan { format: @format, allowance, poses, checksums: @checksums }

@@ -73,6 +73,15 @@ test "a steadied clip hardly moves when it's measured again" {
   }
 }
 
+// `shot_stands_alone` would also hold if no cut were ever noticed.
+test "a shot between two cuts is shifted and rolled just as it is by itself" {
+  shot = shaky_frames(5)
+  pan = List.filled_by(4, at => frame_of(2, Camera { x: 6.0 * F64(at), roll: 0.01 * F64(at % 2) }))
+  (whole, alone) = (plan_of(gray, pan + shot + pan, 15), plan_of(gray, shot, 15))
+  expect alone.poses.all(pose => pose.x != 0.0 and pose.roll != 0.0)
+  expect whole.poses[4..9] == alone.poses.map(pose => Pose { ..pose, size: whole.poses[0].size })
+}
+
 test "with no allowance, every frame comes back as it was" {
   frames = shaky_frames(4)
   expect steadied(gray, frames, 0) == frames and plan_of(gray, frames, 0).crop() == 0.0
@@ -96,7 +105,8 @@ fn violent_plan(format: Format, allowance: Allowance, seed: Int) -> Plan {
     motions.push(Motion { shift, roll: 0.3 * rng.normal() })
   }
 
-  Survey { format, latest: none, motions, checksums: List.filled(41, u32(0)) }.plan(allowance)
+  poses = path.plan(format, allowance, motions)
+  Plan { format, allowance, poses, checksums: List.filled(poses.size, u32(0)) }
 }
 
 test "no shake makes a plan ask for more than its allowance" (
