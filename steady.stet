@@ -172,6 +172,7 @@ export fn Plan.render(self, index: Size, source: [u8], edit output: [u8]) fails 
       and output.size == source.size
       and checksum(source) == @checksums[index])
   claim if fails { output == old output }
+  claim never panics
 
   // Every byte is written, from this frame's own window, and **that keeps to the allowance.**
   claim if succeeds {
