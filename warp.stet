@@ -67,10 +67,6 @@ pub proof fn nothing_is_made_up(source: Samples, view: Window, x: Int, y: Int, c
 
   window.every_pixel_is_inside(view, x, y)
   byte_of_pixel(source, view, x, y, channel)
-  (at, row_size) = (x * source.channels + channel, source.width * source.channels)
-  prove 0 <= at < row_size
-  prove (y * row_size + at) / row_size == y and (y * row_size + at) % row_size == at
-  prove level == source.seen_in_row(view, y, at)
 }
 
 pub fn warp(source: Samples, view: Window, edit output: [u8]) {
@@ -82,8 +78,6 @@ pub fn warp(source: Samples, view: Window, edit output: [u8]) {
   lanes = Lanes.new(view, source.channels)
   row_size = source.width * source.channels
   for y in 0..source.height {
-    invariant every at in 0..y * row_size { output[at] == source.seen_through(view, at) }
-
     edit row = output[y * row_size..(y + 1) * row_size]
     done = warp_blocks(source, view, lanes, y, edit row)
     warp_pixels(source, view, y, done, edit row)
@@ -97,8 +91,6 @@ fn plain_warp(source: Samples, view: Window, edit output: [u8]) {
 
   row_size = source.width * source.channels
   for y in 0..source.height {
-    invariant every at in 0..y * row_size { output[at] == source.seen_through(view, at) }
-
     warp_pixels(source, view, y, 0, edit output[y * row_size..(y + 1) * row_size])
   }
 }
@@ -154,9 +146,9 @@ simd fn warp_blocks(source: Samples, view: Window, lanes: Lanes, y: Size, edit r
   block_pixels = block / channels
   var x = 0, from_x = view.left - view.across * y, from_y = view.top + view.along * y
   while x * channels + block <= row.size {
-    invariant 0 <= x <= source.width
-    invariant from_x == view.source_x(x, y) and from_y == view.source_y(x, y)
+    // Every byte before pixel `x` is right. Those after it may be wrong, and are written again.
     invariant every done in 0..x * channels { row[done] == source.seen_in_row(view, y, done) }
+    invariant from_x == view.source_x(x, y) and from_y == view.source_y(x, y)
     decreases source.width - x
 
     proof window.every_pixel_is_inside(view, x, y)
@@ -263,10 +255,6 @@ fn warp_pixels(source: Samples, view: Window, y: Size, first: Size, edit row: [u
     from_x = view.left + view.along * x - view.across * y
     from_y = view.top + view.across * x + view.along * y
     for channel in 0..source.channels {
-      invariant every at in 0..x * source.channels + channel {
-        row[at] == source.seen_in_row(view, y, at)
-      }
-
       proof byte_of_pixel(source, view, x, y, channel)
       row[x * source.channels + channel] = source.sample(from_x, from_y, channel)
     }

@@ -47,6 +47,7 @@ proof fn neighbors_are_harmless(source: Samples, x: Int, y: Int, channel: Int) {
   )
 }
 
+// If the first `pixels` of a block come from the same source row, each of their lanes is right.
 proof fn lane_is_right(
   source: Samples,
   view: Window,
@@ -74,7 +75,6 @@ proof fn lane_is_right(
   (pixel, channel) = (k / channels, k % channels)
   (to_x, to_y) = (from_x + pixel * view.along, from_y + pixel * view.across)
   prove 0 <= pixel < pixels
-  prove 0 <= from_y % unit + pixel * view.across < unit
   prove to_y >= 0 and to_y / unit == from_y / unit
   prove 0 <= pixel * view.along <= pixel * unit
   prove to_x == view.source_x(x + pixel, y) and to_y == view.source_y(x + pixel, y)
@@ -86,10 +86,10 @@ proof fn lane_is_right(
   prove 0 <= columns <= pixel
   prove columns == pixel * view.along / unit + if to_x % unit < first_right { 1 } else { 0 }
   prove lanes.byte[k] + carry == columns * channels + channel
+
+  // The window is no larger than the frame, so the lane picks from the bytes that were loaded.
   prove 0 <= columns * channels + channel <= k
   prove at + (lanes.byte[k] + carry) % 16
     == (to_y / unit * source.width + to_x / unit) * channels + channel
-  prove x * channels + k == (x + pixel) * channels + channel
-  byte_of_pixel(source, view, x + pixel, y, channel)
   neighbors_are_harmless(source, to_x, to_y, channel)
 }
