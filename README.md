@@ -55,13 +55,13 @@ It doesn't remove motion blur, a rolling shutter's wobble or the parallax of wal
 | 30 pixels | up to 5 | under a fifth | smaller, but only just if restarts come close together |
 | 45 pixels | 4 or more | under two thirds | **up to half as large again,** at a restart |
 
-Beyond that, most of the shake stays, and the worst jolt can be nearly twice the source's.
+Each row is tested on five made-up clips. At 60 pixels, which was tried by hand, most of the shake stayed, and the worst jolt was up to 1.75 times the source's.
 
-On one core of a recent Xeon, a 1080p I420 frame takes about 2.5 ms to measure and 4 ms to render, and a 4K one 6 ms and 18 ms. An hour of video takes 0.3 s to plan. `cargo run --release --example timing` measures those.
+On one core of a recent Xeon, a 1080p I420 frame takes about 2.5 ms to measure and 4 ms to render, and a 4K one 6 ms and 18 ms. A cut or a badly blurred frame takes longer, since it's tracked again at each smaller size. An hour of video takes 0.3 s to plan. `cargo run --release --example timing` measures those.
 
 ## What's proved
 These hold for every call that returns.
-- **Nothing comes from outside the frame.** Whatever the tracker and the planner propose, each output pixel's place is inside the source frame, and it's a blend of just the pixels next to that place. That's proved of the vector warp that really runs, which gives the same bytes as the plain one.
+- **Nothing comes from outside the frame.** Whatever the tracker and the planner propose, each output pixel's place is inside the source frame, and it's a blend of just the pixels next to that place, no darker or brighter than they are. That's proved of the vector warp that really runs, which gives the same bytes as the plain one. That the blend's weights are bilinear is only tested.
 - **The crop never exceeds the allowance.** `render` fills every byte of the output from the window for that index's pose, and that window loses no more than the allowance at any edge, or at two opposite edges together, in brightness or in color. Every frame of a clip is planned at the same zoom. That the planner never asks for more than the allowance, which `crop` would show, and that the window then sits where the pose says, are only tested.
 - **Every frame comes back, in its place.** A survey takes every frame of the right size and counts it once, and its plan has as many frames. `render` succeeds exactly when the buffers have the right size and the frame has the checksum that was recorded at that index. Otherwise it writes nothing, and it never panics. Rendering each index once is the caller's job.
 - **Smoothing restarts.** `add` reports a motion exactly when it reports that 8 patches agree, and a fifth of those that were looked for. From one restart to the next, `add` and `plan` give the motions, shifts and rolls that a survey of just those frames would, whatever came before or after. Only the zoom is shared. Deciding which patches agree, and so noticing a cut, is only tested.
@@ -69,4 +69,4 @@ These hold for every call that returns.
 ## What's only tested
 That the shake is measured well, that subjects are ignored, that pans are kept and that calls other than `render` don't panic. Indexes and arithmetic that aren't proved safe are checked at run time, and a failed check reaches Rust as an error.
 
-The tests film made-up scenes with a known camera path, with cuts, moving subjects, noise, changes of exposure, blur and a rolling shutter. **No footage from a real camera has been tried.** The library's tests are in the .tests files, and test/hosts.sh runs those of the Rust caller.
+The tests film made-up scenes with a known camera path, with cuts, moving subjects, noise, changes of exposure, a rolling shutter, and blur up to the limits in the table above. **No footage from a real camera has been tried.** The library's tests are in the .tests files, test/hosts.sh runs those of the Rust caller, and test/readme.sh runs the commands under "Try it".
