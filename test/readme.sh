@@ -6,7 +6,7 @@ set -eu
 fresh=$(mktemp -d)
 trap 'rm -rf "$fresh"' EXIT
 mkdir -p "$fresh/hosts/rust"
-cp ./*.stet "$fresh"
+cp -R ./*.stet proofs "$fresh"
 cp -R hosts/rust/Cargo.* hosts/rust/src hosts/rust/examples "$fresh/hosts/rust"
 
 commands=$(sed -n '/^```sh$/,/^```$/{/^```/!p;}' README.md)
