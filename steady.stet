@@ -179,6 +179,12 @@ export fn Plan.render(self, index: Size, source: [u8], edit output: [u8]) fails 
     every at in 0..output.size { output[at] == @steadied(index, source, at) }
   }
 
+  claim if succeeds {
+    every at in 0..output.size {
+      @view(@poses[index], @format.plane_at(at)).keeps_enough(@allowance)
+    }
+  }
+
   pose = @poses.get(index) else fail :no_such_frame(index)
   check_size(@format, source)
   check_size(@format, output)
