@@ -136,3 +136,22 @@ fn threads_can_share_a_plan() {
         }
     });
 }
+
+/// Returns how much the frames of a clip differ from its first, at most.
+fn worst_change(clip: &Clip) -> f64 {
+    clip.iter().map(|frame| mean_difference(frame, &clip[0])).fold(0.0, f64::max)
+}
+
+#[test]
+fn a_slight_tremor_in_front_of_a_trellis_is_steadied() {
+    let (leaves, format) = (Garden::new(1), garden::format(640, 360));
+    let trellis = |x: f64, y: f64, part: usize| {
+        let slat = |along: f64| (4.0 * (along / 7.0).sin() - 1.5).clamp(0.0, 1.0);
+        let (cover, behind) = (slat(x + y).max(slat(x - y)), leaves.color(x, y, part));
+        behind + cover * ([220.0, 128.0, 128.0][part] - behind)
+    };
+    let camera = |index| Camera::trembling(f64::from(index) / 30.0, 3.0);
+    let clip: Clip = (0..45).map(|index| garden::film(&format, camera(index), trellis)).collect();
+    let (before, after) = (worst_change(&clip), worst_change(&steadied(&format, &clip, 15)));
+    assert!(after < before / 3.0, "{before} became {after}");
+}
