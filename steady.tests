@@ -1,3 +1,4 @@
+import math { tau }
 import random
 import ./format { Pixels }
 import ./garden
@@ -17,6 +18,47 @@ test "the background moves the opposite way to the camera" {
   motion = survey.add(frame_of(1, Camera { x: 4.5, roll: 0.02 })).motion else panic("lost")
   expect motion.shift.x.is_near(-4.5, 0.05) and motion.shift.y.is_near(0.09, 0.05)
   expect motion.roll.is_near(-0.02, 0.001)
+}
+
+// A grid of slats, or of mortar if each row is `staggered`, with the garden showing between them.
+// `across` and `down` are how often it repeats, in pixels.
+data Grid {
+  across: Int where 12 <= it <= 50,
+  down: Int where 12 <= it <= 50,
+  degrees: Int where 0 <= it < 90,
+  is_staggered: Bool,
+}
+
+fn Grid.brightness(self, spot: Point) -> F64 {
+  turned = spot.turned(F64(@degrees).to_radians())
+  rows = turned.y / F64(@down)
+  columns = turned.x / F64(@across) + if @is_staggered { rows.floor() / 2.0 } else { 0.0 }
+  cover = (3.0 * max((tau * rows).cos(), (tau * columns).cos()) - 1.0).clamp(0.0, 1.0)
+  230.0 * cover + 0.7 * (1.0 - cover) * garden.brightness(1, spot.x, spot.y)
+}
+
+// In tenths of a pixel.
+type Jolt = Int where -100 <= it <= 100
+
+const wide = Format { ..gray, width: 336, height: 192 }
+
+fn Grid.is_measured(self, x: Jolt, y: Jolt) -> Bool {
+  shift = Point { x: F64(x), y: F64(y) }.times(0.1)
+  frames = [Point {}, shift].map(moved => {
+    garden.paint(wide.width, wide.height, (across, down) => {
+      @brightness(Point { x: across, y: down }.minus(moved))
+    }).levels
+  })
+
+  var survey = Survey.new(wide)
+  _ = survey.add(frames[0])
+  survey.add(frames[1]).motion is some(motion)
+    and motion.shift.minus(shift).squared_length() < 0.25 * 0.25
+}
+
+test "a jolt is measured right in front of any grid" (grid: Grid, x: Jolt, y: Jolt) {
+  set_time_limit(120s)
+  expect grid.is_measured(x, y)
 }
 
 test "no motion is measured across a cut, or into or out of a blank frame" {
