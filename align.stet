@@ -87,8 +87,48 @@ simd fn Template.new(picture: Picture, x: Int, y: Int) -> Template {
 // The sums of what's in a picture, less its mean, times itself, a template's levels and its slopes.
 data Sums { energy: F64, level: F64, slope: Point }
 
-// Returns none if a patch with its top left at `corner` wouldn't be inside the picture.
 simd fn Template.compare(self, picture: Picture, corner: Point) -> Sums? {
+  seen = try read_square(picture, corner)
+  Sums {
+    energy: dot(seen, seen),
+    level: dot(seen, @levels),
+    slope: Point { x: dot(seen, @slopes_x), y: dot(seen, @slopes_y) },
+  }
+}
+
+// Returns a likeness that can be compared with another match's. Sharp edges look different between
+// pixels, so an Alignment's favors a shift of whole pixels. This softens them first.
+pub simd fn soft_likeness(before: Picture, after: Picture, corner: Point, shift: Point) -> F64? {
+  a = softened(try read_square(before, corner))
+  b = softened(try read_square(after, corner.plus(shift)))
+  energy = (dot(a, a) * dot(b, b)).sqrt()
+  if energy > 0.0 { dot(a, b) / energy } else { none }
+}
+
+// Adds up each three by three, and takes out the mean. The last two rows and columns are left at 0.
+inline fn softened(square: Square) -> Square {
+  var sums = [[F32(0); side]; side], all = F32(0)
+  for row in 0..side - 2 {
+    var three = [F32(0); side]
+    for k in 0..side {
+      three[k] = square[row][k] + square[row + 1][k] + square[row + 2][k]
+    }
+
+    for k in 0..side - 2 { sums[row][k] = three[k] + three[k + 1] + three[k + 2] }
+    all += total(sums[row])
+  }
+
+  mean = all / F32((side - 2) * (side - 2))
+  for row in 0..side - 2 {
+    for k in 0..side - 2 { sums[row][k] -= mean }
+  }
+
+  sums
+}
+
+// Returns the levels of a patch with its top left at `corner`, less their mean, or none if it
+// wouldn't be inside the picture.
+inline fn read_square(picture: Picture, corner: Point) -> Square? {
   x = try corner.x.floor().to_int(0, picture.width - side - 1)
   y = try corner.y.floor().to_int(0, picture.height - side - 1)
   (right, down) = (F32(corner.x - F64(x)), F32(corner.y - F64(y)))
@@ -101,11 +141,7 @@ simd fn Template.compare(self, picture: Picture, corner: Point) -> Sums? {
   }
 
   remove_mean(edit seen)
-  Sums {
-    energy: dot(seen, seen),
-    level: dot(seen, @levels),
-    slope: Point { x: dot(seen, @slopes_x), y: dot(seen, @slopes_y) },
-  }
+  seen
 }
 
 inline fn read_row(picture: Picture, x: Int, y: Int, right: F32) -> Row {

@@ -85,5 +85,3 @@ pub fn Pyramid.new(take whole: Picture) -> Pyramid {
 }
 
 pub fn Pyramid.finest(self) -> read Picture { @pictures[0] }
-
-pub fn Pyramid.coarsest(self) -> read Picture { @pictures[@pictures.size - 1] }

@@ -47,12 +47,65 @@ simd fn fill_row(picture: Picture, y: Int, edit column_sums: [u16], edit relief:
   }
 }
 
+// How unlike the surroundings of a spot are to what's at each shift, by row and then by column.
+type Costs = [[u16; 2 * reach]; 2 * reach + 1]
+
 // Returns the whole number of pixels by which the surroundings of `spot` seem to have moved.
 pub simd fn search(before: Relief, after: Relief, spot: Point, side: Side = 8) -> Point {
+  var least_cost = u16.max_value(), best = Point {}
+  for row, costs in compare(before, after, spot, side) {
+    var cost = u16.max_value()
+    for k in 0..2 * reach { cost = min(cost, costs[k]) }
+    if cost < least_cost {
+      (least_cost, best) = (cost, shift_at(costs.find(cost) else never, row))
+    }
+  }
+
+  best
+}
+
+// In a fine pattern there are far more than this, and each takes time to follow up.
+const most_look_alikes = 16
+
+// Returns the shifts that fit better than those next to them, and are more like the best one than
+// like an average one. The shortest come first.
+pub simd fn look_alikes(before: Relief, after: Relief, spot: Point) -> List<Point> {
+  costs = compare(before, after, spot, 16)
+  var least = u16.max_value(), total: u32 = 0
+  for row in costs {
+    // This can't wrap, since it adds up fewer than 2,048 numbers of 16 bits.
+    for k in 0..2 * reach { (least, total) = (min(least, row[k]), total +% u32(row[k])) }
+  }
+
+  mean = Int(total) / (2 * reach * costs.size)
+  var shifts = List<Point>()
+  for row in 1..costs.size - 1 {
+    for k in 1..2 * reach - 1 {
+      if 2 * Int(costs[row][k]) <= mean + least and is_dip(costs, k, row) {
+        shifts.push(shift_at(k, row))
+      }
+    }
+  }
+
+  shifts.sort_by(shift => shift.squared_length())
+  shifts.truncate(most_look_alikes)
+  shifts
+}
+
+inline fn is_dip(costs: Costs, column: Int, row: Int) -> Bool {
+  cost = costs[row][column]
+  costs[row - 1..row + 2].all(near => near[column - 1..column + 2].all(other => cost <= other))
+}
+
+fn shift_at(column: Int, row: Int) -> Point {
+  Point { x: F64(column - reach), y: F64(row - reach) }
+}
+
+simd fn compare(before: Relief, after: Relief, spot: Point, side: Side) -> Costs {
   x = corner(spot.x, before.padded.width, side)
   y = corner(spot.y, before.padded.height, side)
 
-  var least_cost = u16.max_value(), best = Point {}
+  var all_costs: Costs = [[u16(0); 2 * reach]; 2 * reach + 1]
   for down in -reach..=reach {
     // Each lane tries one shift across. In a scene that repeats, such as a fence, several shifts
     // are equally good, so longer ones start with a small handicap.
@@ -70,15 +123,10 @@ pub simd fn search(before: Relief, after: Relief, spot: Point, side: Side = 8) -
       }
     }
 
-    var cost = u16.max_value()
-    for k in 0..2 * reach { cost = min(cost, costs[k]) }
-    if cost < least_cost {
-      across = (costs.find(cost) else never) - reach
-      (least_cost, best) = (cost, Point { x: F64(across), y: F64(down) })
-    }
+    all_costs[down + reach] = costs
   }
 
-  best
+  all_costs
 }
 
 const handicaps: List<u16> = List.filled_by(2 * reach, k => u16((k - reach).abs()))

@@ -61,6 +61,15 @@ test "a jolt is measured right in front of any grid" (grid: Grid, x: Jolt, y: Jo
   expect grid.is_measured(x, y)
 }
 
+test "a wrong slat doesn't win by being a whole number of pixels away" {
+  expect Grid { across: 12, down: 26, degrees: 11, is_staggered: false }.is_measured(85, 0)
+  expect Grid { across: 12, down: 12, degrees: 6, is_staggered: true }.is_measured(2, 24)
+}
+
+test "slats that are close together in one direction only are seen to repeat" {
+  expect Grid { across: 48, down: 12, degrees: 7, is_staggered: false }.is_measured(0, 5)
+}
+
 test "no motion is measured across a cut, or into or out of a blank frame" {
   var survey = Survey.new(gray)
   (first, second) = (frame_of(1, Camera {}), frame_of(2, Camera {}))

@@ -1,10 +1,11 @@
 // Follows each patch of one frame into the next.
 
-import ./align { align }
+import random
+import ./align { Alignment, align, soft_likeness }
 import ./patches { Patch, rim, side }
 import ./picture { Picture, Pyramid }
 import ./point { Point }
-import ./search { Relief, search }
+import ./search { Relief, look_alikes, search }
 
 // A patch that's less alike than this has been covered up, or was never there.
 const least_likeness = 0.75
@@ -13,13 +14,17 @@ const least_likeness = 0.75
 const sharp_square = 8
 const blurred_square = 16
 
-// All that tracking needs of one frame.
-pub type Sight { pub readonly pyramid: Pyramid, pub readonly patches: List<Patch>, relief: Relief }
+// All that tracking needs of one frame. There's a relief for each picture of the pyramid.
+pub type Sight {
+  pub readonly pyramid: Pyramid,
+  pub readonly patches: List<Patch>,
+  reliefs: List<Relief>,
+}
 
 pub fn Sight.new(take picture: Picture) -> Sight {
   pyramid = Pyramid.new(picture)
-  (picked, relief) = (patches.pick(pyramid.finest()), Relief.new(pyramid.coarsest()))
-  Sight { pyramid, patches: picked, relief }
+  (picked, reliefs) = (patches.pick(pyramid.finest()), pyramid.pictures.map(Relief.new))
+  Sight { pyramid, patches: picked, reliefs }
 }
 
 // A patch that was found again. `from` is its middle, measured from the middle of the picture. Both
@@ -29,49 +34,126 @@ pub data Track { cell: Size, from: Point, shift: Point }
 // Tracks the patches in the pyramid's picture at `level`, where 0 is the finest. A patch has as
 // many pixels in a smaller picture, so it takes in more of the scene, and outlasts a longer blur.
 pub fn track(before: Sight, after: Sight, level: Size = 0) -> List<Track> {
-  before.patches.filter_map(patch => follow(before, after, patch, level))
+  repeats = before.repeats()
+  before.patches.filter_map(patch => follow(before, after, patch, level, repeats))
 }
 
 // Each patch has its own search, so that a large subject can't mislead those on the background.
-fn follow(before: Sight, after: Sight, patch: Patch, last_level: Size) -> Track? {
-  middle = Point { x: F64(patch.x + side / 2), y: F64(patch.y + side / 2) }
-  coarsest = before.pyramid.pictures.size - 1
+fn follow(before: Sight, after: Sight, patch: Patch, level: Size, repeats: Bool) -> Track? {
+  coarsest = before.reliefs.size - 1
+  square = if level == 0 { sharp_square } else { blurred_square }
+  guess = search(before.reliefs[coarsest], after.reliefs[coarsest], middle(patch, coarsest), square)
 
+  var matches = if repeats { every_match(before, after, patch, level) } else { [] }
+  if refine(before, after, patch, guess, coarsest, level) is some(first) { matches.push(first) }
+  found = try matches.min_by(
+    each => doubt(likeness_at(before, after, patch, level, each.shift), each.shift)
+  )
+
+  // In a smaller picture a caption would hold every patch near it still, and so could hide a cut.
+  if level > 0 and found.shift.squared_length() < 1.0 { return none }
+
+  picture = before.pyramid.pictures[level]
+  center = Point { x: F64(picture.width), y: F64(picture.height) }.times(0.5)
+  Track { cell: patch.cell, from: middle(patch, level).minus(center), shift: found.shift }
+}
+
+// The number of patches that are tried, to see whether a scene repeats.
+const samples = 12
+
+// Whether a quarter of the patches have a twin, as on a trellis or a brick wall. Other
+// scenes aren't searched for every match, which is slow, and finds more by chance across a cut.
+fn Sight.repeats(self) -> Bool {
+  if @patches.is_empty() { return false }
+
+  // The seed is fixed, so that a clip is always steadied in the same way.
+  var rng = random.new(1), twinned = 0
+  for _ in 0..samples {
+    if @has_twin(@patches[rng.below(@patches.size)]) { twinned += 1 }
+  }
+
+  4 * twinned >= samples
+}
+
+// A patch on a horizon matches all along it, so a twin has to have something else halfway to it.
+fn Sight.has_twin(self, patch: Patch) -> Bool {
+  every_match(self, self, patch, 0).any(found => {
+    found.likeness >= 0.9 and likeness_at(self, self, patch, 0, found.shift.times(0.5)) < 0.5
+  })
+}
+
+// Returns the places that a patch could be taken for. The small pictures can't tell one brick from
+// the next, and the large ones can't see far, so each makes its own guesses.
+fn every_match(before: Sight, after: Sight, patch: Patch, last_level: Size) -> List<Alignment> {
+  var matches = List<Alignment>()
+  for level in last_level..before.reliefs.size {
+    for guess in look_alikes(before.reliefs[level], after.reliefs[level], middle(patch, level)) {
+      if refine(before, after, patch, guess, level, last_level) is some(found) {
+        matches.push(found)
+      }
+    }
+  }
+
+  matches
+}
+
+// Even the right match can be this far from perfect.
+const usual_unlikeness = 0.005
+
+// A match that's this many pixels away has to be twice as good as one that hasn't moved.
+const far = 32.0
+
+fn doubt(likeness: F64, shift: Point) -> F64 {
+  (1.0 - likeness + usual_unlikeness) * (1.0 + shift.squared_length().sqrt() / far)
+}
+
+// Nothing is like a place that's outside the picture.
+fn likeness_at(before: Sight, after: Sight, patch: Patch, level: Size, shift: Point) -> F64 {
+  corner = middle(patch, level).minus(Point { x: F64(side / 2), y: F64(side / 2) })
+  (from, to) = (before.pyramid.pictures[level], after.pyramid.pictures[level])
+  soft_likeness(from, to, corner, shift) else 0.0
+}
+
+// Takes a guess from the picture at `first_level` through each larger one, as far as `last_level`.
+// Returns none if it doesn't lead to the patch.
+fn refine(
+  before: Sight,
+  after: Sight,
+  patch: Patch,
+  guess: Point,
+  first_level: Size,
+  last_level: Size,
+) -> Alignment? {
   // A patch that doesn't fit is lost. If the nearest stood in for it, that one would vote twice.
-  (picture, spot) = (before.pyramid.pictures[last_level], at_level(middle, last_level))
+  (picture, spot) = (before.pyramid.pictures[last_level], middle(patch, last_level))
   x = try (spot.x - F64(side / 2)).to_int(rim, picture.width - side - rim)
   y = try (spot.y - F64(side / 2)).to_int(rim, picture.height - side - rim)
 
-  square = if last_level == 0 { sharp_square } else { blurred_square }
-  var shift = search(before.relief, after.relief, at_level(middle, coarsest), square)
-  for level in reverse last_level..coarsest {
+  var shift = guess
+  for level in reverse last_level..first_level {
     shift = shift.times(2.0)
     if level > last_level {
       shift = improve(
         before.pyramid.pictures[level],
         after.pyramid.pictures[level],
-        at_level(middle, level),
+        middle(patch, level),
         shift,
       )
     }
   }
 
   found = try align(picture, after.pyramid.pictures[last_level], x, y, shift)
-  if found.likeness < least_likeness { return none }
-
-  // In a smaller picture a caption would hold every patch near it still, and so could hide a cut.
-  if last_level > 0 and found.shift.squared_length() < 1.0 { return none }
-
-  from = spot.minus(Point { x: F64(picture.width), y: F64(picture.height) }.times(0.5))
-  Track { cell: patch.cell, from, shift: found.shift }
+  if found.likeness < least_likeness { none } else { found }
 }
 
-fn at_level(point: Point, level: Int) -> Point { point.times(0.5.powi(level)) }
+fn middle(patch: Patch, level: Int) -> Point {
+  Point { x: F64(patch.x + side / 2), y: F64(patch.y + side / 2) }.times(0.5.powi(level))
+}
 
-// Returns a better guess at the shift around `middle`. Near an edge, a patch may not fit in the
+// Returns a better guess at the shift around `spot`. Near an edge, a patch may not fit in the
 // smaller pictures, so the nearest one that does stands in for it.
-fn improve(before: Picture, after: Picture, middle: Point, guess: Point) -> Point {
-  x = (middle.x - F64(side / 2)).to_int_clamped(rim, before.width - side - rim)
-  y = (middle.y - F64(side / 2)).to_int_clamped(rim, before.height - side - rim)
+fn improve(before: Picture, after: Picture, spot: Point, guess: Point) -> Point {
+  x = (spot.x - F64(side / 2)).to_int_clamped(rim, before.width - side - rim)
+  y = (spot.y - F64(side / 2)).to_int_clamped(rim, before.height - side - rim)
   align(before, after, x, y, guess)?.shift else guess
 }
