@@ -155,3 +155,31 @@ fn a_slight_tremor_in_front_of_a_trellis_is_steadied() {
     let (before, after) = (worst_change(&clip), worst_change(&steadied(&format, &clip, 15)));
     assert!(after < before / 3.0, "{before} became {after}");
 }
+
+/// Returns how much the bottom of the picture ever differs from the first frame's. A subject that
+/// stays above it can only change it by pulling the picture.
+fn worst_change_at_foot(format: &Format, clip: &Clip) -> f64 {
+    let (width, height) = (format.width as usize, format.height as usize);
+    let foot = width * (height - height / 10)..width * height;
+    worst_change(&clip.iter().map(|frame| frame[foot.clone()].to_vec()).collect())
+}
+
+#[test]
+fn a_bird_above_a_hedge_does_not_move_a_still_picture() {
+    let (scene, format) = (Garden::new(1), garden::format(640, 360));
+    let film = |index: i32| {
+        let bird = 15.0 * (f64::from(index) / 3.0).sin();
+        garden::film(&format, Camera::default(), |x, y, part| {
+            if ((x - bird) / 45.0).hypot((y + 110.0) / 25.0) < 1.0 {
+                scene.color(x - bird + 900.0, y, part)
+            } else if y > 140.0 {
+                scene.color(x, y, part)
+            } else {
+                220.0
+            }
+        })
+    };
+    let change =
+        worst_change_at_foot(&format, &steadied(&format, &(0..45).map(film).collect(), 15));
+    assert!(change < 5.0, "{change}");
+}
