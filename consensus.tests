@@ -36,6 +36,46 @@ test "a subject that fills three eighths of the picture is left out, however it 
   expect is_background(verdict) and verdict.agreeing.all(cell => cell % 16 >= 6)
 }
 
+// A block of cells that moves by `x`, `y` more than the background does.
+data Subject {
+  left: Int where 0 <= it < 16,
+  top: Int where 0 <= it < 9,
+  columns: Int where 1 <= it <= 8,
+  rows: Int where 1 <= it <= 4,
+  x: Int where -20 <= it <= 20,
+  y: Int where -20 <= it <= 20,
+}
+
+fn Subject.covers(self, cell: Int) -> Bool {
+  0 <= cell % 16 - @left < @columns and 0 <= cell / 16 - @top < @rows
+}
+
+type SkyRows = Int where 0 <= it <= 8
+
+test "a smaller subject is left out, wherever it is and however much is empty sky" (
+  subject: Subject,
+  sky_rows: SkyRows,
+) {
+  var tracks =
+    tracks_of(background).filter(track => track.cell / 16 >= sky_rows or subject.covers(track.cell))
+  own = Point { x: F64(subject.x), y: F64(subject.y) }
+  for edit track in tracks {
+    if subject.covers(track.cell) { track.shift = track.shift.plus(own) }
+  }
+
+  // Patches that are within about a pixel of each other agree, as NOTES.md says.
+  covered = tracks.count(track => subject.covers(track.cell))
+  if 5 * covered <= 2 * tracks.size and own.squared_length() >= 2.0 * 2.0 {
+    rest = tracks.filter(track => not subject.covers(track.cell))
+    (verdict, without) = (judge(tracks, tracks.size), judge(rest, tracks.size))
+    expect verdict.agreeing == rest.map(track => track.cell)
+    expect verdict.motion is some(motion)
+      and without.motion is some(right)
+      and motion.shift.minus(right.shift).squared_length() < 0.1 * 0.1
+      and motion.roll.is_near(right.roll, 0.0003)
+  }
+}
+
 test "leaves that blow every way are left out, even if they're two thirds of the picture" (
   seed: u32,
 ) {
