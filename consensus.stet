@@ -53,10 +53,15 @@ fn best_flow(tracks: [Track], votes: [F64]) -> Flow? {
   var rng = random.new(1), best: Flow? = none, best_support = 0.0
   for _ in 0..tries {
     (a, b, c) = (rng.below(tracks.size), rng.below(tracks.size), rng.below(tracks.size))
-    flow = Flow.fit([tracks[a], tracks[b], tracks[c]], [1.0; 3]) else continue
-    var support = 0.0
-    for at, track in tracks { support += votes[at] * flow.closeness(track) }
-    if support > best_support { (best, best_support) = (flow, support) }
+
+    // A supple flow can lean so as to take in both a hedge and a bird above it. Counting it half
+    // means that it can't beat the larger of the two that way.
+    for (stiffness, worth) in [(rigid, 1.0), (supple, 0.5)] {
+      flow = Flow.fit([tracks[a], tracks[b], tracks[c]], [1.0; 3], stiffness) else continue
+      var support = 0.0
+      for at, track in tracks { support += worth * votes[at] * flow.closeness(track) }
+      if support > best_support { (best, best_support) = (flow, support) }
+    }
   }
 
   var refined = try best
@@ -67,7 +72,7 @@ fn best_flow(tracks: [Track], votes: [F64]) -> Flow? {
       0.0
     })
 
-    refined = try Flow.fit(tracks, weights)
+    refined = try Flow.fit(tracks, weights, supple)
   }
 
   refined
@@ -95,11 +100,12 @@ fn Flow.closeness(self, track: Track) -> F64 {
 }
 
 // How strongly a flow is drawn toward a plain turn and zoom. That decides it where the tracks
-// can't, as when they're all along a horizon.
-const stiffness = 0.005
+// can't, as when they're all along a horizon. A rigid flow can't lean at all.
+const supple = 0.005
+const rigid = 1000.0
 
 // Fits a flow by weighted least squares. Returns none if the tracks are all in one place.
-fn Flow.fit(tracks: [Track], weights: [F64]) -> Flow? {
+fn Flow.fit(tracks: [Track], weights: [F64], stiffness: F64) -> Flow? {
   require weights.size == tracks.size
 
   total = weights.sum()

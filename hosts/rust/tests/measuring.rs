@@ -93,10 +93,9 @@ fn a_cut_is_not_taken_for_a_blur_inside_a_black_border_or_under_the_same_sky() {
     let sky = |index, _, y| (y < 100 + index * 7 % 20).then_some(230);
     assert_eq!(missed_cuts(320, 180, sky), []);
 
-    // With only 40 patches, eight agree by chance at one cut in the finest picture, as NOTES.md
-    // warns. The smaller pictures add no more.
+    // With only 40 patches, it takes little for eight to agree by chance.
     let sky = |index, _, y| (y < 70 + index * 7 % 12).then_some(230);
-    assert_eq!(missed_cuts(200, 112, sky), [57]);
+    assert_eq!(missed_cuts(200, 112, sky), []);
 }
 
 #[test]
