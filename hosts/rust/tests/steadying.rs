@@ -183,3 +183,19 @@ fn a_bird_above_a_hedge_does_not_move_a_still_picture() {
         worst_change_at_foot(&format, &steadied(&format, &(0..45).map(film).collect(), 15));
     assert!(change < 5.0, "{change}");
 }
+
+#[test]
+fn a_cat_at_dusk_does_not_move_a_still_picture() {
+    let (scene, format) = (Garden::new(1), garden::format(640, 360));
+    let film = |index: i32| {
+        let cat = 25.0 * (f64::from(index) / 3.0).sin();
+        garden::film(&format, Camera::default(), |x, y, part| {
+            let is_cat = ((x - cat) / 170.0).hypot(y / 140.0) < 1.0;
+            let color = scene.color(if is_cat { x - cat + 900.0 } else { x }, y, part);
+            let noise = ((x * 12.9898 + y * 78.233 + f64::from(index)).sin() * 43758.5453).fract();
+            30.0 + 0.2 * color + 14.0 * noise
+        })
+    };
+    let plan = survey(&format, &(0..45).map(film).collect()).0.plan(15).unwrap();
+    assert!(plan.crop().unwrap() < 0.2, "{:?}", plan.crop());
+}
