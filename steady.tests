@@ -70,6 +70,39 @@ test "slats that are close together in one direction only are seen to repeat" {
   expect Grid { across: 48, down: 12, degrees: 7, is_staggered: false }.is_measured(0, 5)
 }
 
+// The spread of a sensor's noise, in levels. The garden's own is about 26.
+type Noise = Int where 0 <= it <= 40
+type Stride = Int where 4 <= it <= 12
+
+test "however noisy the frames, a motion is the background's or there's none" (
+  noise: Noise,
+  jolt: Jolt,
+  stride: Stride,
+) {
+  set_time_limit(120s)
+
+  // The subject is the middle third of the picture.
+  var rng = random.new(1), survey = Survey.new(wide)
+  for step in [0.0, 1.0] {
+    (shift, own) = (step * F64(jolt) / 50.0, step * F64(stride))
+    var frame = garden.paint(wide.width, wide.height, (x, y) => {
+      if x.abs() < 56.0 {
+        garden.brightness(2, x - shift, y - own)
+      } else {
+        garden.brightness(1, x - shift, y)
+      }
+    }).levels
+
+    for edit level in frame {
+      level = u8((F64(level) + F64(noise) * rng.normal()).to_int_clamped(0, 255))
+    }
+
+    if survey.add(frame).motion is some(motion) {
+      expect motion.shift.minus(Point { x: shift }).squared_length() < 1.0
+    }
+  }
+}
+
 test "no motion is measured across a cut, or into or out of a blank frame" {
   var survey = Survey.new(gray)
   (first, second) = (frame_of(1, Camera {}), frame_of(2, Camera {}))
