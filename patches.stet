@@ -41,6 +41,13 @@ pub fn pick(picture: Picture) -> List<Patch> {
   patches
 }
 
+// Returns the mean of the patches' squared distances from their own middle.
+pub fn scatter(patches: [Patch]) -> F64 {
+  count = F64(patches.size)
+  (x, y) = (patches.sum(patch => F64(patch.x)) / count, patches.sum(patch => F64(patch.y)) / count)
+  patches.sum(patch => (F64(patch.x) - x).powi(2) + (F64(patch.y) - y).powi(2)) / count
+}
+
 // Returns the middle of part `index`, when `length` is cut into `count` equal parts.
 fn spread(index: Int, count: Int, length: Int) -> Int { (2 * index + 1) * length / (2 * count) }
 

@@ -6,9 +6,10 @@ part proved
 import crc
 import ./consensus { Motion, Verdict }
 import ./format { Format, Plane, frame_size }
+import ./patches { Patch, scatter }
 import ./path
 import ./picture { Picture }
-import ./tracking { Sight }
+import ./tracking { Sight, Track }
 import ./warp { Samples, warp }
 import ./window { Allowance, Pose, Window }
 
@@ -99,13 +100,14 @@ fn check_size(format: Format, buffer: [u8]) fails Problem {
 // Also returns the cells that showed background. A cut needs no test of its own, since the old
 // scene's patches aren't in the new one.
 fn measure(before: Latest, after: Sight) -> (Measurement, List<Size>) {
-  var verdict = judge_at(0, before, after)
+  var verdict = judge_at(0, tracking.track(before.sight, after), before)
 
   // A fast shake blurs each frame differently, so that only the smaller pictures still match.
   for level in 1..after.pyramid.pictures.size {
     if verdict.motion is not none { break }
-    retried = judge_at(level, before, after)
-    if retried.motion is not none and retried.agreeing.size >= least_overlapping {
+    tracks = tracking.track(before.sight, after, level)
+    retried = judge_at(level, tracks, before)
+    if retried.motion is not none and is_convincing(retried, tracks, before.sight.patches) {
       verdict = retried
     }
   }
@@ -115,14 +117,27 @@ fn measure(before: Latest, after: Sight) -> (Measurement, List<Size>) {
   (measurement, if motion is none { [] } else { verdict.agreeing })
 }
 
-// In a smaller picture each patch overlaps its neighbors, so more of them agree by chance.
-const least_overlapping = 16
+// Whether a verdict from one of the smaller pictures can be believed.
+fn is_convincing(verdict: Verdict, tracks: [Track], patches: [Patch]) -> Bool {
+  // Each patch overlaps its neighbors there, so more of them agree by chance. And a caption holds
+  // every patch near it still, which could hide a cut. Still patches do get a vote, though, or
+  // anything that moves would beat a still garden.
+  moved = patches.filter(patch => {
+    verdict.agreeing.has(patch.cell)
+      and tracks.any(track => track.cell == patch.cell and track.shift.squared_length() >= 1.0)
+  })
 
-// Tracks the patches at one level of the pyramid. The motion is in the frame's own pixels.
-fn judge_at(level: Size, before: Latest, after: Sight) -> Verdict {
-  tracks = tracking.track(before.sight, after, level)
+  if moved.size < 16 or 5 * moved.size < patches.size { return false }
+
+  // The outer patches don't fit there, and noise may hide the rest, so a subject can outnumber the
+  // background. But its patches are bunched together.
+  scatter(moved) >= 0.4 * scatter(patches)
+}
+
+// Judges the tracks from one level of the pyramid. The motion is in the frame's own pixels.
+fn judge_at(level: Size, tracks: [Track], before: Latest) -> Verdict {
   verdict = consensus.judge(tracks, before.sight.patches.size, before.background)
-  scale = F64(after.pyramid.scale << level)
+  scale = F64(before.sight.pyramid.scale << level)
   motion = verdict.motion.map(found => Motion { ..found, shift: found.shift.times(scale) })
   Verdict { motion, agreeing: verdict.agreeing }
 }

@@ -50,9 +50,6 @@ fn follow(before: Sight, after: Sight, patch: Patch, level: Size, repeats: Bool)
     each => doubt(likeness_at(before, after, patch, level, each.shift), each.shift)
   )
 
-  // In a smaller picture a caption would hold every patch near it still, and so could hide a cut.
-  if level > 0 and found.shift.squared_length() < 1.0 { return none }
-
   picture = before.pyramid.pictures[level]
   center = Point { x: F64(picture.width), y: F64(picture.height) }.times(0.5)
   Track { cell: patch.cell, from: middle(patch, level).minus(center), shift: found.shift }

@@ -19,9 +19,9 @@ test "in a smaller picture, a track is in that picture's pixels" {
     and tracks.all(found => found.from.x.abs() < 85.0 and found.from.y.abs() < 50.0)
 }
 
-test "in a smaller picture, patches that stay put aren't counted" {
+test "in a smaller picture, patches that stay put are tracked too" {
   still = sight(1, Camera {})
-  expect track(still, still).size >= 140 and track(still, still, 1).is_empty()
+  expect track(still, still).size >= 140 and track(still, still, 1).size >= 90
 }
 
 test "a track's place is measured from the middle of the picture" {
