@@ -139,6 +139,25 @@ fn a_subject_that_walks_in_is_ignored_even_once_it_fills_most_of_the_picture() {
     assert!(worst_error(&garden::format(640, 360), 70, film) < 0.5);
 }
 
+/// A decoder repeats a frame to keep the rate even, and a second encoding makes it not quite equal.
+#[test]
+fn a_repeated_frame_does_not_turn_a_large_subject_into_the_background() {
+    let (scene, format) = (Garden::new(5), garden::format(640, 360));
+    let mut survey = Survey::new(&format).unwrap();
+    let camera = |index: usize| Camera::trembling(index as f64 / 30.0, 20.0);
+    for index in 0..70 {
+        let x = 6.0 * index as f64;
+        let frame = with_subject(&scene, camera(index), x - 340.0, (x, 0.0));
+        if let Some(motion) = survey.add(&frame).unwrap().motion {
+            let error = error(&motion, camera(index - 1), camera(index), 320.0);
+            assert!(error < 0.5, "frame {index} is out by {error}");
+        }
+        if index == 65 {
+            survey.add(&frame.iter().map(|level| level & !1).collect::<Vec<_>>()).unwrap();
+        }
+    }
+}
+
 #[test]
 fn a_phone_is_followed_through_blur_and_a_rolling_shutter_under_a_noisy_sky() {
     let (scene, format) = (Garden::new(6), garden::format(640, 360));
