@@ -103,6 +103,35 @@ test "however noisy the frames, a motion is the background's or there's none" (
   }
 }
 
+// A subject walks in from the left, until it fills two thirds of the picture.
+fn walk(stride: Stride) -> List<List<u8>> {
+  List.filled_by(110 / stride, at => {
+    (walked, shake) = (F64(stride * at), 2.0 * F64(at).sin())
+    garden.paint(gray.width, gray.height, (x, y) => {
+      is_subject = x < walked - 80.0
+      garden.brightness(
+        if is_subject { 2 } else { 1 },
+        if is_subject { x - walked } else { x },
+        y + shake,
+      )
+    }).levels
+  })
+}
+
+fn motions_in(frames: [List<u8>]) -> List<Motion?> {
+  var survey = Survey.new(gray)
+  frames.map(frame => survey.add(frame).motion)
+}
+
+test "repeating a frame changes nothing about the others" {
+  set_time_limit(120s)
+  frames = walk(each(5, 9))
+  at = each(0..frames.size)
+  var motions = motions_in(frames[..at + 1] + frames[at..])
+  expect motions.remove(at + 1) == Motion {}
+  expect motions == motions_in(frames)
+}
+
 test "no motion is measured across a cut, or into or out of a blank frame" {
   var survey = Survey.new(gray)
   (first, second) = (frame_of(1, Camera {}), frame_of(2, Camera {}))
