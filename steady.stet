@@ -100,7 +100,8 @@ fn check_size(format: Format, buffer: [u8]) fails Problem {
 // Also returns the cells that showed background. A cut needs no test of its own, since the old
 // scene's patches aren't in the new one.
 fn measure(before: Latest, after: Sight) -> (Measurement, List<Size>) {
-  var verdict = judge_at(0, tracking.track(before.sight, after), before)
+  finest = tracking.track(before.sight, after)
+  var verdict = judge_at(0, finest, before)
 
   // A fast shake blurs each frame differently, so that only the smaller pictures still match.
   for level in 1..after.pyramid.pictures.size {
@@ -114,7 +115,15 @@ fn measure(before: Latest, after: Sight) -> (Measurement, List<Size>) {
 
   (motion, patches) = (verdict.motion, before.sight.patches.size)
   measurement = Measurement { motion, patches, agreeing: verdict.agreeing.size }
-  (measurement, if motion is none { [] } else { verdict.agreeing })
+  if motion is none { return (measurement, []) }
+
+  // In a repeated frame a subject agrees with the background, which says nothing about either.
+  (measurement, if is_repeat(finest, patches) { before.background } else { verdict.agreeing })
+}
+
+// Whether nine in ten of the patches are within a quarter of a pixel of where they were.
+fn is_repeat(tracks: [Track], patches: Size) -> Bool {
+  10 * tracks.count(track => track.shift.squared_length() < 0.25 * 0.25) >= 9 * patches
 }
 
 // Whether a verdict from one of the smaller pictures can be believed.
