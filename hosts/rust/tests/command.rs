@@ -72,3 +72,23 @@ fn an_existing_file_is_never_replaced() {
         run("existing", b"YUV4MPEG2 W2 H2 F30:1\nFRAME\nabcdef", Some(b"precious"));
     assert!(said.is_err() && output.unwrap() == b"precious");
 }
+
+/// Older disks and memory cards have names in Latin-1.
+#[cfg(target_os = "linux")]
+#[test]
+fn a_name_does_not_have_to_be_utf_8() {
+    use std::{ffi::OsStr, os::unix::ffi::OsStrExt, path::Path};
+
+    let folder = Path::new(env!("CARGO_TARGET_TMPDIR")).join("latin");
+    let [input, output] =
+        [b"g\xe4rten-1.y4m", b"g\xe4rten-2.y4m"].map(|name| folder.join(OsStr::from_bytes(name)));
+    let _ = fs::remove_dir_all(&folder);
+    fs::create_dir_all(&folder).unwrap();
+    let clip = b"YUV4MPEG2 W2 H2 F30:1\nFRAME\nabcdef";
+    fs::write(&input, clip).unwrap();
+
+    let ran =
+        Command::new(env!("CARGO_BIN_EXE_steadier")).arg(input).arg(&output).arg("10").output();
+    assert!(ran.unwrap().status.success());
+    assert_eq!(fs::read(output).unwrap(), clip);
+}
