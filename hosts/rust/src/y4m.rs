@@ -3,6 +3,7 @@
 use std::error::Error;
 use std::fs::File;
 use std::io::{self, BufRead, BufReader, Read, Write};
+use std::path::Path;
 use stet_steady::{frame_size, Format, Pixels};
 
 pub type Result<T> = std::result::Result<T, Box<dyn Error>>;
@@ -16,8 +17,9 @@ pub struct Reader {
 }
 
 impl Reader {
-    pub fn open(path: &str) -> Result<Reader> {
-        let mut file = BufReader::new(File::open(path).map_err(|e| format!("{path}: {e}"))?);
+    pub fn open(path: &Path) -> Result<Reader> {
+        let mut file =
+            BufReader::new(File::open(path).map_err(|e| format!("{}: {e}", path.display()))?);
         let header = read_line(&mut file)?;
         let format = parse_header(&header)?;
         Ok(Reader { file, header, frame: vec![0; frame_size(&format)?], format })
