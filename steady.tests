@@ -267,3 +267,12 @@ test "a frame that's given in another's place is refused, and nothing is written
   expect plan.render(1, frames[each(0, 2)], edit output) fails :different_frame(1)
   expect output.all(byte => byte == 7)
 }
+
+// The claims would hold whatever `checksum` did.
+test "a frame is refused if any one byte has changed, in any plane" (pixels: Pixels) {
+  format = Format { ..gray, width: 5, height: 3, pixels }
+  var frame = List.filled(frame_size(format), u8(9)), output = List.filled(frame.size, u8(0))
+  plan = plan_of(format, [frame], 10)
+  frame[each(0..frame.size)] = 10
+  expect plan.render(0, frame, edit output) fails :different_frame(0)
+}
