@@ -40,12 +40,14 @@ fn main() -> Result<(), Box<dyn std::error::Error>> {
     Ok(())
 }
 ```
-- **Frames** are 8-bit gray, RGB, RGBA, I420 or NV12, with no padding between rows, and up to 16,384 pixels each way. The output has the same size and format, so what's kept is enlarged to fill it.
+- **Frames** are 8-bit gray, RGB, RGBA, I420 or NV12, with square pixels, no padding between rows, and up to 16,384 pixels each way. The output has the same size and format, so what's kept is enlarged to fill it.
 - **`add`** returns the motion that it measured, which is `None` where smoothing restarts.
 - **`plan`** can be called again with another allowance, without measuring again.
-- **`render`** can be called in any order, and from several threads. It refuses a frame that isn't byte for byte the one that was added at that index, so apply any filters afterward.
+- **`render`** can be called in any order, and from several threads. It refuses a frame that doesn't have the checksum of the one that was added at that index, so apply any filters afterward.
 
 It doesn't remove motion blur, a rolling shutter's wobble or the parallax of walking.
+
+**A pattern that fills the picture can still fool it,** with no warning. A tremor in front of a trellis or a brick wall is followed. But a fast pan across bricks (45 pixels a frame at 720p), or a move of over half the spacing of a perfectly regular grid, can be measured a brick or more out, and the picture then lurches.
 
 **A long blur can still defeat it.** These figures are for 720p at 30 frames a second, with each frame exposed for its whole time, a tremor of 4 to 8 Hz and an allowance of 15%. A jolt is the second difference of the picture's position. Smoothing restarts at each frame that can't be tracked, and the picture can jump there further than the camera did.
 
@@ -57,16 +59,16 @@ It doesn't remove motion blur, a rolling shutter's wobble or the parallax of wal
 
 Each row is tested on five made-up clips. At 60 pixels, which was tried by hand, most of the shake stayed, and the worst jolt was up to 1.75 times the source's.
 
-On one core of a recent Xeon, a 1080p I420 frame takes about 2.5 ms to measure and 4 ms to render, and a 4K one 6 ms and 18 ms. A cut or a badly blurred frame takes longer, since it's tracked again at each smaller size. An hour of video takes 0.3 s to plan. `cargo run --release --example timing` measures those.
+On one core of a recent EPYC, a 1080p I420 frame takes about 2 ms to measure and 2 ms to render, and a 4K one 3 ms and 9 ms. An hour of video takes 0.15 s to plan. `cargo run --release --example timing` measures those. A cut or a badly blurred frame takes longer, since it's tracked again at each smaller size, and a frame of trellis takes about 15 ms.
 
 ## What's proved
 These hold for every call that returns.
 - **Nothing comes from outside the frame.** Whatever the tracker and the planner propose, each output pixel's place is inside the source frame, and it's a blend of just the pixels next to that place, no darker or brighter than they are. That's proved of the vector warp that really runs, which gives the same bytes as the plain one. That the blend's weights are bilinear is only tested.
 - **The crop never exceeds the allowance.** `render` fills every byte of the output from the window for that index's pose, and that window loses no more than the allowance at any edge, or at two opposite edges together, in brightness or in color. Every frame of a clip is planned at the same zoom. That the planner never asks for more than the allowance, which `crop` would show, and that the window then sits where the pose says, are only tested.
-- **Every frame comes back, in its place.** A survey takes every frame of the right size and counts it once, and its plan has as many frames. `render` succeeds exactly when the buffers have the right size and the frame has the checksum that was recorded at that index. Otherwise it writes nothing, and it never panics. Rendering each index once is the caller's job.
+- **Every frame comes back, in its place.** A survey takes every frame of the right size and counts it once, and its plan has as many frames. `render` succeeds exactly when the buffers have the right size and the frame has the checksum that was recorded at that index. Otherwise it writes nothing, and it never panics. That a different frame has a different checksum is only tested, and rendering each index once is the caller's job.
 - **Smoothing restarts.** `add` reports a motion exactly when it reports that 8 patches agree, and a fifth of those that were looked for. From one restart to the next, `add` and `plan` give the motions, shifts and rolls that a survey of just those frames would, whatever came before or after. Only the zoom is shared. Deciding which patches agree, and so noticing a cut, is only tested.
 
 ## What's only tested
-That the shake is measured well, that subjects are ignored, that pans are kept and that calls other than `render` don't panic. Indexes and arithmetic that aren't proved safe are checked at run time, and a failed check reaches Rust as an error.
+That the shake is measured well, that subjects are ignored, that pans are kept and that calls other than `render` don't panic. NOTES.md says where a subject or a sudden pan still goes wrong. Indexes and arithmetic that aren't proved safe are checked at run time, and a failed check reaches Rust as an error.
 
-The tests film made-up scenes with a known camera path, with cuts, moving subjects, noise, changes of exposure, a rolling shutter, and blur up to the limits in the table above. **No footage from a real camera has been tried.** The library's tests are in the .tests files, test/hosts.sh runs those of the Rust caller, and test/readme.sh runs the commands under "Try it".
+The tests film made-up scenes with a known camera path, with cuts, moving subjects, repeating patterns, repeated frames, noise, changes of exposure, a rolling shutter, and blur up to the limits in the table above. **No footage from a real camera has been tried.** The library's tests are in the .tests files, test/hosts.sh runs those of the Rust caller, and test/readme.sh runs the commands under "Try it".

@@ -58,8 +58,8 @@ fn follow(before: Sight, after: Sight, patch: Patch, level: Size, repeats: Bool)
 // The number of patches that are tried, to see whether a scene repeats.
 const samples = 12
 
-// Whether a quarter of the patches have a twin, as on a trellis or a brick wall. Other
-// scenes aren't searched for every match, which is slow, and finds more by chance across a cut.
+// Whether a quarter of the patches have a twin, as on a trellis or a brick wall. Other scenes
+// aren't searched for every match, which is slow, and finds more by chance across a cut.
 fn Sight.repeats(self) -> Bool {
   if @patches.is_empty() { return false }
 
