@@ -100,6 +100,9 @@ fn check_size(format: Format, buffer: [u8]) fails Problem {
 // Also returns the cells that showed background. A cut needs no test of its own, since the old
 // scene's patches aren't in the new one.
 fn measure(before: Latest, after: Sight) -> (Measurement, List<Size>) {
+  // Nothing is remembered across a restart.
+  claim if result.0.motion is none { result.1.is_empty() }
+
   finest = tracking.track(before.sight, after)
   var verdict = judge_at(0, finest, before)
 
