@@ -1,12 +1,13 @@
 //! Films tremors with the shutter open for each frame's whole time, and measures the jolts that are
 //! left in the output, without the library's help.
 
+mod common;
+
+use common::jolts::{aim, jolts, rulers, worst, Place, HEIGHT, WIDTH};
 use std::f64::consts::TAU;
 use steadier::garden::{self, Camera, Garden};
 use stet_steady::Survey;
 
-const WIDTH: usize = 1280;
-const HEIGHT: usize = 720;
 const FRAMES: usize = 60;
 
 /// The camera stays within this many pixels of where it's aimed.
@@ -14,8 +15,6 @@ const MARGIN: usize = 64;
 
 /// A frame is the mean of this many sharp pictures.
 const MOMENTS: usize = 32;
-
-type Place = [f64; 2];
 
 struct Frame {
     bytes: Vec<u8>,
@@ -52,37 +51,6 @@ fn film(seed: u64, size: f64, hertz: [f64; 2]) -> Vec<Frame> {
         }
     };
     (0..FRAMES).map(frame).collect()
-}
-
-/// Returns color planes in which U counts columns and V counts rows, with 128 in the middle. Only
-/// brightness is tracked, so these show where an output frame came from without affecting that.
-fn rulers() -> impl Iterator<Item = u8> {
-    let (width, height) = (WIDTH / 2, HEIGHT / 2);
-    let mark = |at: usize, side: usize| (at + 128).saturating_sub(side / 2).min(255) as u8;
-    let across = (0..width * height).map(move |at| mark(at % width, width));
-    across.chain((0..width * height).map(move |at| mark(at / width, height)))
-}
-
-/// Returns the spot in the garden that's in the middle of `bytes`, give or take a fixed amount.
-fn aim(camera: Place, bytes: &[u8]) -> Place {
-    let (width, height) = (WIDTH / 2, HEIGHT / 2);
-    [0, 1].map(|axis| {
-        let plane = &bytes[WIDTH * HEIGHT + axis * width * height..];
-        let rows = plane.chunks(width).skip(height / 2 - 32).take(64);
-        let marks = rows.flat_map(|row| &row[width / 2 - 32..][..64]);
-        camera[axis] + 2.0 * marks.map(|&mark| f64::from(mark)).sum::<f64>() / (64.0 * 64.0)
-    })
-}
-
-/// Returns the size of the second difference at each frame, which is 0 at the first and the last.
-fn jolts(path: &[Place]) -> Vec<f64> {
-    let bend = |near: &[Place], axis: usize| near[0][axis] - 2.0 * near[1][axis] + near[2][axis];
-    let inner = path.windows(3).map(|near| bend(near, 0).hypot(bend(near, 1)));
-    [0.0].into_iter().chain(inner).chain([0.0]).collect()
-}
-
-fn worst(jolts: &[f64]) -> f64 {
-    jolts.iter().copied().fold(0.0, f64::max)
 }
 
 struct Outcome {

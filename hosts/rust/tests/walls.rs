@@ -1,0 +1,89 @@
+//! Films brick walls, on which every patch matches in many places.
+
+mod common;
+
+use common::jolts::Place;
+use common::{path, scatter, steady, Outcome};
+use steadier::garden::Garden;
+
+/// Staggered bricks of 45 by 15 pixels, with mortar that's 2.5 pixels wide and 80 levels paler.
+/// Each brick's own shade is within `shades` levels either way, and `grain` is a spread.
+fn bricks(x: f64, y: f64, shades: f64, grain: f64) -> f64 {
+    let row = (y / 15.0).floor();
+    let along = x + 22.5 * row;
+    let line =
+        |at: f64, every: f64| (1.75 - (at - (at / every).round() * every).abs()).clamp(0.0, 1.0);
+    let face = 100.0
+        + shades * scatter(1, (along / 45.0).floor() as i64, row as i64)
+        + grain * 3f64.sqrt() * scatter(2, (x / 2.0).floor() as i64, (y / 2.0).floor() as i64);
+    face + line(y, 15.0).max(line(along, 45.0)) * (180.0 - face)
+}
+
+fn identical(x: f64, y: f64, _: f64) -> f64 {
+    bricks(x, y, 0.0, 0.0)
+}
+
+fn shaded(x: f64, y: f64, _: f64) -> f64 {
+    bricks(x, y, 4.5, 1.6)
+}
+
+/// Identical bricks, with a flower bed in the bottom quarter of the picture.
+fn above_a_bed() -> impl Fn(f64, f64, f64) -> f64 {
+    let bed = Garden::new(1);
+    move |x, y, index| if y > 180.0 { bed.color(x, y, 0) } else { identical(x, y, index) }
+}
+
+/// A dog of 440 by 320 pixels crosses `wall` at `speed` pixels a frame.
+fn with_a_dog(wall: fn(f64, f64, f64) -> f64, speed: f64) -> impl Fn(f64, f64, f64) -> f64 {
+    let coat = Garden::new(2);
+    move |x, y, index| {
+        let on_dog = x + 250.0 - speed * index;
+        if on_dog.abs() < 220.0 && y.abs() < 160.0 {
+            coat.color(on_dog, y, 0)
+        } else {
+            wall(x, y, index)
+        }
+    }
+}
+
+#[track_caller]
+fn assert_followed(outcome: &Outcome) {
+    assert_eq!(outcome.count_out_by(1.0), 0, "of {} motions", outcome.errors.len());
+    assert!(10 * outcome.restarts() <= outcome.shifts.len(), "{} restarts", outcome.restarts());
+}
+
+/// Returns the shift for one move of the camera, to the nearest half pixel.
+fn shift(to: Place, scene: impl Fn(f64, f64, f64) -> f64) -> Option<Place> {
+    let exact = steady(&[[0.0, 0.0], to], 1.5, scene).shifts[0]?;
+    Some(exact.map(|pixels| (2.0 * pixels).round() / 2.0))
+}
+
+#[test]
+fn a_slight_tremor_before_identical_bricks_is_steadied() {
+    let outcome = steady(&path(90, 4.0, 0.0), 1.5, identical);
+    assert_followed(&outcome);
+    assert!(outcome.jolt_left < 0.25, "{}", outcome.jolt_left);
+    assert_eq!(shift([4.0, 3.0], identical), Some([-4.0, -3.0]));
+}
+
+#[test]
+fn a_flower_bed_tells_identical_bricks_apart() {
+    let scene = above_a_bed();
+    assert_eq!(shift([45.0, 0.0], &scene), Some([-45.0, 0.0]));
+    for pan in [0.0, 45.0] {
+        assert_followed(&steady(&path(30, 16.0, pan), 1.5, &scene));
+    }
+}
+
+#[test]
+fn bricks_are_told_apart_by_their_own_shades() {
+    assert_eq!(shift([50.0, 7.0], shaded), Some([-50.0, -7.0]));
+    for pan in [0.0, 15.0, 30.0, 45.0] {
+        assert_followed(&steady(&path(30, 16.0, pan), 1.5, shaded));
+    }
+}
+
+#[test]
+fn a_dog_that_crosses_a_wall_is_ignored() {
+    assert_followed(&steady(&path(45, 16.0, 0.0), 1.5, with_a_dog(shaded, 10.0)));
+}
