@@ -27,6 +27,21 @@ fn scatter(seed: Int, column: Int, row: Int) -> F64 {
   F64(((mixed ^ (mixed >> 31)) *% 0xbf58_476d_1ce4_e5b9) >> 40) / 16_777_216.0
 }
 
+// Returns the brightness of a wall of staggered bricks, with sharp mortar that's 1.25 pixels wide.
+// Each brick's own shade is within `shades` levels either way.
+pub fn bricks(x: F64, y: F64, length: F64, height: F64, shades: F64) -> F64 {
+  row = (y / height).floor()
+  along = x + row * length / 2.0
+  own = scatter(1, (along / length).floor().to_int_clamped(), row.to_int_clamped())
+  face = 100.0 + shades * (2.0 * own - 1.0)
+  face + max(mortar(y, height), mortar(along, length)) * (180.0 - face)
+}
+
+// Returns how much of a pixel is covered by lines that are `spacing` apart.
+fn mortar(at: F64, spacing: F64) -> F64 {
+  (1.125 - (at - (at / spacing).round() * spacing).abs()).clamp(0.0, 1.0)
+}
+
 // Makes a picture from a function of the distance right of its middle, and down from it.
 pub fn paint(width: Length, height: Length, level: fn(F64, F64) -> F64) -> Picture {
   levels = List.filled_by(width * height, at => {

@@ -70,6 +70,66 @@ test "slats that are close together in one direction only are seen to repeat" {
   expect Grid { across: 48, down: 12, degrees: 7, is_staggered: false }.is_measured(0, 5)
 }
 
+// What there is to tell one brick from another.
+type Clue = nothing | shades | flower_bed
+
+// Staggered bricks, with sharp and thin lines of mortar.
+data Wall { length: Int where 18 <= it <= 45, height: Int where 7 <= it <= 16, clue: Clue }
+
+fn Wall.brightness(self, spot: Point) -> F64 {
+  if @clue is :flower_bed and spot.y > 48.0 { return garden.brightness(1, spot.x, spot.y) }
+  garden.bricks(
+    spot.x,
+    spot.y,
+    F64(@length),
+    F64(@height),
+    if @clue is :shades { 4.5 } else { 0.0 },
+  )
+}
+
+// Returns the shifts that leave a wall looking just as `shift` does.
+fn Wall.same_as(self, shift: Point) -> List<Point> {
+  if @clue is not :nothing { return [shift] }
+  List.filled_by(15 * 15, at => {
+    (bricks, rows) = (F64(at % 15 - 7), F64(at / 15 - 7))
+    shift.plus(Point { x: (bricks + rows / 2.0) * F64(@length), y: rows * F64(@height) })
+  })
+}
+
+// In tenths of a pixel.
+type Swing = Int where -250 <= it <= 250
+
+test "before any wall, the motion is the shortest that the whole picture fits" (
+  wall: Wall,
+  x: Swing,
+  y: Jolt,
+) {
+  set_time_limit(120s)
+  shift = Point { x: F64(x), y: F64(y) }.times(0.1)
+  motion = motion_in(1.0, (spot, step) => wall.brightness(spot.minus(shift.times(step))))
+    else panic("lost")
+  fitting = wall.same_as(shift)
+  expect fitting.any(fit => length(fit.minus(motion.shift)) < 0.5)
+  expect fitting.all(fit => length(motion.shift) < length(fit) + 0.5)
+}
+
+fn length(step: Point) -> F64 { step.squared_length().sqrt() }
+
+// Films a scene at steps 0 and 1, with noise of that spread, and measures the motion between them.
+fn motion_in(noise: F64, scene: fn(Point, F64) -> F64) -> Motion? {
+  var rng = random.new(1), survey = Survey.new(wide), motion: Motion? = none
+  for step in [0.0, 1.0] {
+    frame = garden.paint(
+      wide.width,
+      wide.height,
+      (x, y) => scene(Point { x, y }, step) + noise * rng.normal(),
+    )
+    motion = survey.add(frame.levels).motion
+  }
+
+  motion
+}
+
 // The spread of a sensor's noise, in levels. The garden's own is about 26.
 type Noise = Int where 0 <= it <= 40
 type Stride = Int where 4 <= it <= 12
