@@ -1,6 +1,7 @@
 // Picks patches that have enough texture to be found again, spread over the whole picture.
 
 import ./picture { Picture }
+import ./point { Point }
 
 // A patch is a square of this many pixels each way.
 pub const side = 16
@@ -17,22 +18,59 @@ const least_texture = 1.5
 // `x` and `y` are a patch's top left pixel. A cell has the same number in each frame of a clip.
 pub data Patch { cell: Size, x: Int, y: Int }
 
-pub fn pick(picture: Picture) -> List<Patch> {
-  // These count the places where a patch's top left pixel could be.
+pub fn Patch.middle(self) -> Point { Point { x: F64(@x + side / 2), y: F64(@y + side / 2) } }
+
+// Returns the variance of a patch's levels.
+pub fn Patch.contrast(self, picture: Picture) -> F64 {
+  var sum = 0, squares = 0
+  for row in @y..@y + side {
+    for level in picture.span(@x, row, side) {
+      (sum, squares) = (sum + level, squares + Int(level) * Int(level))
+    }
+  }
+
+  area = F64(side * side)
+  F64(squares) / area - (F64(sum) / area).powi(2)
+}
+
+// The cells of a picture. `places_x` and `places_y` count where a patch's top left pixel could be.
+pub type Cells {
+  pub readonly cell_side: Int,
+  columns: Int,
+  rows: Int,
+  places_x: Int,
+  places_y: Int,
+}
+
+pub fn Cells.new(picture: Picture) -> Cells {
   (places_x, places_y) = (picture.width - side - 2 * rim + 1, picture.height - side - 2 * rim + 1)
-  if places_x < 1 or places_y < 1 { return [] }
+  if places_x < 1 or places_y < 1 {
+    return Cells { cell_side: 0, columns: 0, rows: 0, places_x, places_y }
+  }
 
   cell_side = max((places_x * places_y / wanted_cells).isqrt(), side * 3 / 4)
   (columns, rows) = (max(places_x / cell_side, 1), max(places_y / cell_side, 1))
-  var patches = List<Patch>()
-  for cell in 0..columns * rows {
-    // Each cell tries three places across by three down.
-    candidates = List.filled_by(9, k => Patch {
-      cell,
-      x: rim + spread(3 * (cell % columns) + k % 3, 3 * columns, places_x),
-      y: rim + spread(3 * (cell / columns) + k / 3, 3 * rows, places_y),
-    })
+  Cells { cell_side, columns, rows, places_x, places_y }
+}
 
+pub fn Cells.size(self) -> Size { @columns * @rows }
+
+// Each cell has three places across by three down, and `place` counts them by rows.
+fn Cells.patch(self, cell: Size, place: Int) -> Patch {
+  Patch {
+    cell,
+    x: rim + spread(3 * (cell % @columns) + place % 3, 3 * @columns, @places_x),
+    y: rim + spread(3 * (cell / @columns) + place / 3, 3 * @rows, @places_y),
+  }
+}
+
+pub fn Cells.middle(self, cell: Size) -> Patch { @patch(cell, 4) }
+
+pub fn pick(picture: Picture) -> List<Patch> {
+  cells = Cells.new(picture)
+  var patches = List<Patch>()
+  for cell in 0..cells.size() {
+    candidates = List.filled_by(9, place => cells.patch(cell, place))
     textures = candidates.map(patch => texture(picture, patch.x, patch.y))
     best = textures.find_max_by(amount => amount) else never
     if textures[best] >= least_texture { patches.push(candidates[best]) }

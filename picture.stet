@@ -1,6 +1,7 @@
 // Gray pictures, and the pyramid of smaller and smaller ones in which patches are tracked.
 
 import ./format { Plane, max_side }
+import ./point { Point }
 
 pub type Length = Int where 0 <= it <= 2 * max_side
 
@@ -29,6 +30,8 @@ inline fn brightness(bytes: [u8], channels: Int) -> List<u8> {
     u8((Int(bytes[at]) + 2 * Int(bytes[at + 1]) + Int(bytes[at + 2]) + 2) >> 2)
   })
 }
+
+pub fn Picture.center(self) -> Point { Point { x: F64(@width), y: F64(@height) }.times(0.5) }
 
 pub inline fn Picture.row(self, y: Int) -> [u8] { @levels[y * @width..][..@width] }
 
