@@ -5,10 +5,13 @@ import ./align { Alignment, align, soft_likeness }
 import ./patches { Patch, rim, side }
 import ./picture { Picture, Pyramid }
 import ./point { Point }
-import ./search { Relief, look_alikes, search }
+import ./search { Relief, look_alikes, reach, search }
 
 // A patch that's less alike than this has been covered up, or was never there.
 const least_likeness = 0.75
+
+// A match whose likeness is within this of the best one is nearly as good.
+const nearly = 0.05
 
 // The search compares a square of this many pixels each way. A blur leaves less detail to go by.
 const sharp_square = 8
@@ -28,8 +31,9 @@ pub fn Sight.new(take picture: Picture) -> Sight {
 }
 
 // A patch that was found again. `from` is its middle, measured from the middle of the picture. Both
-// it and `shift` are in the pixels of the picture that it was tracked in.
-pub data Track { cell: Size, from: Point, shift: Point }
+// it and `shift` are in the pixels of the picture that it was tracked in. It's in doubt if the
+// patch matches nearly as well somewhere else.
+pub data Track { cell: Size, from: Point, shift: Point, is_in_doubt: Bool = false }
 
 // Tracks the patches in the pyramid's picture at `level`, where 0 is the finest. A patch has as
 // many pixels in a smaller picture, so it takes in more of the scene, and outlasts a longer blur.
@@ -46,14 +50,59 @@ fn follow(before: Sight, after: Sight, patch: Patch, level: Size, repeats: Bool)
 
   var matches = if repeats { every_match(before, after, patch, level) } else { [] }
   if refine(before, after, patch, guess, coarsest, level) is some(first) { matches.push(first) }
-  found = try matches.min_by(
-    each => doubt(likeness_at(before, after, patch, level, each.shift), each.shift)
-  )
+  for edit each in matches {
+    each.likeness = likeness_at(before, after, patch, level, each.shift)
+  }
 
-  picture = before.pyramid.pictures[level]
-  center = Point { x: F64(picture.width), y: F64(picture.height) }.times(0.5)
-  Track { cell: patch.cell, from: middle(patch, level).minus(center), shift: found.shift }
+  found = try matches.min_by(each => doubt(each.likeness, each.shift))
+
+  // In a smaller picture, fine bricks make a false pattern, which moves in a way of its own.
+  is_in_doubt = (repeats and level > 0) or matches.any(other => {
+    other.likeness > found.likeness - nearly and is_apart(other.shift, found.shift)
+  })
+
+  from = middle(patch, level).minus(before.pyramid.pictures[level].center())
+  Track { cell: patch.cell, from, shift: found.shift, is_in_doubt }
 }
+
+// Looks for a track's patch within a pixel or two of `guess`.
+pub fn follow_again(
+  before: Sight,
+  after: Sight,
+  level: Size,
+  track: Track,
+  guess: Point,
+) -> Track? {
+  patch =
+    before.patches.first_where(each => each.cell == track.cell) else panic("a track has a patch")
+  Track { ..track, shift: (try refine(before, after, patch, guess, level, level)).shift }
+}
+
+// Returns the steps from the patches of `cells` to their twins, in the finest picture. It looks as
+// far on each side of `around` as a patch can be followed.
+pub fn Sight.twins(self, cells: [Size], around: Point) -> List<Point> {
+  var found = List<Alignment>()
+  for patch in @patches.filter(each => cells.has(each.cell)) {
+    guesses = @reliefs[0].echoes(patch.middle(), around, reach << (@reliefs.size - 1))
+    matches = guesses
+      .filter_map(guess => refine(self, self, patch, guess, 0, 0))
+      .filter(twin => is_apart(twin.shift, Point {}))
+      .map(twin => Alignment { ..twin, likeness: likeness_at(self, self, patch, 0, twin.shift) })
+    best = matches.max_by(twin => twin.likeness) else continue
+    found.append(matches.filter(twin => twin.likeness > best.likeness - nearly))
+  }
+
+  // A step is found many times over, and the best match has it most exactly.
+  var steps = List<Point>()
+  for twin in found.sorted_by(each => -each.likeness) {
+    if steps.all(step => is_apart(step, twin.shift)) { steps.push(twin.shift) }
+  }
+
+  steps
+}
+
+// Whether two shifts are different matches, and not the same one found twice.
+fn is_apart(a: Point, b: Point) -> Bool { a.minus(b).squared_length() > 2.0 * 2.0 }
 
 // The number of patches that are tried, to see whether a scene repeats.
 const samples = 12
@@ -72,10 +121,12 @@ fn Sight.repeats(self) -> Bool {
   4 * twinned >= samples
 }
 
-// A patch on a horizon matches all along it, so a twin has to have something else halfway to it.
+// A patch on a horizon matches all along it, so a twin has to have something else on the way to it.
+// Halfway there may be another twin. Thin lines only match well once they're softened.
 fn Sight.has_twin(self, patch: Patch) -> Bool {
   every_match(self, self, patch, 0).any(found => {
-    found.likeness >= 0.9 and likeness_at(self, self, patch, 0, found.shift.times(0.5)) < 0.5
+    (found.likeness >= 0.9 or likeness_at(self, self, patch, 0, found.shift) >= 0.95)
+      and [0.5, 0.25].any(part => likeness_at(self, self, patch, 0, found.shift.times(part)) < 0.5)
   })
 }
 
@@ -143,9 +194,7 @@ fn refine(
   if found.likeness < least_likeness { none } else { found }
 }
 
-fn middle(patch: Patch, level: Int) -> Point {
-  Point { x: F64(patch.x + side / 2), y: F64(patch.y + side / 2) }.times(0.5.powi(level))
-}
+fn middle(patch: Patch, level: Int) -> Point { patch.middle().times(0.5.powi(level)) }
 
 // Returns a better guess at the shift around `spot`. Near an edge, a patch may not fit in the
 // smaller pictures, so the nearest one that does stands in for it.

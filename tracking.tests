@@ -43,3 +43,25 @@ test "a picture of any shape can be tracked" (width: SmallLength, height: SmallL
     expect track(before, after, level).size <= before.patches.size
   }
 }
+
+fn wall() -> Sight {
+  Sight.new(garden.paint(340, 200, (x, y) => garden.bricks(x, y, 22.5, 7.5, 0.0)))
+}
+
+test "a track is in doubt on a wall, and not in a garden" {
+  (bricks, leaves) = (wall(), sight(1, Camera {}))
+  expect track(bricks, bricks).count(found => found.is_in_doubt) >= 140
+  expect not track(leaves, leaves).any(found => found.is_in_doubt)
+}
+
+test "every twin within reach is found, even between pixels" {
+  bricks = wall()
+  steps = bricks.twins([60, 76, 92], Point {})
+  for row in -3..=3 {
+    for brick in -1..=0 {
+      step = Point { x: 22.5 * F64(brick) + 11.25 * F64(row.floor_mod(2)), y: 7.5 * F64(row) }
+      found = steps.count(other => other.minus(step).squared_length() < 0.25)
+      expect found == if step == (Point {}) { 0 } else { 1 }
+    }
+  }
+}
