@@ -27,15 +27,18 @@ const precision = 0.25
 // same size don't take turns.
 const stranger_vote = 0.25
 
-// `picked` is the number of patches that were looked for, including those that weren't found.
 // `background` has the cells that agreed in the frame before.
+pub fn vote(cell: Size, background: [Size]) -> F64 {
+  if background.has(cell) { 1.0 } else { stranger_vote }
+}
+
+// `picked` is the number of patches that were looked for, including those that weren't found.
 pub fn judge(tracks: [Track], picked: Size, background: [Size] = []) -> Verdict {
   // A motion is believed exactly when eight patches agree on it, and a fifth of those looked for.
   claim (result.motion is not none)
     == (result.agreeing.size >= 8 and 5 * result.agreeing.size >= picked)
 
-  votes = tracks.map(track => if background.has(track.cell) { 1.0 } else { stranger_vote })
-  flow = best_flow(tracks, votes) else return Verdict { motion: none, agreeing: [] }
+  flow = best_flow(tracks, background) else return Verdict { motion: none, agreeing: [] }
   agreeing = tracks.filter(track => flow.agrees_with(track)).map(track => track.cell)
   if agreeing.size < least_agreeing or 5 * agreeing.size < picked {
     return Verdict { motion: none, agreeing }
@@ -44,10 +47,9 @@ pub fn judge(tracks: [Track], picked: Size, background: [Size] = []) -> Verdict 
   Verdict { motion: Motion { shift: flow.shift, roll: flow.roll }, agreeing }
 }
 
-fn best_flow(tracks: [Track], votes: [F64]) -> Flow? {
-  require votes.size == tracks.size
-
+pub fn best_flow(tracks: [Track], background: [Size] = []) -> Flow? {
   if tracks.size < 3 { return none }
+  votes = tracks.map(track => vote(track.cell, background))
 
   // The seed is fixed, so that a clip is always steadied in the same way.
   var rng = random.new(1), best: Flow? = none, best_support = 0.0
@@ -81,15 +83,24 @@ fn best_flow(tracks: [Track], votes: [F64]) -> Flow? {
 // How the whole background moved: by `shift` in the middle, and by `per_x` and `per_y` more for
 // each pixel right and down. Only shift and roll are steadied, but patches would seem to disagree
 // if this couldn't also grow as the camera comes closer, and lean as a rolling shutter makes it.
-data Flow { shift: Point, per_x: Point, per_y: Point, roll: F64 }
+pub data Flow { shift: Point, per_x: Point, per_y: Point, roll: F64 }
+
+// Returns the same flow in a picture that's `levels` further down the pyramid, each twice as large.
+pub fn Flow.enlarged(self, levels: Size) -> Flow {
+  Flow { ..self, shift: @shift.times(2.0.powi(levels)) }
+}
+
+// Returns the shift at a spot that's measured from the middle of the picture.
+pub fn Flow.at(self, spot: Point) -> Point {
+  @shift.plus(@per_x.times(spot.x)).plus(@per_y.times(spot.y))
+}
 
 fn Flow.squared_error(self, track: Track) -> F64 {
-  expected = @shift.plus(@per_x.times(track.from.x)).plus(@per_y.times(track.from.y))
-  track.shift.minus(expected).squared_length()
+  track.shift.minus(@at(track.from)).squared_length()
 }
 
 // A fast movement blurs the patches, so it's allowed a larger error.
-fn Flow.agrees_with(self, track: Track) -> Bool {
+pub fn Flow.agrees_with(self, track: Track) -> Bool {
   @squared_error(track) <= 1.0 + 0.05 * 0.05 * @shift.squared_length()
 }
 
