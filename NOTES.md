@@ -7,6 +7,7 @@
 4. **One shot never drags the next.** Smoothing starts afresh at a cut, or wherever too few patches agree.
 5. **The shake goes and my pans stay.**
 6. **Something that moves through the picture doesn't pull the picture with it.**
+7. **Where the frames show how the garden moved, a motion that's reported is the garden's,** and not another brick's.
 
 ## Other rules that a user would notice
 - A clip has one crop from start to end, even across cuts, so the picture never zooms. It's the least that the planned path needs, so a clip of identical frames comes back unchanged.
@@ -24,6 +25,8 @@
 - There's no way to mark an overlay. One with over a fifth of the patches hides a cut, and may then be taken for the background, so that the shot after it isn't steadied.
 - The background is the largest group of patches that move together, and the group that was background a frame ago counts four times over. A frame in which nothing moved, such as a repeated one, is passed over for that.
 - A subject that has most of the picture when a shot starts, or that stops there, may be taken for the background. It stays so until it's down to about a quarter of the picture.
+- Before a wall or a trellis, the motion is the one that the whole picture fits, or else there's none. Where several fit equally well but for noise, it's the shortest. README.md has the limits of that.
+- Before identical bricks, smoothing restarts if over a tenth of the picture is neither in its place nor seen to move as one, since that may be a cut. A flower bed in a gale can do that.
 - A subject that moves by less than about 2 pixels a frame at 720p can't be told from the background, and may pull the picture by that much.
 - Pixels are taken to be square, and the command ignores a file's aspect. With widescreen DV, about 30% of the roll stays as a wobble.
 - Frames are taken to be evenly spaced in time, at up to 1,000 a second.

@@ -47,7 +47,11 @@ fn main() -> Result<(), Box<dyn std::error::Error>> {
 
 It doesn't remove motion blur, a rolling shutter's wobble or the parallax of walking.
 
-**A pattern that fills the picture can still fool it,** with no warning. A tremor in front of a trellis or a brick wall is followed. But a fast pan across bricks (45 pixels a frame at 720p), or a move of over half the spacing of a perfectly regular grid, can be measured a brick or more out, and the picture then lurches.
+**Identical bricks can still fool it,** with no warning. Before a wall or a trellis, the motion is the one that the whole picture fits, and smoothing restarts if there's none. A few levels between the bricks' shades, or a flower bed, are enough to follow a fast pan. Without anything like that, the frames can't tell:
+- Where several motions fit equally well but for noise, the shortest is taken. So a slight tremor is followed, but a move of over halfway to the next brick (about 13 pixels, for staggered bricks of 45 by 15) is measured a brick out, and a cut to more of the same wall is missed.
+- A subject that moves just a brick a frame before identical bricks can't be told from a pan, and is taken for one.
+
+A wrong brick can also be chosen if the pattern hardly shows through the noise, if its rows are only about 6 pixels high at 720p, or if it was drawn with jagged lines. And where a wall is blurred past tracking, a large subject in front of it may be followed.
 
 **A long blur can still defeat it.** These figures are for 720p at 30 frames a second, with each frame exposed for its whole time, a tremor of 4 to 8 Hz and an allowance of 15%. A jolt is the second difference of the picture's position. Smoothing restarts at each frame that can't be tracked, and the picture can jump there further than the camera did.
 

@@ -8,6 +8,7 @@ import ./consensus { Motion, Verdict }
 import ./format { Format, Plane, frame_size }
 import ./patches { Patch, scatter }
 import ./path
+import ./pattern
 import ./picture { Picture }
 import ./tracking { Sight, Track }
 import ./warp { Samples, warp }
@@ -103,13 +104,13 @@ fn measure(before: Latest, after: Sight) -> (Measurement, List<Size>) {
   // Nothing is remembered across a restart.
   claim if result.0.motion is none { result.1.is_empty() }
 
-  finest = tracking.track(before.sight, after)
+  finest = track_at(0, before, after)
   var verdict = judge_at(0, finest, before)
 
   // A fast shake blurs each frame differently, so that only the smaller pictures still match.
   for level in 1..after.pyramid.pictures.size {
     if verdict.motion is not none { break }
-    tracks = tracking.track(before.sight, after, level)
+    tracks = track_at(level, before, after)
     retried = judge_at(level, tracks, before)
     if retried.motion is not none and is_convincing(retried, tracks, before.sight.patches) {
       verdict = retried
@@ -122,6 +123,12 @@ fn measure(before: Latest, after: Sight) -> (Measurement, List<Size>) {
 
   // In a repeated frame a subject agrees with the background, which says nothing about either.
   (measurement, if is_repeat(finest, patches) { before.background } else { verdict.agreeing })
+}
+
+// Tracks the patches in the pyramid's picture at `level`, and settles which brick each went to.
+fn track_at(level: Size, before: Latest, after: Sight) -> List<Track> {
+  tracks = tracking.track(before.sight, after, level)
+  pattern.settle(before.sight, after, level, tracks, before.background)
 }
 
 // Whether nine in ten of the patches are within a quarter of a pixel of where they were.

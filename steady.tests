@@ -99,18 +99,26 @@ fn Wall.same_as(self, shift: Point) -> List<Point> {
 // In tenths of a pixel.
 type Swing = Int where -250 <= it <= 250
 
+fn Wall.is_measured(self, x: Swing, y: Jolt) -> Bool {
+  shift = Point { x: F64(x), y: F64(y) }.times(0.1)
+  motion =
+    motion_in(1.0, (spot, step) => @brightness(spot.minus(shift.times(step)))) else return false
+  fitting = @same_as(shift)
+  fitting.any(fit => length(fit.minus(motion.shift)) < 0.5)
+    and fitting.all(fit => length(motion.shift) < length(fit) + 0.5)
+}
+
 test "before any wall, the motion is the shortest that the whole picture fits" (
   wall: Wall,
   x: Swing,
   y: Jolt,
 ) {
   set_time_limit(120s)
-  shift = Point { x: F64(x), y: F64(y) }.times(0.1)
-  motion = motion_in(1.0, (spot, step) => wall.brightness(spot.minus(shift.times(step))))
-    else panic("lost")
-  fitting = wall.same_as(shift)
-  expect fitting.any(fit => length(fit.minus(motion.shift)) < 0.5)
-  expect fitting.all(fit => length(motion.shift) < length(fit) + 0.5)
+  expect wall.is_measured(x, y)
+}
+
+test "a shift that lines up the rows, and not the joints, doesn't win by being shorter" {
+  expect Wall { length: 32, height: 8, clue: :nothing }.is_measured(0, -81)
 }
 
 fn length(step: Point) -> F64 { step.squared_length().sqrt() }

@@ -87,3 +87,21 @@ fn bricks_are_told_apart_by_their_own_shades() {
 fn a_dog_that_crosses_a_wall_is_ignored() {
     assert_followed(&steady(&path(45, 16.0, 0.0), 1.5, with_a_dog(shaded, 10.0)));
 }
+
+#[test]
+fn a_dog_that_moves_nearly_a_brick_a_frame_is_not_taken_for_a_pan() {
+    assert_followed(&steady(&path(12, 4.0, 0.0), 1.5, with_a_dog(identical, 40.0)));
+    assert_followed(&steady(&path(12, 4.0, 0.0), 1.5, with_a_dog(shaded, 45.0)));
+}
+
+#[test]
+fn the_top_of_a_wall_tells_its_rows_apart() {
+    let under_the_sky = |x, y, index| if y < -100.0 { 220.0 } else { identical(x, y, index) };
+    assert_eq!(shift([3.0, 32.0], under_the_sky), Some([-3.0, -32.0]));
+}
+
+#[test]
+fn a_cut_to_another_part_of_a_wall_is_noticed() {
+    assert_eq!(shift([900.0, 0.0], shaded), None);
+    assert_eq!(shift([900.0, 0.0], above_a_bed()), None);
+}

@@ -1,0 +1,95 @@
+// Settles where a pattern went. A patch of brick wall matches at every brick, so it takes the whole
+// picture to say which is the right one. Any pattern is called a wall here.
+
+import ./consensus { Flow, best_flow, judge, vote }
+import ./lineup { Lineup }
+import ./tiles { Tiling }
+import ./tracking { Sight, Track, follow_again }
+
+// Moves the tracks that are in doubt to where the whole picture fits, and drops those that aren't
+// there. The tracks are from the pyramid's picture at `level`.
+pub fn settle(
+  before: Sight,
+  after: Sight,
+  level: Size,
+  take tracks: List<Track>,
+  background: [Size],
+) -> List<Track> {
+  doubtful = tracks.filter(track => track.is_in_doubt)
+  wall = find_wall(before, after, level, doubtful, background) else return tracks
+  sure = tracks.filter(track => not track.is_in_doubt)
+  flows = wall.twins(before, after, level)
+  others = sure.filter(track => not flows.any(flow => flow.agrees_with(track)))
+  has_subject = judge(others, others.size).motion is not none
+
+  tiling = Tiling.new(before.pyramid.finest(), after.pyramid.finest())
+  cells = wall.tracks.map(track => track.cell)
+  lineup = Lineup.new(tiling, flows.map(flow => flow.enlarged(level)), cells)
+  chosen = lineup.choose(has_subject) else return sure
+
+  // Tracks from a smaller picture may have followed a false pattern, which the tiles don't show.
+  if level > 0 and not lineup.is_borne_out(chosen) { return sure }
+  sure + gather(before, after, level, doubtful, flows[chosen])
+}
+
+// A pattern's tracks, all on one flow. That may be some bricks out, but it has the right roll.
+data Wall { flow: Flow, tracks: List<Track> }
+
+// A wall's tracks are split among its bricks, so a subject's can be the largest group.
+fn find_wall(
+  before: Sight,
+  after: Sight,
+  level: Size,
+  doubtful: [Track],
+  background: [Size],
+) -> Wall? {
+  largest = try best_flow(doubtful, background)
+  var tracks = gather(before, after, level, doubtful, largest)
+  rest = doubtful.filter(track => not tracks.any(found => found.cell == track.cell))
+  if votes(rest, background) > votes(tracks, background)
+      and best_flow(rest, background) is some(next) {
+    others = gather(before, after, level, doubtful, next)
+    if votes(others, background) > votes(tracks, background) { tracks = others }
+  }
+
+  Wall { flow: try best_flow(tracks), tracks }
+}
+
+fn votes(tracks: [Track], background: [Size]) -> F64 {
+  tracks.sum(track => vote(track.cell, background))
+}
+
+// Returns new tracks for the patches that are found where `flow` puts them.
+fn gather(before: Sight, after: Sight, level: Size, tracks: [Track], flow: Flow) -> List<Track> {
+  tracks
+    .filter_map(track => follow_again(before, after, level, track, flow.at(track.from)))
+    .filter(track => flow.agrees_with(track))
+}
+
+// This many patches, spread over the wall, look for their twins. One alone would miss those that
+// are behind a subject or outside the picture.
+const scouts = 5
+
+// A fine pattern has far more twins than this, and each takes time to weigh.
+const most_twins = 400
+
+// Returns the wall's flow and those that are whole bricks away from it, the shortest first.
+fn Wall.twins(self, before: Sight, after: Sight, level: Size) -> List<Flow> {
+  spread = List.filled_by(scouts, at => @tracks[(2 * at + 1) * @tracks.size / (2 * scouts)].cell)
+  var flows: List<Flow> = [@flow]
+  for twin in before.twins(spread, @flow.enlarged(level).shift.times(-1.0)) {
+    step = twin.times(0.5.powi(level))
+    flows.push(Flow { ..@flow, shift: step.plus(@flow.at(step)) })
+  }
+
+  flows.sort_by(flow => flow.shift.squared_length())
+  flows.truncate(most_twins)
+
+  // A wall that's seen at an angle has no one step that suits all of it. That mustn't count against
+  // the shortest flow, so it's fitted afresh.
+  if best_flow(gather(before, after, level, @tracks, flows[0])) is some(fitted) {
+    flows[0] = fitted
+  }
+
+  flows
+}
