@@ -171,6 +171,40 @@ test "however noisy the frames, a motion is the background's or there's none" (
   }
 }
 
+// A sharp subject, of up to a fifth of the picture. `x` and `y` are its middle.
+data Flower {
+  width: Int where 60 <= it <= 130,
+  height: Int where 50 <= it <= 100,
+  x: Int where -100 <= it <= 100,
+  y: Int where -45 <= it <= 45,
+  stride: Stride,
+}
+
+// How much of its usual contrast the garden has, as a percentage.
+type Light = Int where 10 <= it <= 40
+type MildNoise = Int where 0 <= it <= 5
+
+test "however dim the garden, a motion is its own or there's none" (
+  light: Light,
+  noise: MildNoise,
+  jolt: Jolt,
+  flower: Flower,
+) {
+  set_time_limit(120s)
+  shift = Point { x: F64(jolt) / 20.0 }
+  motion = motion_in(F64(noise), (seen, step) => {
+    spot = seen.minus(shift.times(step))
+    (x, y) = (spot.x - F64(flower.x), spot.y - F64(flower.y) - step * F64(flower.stride))
+    if 2.0 * x.abs() < F64(flower.width) and 2.0 * y.abs() < F64(flower.height) {
+      garden.brightness(2, x, y)
+    } else {
+      40.0 + F64(light) / 100.0 * garden.brightness(1, spot.x, spot.y)
+    }
+  })
+
+  if motion is some(found) { expect length(found.shift.minus(shift)) < 1.0 }
+}
+
 // A subject walks in from the left, until it fills two thirds of the picture.
 fn walk(stride: Stride) -> List<List<u8>> {
   List.filled_by(110 / stride, at => {
