@@ -7,7 +7,7 @@
 4. **One shot never drags the next.** Smoothing starts afresh at a cut, or wherever too few patches agree.
 5. **The shake goes and my pans stay.**
 6. **Something that moves through the picture doesn't pull the picture with it.**
-7. **Where the frames show how the garden moved, a motion that's reported is the garden's,** and not another brick's.
+7. **Where the frames show how the garden moved, a motion that's reported is the garden's,** and not another brick's or a smaller subject's.
 
 ## Other rules that a user would notice
 - A clip has one crop from start to end, even across cuts, so the picture never zooms. It's the least that the planned path needs, so a clip of identical frames comes back unchanged.
@@ -24,6 +24,7 @@
 - A cut is noticed by the old scene's patches being gone. So a cut to nearly the same view counts as shake. In a thumbnail that's mostly sky, with about 40 patches, about one cut in 300 is missed by chance.
 - There's no way to mark an overlay. One with over a fifth of the patches hides a cut, and may then be taken for the background, so that the shot after it isn't steadied.
 - The background is the largest group of patches that move together, and the group that was background a frame ago counts four times over. A frame in which nothing moved, such as a repeated one, is passed over for that.
+- Parts that are too dim or soft for their patches to be tracked count toward the background too, if they're seen to move together. If they outvote a sharp subject, the motion is theirs, or there's none if too few patches are on them. So clouds that race by over 2 pixels a frame can outvote a hedge. A blank sky has no vote, and a picture with nothing else to make out is steadied on what there is.
 - A subject that has most of the picture when a shot starts, or that stops there, may be taken for the background. It stays so until it's down to about a quarter of the picture.
 - Before a wall or a trellis, the motion is the one that the whole picture fits, or else there's none. Where several fit equally well but for noise, it's the shortest. README.md has the limits of that.
 - Before identical bricks, smoothing restarts if over a tenth of the picture is neither in its place nor seen to move as one, since that may be a cut. A flower bed in a gale can do that.

@@ -75,4 +75,4 @@ These hold for every call that returns.
 ## What's only tested
 That the shake is measured well, that subjects are ignored, that pans are kept and that calls other than `render` don't panic. NOTES.md says where a subject or a sudden pan still goes wrong. Indexes and arithmetic that aren't proved safe are checked at run time, and a failed check reaches Rust as an error.
 
-The tests film made-up scenes with a known camera path, with cuts, moving subjects, repeating patterns, repeated frames, noise, changes of exposure, a rolling shutter, and blur up to the limits in the table above. **No footage from a real camera has been tried.** The library's tests are in the .tests files, test/hosts.sh runs those of the Rust caller, and test/readme.sh runs the commands under "Try it".
+The tests film made-up scenes with a known camera path, with cuts, moving subjects, brick walls and trellises, repeated frames, noise, dim light, changes of exposure, a rolling shutter, and blur up to the limits in the table above. **No footage from a real camera has been tried.** The library's tests are in the .tests files, test/hosts.sh runs those of the Rust caller, and test/readme.sh runs the commands under "Try it".

@@ -40,6 +40,11 @@ pub fn judge(tracks: [Track], picked: Size, background: [Size] = []) -> Verdict 
 
   flow = best_flow(tracks, background) else return Verdict { motion: none, agreeing: [] }
   agreeing = tracks.filter(track => flow.agrees_with(track)).map(track => track.cell)
+  conclude(flow, agreeing, picked)
+}
+
+// Returns the verdict on a flow, given the cells whose patches agree with it.
+pub fn conclude(flow: Flow, take agreeing: List<Size>, picked: Size) -> Verdict {
   if agreeing.size < least_agreeing or 5 * agreeing.size < picked {
     return Verdict { motion: none, agreeing }
   }

@@ -4,7 +4,8 @@
 part proved
 
 import crc
-import ./consensus { Motion, Verdict }
+import ./consensus { Motion, Verdict, judge }
+import ./faint
 import ./format { Format, Plane, frame_size }
 import ./patches { Patch, scatter }
 import ./path
@@ -104,25 +105,28 @@ fn measure(before: Latest, after: Sight) -> (Measurement, List<Size>) {
   // Nothing is remembered across a restart.
   claim if result.0.motion is none { result.1.is_empty() }
 
-  finest = track_at(0, before, after)
-  var verdict = judge_at(0, finest, before)
+  (finest, patches) = (track_at(0, before, after), before.sight.patches.size)
+  var level: Size = 0, tracks = finest, verdict = judge(finest, patches, before.background)
 
   // A fast shake blurs each frame differently, so that only the smaller pictures still match.
-  for level in 1..after.pyramid.pictures.size {
+  for smaller in 1..after.pyramid.pictures.size {
     if verdict.motion is not none { break }
-    tracks = track_at(level, before, after)
-    retried = judge_at(level, tracks, before)
-    if retried.motion is not none and is_convincing(retried, tracks, before.sight.patches) {
-      verdict = retried
+    coarse = track_at(smaller, before, after)
+    retried = judge(coarse, patches, before.background)
+    if retried.motion is not none and is_convincing(retried, coarse, before.sight.patches) {
+      (level, tracks, verdict) = (smaller, coarse, retried)
     }
   }
 
-  (motion, patches) = (verdict.motion, before.sight.patches.size)
-  measurement = Measurement { motion, patches, agreeing: verdict.agreeing.size }
+  (reviewed, background) =
+    faint.review(before.sight, after, level, tracks, verdict, before.background)
+  scale = F64(before.sight.pyramid.scale << level)
+  motion = reviewed.motion.map(found => Motion { ..found, shift: found.shift.times(scale) })
+  measurement = Measurement { motion, patches, agreeing: reviewed.agreeing.size }
   if motion is none { return (measurement, []) }
 
   // In a repeated frame a subject agrees with the background, which says nothing about either.
-  (measurement, if is_repeat(finest, patches) { before.background } else { verdict.agreeing })
+  (measurement, if is_repeat(finest, patches) { before.background } else { background })
 }
 
 // Tracks the patches in the pyramid's picture at `level`, and settles which brick each went to.
@@ -151,14 +155,6 @@ fn is_convincing(verdict: Verdict, tracks: [Track], patches: [Patch]) -> Bool {
   // The outer patches don't fit there, and noise may hide the rest, so a subject can outnumber the
   // background. But its patches are bunched together.
   scatter(moved) >= 0.4 * scatter(patches)
-}
-
-// Judges the tracks from one level of the pyramid. The motion is in the frame's own pixels.
-fn judge_at(level: Size, tracks: [Track], before: Latest) -> Verdict {
-  verdict = consensus.judge(tracks, before.sight.patches.size, before.background)
-  scale = F64(before.sight.pyramid.scale << level)
-  motion = verdict.motion.map(found => Motion { ..found, shift: found.shift.times(scale) })
-  Verdict { motion, agreeing: verdict.agreeing }
 }
 
 // Plans a smooth path for the frames so far. `allowance` is the most that may be cropped, as a

@@ -104,12 +104,33 @@ pub fn Sight.twins(self, cells: [Size], around: Point) -> List<Point> {
 // Whether two shifts are different matches, and not the same one found twice.
 fn is_apart(a: Point, b: Point) -> Bool { a.minus(b).squared_length() > 2.0 * 2.0 }
 
+// Returns how a spot seems to have moved in each of the smaller pictures, which have less noise,
+// the smallest first. `from` and the shifts are as a track in the finest picture has them.
+pub fn glimpses(before: Sight, after: Sight, from: Point) -> List<Point> {
+  (coarsest, spot) = (before.reliefs.size - 1, from.plus(before.pyramid.finest().center()))
+  var shift = search(
+    before.reliefs[coarsest],
+    after.reliefs[coarsest],
+    spot.times(0.5.powi(coarsest)),
+    blurred_square,
+  )
+  var shifts = List<Point>()
+  for level in reverse min(1, coarsest)..=coarsest {
+    (old_picture, new_picture) = (before.pyramid.pictures[level], after.pyramid.pictures[level])
+    shift = improve(old_picture, new_picture, spot.times(0.5.powi(level)), shift)
+    shifts.push(shift.times(2.0.powi(level)))
+    shift = shift.times(2.0)
+  }
+
+  shifts
+}
+
 // The number of patches that are tried, to see whether a scene repeats.
 const samples = 12
 
 // Whether a quarter of the patches have a twin, as on a trellis or a brick wall. Other scenes
 // aren't searched for every match, which is slow, and finds more by chance across a cut.
-fn Sight.repeats(self) -> Bool {
+pub fn Sight.repeats(self) -> Bool {
   if @patches.is_empty() { return false }
 
   // The seed is fixed, so that a clip is always steadied in the same way.

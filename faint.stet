@@ -1,0 +1,90 @@
+// Gives a vote to the parts of a picture that are too dim or too soft for their patches to be
+// tracked. Without it, a small sharp subject would be the background for want of anything else.
+
+import ./consensus { Flow, Verdict, best_flow, conclude, vote }
+import ./patches { Cells }
+import ./tiles { Tile, Tiling }
+import ./tracking { Sight, Track, glimpses }
+
+// Puts the verdict on `tracks` to the rest of the picture, unless two thirds of it agree already.
+// The tracks are from the pyramid's picture at `level`. Also returns the cells that showed
+// background, including any that have no patch.
+pub fn review(
+  before: Sight,
+  after: Sight,
+  level: Size,
+  tracks: [Track],
+  verdict: Verdict,
+  background: [Size],
+) -> (Verdict, List<Size>) {
+  // A motion is still believed exactly when eight patches agree on it, and a fifth of them.
+  claim identical(result.0, verdict)
+    or (result.0.motion is not none)
+      == (result.0.agreeing.size >= 8 and 5 * result.0.agreeing.size >= before.patches.size)
+
+  motion = verdict.motion else return (verdict, [])
+  if 3 * verdict.agreeing.size >= 2 * Cells.new(before.pyramid.finest()).size() {
+    return (verdict, verdict.agreeing)
+  }
+
+  // A blurred wall can show that the motion was a subject's, but not which brick is which.
+  group = recount(before, after, level, tracks, background)
+  if group.flow.shift.minus(motion.shift).squared_length() > near * near and before.repeats() {
+    return (Verdict { motion: none, agreeing: [] }, [])
+  }
+
+  agreeing = group.cells.filter(cell => before.patches.any(patch => patch.cell == cell))
+  (conclude(group.flow, agreeing, before.patches.size), group.cells)
+}
+
+// Shifts that are within this many pixels look much the same once a picture is softened.
+const near = 3.0
+
+// The cells that moved as `flow` says, the sum of their votes, and how many of them are dim.
+data Group { flow: Flow, cells: List<Size>, votes: F64, dim: Size }
+
+// A sharp subject takes every cell that it touches, so a dim cell stands for more of the picture.
+const dim_worth = 1.5
+
+// Returns the group with the most votes, when cells that have no track are counted too.
+fn recount(before: Sight, after: Sight, level: Size, tracks: [Track], background: [Size]) -> Group {
+  winner = best_flow(tracks, background) else panic("the tracks gave a motion")
+  tiling = Tiling.new(before.pyramid.finest(), after.pyramid.finest())
+  unheard = tiling.tiles.filter(tile => {
+    not tile.is_blank() and not tracks.any(track => track.cell == tile.cell)
+  })
+
+  // Glimpses are too rough to outvote a subject's tracks, so they only put up rivals.
+  shrink = 0.5.powi(level)
+  all = tracks + unheard.filter_map(tile => {
+    shift = try glimpses(before, after, tile.middle).last_where(each => tiling.moved_by(tile, each))
+    Track { cell: tile.cell, from: tile.middle.times(shrink), shift: shift.times(shrink) }
+  })
+
+  dissenting = all.filter(track => not winner.agrees_with(track))
+  flows = [winner] + [best_flow(all), best_flow(dissenting)].filter_map(rival => rival)
+  enlarged = flows.map(flow => flow.enlarged(level))
+  groups = flows.map(flow => {
+    sharp = tracks.filter(track => flow.agrees_with(track)).map(track => track.cell)
+    backers = unheard.filter(tile => backs(tiling, tile, flow.enlarged(level), enlarged))
+    dim = backers.map(tile => tile.cell)
+    votes = sharp.sum(cell => vote(cell, background))
+      + dim_worth * dim.sum(cell => vote(cell, background))
+    Group { flow, cells: sharp + dim, votes, dim: dim.size }
+  })
+
+  // A rival has to be well backed by dim cells, or it could win just by leaning so as to take in
+  // both a hedge and a bird above it.
+  backed = groups[..1] + groups[1..].filter(group => group.dim >= groups[0].dim + 16)
+  backed.max_by(group => group.votes) else panic("the winner has a group")
+}
+
+// A dim tile can seem to follow a slow subject as well as the garden. So where two flows are only a
+// few pixels apart, it backs just the one that fits it better.
+fn backs(tiling: Tiling, tile: Tile, flow: Flow, flows: [Flow]) -> Bool {
+  shift = flow.at(tile.middle)
+  others = flows
+    .map(other => other.at(tile.middle))
+    .filter(other => 1.0 < other.minus(shift).squared_length() < near * near)
+  tiling.moved_by(tile, shift) and tiling.fits_best(tile, shift, others)
+}
