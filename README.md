@@ -63,7 +63,7 @@ A wrong brick can also be chosen if the pattern hardly shows through the noise, 
 
 Each row is tested on five made-up clips. At 60 pixels, which was tried by hand, most of the shake stayed, and the worst jolt was up to 1.75 times the source's.
 
-On one core of a recent EPYC, a 1080p I420 frame takes about 2 ms to measure and 2 ms to render, and a 4K one 3 ms and 9 ms. An hour of video takes 0.15 s to plan. `cargo run --release --example timing` measures those. A cut or a badly blurred frame takes longer, since it's tracked again at each smaller size, and a frame of trellis takes about 15 ms.
+On one core of a recent EPYC, a 1080p I420 frame takes about 2 ms to measure and 2 ms to render, and a 4K one 3 ms and 9 ms. An hour of video takes 0.15 s to plan. `cargo run --release --example timing` measures those. A cut or a badly blurred frame takes longer, since it's tracked again at each smaller size, a frame with much sky or dim garden takes 4 to 8 ms, and one of bricks or trellis about 30 ms at 720p and 60 at 1080p.
 
 ## What's proved
 These hold for every call that returns.
@@ -75,4 +75,4 @@ These hold for every call that returns.
 ## What's only tested
 That the shake is measured well, that subjects are ignored, that pans are kept and that calls other than `render` don't panic. NOTES.md says where a subject or a sudden pan still goes wrong. Indexes and arithmetic that aren't proved safe are checked at run time, and a failed check reaches Rust as an error.
 
-The tests film made-up scenes with a known camera path, with cuts, moving subjects, brick walls and trellises, repeated frames, noise, dim light, changes of exposure, a rolling shutter, and blur up to the limits in the table above. **No footage from a real camera has been tried.** The library's tests are in the .tests files, test/hosts.sh runs those of the Rust caller, and test/readme.sh runs the commands under "Try it".
+The tests film made-up scenes with a known camera path, with cuts, moving subjects, brick walls and trellises, repeated frames, noise, dim light, changes of exposure, a rolling shutter, and blur up to the limits in the table above. **No footage from a real camera has been tried.** The library's tests are in the .tests files, test/hosts.sh runs those of the Rust caller, test/readme.sh runs the commands under "Try it", and test/release.sh fails if a release does.
