@@ -1,16 +1,20 @@
 # Notes
 
+## Open question
+**When one shot uses up the allowance, may another lose some of its straightening?** The ticket wants one crop for the clip, no column to lose more than the allowance, and nothing beyond a restart to affect how a frame is straightened. All three can't always hold. A frame that the shutter squashed is straightened by stretching it, which loses more of its height, and another shot's crop may have left none to lose. The allowance and the one crop win, so that frame is stretched only as far as the clip's crop leaves room for. Its lean and its readout are still its own. The other way out would be a zoom for each shot.
+
 ## Rules that must always hold
 1. **Nothing is made up.** Every pixel that I get comes from inside the frame that I filmed, so there's never a black wedge or a smeared edge.
-2. **I never lose more border than I allowed.**
+2. **I never lose more border than I allowed,** along any row or column, whatever the readout.
 3. **I get every frame back, once, in its place,** so the sound still fits.
-4. **One shot never drags the next.** Smoothing starts afresh at a cut, or wherever too few patches agree.
+4. **One shot never drags or bends the next.** Smoothing and straightening start afresh at a cut, or wherever too few patches agree.
 5. **The shake goes and my pans stay.**
-6. **Something that moves through the picture doesn't pull the picture with it.**
+6. **Something that moves through the picture doesn't pull the picture with it, or bend the garden.**
 7. **Where the frames show how the garden moved, a motion that's reported is the garden's,** and not another brick's or a smaller subject's.
+8. **A clip that was filmed without wobble is never given one,** unless I give a readout myself.
 
 ## Other rules that a user would notice
-- A clip has one crop from start to end, even across cuts, so the picture never zooms. It's the least that the planned path needs, so a clip of identical frames comes back unchanged.
+- A clip has one crop from start to end, even across cuts, so the picture never zooms. It's the least that the planned path and the straightening need, so a clip of identical frames comes back unchanged. The crop that's reported includes the straightening.
 - The allowance is a whole percentage from 0 to 100. With 0, every frame comes back unchanged.
 - The allowance is for two opposite edges together. So 10% keeps at least 90% of the width and 90% of the height, and can lose 19% of the area.
 - Shake that's too large for the allowance is lessened as far as the border lets it be, and the rest stays.
@@ -20,7 +24,7 @@
 - A jump of more than 10% to 20% of the picture's longer side between two frames, depending on the frame size, can't be tracked, so smoothing restarts there.
 - A frame whose fine detail is lost to blur or noise is tracked in smaller copies of the picture, less exactly. There it takes 16 patches to agree and not 8, and they have to have moved, and to be spread over the picture. So in very noisy footage a slight tremor stays.
 - Nothing fades at a restart. Each side is steadied right up to it, so the picture can jump there further than the camera did.
-- A frame with a restart on both sides, such as a blank one, is cropped like the rest and isn't moved. Frames that are too small for 8 patches are all like that.
+- A frame with a restart on both sides, such as a blank one, is cropped like the rest and isn't moved or straightened. Frames that are too small for 8 patches are all like that.
 - A cut is noticed by the old scene's patches being gone. So a cut to nearly the same view counts as shake. In a thumbnail that's mostly sky, with about 40 patches, about one cut in 300 is missed by chance.
 - There's no way to mark an overlay. One with over a fifth of the patches hides a cut, and may then be taken for the background, so that the shot after it isn't steadied.
 - The background is the largest group of patches that move together, and the group that was background a frame ago counts four times over. A frame in which nothing moved, such as a repeated one, is passed over for that.
@@ -29,5 +33,10 @@
 - Before a wall or a trellis, the motion is the one that the whole picture fits, or else there's none. Where several fit equally well but for noise, it's the shortest. README.md has the limits of that.
 - Before identical bricks, smoothing restarts if over a tenth of the picture is neither in its place nor seen to move as one, since that may be a cut. A flower bed in a gale can do that.
 - A subject that moves by less than about 2 pixels a frame at 720p can't be told from the background, and may pull the picture by that much.
+- Each frame is straightened as if it had been taken all at once, at the moment of its middle row.
+- Each shot's readout is worked out from that shot alone. It's 0 where the shot can't tell, or if it comes out within 0.1 of 0. A readout that's given, from -1 to 1, is used for every shot, however small it is.
+- With a readout of 0 in every shot, the frames are only steadied.
+- Where the allowance can't cover both, steadying comes first, and straightening gets what's left.
+- The command prints the readout of the longest shot, the first one's on a tie, and 0.00 if there are no frames.
 - Pixels are taken to be square, and the command ignores a file's aspect. With widescreen DV, about 30% of the roll stays as a wobble.
 - Frames are taken to be evenly spaced in time, at up to 1,000 a second.
