@@ -86,12 +86,23 @@ fn place(x: i64, y: i64) -> usize {
 
 /// Makes an I420 frame of any scene, which is given as a function like `Garden::color`.
 pub fn film(format: &Format, camera: Camera, scene: impl Fn(f64, f64, usize) -> f64) -> Vec<u8> {
+    film_by_rows(format, 0.0, |_| camera, scene)
+}
+
+/// The same, with a rolling shutter. `camera` is given the time since the middle row, in frames.
+pub fn film_by_rows(
+    format: &Format,
+    readout: f64,
+    camera: impl Fn(f64) -> Camera,
+    scene: impl Fn(f64, f64, usize) -> f64,
+) -> Vec<u8> {
     let (width, height) = (format.width as usize, format.height as usize);
-    let (sin, cos) = camera.roll.sin_cos();
     let mut frame = Vec::new();
     for (part, step) in [1, 2, 2].into_iter().enumerate() {
         let from_middle = |at: usize, side: usize| at as f64 + (step as f64 - side as f64) / 2.0;
         for y in (0..height).step_by(step).map(|row| from_middle(row, height)) {
+            let camera = camera(readout * y / (height - 1).max(1) as f64);
+            let (sin, cos) = camera.roll.sin_cos();
             for x in (0..width).step_by(step).map(|column| from_middle(column, width)) {
                 let color = scene(camera.x + cos * x - sin * y, camera.y + sin * x + cos * y, part);
                 frame.push((color + 0.5) as u8);

@@ -4,6 +4,7 @@
 #![allow(dead_code)]
 
 pub mod jolts;
+pub mod rolling;
 
 use jolts::{aim, jolts, rulers, worst, Place, HEIGHT, WIDTH};
 use std::f64::consts::TAU;
