@@ -97,12 +97,12 @@ test "the window never has to overrule the plan" (format: Format, allowance: All
   }
 
   for pose in plan(format, allowance, motions) {
-    view = Window.fit(format.width, format.height, allowance, pose)
+    first = Window.fit(format.width, format.height, allowance, pose).lines[0]
     (x, y) = ((width - 1.0) / 2.0, (height - 1.0) / 2.0)
-    expect F64(view.along).is_near(pose.size * pose.roll.cos() * F64(unit), 1.0)
+    expect F64(first.along).is_near(pose.size * pose.roll.cos() * F64(unit), 1.0)
     corner = Point { x: -x, y: -y }.times(pose.size).turned(pose.roll)
     rounding = 0.5 + 2.0 * (width + height) / F64(unit)
-    expect (F64(view.left) / F64(unit)).is_near(x + pose.x + corner.x, rounding)
-    expect (F64(view.top) / F64(unit)).is_near(y + pose.y + corner.y, rounding)
+    expect (F64(first.left) / F64(unit)).is_near(x + pose.x + corner.x, rounding)
+    expect (F64(first.top) / F64(unit)).is_near(y + pose.y + corner.y, rounding)
   }
 }

@@ -3,7 +3,7 @@
 part proofs/warp
 
 import ./format { Channels }
-import ./window { Position, Window, unit }
+import ./window { Line, Position, Window, unit }
 
 // One plane's samples, row after row.
 pub data Samples { bytes: [u8], width: format.Side, height: format.Side, channels: Channels }
@@ -11,15 +11,16 @@ pub data Samples { bytes: [u8], width: format.Side, height: format.Side, channel
 
 // What byte `at` of the output has to be.
 pub spec fn Samples.seen_through(self, view: Window, at: Int) -> Int {
-  @seen_in_row(view, at / (@width * @channels), at % (@width * @channels))
+  line = view.lines.get(at / (@width * @channels)) else return 0
+  @seen_along(line, at % (@width * @channels))
 }
 
-// The same, for byte `at` of row `y`.
-spec fn Samples.seen_in_row(self, view: Window, y: Int, at: Int) -> Int {
+// The same, for byte `at` of one row.
+spec fn Samples.seen_along(self, line: Line, at: Int) -> Int {
   opaque
 
   x = at / @channels
-  @level_at(view.source_x(x, y), view.source_y(x, y), at % @channels)
+  @level_at(line.source_x(x), line.source_y(x), at % @channels)
 }
 
 // The blend of the pixels on each side of a position. A spec needs a value everywhere, so this and
@@ -52,10 +53,10 @@ pub proof fn nothing_is_made_up(source: Samples, view: Window, x: Int, y: Int, c
   require view.width == source.width, view.height == source.height
   require 0 <= x < source.width, 0 <= y < source.height, 0 <= channel < source.channels
 
-  spec left = view.source_x(x, y).floor_div(unit)
-  spec right = view.source_x(x, y).ceil_div(unit)
-  spec top = view.source_y(x, y).floor_div(unit)
-  spec bottom = view.source_y(x, y).ceil_div(unit)
+  spec left = view.lines[y].source_x(x).floor_div(unit)
+  spec right = view.lines[y].source_x(x).ceil_div(unit)
+  spec top = view.lines[y].source_y(x).floor_div(unit)
+  spec bottom = view.lines[y].source_y(x).ceil_div(unit)
   spec a = source.pixel(left, top, channel)
   spec b = source.pixel(right, top, channel)
   spec c = source.pixel(left, bottom, channel)
@@ -65,8 +66,8 @@ pub proof fn nothing_is_made_up(source: Samples, view: Window, x: Int, y: Int, c
   claim 0 <= left <= right < source.width and 0 <= top <= bottom < source.height
   claim min(min(a, b), min(c, d)) <= level <= max(max(a, b), max(c, d))
 
-  window.every_pixel_is_inside(view, x, y)
-  byte_of_pixel(source, view, x, y, channel)
+  window.every_pixel_is_inside(view.lines[y], view.width, view.height, x)
+  byte_of_pixel(source, view.lines[y], x, channel)
 }
 
 pub fn warp(source: Samples, view: Window, edit output: [u8]) {
@@ -75,12 +76,16 @@ pub fn warp(source: Samples, view: Window, edit output: [u8]) {
   claim every at in 0..output.size { output[at] == source.seen_through(view, at) }
   claim same as plain_warp
 
-  lanes = Lanes.new(view, source.channels)
+  var lanes = Lanes.new(view.lines[0], source.channels)
   row_size = source.width * source.channels
   for y in 0..source.height {
+    invariant every k in 0..block { lanes.is_right_at(source.channels, k) }
+
+    line = view.lines[y]
+    if not lanes.suits(line) { lanes = Lanes.new(line, source.channels) }
     edit row = output[y * row_size..(y + 1) * row_size]
-    done = warp_blocks(source, view, lanes, y, edit row)
-    warp_pixels(source, view, y, done, edit row)
+    done = warp_blocks(source, line, lanes, edit row)
+    warp_pixels(source, line, done, edit row)
   }
 }
 
@@ -91,83 +96,86 @@ fn plain_warp(source: Samples, view: Window, edit output: [u8]) {
 
   row_size = source.width * source.channels
   for y in 0..source.height {
-    warp_pixels(source, view, y, 0, edit output[y * row_size..(y + 1) * row_size])
+    warp_pixels(source, view.lines[y], 0, edit output[y * row_size..(y + 1) * row_size])
   }
 }
 
 // The bytes of output that are made at once.
 const block = 16
 
-// Where each byte of a block comes from, compared with the block's first byte.
-data Lanes { byte: [u16; block], right: [u16; block], down: [u16; block] }
+// Where each byte of a block comes from, compared with the block's first byte. That's the same
+// for all lines with this `along` and `across`.
+data Lanes { along: Int, across: Int, byte: [u16; block], right: [u16; block], down: [u16; block] }
 
-spec fn Lanes.is_right_at(self, view: Window, channels: Channels, k: Int) -> Bool {
+fn Lanes.suits(self, line: Line) -> Bool { @along == line.along and @across == line.across }
+
+spec fn Lanes.is_right_at(self, channels: Channels, k: Int) -> Bool {
   pixel = k / channels
   0 <= k < block
-    and @byte[k] == pixel * view.along / unit * channels + k % channels
-    and @right[k] == (pixel * view.along).floor_mod(unit)
-    and @down[k] == (pixel * view.across).floor_mod(unit)
+    and @byte[k] == pixel * @along / unit * channels + k % channels
+    and @right[k] == (pixel * @along).floor_mod(unit)
+    and @down[k] == (pixel * @across).floor_mod(unit)
 }
 
-fn Lanes.new(view: Window, channels: Channels) -> Lanes {
-  claim every k in 0..block { result.is_right_at(view, channels, k) }
+fn Lanes.new(line: Line, channels: Channels) -> Lanes {
+  claim result.suits(line) and every k in 0..block { result.is_right_at(channels, k) }
   claim never panics
 
-  var lanes = Lanes { byte: [0; block], right: [0; block], down: [0; block] }
+  (along, across) = (line.along, line.across)
+  var lanes = Lanes { along, across, byte: [0; block], right: [0; block], down: [0; block] }
   for k in 0..block {
     pixel = k / channels
-    lanes.byte[k] = u16(pixel * view.along / unit * channels + k % channels)
+    lanes.byte[k] = u16(pixel * along / unit * channels + k % channels)
 
     // These wrap, so as to keep just the fraction of a pixel.
-    lanes.right[k] = u16.wrap(pixel * view.along)
-    lanes.down[k] = u16.wrap(pixel * view.across)
+    lanes.right[k] = u16.wrap(pixel * along)
+    lanes.down[k] = u16.wrap(pixel * across)
   }
 
   lanes
 }
 
-// Fills row `y` of the output for as long as a whole block can be read and written, and returns the
+// Fills a row of the output for as long as a whole block can be read and written, and returns the
 // number of pixels that it finished.
 //
 // A window is never larger than its frame, so a block of output comes from at most a block of each
 // of two source rows, and shuffles can do the work of gathers. Where a rolled window crosses into
 // another row, the rest of the block is wrong, so the next block starts there and writes over it.
-simd fn warp_blocks(source: Samples, view: Window, lanes: Lanes, y: Size, edit row: [u8]) -> Size {
-  proved require view.width == source.width, view.height == source.height
-  proved require y < source.height, row.size == source.width * source.channels
-  proved require every k in 0..block { lanes.is_right_at(view, source.channels, k) }
+simd fn warp_blocks(source: Samples, line: Line, lanes: Lanes, edit row: [u8]) -> Size {
+  proved require line.fits(source.width, source.height), row.size == source.width * source.channels
+  proved require lanes.suits(line), every k in 0..block { lanes.is_right_at(source.channels, k) }
   claim result <= source.width
-  claim every at in 0..result * source.channels { row[at] == source.seen_in_row(view, y, at) }
+  claim every at in 0..result * source.channels { row[at] == source.seen_along(line, at) }
   claim never panics
   claim terminates
 
   (bytes, channels) = (source.bytes, source.channels)
   row_size = source.width * channels
   block_pixels = block / channels
-  var x = 0, from_x = view.left - view.across * y, from_y = view.top + view.along * y
+  var x = 0, from_x: Int = line.left, from_y: Int = line.top
   while x * channels + block <= row.size {
     // Every byte before pixel `x` is right. Those after it may be wrong, and are written again.
-    invariant every done in 0..x * channels { row[done] == source.seen_in_row(view, y, done) }
-    invariant from_x == view.source_x(x, y) and from_y == view.source_y(x, y)
+    invariant every done in 0..x * channels { row[done] == source.seen_along(line, done) }
+    invariant from_x == line.source_x(x) and from_y == line.source_y(x)
     decreases source.width - x
 
-    proof window.every_pixel_is_inside(view, x, y)
+    proof window.every_pixel_is_inside(line, source.width, source.height, x)
     at = (from_y >> 16) * row_size + (from_x >> 16) * channels
     if at + row_size + channels + block > bytes.size { break }
 
     (first_right, first_down) = (u16.wrap(from_x), u16.wrap(from_y))
     blended = blend_block(source, lanes, at, first_right, first_down)
-    pixels = pixels_in_row(first_down, view.across, block_pixels)
+    pixels = pixels_in_row(first_down, line.across, block_pixels)
     prove every k in 0..pixels * channels {
-      blended[k] == source.seen_in_row(view, y, x * channels + k)
+      blended[k] == source.seen_along(line, x * channels + k)
     } by {
-      lane_is_right(source, view, lanes, x, y, pixels, k)
+      lane_is_right(source, line, lanes, x, pixels, k)
     }
 
     edit written = row[x * channels..][..block]
     for k in 0..block { written[k] = blended[k] }
 
-    (x, from_x, from_y) = (x + pixels, from_x + view.along * pixels, from_y + view.across * pixels)
+    (x, from_x, from_y) = (x + pixels, from_x + line.along * pixels, from_y + line.across * pixels)
   }
 
   x
@@ -236,26 +244,22 @@ inline fn pixels_in_row(down: u16, across: Int, most: Int) -> Int {
   room / across.abs() + 1
 }
 
-// Fills row `y` of the output, from the pixel `first` to its end.
-fn warp_pixels(source: Samples, view: Window, y: Size, first: Size, edit row: [u8]) {
-  require view.width == source.width, view.height == source.height
-  require y < source.height, row.size == source.width * source.channels
-  proved require first <= source.width
-  proved require every at in 0..first * source.channels {
-    row[at] == source.seen_in_row(view, y, at)
-  }
+// Fills a row of the output, from the pixel `first` to its end.
+fn warp_pixels(source: Samples, line: Line, first: Size, edit row: [u8]) {
+  require row.size == source.width * source.channels
+  proved require line.fits(source.width, source.height), first <= source.width
+  proved require every at in 0..first * source.channels { row[at] == source.seen_along(line, at) }
 
-  claim every at in 0..row.size { row[at] == source.seen_in_row(view, y, at) }
+  claim every at in 0..row.size { row[at] == source.seen_along(line, at) }
   claim never panics
 
   for x in first..source.width {
-    invariant every at in 0..x * source.channels { row[at] == source.seen_in_row(view, y, at) }
+    invariant every at in 0..x * source.channels { row[at] == source.seen_along(line, at) }
 
-    proof window.every_pixel_is_inside(view, x, y)
-    from_x = view.left + view.along * x - view.across * y
-    from_y = view.top + view.across * x + view.along * y
+    proof window.every_pixel_is_inside(line, source.width, source.height, x)
+    (from_x, from_y) = (line.left + line.along * x, line.top + line.across * x)
     for channel in 0..source.channels {
-      proof byte_of_pixel(source, view, x, y, channel)
+      proof byte_of_pixel(source, line, x, channel)
       row[x * source.channels + channel] = source.sample(from_x, from_y, channel)
     }
   }

@@ -65,8 +65,9 @@ test "each output pixel is a blend of those around its place in the source" (
   view = Window.fit(width, height, allowance, nudge.pose())
   for at, byte in warped(source, view) {
     (x, y) = (at / channels % width, at / channels / width)
-    from_x = F64(view.left + view.along * x - view.across * y) / F64(unit)
-    from_y = F64(view.top + view.across * x + view.along * y) / F64(unit)
+    line = view.lines[y]
+    from_x = F64(line.left + line.along * x) / F64(unit)
+    from_y = F64(line.top + line.across * x) / F64(unit)
 
     // Weights have 8 bits, which can cost one level, and rounding costs half of one.
     expect F64(byte).is_near(textbook_sample(source, from_x, from_y, at % channels), 1.51)

@@ -22,33 +22,43 @@ pub type Along = Int where 0 <= it <= unit
 pub type Across = Int where -unit <= it <= unit
 pub type Position = Int where 0 <= it <= format.max_side * unit
 
-// The output's top left pixel comes from `left`, `top`. With each pixel to the right, the source
-// moves right by `along` and down by `across`.
+// Where one row of the output comes from. Its first pixel is at `left`, `top`, and with each pixel
+// to the right, the source moves right by `along` and down by `across`.
+pub data Line { left: Position, top: Position, along: Along, across: Across }
+
+// These two say where the row's pixel `x` comes from.
+pub spec fn Line.source_x(self, x: Int) -> Int { @left + @along * x }
+
+pub spec fn Line.source_y(self, x: Int) -> Int { @top + @across * x }
+
+pub spec fn Line.is_inside(self, width: Int, height: Int, x: Int) -> Bool {
+  0 <= @source_x(x) <= (width - 1) * unit and 0 <= @source_y(x) <= (height - 1) * unit
+}
+
+// Whether both of its ends are inside a frame.
+pub spec fn Line.fits(self, width: Int, height: Int) -> Bool {
+  @is_inside(width, height, 0) and @is_inside(width, height, width - 1)
+}
+
+// A line for each row of the output.
 pub type Window {
   pub readonly width: Side,
   pub readonly height: Side,
-  pub readonly left: Position,
-  pub readonly top: Position,
-  pub readonly along: Along,
-  pub readonly across: Across,
-}
-  // The four corners are inside the frame.
-  claim @is_inside(0, 0) and @is_inside(@width - 1, 0)
-  claim @is_inside(0, @height - 1) and @is_inside(@width - 1, @height - 1)
+  pub readonly lines: List<Line>,
+} where lines.size == height
+  claim every line in @lines { line.fits(@width, @height) }
 
-// These two say where the output's pixel at `x`, `y` comes from.
-pub spec fn Window.source_x(self, x: Int, y: Int) -> Int { @left + @along * x - @across * y }
-
-pub spec fn Window.source_y(self, x: Int, y: Int) -> Int { @top + @across * x + @along * y }
-
-pub spec fn Window.is_inside(self, x: Int, y: Int) -> Bool {
-  0 <= @source_x(x, y) <= (@width - 1) * unit and 0 <= @source_y(x, y) <= (@height - 1) * unit
-}
-
-// Each of the output's rows spans all but the allowance of the frame's width, and each of its
-// columns all but the allowance of the frame's height.
+// Each of the output's rows spans all but the allowance of the frame's width, and its first and
+// last columns all but the allowance of the frame's height.
 pub spec fn Window.keeps_enough(self, allowance: Int) -> Bool {
-  100 * @along >= (100 - allowance) * unit
+  least_span = (100 - allowance) * (@height - 1) * unit
+  100 * @column_span(0) >= least_span
+    and 100 * @column_span(@width - 1) >= least_span
+    and every line in @lines { 100 * line.along >= (100 - allowance) * unit }
+}
+
+spec fn Window.column_span(self, x: Int) -> Int {
+  @lines[@height - 1].source_y(x) - @lines[0].source_y(x)
 }
 
 // Returns the window that's nearest to `pose`, of those that the frame and the allowance permit.
@@ -67,7 +77,11 @@ pub fn Window.fit(width: Side, height: Side, allowance: Allowance, pose: Pose) -
 
   left = place(room_x, -across * last_y, pose.x)
   top = place(room_y, across * last_x, pose.y)
-  Window { width, height, left, top, along, across }
+  lines = List.filled_by(height, y => {
+    Line { left: left - across * y, top: top + along * y, along, across }
+  })
+
+  Window { width, height, lines }
 }
 
 // Returns the greatest slope at which a side of this length stays within `room`.
@@ -95,9 +109,9 @@ fn in_units(pixels: F64, low: Int, high: Int) -> Int {
 }
 
 // **Nothing is made up.** Every pixel of the output comes from inside the frame.
-pub proof fn every_pixel_is_inside(window: Window, x: Int, y: Int) {
-  require 0 <= x < window.width, 0 <= y < window.height
-  claim window.is_inside(x, y)
+pub proof fn every_pixel_is_inside(line: Line, width: Int, height: Int, x: Int) {
+  require line.fits(width, height), 0 <= x < width
+  claim line.is_inside(width, height, x)
 }
 
 // **No more border is lost than was allowed,** at any point along any edge, or at two opposite
@@ -107,10 +121,10 @@ pub proof fn little_is_lost(window: Window, allowance: Allowance, x: Int, y: Int
 
   spec full_width = (window.width - 1) * unit
   spec full_height = (window.height - 1) * unit
-  spec lost_left = window.source_x(0, y)
-  spec lost_right = full_width - window.source_x(window.width - 1, y)
-  spec lost_top = window.source_y(x, 0)
-  spec lost_bottom = full_height - window.source_y(x, window.height - 1)
+  spec lost_left = window.lines[y].source_x(0)
+  spec lost_right = full_width - window.lines[y].source_x(window.width - 1)
+  spec lost_top = window.lines[0].source_y(x)
+  spec lost_bottom = full_height - window.lines[window.height - 1].source_y(x)
 
   claim lost_left >= 0 and lost_right >= 0 and lost_top >= 0 and lost_bottom >= 0
   claim 100 * (lost_left + lost_right) <= allowance * full_width

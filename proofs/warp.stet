@@ -31,10 +31,10 @@ spec fn Samples.blend_from(self, at: Int, right: u16, down: u16) -> Int {
   )
 }
 
-proof fn byte_of_pixel(source: Samples, view: Window, x: Int, y: Int, channel: Int) {
+proof fn byte_of_pixel(source: Samples, line: Line, x: Int, channel: Int) {
   require x >= 0, 0 <= channel < source.channels
-  claim source.seen_in_row(view, y, x * source.channels + channel)
-    == source.level_at(view.source_x(x, y), view.source_y(x, y), channel)
+  claim source.seen_along(line, x * source.channels + channel)
+    == source.level_at(line.source_x(x), line.source_y(x), channel)
 }
 
 // A block also reads past a pixel on the right edge, into the next row, but gives that no weight.
@@ -48,43 +48,36 @@ proof fn neighbors_are_harmless(source: Samples, x: Int, y: Int, channel: Int) {
 }
 
 // If the first `pixels` of a block come from the same source row, each of their lanes is right.
-proof fn lane_is_right(
-  source: Samples,
-  view: Window,
-  lanes: Lanes,
-  x: Int,
-  y: Int,
-  pixels: Int,
-  k: Int,
-) {
+proof fn lane_is_right(source: Samples, line: Line, lanes: Lanes, x: Int, pixels: Int, k: Int) {
   spec channels = source.channels
-  spec from_x = view.source_x(x, y)
-  spec from_y = view.source_y(x, y)
+  spec from_x = line.source_x(x)
+  spec from_y = line.source_y(x)
 
   require x >= 0,
     from_x >= 0,
     from_y >= 0,
     0 <= k < pixels * channels,
-    lanes.is_right_at(view, channels, k)
-  require 0 <= from_y % unit + view.across * (pixels - 1) < unit
+    lanes.suits(line),
+    lanes.is_right_at(channels, k)
+  require 0 <= from_y % unit + line.across * (pixels - 1) < unit
 
   spec at = from_y / unit * (source.width * channels) + from_x / unit * channels
   claim lane(source, lanes, at, u16(from_x % unit), u16(from_y % unit), k)
-    == source.seen_in_row(view, y, x * channels + k)
+    == source.seen_along(line, x * channels + k)
 
   (pixel, channel) = (k / channels, k % channels)
-  (to_x, to_y) = (from_x + pixel * view.along, from_y + pixel * view.across)
+  (to_x, to_y) = (from_x + pixel * line.along, from_y + pixel * line.across)
   prove 0 <= pixel < pixels
   prove to_y >= 0 and to_y / unit == from_y / unit
-  prove 0 <= pixel * view.along <= pixel * unit
-  prove to_x == view.source_x(x + pixel, y) and to_y == view.source_y(x + pixel, y)
+  prove 0 <= pixel * line.along <= pixel * unit
+  prove to_x == line.source_x(x + pixel) and to_y == line.source_y(x + pixel)
   (first_right, first_down) = (u16(from_x % unit), u16(from_y % unit))
   prove first_right +% lanes.right[k] == to_x % unit
   prove first_down +% lanes.down[k] == to_y % unit
   carry = if to_x % unit < first_right { channels } else { 0 }
   columns = to_x / unit - from_x / unit
   prove 0 <= columns <= pixel
-  prove columns == pixel * view.along / unit + if to_x % unit < first_right { 1 } else { 0 }
+  prove columns == pixel * line.along / unit + if to_x % unit < first_right { 1 } else { 0 }
   prove lanes.byte[k] + carry == columns * channels + channel
 
   // The window is no larger than the frame, so the lane picks from the bytes that were loaded.
