@@ -255,6 +255,10 @@ fn Plan.view(self, pose: Pose, plane: Plane) -> Window {
   claim result.width == plane.width and result.height == plane.height
   claim plane.is_halved or result == Window.fit(plane.width, plane.height, @allowance, pose)
 
-  scaled = if plane.is_halved { Pose { ..pose, x: pose.x / 2.0, y: pose.y / 2.0 } } else { pose }
-  Window.fit(plane.width, plane.height, @allowance, scaled)
+  Window.fit(
+    plane.width,
+    plane.height,
+    @allowance,
+    if plane.is_halved { pose.halved() } else { pose },
+  )
 }

@@ -1,10 +1,12 @@
 import random
+import ./bend { Bend, Curve }
 import ./window { Allowance, Pose }
 
 type SmallSide = Int where 1 <= it <= 70
 
 // A pose of about the size that a small frame has room for, or a little beyond it.
-data Nudge { shrink: u8, roll: i8, x: i8, y: i8 }
+data Nudge { shrink: u8, roll: i8, x: i8, y: i8, wobble: Wobble? }
+data Wobble { lean: i8, stretch: i8, twist: i8 }
 
 fn Nudge.pose(self) -> Pose {
   Pose {
@@ -12,6 +14,11 @@ fn Nudge.pose(self) -> Pose {
     roll: F64(@roll) / 400.0,
     x: F64(@x) / 9.0,
     y: F64(@y) / 9.0,
+    bend: @wobble.map(wobble => Bend {
+      right: Curve { slope: F64(wobble.lean) / 400.0 },
+      down: Curve { slope: F64(wobble.stretch) / 400.0 },
+      tilt: Curve { slope: F64(wobble.twist) / 20_000.0 },
+    }),
   }
 }
 

@@ -5,7 +5,9 @@
 
 must only panic explicitly
 
+import ./bend { Bend }
 import ./format { Side }
+import ./point { Point }
 
 // Positions are counted in these parts of a pixel. The center of the top left pixel is at 0, 0.
 pub const unit = 65_536
@@ -15,8 +17,13 @@ pub type Allowance = Int where 0 <= it <= 100
 
 // Where the planner would like a window to be. `size` is its share of the frame's width and height,
 // and `roll` is clockwise, in radians. `x` and `y` are the pixels from the frame's center to its
-// own.
-pub data Pose { size: F64 = 1.0, roll: F64 = 0.0, x: F64 = 0.0, y: F64 = 0.0 }
+// own. Its rows follow `bend`, so as to straighten the frame.
+pub data Pose { size: F64 = 1.0, roll: F64 = 0.0, x: F64 = 0.0, y: F64 = 0.0, bend: Bend? = none }
+
+// Returns the same pose in a plane of half the width and height.
+pub fn Pose.halved(self) -> Pose {
+  Pose { ..self, x: @x / 2.0, y: @y / 2.0, bend: @bend.map(whole => whole.halved()) }
+}
 
 pub type Along = Int where 0 <= it <= unit
 pub type Across = Int where -unit <= it <= unit
@@ -81,7 +88,67 @@ pub fn Window.fit(width: Side, height: Side, allowance: Allowance, pose: Pose) -
     Line { left: left - across * y, top: top + along * y, along, across }
   })
 
-  Window { width, height, lines }
+  bend = pose.bend else return Window { width, height, lines }
+  Window { width, height, lines: Limits { width, height, least_along }.bend_all(lines, bend) }
+}
+
+// A frame's size, and the least that a window may step through it for each pixel of the output.
+data Limits { width: Side, height: Side, least_along: Along }
+
+// How far down the frame one end of a line may be.
+data Range { low: Int, high: Int } where 0 <= low <= high <= format.max_side * unit
+
+// Moves each line as near as it can go to where `bend` puts it. The middle one goes first, and the
+// others keep their distance from it. So if a column would be too short, its ends give way, and the
+// middle of the picture stays steady.
+fn Limits.bend_all(self, lines: [Line], bend: Bend) -> List<Line> {
+  require lines.size == @height
+
+  (last_x, last_y, least) = (@width - 1, @height - 1, @least_along)
+  (middle_y, room) = (last_y / 2, (unit - least) * last_y)
+  anywhere = Range { low: least * middle_y, high: least * middle_y + room }
+  middle = @bend_line(lines[middle_y], bend, anywhere, anywhere)
+
+  // These say how much of the room is above each end of the middle line.
+  left = middle.top - anywhere.low
+  right = left + middle.across * last_x
+  List.filled_by(@height, y => {
+    (low, high) = (least * y, least * y + room)
+    if y < middle_y {
+      @bend_line(lines[y], bend, Range { low, high: low + left }, Range { low, high: low + right })
+    } else if y > middle_y {
+      @bend_line(lines[y], bend, Range { low: low + left, high }, Range { low: low + right, high })
+    } else {
+      middle
+    }
+  })
+}
+
+// Moves a line as near as it can go to where `bend` puts it, with its ends in these two ranges.
+fn Limits.bend_line(self, line: Line, bend: Bend, first: Range, last: Range) -> Line {
+  require first.low <= last.high, last.low <= first.high
+
+  last_x = @width - 1
+  start = @follow(bend, line.left, line.top, first)
+  end = @follow(bend, line.left + line.along * last_x, line.top + line.across * last_x, last)
+  step = end.minus(start).times(1.0 / F64(max(last_x, 1)))
+
+  along = in_units(step.x, @least_along, unit)
+  left = in_units(start.x, 0, (unit - along) * last_x)
+
+  (most_up, most_down) = (first.high - last.low, last.high - first.low)
+  across = in_units(step.y, -steepest(most_up, last_x), steepest(most_down, last_x))
+  drop = across * last_x
+  top = in_units(start.y, max(first.low, last.low - drop), min(first.high, last.high - drop))
+  Line { left, top, along, across }
+}
+
+// Returns the place, in pixels, that `bend` moves a position to, held within `range`.
+fn Limits.follow(self, bend: Bend, x: Int, y: Int, range: Range) -> Point {
+  spot = Point { x: in_pixels(x), y: in_pixels(y) }
+  middle = Point { x: F64(@width - 1), y: F64(@height - 1) }.times(0.5)
+  moved = spot.plus(bend.at(spot.minus(middle)))
+  Point { ..moved, y: moved.y.clamp(in_pixels(range.low), in_pixels(range.high)) }
 }
 
 // Returns the greatest slope at which a side of this length stays within `room`.
@@ -100,6 +167,8 @@ fn place(room: Position, lean: Int, offset: F64) -> Position {
   centered = F64(room - lean) / F64(2 * unit)
   in_units(centered + offset, max(0, -lean), min(room, room - lean))
 }
+
+fn in_pixels(units: Int) -> F64 { F64(units) / F64(unit) }
 
 fn in_units(pixels: F64, low: Int, high: Int) -> Int {
   require low <= high
