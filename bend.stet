@@ -24,6 +24,11 @@ pub fn Bend.at(self, spot: Point) -> Point {
   Point { x: @right.at(spot.y), y: @down.at(spot.y) + spot.x * @tilt.at(spot.y) }
 }
 
+// Returns a share of the bend, which is `share.x` of it across and `share.y` of it down.
+pub fn Bend.part(self, share: Point) -> Bend {
+  Bend { right: @right.times(share.x), down: @down.times(share.y), tilt: @tilt.times(share.y) }
+}
+
 // Returns the same bend in a plane of half the width and height.
 pub fn Bend.halved(self) -> Bend {
   Bend {

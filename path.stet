@@ -1,9 +1,12 @@
 // Plans where the window goes in each frame of a clip.
 
+import ./bend { Bend }
 import ./consensus { Motion }
 import ./detour
 import ./format { Format }
+import ./outline { Outline }
 import ./point { Point }
+import ./shutter { Readout }
 import ./smoothing
 import ./window { Allowance, Pose }
 
@@ -17,29 +20,58 @@ const roll_share = 0.7
 // Sway and the easing of pans may use this much of an axis's room, so that some is left for tremor.
 const sway_share = 0.75
 
-// Returns a pose for each frame. `motions` has none where smoothing restarts.
-pub fn plan(format: Format, allowance: Allowance, motions: [Motion?]) -> List<Pose> {
+// Returns a pose for each frame. `motions` has none where smoothing restarts. `given` is the
+// readout, if the caller knows it.
+pub fn plan(
+  format: Format,
+  allowance: Allowance,
+  motions: [Motion?],
+  given: Readout? = none,
+) -> List<Pose> {
   claim result.size == motions.size
   claim every pose in result { identical(pose.size, result[0].size) }
 
-  // **One shot never drags the next.** Only the window's size is shared between shots.
+  // **One shot never drags or bends the next.** Only the window's size is shared between shots.
   claim every start in 0..motions.size, end in 0..=motions.size {
     if is_shot(motions, start, end) {
-      is_placed_alone(format, allowance, motions[start..end], result[start..end])
+      is_placed_alone(format, allowance, given, motions[start..end], result[start..end])
     }
   }
 
   room = Room.new(format, allowance)
-  corrections = correct_clip(room, motions)
+  corrections = correct_clip(room, given, motions)
 
   // One size serves the whole clip, so that the picture never zooms in and out. It's the largest
   // that every correction leaves room for, so a clip that shakes little loses little.
-  size = corrections.map(correction => room.largest_size(correction)).min() else 1.0
-  corrections.map(each => Pose { size, roll: each.roll, x: each.offset.x, y: each.offset.y })
+  var size = corrections.map(correction => room.largest_size(correction)).min() else 1.0
+  for correction in corrections {
+    if correction.bend is not none { size = room.shrink_for_bend(correction, size) }
+  }
+
+  corrections.map(correction => correction.pose(size))
 }
 
-// How far one frame's window is from the middle, and how it's turned.
-data Correction { offset: Point, roll: F64 }
+// Returns the percentage of the width or the height that a plan loses, where it loses most.
+pub fn crop(format: Format, allowance: Allowance, poses: [Pose]) -> F64 {
+  first = poses.first() else return 0.0
+  var most = 100.0 * (1.0 - first.size)
+  for pose in poses {
+    if pose.bend is none { continue }
+
+    // A bend that would make a column too short is eased by the window, until it just fits.
+    lost = 100.0 * (1.0 - Outline.new(half_of(format), pose).least_span())
+    most = max(most, min(lost, F64(allowance)))
+  }
+
+  most
+}
+
+// How far one frame's window is from the middle, and how it's turned and bent.
+data Correction { offset: Point, roll: F64, readout: F64 = 0.0, bend: Bend? = none }
+
+fn Correction.pose(self, size: F64) -> Pose {
+  Pose { size, roll: @roll, x: @offset.x, y: @offset.y, readout: @readout, bend: @bend }
+}
 
 // Whether the frames from `start` up to `end` run from one restart to the next.
 pub spec fn is_shot(motions: [Motion?], start: Int, end: Int) -> Bool {
@@ -49,29 +81,27 @@ pub spec fn is_shot(motions: [Motion?], start: Int, end: Int) -> Bool {
     and every at in start + 1..end { motions[at] is not none }
 }
 
-// Whether `poses` have the shift and roll that come from planning just this shot.
+// Whether `poses` have the shift, roll, readout and bend that come from planning just this shot.
 pub spec fn is_placed_alone(
   format: Format,
   allowance: Allowance,
+  given: Readout?,
   shot: [Motion?],
   poses: [Pose],
 ) -> Bool {
-  alone = correct_shot(Room.new(format, allowance), shot)
-  poses.size == shot.size and every at in 0..shot.size {
-    identical(
-      Correction { offset: Point { x: poses[at].x, y: poses[at].y }, roll: poses[at].roll },
-      alone[at],
-    )
-  }
+  alone = correct_shot(Room.new(format, allowance), given, shot)
+  poses.size == shot.size
+    and every at in 0..shot.size { identical(poses[at], alone[at].pose(poses[at].size)) }
 }
 
-fn correct_clip(room: Room, motions: [Motion?]) -> List<Correction> {
+fn correct_clip(room: Room, given: Readout?, motions: [Motion?]) -> List<Correction> {
   claim result.size == motions.size
 
-  // **One shot never drags the next.** Each is corrected just as if it were the whole clip.
+  // **One shot never drags or bends the next.** Each is corrected just as if it were the whole
+  // clip.
   claim every start in 0..motions.size, end in 0..=motions.size {
     if is_shot(motions, start, end) {
-      identical(result[start..end], correct_shot(room, motions[start..end]))
+      identical(result[start..end], correct_shot(room, given, motions[start..end]))
     }
   }
 
@@ -89,34 +119,50 @@ fn correct_clip(room: Room, motions: [Motion?]) -> List<Correction> {
     invariant if at == motions.size { corrections.size == at }
 
     if at + 1 == motions.size or motions[at + 1] is none {
-      corrections.append(correct_shot(room, motions[corrections.size..at + 1]))
+      corrections.append(correct_shot(room, given, motions[corrections.size..at + 1]))
     }
   }
 
   corrections
 }
 
-fn correct_shot(room: Room, shot: [Motion?]) -> List<Correction> {
+fn correct_shot(room: Room, given: Readout?, shot: [Motion?]) -> List<Correction> {
   claim result.size == shot.size
 
   // Only the first frame has no motion, and it's where the shot's positions are counted from.
   motions = shot.map(motion => motion else Motion {})
+  readout = given else 0.0
+  var corrections = steady_shot(room, motions)
+  for edit correction in corrections { correction.readout = readout }
+  if readout == 0.0 or shot.size < 2 { return corrections }
+
+  // Steadying came first, and straightening gets what it left of the border.
+  bends = shutter.bends(room.format, readout, motions)
+  shares = room.shares(corrections, bends)
+  List.filled_by(shot.size, at => Correction {
+    ..corrections[at],
+    bend: bends[at].part(shares[at]),
+  })
+}
+
+fn steady_shot(room: Room, motions: [Motion]) -> List<Correction> {
+  claim result.size == motions.size
 
   // Roll comes first, since it decides the room that's left. It's planned as the distance that it
   // moves a corner, so that every axis is in pixels.
   radius = room.half.squared_length().sqrt()
   arcs = room.follow(
     motions.map(motion => motion.roll * radius),
-    List.filled(shot.size, room.most_roll * radius),
+    List.filled(motions.size, room.most_roll * radius),
   )
   rolls = arcs.map(arc => arc / radius)
 
   // Shift is planned along the window's own axes, which are the ones that the viewer sees.
-  shifts = List.filled_by(shot.size, at => motions[at].shift.turned(-rolls[at]))
+  shifts = List.filled_by(motions.size, at => motions[at].shift.turned(-rolls[at]))
   margins = rolls.map(roll => room.margins(roll))
   xs = room.follow(shifts.map(shift => shift.x), margins.map(margin => margin.x))
   ys = room.follow(shifts.map(shift => shift.y), margins.map(margin => margin.y))
-  List.filled_by(shot.size, at => Correction {
+  List.filled_by(motions.size, at => Correction {
     offset: Point { x: xs[at], y: ys[at] }.turned(rolls[at]),
     roll: rolls[at],
   })
@@ -124,16 +170,20 @@ fn correct_shot(room: Room, shot: [Motion?]) -> List<Correction> {
 
 // What a clip's format and allowance leave to plan with. `half` goes from the frame's middle to its
 // corner, `least_size` is the smallest window that's allowed, and `span` is in frames.
-data Room { half: Point, least_size: F64, most_roll: F64, span: F64 }
+data Room { format: Format, half: Point, least_size: F64, most_roll: F64, span: F64 }
+
+fn half_of(format: Format) -> Point {
+  Point { x: F64(max(format.width - 1, 1)), y: F64(max(format.height - 1, 1)) }.times(0.5)
+}
 
 fn Room.new(format: Format, allowance: Allowance) -> Room {
-  half = Point { x: F64(max(format.width - 1, 1)), y: F64(max(format.height - 1, 1)) }.times(0.5)
+  half = half_of(format)
   border = F64(allowance) / 100.0
   most_roll = (roll_share * border * min(half.x, half.y) / max(half.x, half.y)).asin()
 
   // A window spans less of the frame's width when it's turned.
   least_size = (1.0 - border) / most_roll.cos()
-  Room { half, least_size, most_roll, span: smoothing_seconds * format.frames_per_second }
+  Room { format, half, least_size, most_roll, span: smoothing_seconds * format.frames_per_second }
 }
 
 // Returns the offsets by which the window follows the shake in one axis's steps, within `limits`.
@@ -168,4 +218,37 @@ fn Room.margins(self, roll: F64) -> Point {
 fn Room.largest_size(self, correction: Correction) -> F64 {
   (reach, offset) = (@reach(correction.roll), correction.offset)
   min((@half.x - offset.x.abs()) / reach.x, (@half.y - offset.y.abs()) / reach.y)
+}
+
+// Returns how much of each frame's bend the smallest window has room for, across and down. A share
+// changes slowly, or the steady lean of a pan would come and go with the tremor.
+fn Room.shares(self, corrections: [Correction], bends: [Bend]) -> List<Point> {
+  require bends.size == corrections.size
+  claim result.size == bends.size
+
+  var shares = List.filled_by(bends.size, at => {
+    Outline.new(@half, corrections[at].pose(@least_size)).room_for(bends[at])
+  })
+
+  for at in 1..shares.size { shares[at] = @eased(shares[at], shares[at - 1]) }
+  for at in reverse 1..shares.size { shares[at - 1] = @eased(shares[at - 1], shares[at]) }
+  shares
+}
+
+fn Room.eased(self, share: Point, neighbor: Point) -> Point {
+  Point { x: min(share.x, neighbor.x + 1.0 / @span), y: min(share.y, neighbor.y + 1.0 / @span) }
+}
+
+// Returns the largest size, up to `most`, at which a bent window is inside the frame. It was given
+// only as much of its bend as fits at the least size.
+fn Room.shrink_for_bend(self, correction: Correction, most: F64) -> F64 {
+  if most <= @least_size or Outline.new(@half, correction.pose(most)).is_inside() { return most }
+
+  var low = @least_size, high = most
+  while high - low > 1.0 / F64(window.unit) {
+    size = (low + high) / 2.0
+    if Outline.new(@half, correction.pose(size)).is_inside() { low = size } else { high = size }
+  }
+
+  low
 }

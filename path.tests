@@ -87,6 +87,31 @@ test "a clip with no frames has no poses, and a lone frame is left alone" {
   expect plan(hd, 10, []).is_empty() and plan(hd, 10, [none]) == [Pose {}]
 }
 
+test "a lone frame isn't straightened, whatever the readout" {
+  pan = motions_of(List.filled_by(9, at => Camera { x: 20.0 * F64(at) }))
+  poses = plan(hd, 10, pan + [none] + pan, 0.7)
+  expect poses.all(pose => pose.readout == 0.7)
+  expect poses.find_where(pose => pose.bend is none) == 9 and poses[10..] == poses[..9]
+}
+
+// Returns how many pixels further right a window's last row starts than its first.
+fn lean_of(allowance: Allowance, pose: Pose) -> F64 {
+  lines = Window.fit(hd.width, hd.height, allowance, pose).lines
+  F64(lines[719].left - lines[0].left) / F64(unit)
+}
+
+test "a lean that's too large for the border is straightened by all that there is" {
+  poses = plan(hd, 2, motions_of(List.filled_by(30, at => Camera { x: 60.0 * F64(at) })), 1.0)
+  expect poses.all(pose => lean_of(2, pose).is_near(-25.5, 0.1))
+    and 1.99 < crop(hd, 2, poses) <= 2.0
+}
+
+test "a pan's lean doesn't come and go with a tremor that fills the border" {
+  cameras = List.filled_by(90, at => Camera { x: 20.0 * F64(at) + 30.0 * (0.4 * F64(at)).sin() })
+  leans = plan(hd, 3, motions_of(cameras), 0.7).map(pose => lean_of(3, pose))
+  for at in 1..90 { expect leans[at].is_near(leans[at - 1], 2.0) }
+}
+
 // If it did, the picture would be safe, but would jerk.
 test "the window never has to overrule the plan" (format: Format, allowance: Allowance, seed: u32) {
   var rng = random.new(seed), motions: List<Motion?> = [none]

@@ -11,6 +11,7 @@ import ./patches { Patch, scatter }
 import ./path
 import ./pattern
 import ./picture { Picture }
+import ./shutter { Readout }
 import ./tracking { Sight, Track }
 import ./warp { Samples, warp }
 import ./window { Allowance, Pose, Window }
@@ -160,19 +161,38 @@ fn is_convincing(verdict: Verdict, tracks: [Track], patches: [Patch]) -> Bool {
 // Plans a smooth path for the frames so far. `allowance` is the most that may be cropped, as a
 // percentage of the width, and likewise of the height. It's quick, so it can be tried with several.
 export fn Survey.plan(self, allowance: Allowance) -> Plan {
-  claim result.frame_count() == @frame_count()
-  claim result.allowance == allowance and identical(result.format, @format)
-  claim result.checksums == @checksums
+  claim @is_planned_in(result, allowance, none)
 
-  // **One shot never drags the next.**
-  claim every start in 0..@motions.size, end in 0..=@motions.size {
-    if path.is_shot(@motions, start, end) {
-      path.is_placed_alone(@format, allowance, @motions[start..end], result.poses[start..end])
-    }
-  }
-
-  poses = path.plan(@format, allowance, @motions)
+  poses = path.plan(@format, allowance, @motions, none)
   Plan { format: @format, allowance, poses, checksums: @checksums }
+}
+
+// The same, for a camera whose readout is known. That's the time from the top row to the bottom
+// one, as a share of the time between frames, and is negative if the bottom row comes first.
+export fn Survey.plan_with_readout(self, allowance: Allowance, readout: Readout) -> Plan {
+  claim @is_planned_in(result, allowance, readout)
+
+  poses = path.plan(@format, allowance, @motions, readout)
+  Plan { format: @format, allowance, poses, checksums: @checksums }
+}
+
+spec fn Survey.is_planned_in(self, plan: Plan, allowance: Allowance, given: Readout?) -> Bool {
+  plan.frame_count() == @frame_count()
+    and plan.allowance == allowance
+    and identical(plan.format, @format)
+    and plan.checksums == @checksums
+    // **One shot never drags or bends the next.**
+    and every start in 0..@motions.size, end in 0..=@motions.size {
+      if path.is_shot(@motions, start, end) {
+        path.is_placed_alone(
+          @format,
+          allowance,
+          given,
+          @motions[start..end],
+          plan.poses[start..end],
+        )
+      }
+    }
 }
 
 // The second pass over a clip, which steadies its frames. It never changes, so frames can be
@@ -185,11 +205,14 @@ pub type Plan { format: Format, allowance: Allowance, poses: List<Pose>, checksu
 export fn Plan.frame_count(self) -> Size { @poses.size }
 
 // Returns how much of the allowance the clip needs, as a percentage of its width and of its height.
-// This is what the planner asked for, and isn't held to the allowance as the window is, so a plan
-// that asked for too much would show here.
-export fn Plan.crop(self) -> F64 {
-  pose = @poses.first() else return 0.0
-  100.0 * (1.0 - pose.size)
+// That includes straightening. The zoom in it is what the planner asked for, and isn't held to the
+// allowance as the window is, so a plan that asked for too much would show here.
+export fn Plan.crop(self) -> F64 { path.crop(@format, @allowance, @poses) }
+
+// Returns the readout that was used for the shot that has the frame at `index`, counting from 0.
+export fn Plan.readout(self, index: Size) -> F64 fails Problem {
+  pose = @poses.get(index) else fail :no_such_frame(index)
+  pose.readout
 }
 
 // Steadies the frame that was added to the survey at `index`, counting from 0. `output` gets a

@@ -17,8 +17,15 @@ pub type Allowance = Int where 0 <= it <= 100
 
 // Where the planner would like a window to be. `size` is its share of the frame's width and height,
 // and `roll` is clockwise, in radians. `x` and `y` are the pixels from the frame's center to its
-// own. Its rows follow `bend`, so as to straighten the frame.
-pub data Pose { size: F64 = 1.0, roll: F64 = 0.0, x: F64 = 0.0, y: F64 = 0.0, bend: Bend? = none }
+// own. Its rows follow `bend`, so as to straighten the frame, and `readout` is what that's for.
+pub data Pose {
+  size: F64 = 1.0,
+  roll: F64 = 0.0,
+  x: F64 = 0.0,
+  y: F64 = 0.0,
+  readout: F64 = 0.0,
+  bend: Bend? = none,
+}
 
 // Returns the same pose in a plane of half the width and height.
 pub fn Pose.halved(self) -> Pose {

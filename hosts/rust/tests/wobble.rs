@@ -2,6 +2,7 @@
 
 mod common;
 
+use common::jolts::{HEIGHT, WIDTH};
 use common::rolling::{digest, dog, leaves, render, tremor, Clip, CORNERS, MIDDLE};
 use steadier::garden::Camera;
 
@@ -26,4 +27,52 @@ fn steadying_alone_leaves_the_corners_wobbling() {
     }
     let (middle, corners) = clip.jolt_left(&clip.survey().plan(10).unwrap());
     assert!(middle < 0.05 && corners > 0.35);
+}
+
+/// Returns the middle of the bright post in one row of a frame.
+fn post_in(frame: &[u8], row: usize) -> f64 {
+    let levels = frame[row * WIDTH..][..WIDTH].iter().enumerate();
+    let post: Vec<_> = levels.filter(|(_, &level)| level > 240).map(|(x, _)| x as f64).collect();
+    post.iter().sum::<f64>() / post.len() as f64
+}
+
+#[test]
+fn a_steady_pan_leans_unless_the_readout_is_given() {
+    // There's a post every 1,000 pixels, and each frame is painted with just the nearest.
+    let garden = leaves(1);
+    let scene = |x: f64, y, index: f64| {
+        let post = 1000.0 * (index / 50.0).round();
+        if (x - post).abs() < 4.0 {
+            250.0
+        } else {
+            garden(x, y, index)
+        }
+    };
+    let clip = Clip::film(120, 0.7, |time| Camera { x: 20.0 * time, y: 0.0, roll: 0.0 }, scene);
+    let survey = clip.survey();
+    let (plain, given) = (survey.plan(10).unwrap(), survey.plan_with_readout(10, 0.7).unwrap());
+    assert_eq!((plain.readout(60).unwrap(), given.readout(60).unwrap()), (0.0, 0.7));
+    assert!((1.0..1.5).contains(&given.crop().unwrap()));
+
+    let [before, after] = [(plain, 14.0), (given, 0.0)].map(|(plan, lean)| {
+        let output = render(&plan, &clip.frames);
+        for frame in &output {
+            assert!((post_in(frame, 0) - post_in(frame, HEIGHT - 1) - lean).abs() < 1.5);
+        }
+        let aim = |index: usize| clip.place(index, &output[index], MIDDLE[0])[0];
+        aim(119) - aim(0)
+    });
+    assert!((after - before).abs() < 1.0 && (after - 20.0 * 119.0).abs() < 1.0);
+}
+
+#[test]
+fn a_readout_has_to_be_a_number_from_minus_one_to_one() {
+    let survey = Clip::film(1, 0.0, tremor, leaves(1)).survey();
+    for readout in [1.01, -1.01, f64::NAN, f64::INFINITY] {
+        assert!(survey.plan_with_readout(10, readout).is_err());
+    }
+    for readout in [-1.0, 0.05, 1.0] {
+        let plan = survey.plan_with_readout(10, readout).unwrap();
+        assert!(plan.readout(0).unwrap() == readout && plan.readout(1).is_err());
+    }
 }
