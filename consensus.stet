@@ -9,8 +9,10 @@ import ./tracking { Track }
 // picture went, in pixels, and `roll` is clockwise, in radians.
 pub data Motion { shift: Point = Point {}, roll: F64 = 0.0 }
 
-// `agreeing` has the cells whose patches moved together. If they're too few, there's no motion.
-pub data Verdict { motion: Motion?, agreeing: List<Size> }
+// `agreeing` has the cells whose patches moved together. If they're too few, there's no flow.
+pub data Verdict { flow: Flow?, agreeing: List<Size> }
+
+pub fn Verdict.motion(self) -> Motion? { @flow.map(flow => flow.motion()) }
 
 // Three patches always agree, and a few more can by chance, or because they're on a date stamp.
 const least_agreeing = 8
@@ -35,10 +37,10 @@ pub fn vote(cell: Size, background: [Size]) -> F64 {
 // `picked` is the number of patches that were looked for, including those that weren't found.
 pub fn judge(tracks: [Track], picked: Size, background: [Size] = []) -> Verdict {
   // A motion is believed exactly when eight patches agree on it, and a fifth of those looked for.
-  claim (result.motion is not none)
+  claim (result.flow is not none)
     == (result.agreeing.size >= 8 and 5 * result.agreeing.size >= picked)
 
-  flow = best_flow(tracks, background) else return Verdict { motion: none, agreeing: [] }
+  flow = best_flow(tracks, background) else return Verdict { flow: none, agreeing: [] }
   agreeing = tracks.filter(track => flow.agrees_with(track)).map(track => track.cell)
   conclude(flow, agreeing, picked)
 }
@@ -46,10 +48,10 @@ pub fn judge(tracks: [Track], picked: Size, background: [Size] = []) -> Verdict 
 // Returns the verdict on a flow, given the cells whose patches agree with it.
 pub fn conclude(flow: Flow, take agreeing: List<Size>, picked: Size) -> Verdict {
   if agreeing.size < least_agreeing or 5 * agreeing.size < picked {
-    return Verdict { motion: none, agreeing }
+    return Verdict { flow: none, agreeing }
   }
 
-  Verdict { motion: Motion { shift: flow.shift, roll: flow.roll }, agreeing }
+  Verdict { flow, agreeing }
 }
 
 pub fn best_flow(tracks: [Track], background: [Size] = []) -> Flow? {
@@ -88,11 +90,19 @@ pub fn best_flow(tracks: [Track], background: [Size] = []) -> Flow? {
 // How the whole background moved: by `shift` in the middle, and by `per_x` and `per_y` more for
 // each pixel right and down. Only shift and roll are steadied, but patches would seem to disagree
 // if this couldn't also grow as the camera comes closer, and lean as a rolling shutter makes it.
-pub data Flow { shift: Point, per_x: Point, per_y: Point, roll: F64 }
+pub data Flow { shift: Point, per_x: Point, per_y: Point, roll: F64, footing: Footing }
+
+// Where the tracks were that a flow was fitted to: their mean place, and their covariance.
+pub data Footing { center: Point = Point {}, xx: F64 = 0.0, xy: F64 = 0.0, yy: F64 = 0.0 }
+
+pub fn Flow.motion(self) -> Motion { Motion { shift: @shift, roll: @roll } }
 
 // Returns the same flow in a picture that's `levels` further down the pyramid, each twice as large.
 pub fn Flow.enlarged(self, levels: Size) -> Flow {
-  Flow { ..self, shift: @shift.times(2.0.powi(levels)) }
+  (scale, area) = (2.0.powi(levels), 4.0.powi(levels))
+  Footing { center, xx, xy, yy } = @footing
+  footing = Footing { center: center.times(scale), xx: xx * area, xy: xy * area, yy: yy * area }
+  Flow { ..self, shift: @shift.times(scale), footing }
 }
 
 // Returns the shift at a spot that's measured from the middle of the picture.
@@ -145,6 +155,7 @@ fn Flow.fit(tracks: [Track], weights: [F64], stiffness: F64) -> Flow? {
   if spread < 1.0 { return none }
   (zoom, turn) = ((by_x.x + by_y.y) / spread, (by_x.y - by_y.x) / spread)
 
+  footing = Footing { center, xx, xy, yy }
   pull = stiffness * spread
   (xx, yy) = (xx + pull, yy + pull)
   by_x = by_x.plus(Point { x: zoom, y: turn }.times(pull))
@@ -154,5 +165,5 @@ fn Flow.fit(tracks: [Track], weights: [F64], stiffness: F64) -> Flow? {
   per_x = by_x.times(yy / determinant).minus(by_y.times(xy / determinant))
   per_y = by_y.times(xx / determinant).minus(by_x.times(xy / determinant))
   shift = mean.minus(per_x.times(center.x)).minus(per_y.times(center.y))
-  Flow { shift, per_x, per_y, roll: turn.atan2(1.0 + zoom) }
+  Flow { shift, per_x, per_y, roll: turn.atan2(1.0 + zoom), footing }
 }

@@ -17,7 +17,7 @@ fn background(from: Point) -> Point {
 }
 
 fn is_background(verdict: Verdict) -> Bool {
-  motion = verdict.motion else return false
+  motion = verdict.motion() else return false
   motion.shift.minus(Point { x: 6.0, y: -3.0 }).squared_length() < 0.1 * 0.1
     and motion.roll.is_near(0.01, 0.0003)
 }
@@ -69,8 +69,8 @@ test "a smaller subject is left out, wherever it is and however much is empty sk
     rest = tracks.filter(track => not subject.covers(track.cell))
     (verdict, without) = (judge(tracks, tracks.size), judge(rest, tracks.size))
     expect verdict.agreeing == rest.map(track => track.cell)
-    expect verdict.motion is some(motion)
-      and without.motion is some(right)
+    expect verdict.motion() is some(motion)
+      and without.motion() is some(right)
       and motion.shift.minus(right.shift).squared_length() < 0.1 * 0.1
       and motion.roll.is_near(right.roll, 0.0003)
   }
@@ -93,7 +93,7 @@ test "a rolling shutter's lean and a step forward don't split the background" {
   tracks = tracks_of(from => Point { x: 20.0 + 0.02 * from.y, y: 0.0 }.plus(from.times(0.01)))
   verdict = judge(tracks, 144)
   expect verdict.agreeing.size == 144
-  expect verdict.motion is some(motion) and motion.shift.x.is_near(20.0, 0.1)
+  expect verdict.motion() is some(motion) and motion.shift.x.is_near(20.0, 0.1)
 }
 
 test "one row of patches under an empty sky is enough" {
@@ -106,11 +106,11 @@ test "patches that all disagree give no motion" (seed: u32) {
     track.shift = Point { x: 30.0 * rng.normal(), y: 30.0 * rng.normal() }
   }
 
-  expect judge(tracks, 144).motion is none
+  expect judge(tracks, 144).motion() is none
 }
 
 fn is_believed(found: Size, picked: Size) -> Bool {
-  judge(tracks_of(background)[..found], picked).motion is not none
+  judge(tracks_of(background)[..found], picked).motion() is not none
 }
 
 test is_believed {
@@ -127,4 +127,11 @@ test "the background of the frame before outvotes a larger subject" {
   known = tracks.filter(track => track.from.x > 120.0).map(track => track.cell)
   expect known.size == 54 and not is_background(judge(tracks, 144))
   expect is_background(judge(tracks, 144, known))
+}
+
+test "a flow knows where its tracks were, in a picture of any size" {
+  row = tracks_of(_ => Point {}).filter(track => track.from.y == 60.0)
+  footing = (best_flow(row) else panic("lost")).enlarged(1).footing
+  expect footing.center.x.is_near(0.0, 30.0) and footing.center.y.is_near(120.0, 1e-9)
+  expect footing.xx.sqrt().is_near(553.0, 30.0) and footing.yy.is_near(0.0, 1e-9)
 }

@@ -19,18 +19,18 @@ pub fn review(
 ) -> (Verdict, List<Size>) {
   // A motion is still believed exactly when eight patches agree on it, and a fifth of them.
   claim identical(result.0, verdict)
-    or (result.0.motion is not none)
+    or (result.0.flow is not none)
       == (result.0.agreeing.size >= 8 and 5 * result.0.agreeing.size >= before.patches.size)
 
-  motion = verdict.motion else return (verdict, [])
+  flow = verdict.flow else return (verdict, [])
   if 3 * verdict.agreeing.size >= 2 * Cells.new(before.pyramid.finest()).size() {
     return (verdict, verdict.agreeing)
   }
 
   // A blurred wall can show that the motion was a subject's, but not which brick is which.
   group = recount(before, after, level, tracks, background)
-  if group.flow.shift.minus(motion.shift).squared_length() > near * near and before.repeats() {
-    return (Verdict { motion: none, agreeing: [] }, [])
+  if group.flow.shift.minus(flow.shift).squared_length() > near * near and before.repeats() {
+    return (Verdict { flow: none, agreeing: [] }, [])
   }
 
   agreeing = group.cells.filter(cell => before.patches.any(patch => patch.cell == cell))

@@ -1,6 +1,8 @@
 // An endless made-up garden, and a camera to film it with.
 
+import ./consensus { Flow, Footing }
 import ./picture { Length, Picture }
+import ./point { Point }
 
 // `x` and `y` are the spot in the garden that's in the middle of the picture.
 pub data Camera { x: F64 = 0.0, y: F64 = 0.0, roll: F64 = 0.0 }
@@ -59,4 +61,10 @@ pub fn film(seed: Int, camera: Camera, width: Length, height: Length) -> Picture
     height,
     (x, y) => brightness(seed, camera.x + cos * x - sin * y, camera.y + sin * x + cos * y),
   )
+}
+
+// Returns the flow of a picture that just shifts and rolls.
+pub fn rigid_flow(shift: Point, roll: F64 = 0.0) -> Flow {
+  per_x = Point { x: roll.cos() - 1.0, y: roll.sin() }
+  Flow { shift, per_x, per_y: Point { x: -per_x.y, y: per_x.x }, roll, footing: Footing {} }
 }

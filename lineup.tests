@@ -13,7 +13,7 @@ fn chosen(
 ) -> F64? {
   tiling = Tiling.new(garden.paint(320, 180, before), garden.paint(320, 180, after))
   wall = tiling.tiles.filter(tile => tile.middle.y < foot).map(tile => tile.cell)
-  flows = shifts.map(x => Flow { shift: Point { x }, per_x: Point {}, per_y: Point {}, roll: 0.0 })
+  flows = shifts.map(x => garden.rigid_flow(Point { x }))
   shifts[try Lineup.new(tiling, flows, wall).choose(has_subject)]
 }
 

@@ -1,7 +1,7 @@
 // Plans where the window goes in each frame of a clip.
 
 import ./bend { Bend }
-import ./consensus { Motion }
+import ./consensus { Flow, Motion }
 import ./detour
 import ./format { Format }
 import ./outline { Outline }
@@ -20,26 +20,26 @@ const roll_share = 0.7
 // Sway and the easing of pans may use this much of an axis's room, so that some is left for tremor.
 const sway_share = 0.75
 
-// Returns a pose for each frame. `motions` has none where smoothing restarts. `given` is the
+// Returns a pose for each frame. `flows` has none where smoothing restarts. `given` is the
 // readout, if the caller knows it.
 pub fn plan(
   format: Format,
   allowance: Allowance,
-  motions: [Motion?],
+  flows: [Flow?],
   given: Readout? = none,
 ) -> List<Pose> {
-  claim result.size == motions.size
+  claim result.size == flows.size
   claim every pose in result { identical(pose.size, result[0].size) }
 
   // **One shot never drags or bends the next.** Only the window's size is shared between shots.
-  claim every start in 0..motions.size, end in 0..=motions.size {
-    if is_shot(motions, start, end) {
-      is_placed_alone(format, allowance, given, motions[start..end], result[start..end])
+  claim every start in 0..flows.size, end in 0..=flows.size {
+    if is_shot(flows, start, end) {
+      is_placed_alone(format, allowance, given, flows[start..end], result[start..end])
     }
   }
 
   room = Room.new(format, allowance)
-  corrections = correct_clip(room, given, motions)
+  corrections = correct_clip(room, given, flows)
 
   // One size serves the whole clip, so that the picture never zooms in and out. It's the largest
   // that every correction leaves room for, so a clip that shakes little loses little.
@@ -74,11 +74,11 @@ fn Correction.pose(self, size: F64) -> Pose {
 }
 
 // Whether the frames from `start` up to `end` run from one restart to the next.
-pub spec fn is_shot(motions: [Motion?], start: Int, end: Int) -> Bool {
-  0 <= start < end <= motions.size
-    and (start == 0 or motions[start] is none)
-    and (end == motions.size or motions[end] is none)
-    and every at in start + 1..end { motions[at] is not none }
+pub spec fn is_shot(flows: [Flow?], start: Int, end: Int) -> Bool {
+  0 <= start < end <= flows.size
+    and (start == 0 or flows[start] is none)
+    and (end == flows.size or flows[end] is none)
+    and every at in start + 1..end { flows[at] is not none }
 }
 
 // Whether `poses` have the shift, roll, readout and bend that come from planning just this shot.
@@ -86,7 +86,7 @@ pub spec fn is_placed_alone(
   format: Format,
   allowance: Allowance,
   given: Readout?,
-  shot: [Motion?],
+  shot: [Flow?],
   poses: [Pose],
 ) -> Bool {
   alone = correct_shot(Room.new(format, allowance), given, shot)
@@ -94,43 +94,43 @@ pub spec fn is_placed_alone(
     and every at in 0..shot.size { identical(poses[at], alone[at].pose(poses[at].size)) }
 }
 
-fn correct_clip(room: Room, given: Readout?, motions: [Motion?]) -> List<Correction> {
-  claim result.size == motions.size
+fn correct_clip(room: Room, given: Readout?, flows: [Flow?]) -> List<Correction> {
+  claim result.size == flows.size
 
   // **One shot never drags or bends the next.** Each is corrected just as if it were the whole
   // clip.
-  claim every start in 0..motions.size, end in 0..=motions.size {
-    if is_shot(motions, start, end) {
-      identical(result[start..end], correct_shot(room, given, motions[start..end]))
+  claim every start in 0..flows.size, end in 0..=flows.size {
+    if is_shot(flows, start, end) {
+      identical(result[start..end], correct_shot(room, given, flows[start..end]))
     }
   }
 
   var corrections = List<Correction>()
-  for at in 0..motions.size {
+  for at in 0..flows.size {
     // The corrections so far end where the current shot starts.
     invariant corrections.size <= at
     invariant corrections.size == 0
-      or corrections.size == motions.size
-      or motions[corrections.size] is none
-    invariant every later in corrections.size + 1..min(at + 1, motions.size) {
-      motions[later] is not none
+      or corrections.size == flows.size
+      or flows[corrections.size] is none
+    invariant every later in corrections.size + 1..min(at + 1, flows.size) {
+      flows[later] is not none
     }
 
-    invariant if at == motions.size { corrections.size == at }
+    invariant if at == flows.size { corrections.size == at }
 
-    if at + 1 == motions.size or motions[at + 1] is none {
-      corrections.append(correct_shot(room, given, motions[corrections.size..at + 1]))
+    if at + 1 == flows.size or flows[at + 1] is none {
+      corrections.append(correct_shot(room, given, flows[corrections.size..at + 1]))
     }
   }
 
   corrections
 }
 
-fn correct_shot(room: Room, given: Readout?, shot: [Motion?]) -> List<Correction> {
+fn correct_shot(room: Room, given: Readout?, shot: [Flow?]) -> List<Correction> {
   claim result.size == shot.size
 
   // Only the first frame has no motion, and it's where the shot's positions are counted from.
-  motions = shot.map(motion => motion else Motion {})
+  motions = shot.map(flow => flow?.motion() else Motion {})
   readout = given else 0.0
   var corrections = steady_shot(room, motions)
   for edit correction in corrections { correction.readout = readout }

@@ -1,6 +1,6 @@
 import math { tau }
 import random
-import ./garden { Camera }
+import ./garden { Camera, rigid_flow }
 import ./window { Window, unit }
 
 const hd = Format { width: 1280, height: 720, pixels: :i420, frames_per_second: 30.0 }
@@ -17,12 +17,12 @@ fn trembling(frame: Int, size: F64) -> Camera {
 fn panned(camera: Camera, x: F64) -> Camera { Camera { ..camera, x: camera.x + x } }
 
 // Returns what a perfect tracker would measure.
-fn motions_of(cameras: [Camera]) -> List<Motion?> {
+fn motions_of(cameras: [Camera]) -> List<Flow?> {
   List.filled_by(cameras.size, at => {
     before = try cameras.get(at - 1)
     after = cameras[at]
     shift = Point { x: before.x - after.x, y: before.y - after.y }.turned(-after.roll)
-    Motion { shift, roll: before.roll - after.roll }
+    rigid_flow(shift, before.roll - after.roll)
   })
 }
 
@@ -114,11 +114,11 @@ test "a pan's lean doesn't come and go with a tremor that fills the border" {
 
 // If it did, the picture would be safe, but would jerk.
 test "the window never has to overrule the plan" (format: Format, allowance: Allowance, seed: u32) {
-  var rng = random.new(seed), motions: List<Motion?> = [none]
+  var rng = random.new(seed), motions: List<Flow?> = [none]
   (width, height) = (F64(format.width), F64(format.height))
   for _ in 0..60 {
     shift = Point { x: 0.05 * width * rng.normal(), y: 0.05 * height * rng.normal() }
-    motions.push(if rng.chance(0.05) { none } else { Motion { shift, roll: 0.03 * rng.normal() } })
+    motions.push(if rng.chance(0.05) { none } else { rigid_flow(shift, 0.03 * rng.normal()) })
   }
 
   for pose in plan(format, allowance, motions) {

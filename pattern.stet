@@ -20,7 +20,7 @@ pub fn settle(
   sure = tracks.filter(track => not track.is_in_doubt)
   flows = wall.twins(before, after, level)
   others = sure.filter(track => not flows.any(flow => flow.agrees_with(track)))
-  has_subject = judge(others, others.size).motion is not none
+  has_subject = judge(others, others.size).flow is not none
 
   tiling = Tiling.new(before.pyramid.finest(), after.pyramid.finest())
   cells = wall.tracks.map(track => track.cell)

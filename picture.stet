@@ -71,20 +71,22 @@ fn Picture.is_worth_halving(self, longest: Int) -> Bool {
   max(@width, @height) > longest and min(@width, @height) >= 2 * narrowest_side
 }
 
-// One frame at several sizes, each half of the one before. `scale` is the number of the frame's
-// pixels that one pixel of the first picture spans.
-pub data Pyramid { pictures: List<Picture>, scale: Int } where pictures.size >= 1
+// One frame at several sizes, each half of the one before. The frame was halved `halvings` times
+// to make the first.
+pub data Pyramid { pictures: List<Picture>, halvings: Size } where pictures.size >= 1
 
 pub fn Pyramid.new(take whole: Picture) -> Pyramid {
-  var finest = whole, scale = 1
-  while finest.is_worth_halving(finest_side) { (finest, scale) = (finest.halved(), 2 * scale) }
+  var finest = whole, halvings = 0
+  while finest.is_worth_halving(finest_side) {
+    (finest, halvings) = (finest.halved(), halvings + 1)
+  }
 
   var pictures: List<Picture> = [finest]
   while pictures[pictures.size - 1].is_worth_halving(coarsest_side) {
     pictures.push(pictures[pictures.size - 1].halved())
   }
 
-  Pyramid { pictures, scale }
+  Pyramid { pictures, halvings }
 }
 
 pub fn Pyramid.finest(self) -> read Picture { @pictures[0] }

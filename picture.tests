@@ -14,7 +14,7 @@ test "halving averages, and leaves out an odd row or column" {
 // Returns a pyramid's scale, and the widths of its pictures.
 fn shape(width: Length, height: Length) -> (Int, List<Int>) {
   pyramid = Pyramid.new(Picture { width, height, levels: List.filled(width * height, u8(0)) })
-  (pyramid.scale, pyramid.pictures.map(picture => Int(picture.width)))
+  (1 << pyramid.halvings, pyramid.pictures.map(picture => Int(picture.width)))
 }
 
 test shape {

@@ -18,33 +18,31 @@ pub fn shot_stands_alone(
   var alone = Survey.new(clip.format)
   for done, frame in shot {
     invariant identical(alone.format, clip.format)
-    invariant clip.motions.size == start + done and alone.motions.size == done
-    invariant if done > 0 and clip.motions[start] is none {
-      identical(alone.latest, clip.latest) and identical(alone.motions, clip.motions[start..])
+    invariant clip.flows.size == start + done and alone.flows.size == done
+    invariant if done > 0 and clip.flows[start] is none {
+      identical(alone.latest, clip.latest) and identical(alone.flows, clip.flows[start..])
     }
 
     _ = clip.add(frame)
     _ = alone.add(frame)
   }
 
-  spec so_far = clip.motions
+  spec so_far = clip.flows
   for frame in later {
     invariant identical(alone.format, clip.format)
-    invariant clip.motions.size >= end and identical(clip.motions[..end], so_far)
+    invariant clip.flows.size >= end and identical(clip.flows[..end], so_far)
 
     _ = clip.add(frame)
   }
 
   (whole, part) = (clip.plan(allowance), alone.plan(allowance))
-  prove if path.is_shot(clip.motions, start, end) { clip.motions[start] is none }
-  prove if path.is_shot(clip.motions, start, end) {
-    identical(alone.motions, clip.motions[start..end])
-  }
+  prove if path.is_shot(clip.flows, start, end) { clip.flows[start] is none }
+  prove if path.is_shot(clip.flows, start, end) { identical(alone.flows, clip.flows[start..end]) }
 
-  prove if path.is_shot(clip.motions, start, end) { path.is_shot(alone.motions, 0, shot.size) }
+  prove if path.is_shot(clip.flows, start, end) { path.is_shot(alone.flows, 0, shot.size) }
   proof_only(
-    if path.is_shot(clip.motions, start, end) {
-      identical(clip.motions[start..end], alone.motions) and every at in 0..shot.size {
+    if path.is_shot(clip.flows, start, end) {
+      identical(clip.flows[start..end], alone.flows) and every at in 0..shot.size {
         identical(whole.poses[start + at], Pose { ..part.poses[at], size: whole.poses[start].size })
       }
     }

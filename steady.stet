@@ -4,7 +4,7 @@
 part proved
 
 import crc
-import ./consensus { Motion, Verdict, judge }
+import ./consensus { Flow, Motion, Verdict, judge }
 import ./faint
 import ./format { Format, Plane, frame_size }
 import ./patches { Patch, scatter }
@@ -49,10 +49,10 @@ pub data Measurement {
 
 // The first pass over a clip, which measures how the camera moved. It keeps a small copy of the
 // latest frame, and a few numbers for each of the others.
-pub type Survey { format: Format, latest: Latest?, motions: List<Motion?>, checksums: List<u32> }
-  where checksums.size == motions.size
+pub type Survey { format: Format, latest: Latest?, flows: List<Flow?>, checksums: List<u32> }
+  where checksums.size == flows.size
   // A clip starts with a restart.
-  claim if @motions.is_empty() { @latest is none } else { @motions[0] is none }
+  claim if @flows.is_empty() { @latest is none } else { @flows[0] is none }
 
 // The latest frame, and the cells that showed background on the way to it.
 data Latest { sight: Sight, background: List<Size> }
@@ -60,16 +60,23 @@ data Latest { sight: Sight, background: List<Size> }
 export fn Survey.new(format: Format) -> Survey {
   claim result.frame_count() == 0 and identical(result.format, format)
 
-  Survey { format, latest: none, motions: [], checksums: [] }
+  Survey { format, latest: none, flows: [], checksums: [] }
 }
 
-export fn Survey.frame_count(self) -> Size { @motions.size }
+export fn Survey.frame_count(self) -> Size { @flows.size }
 
 // Measures the clip's next frame.
 export fn Survey.add(edit self, frame: [u8]) -> Measurement fails Problem {
   // **Every frame counts once,** whatever it shows, and one that's refused changes nothing.
   claim fails == (frame.size != frame_size(@format))
-  claim if succeeds { identical(@motions, old @motions + [result.motion]) }
+  claim if succeeds {
+    @flows.size == (old @flows).size + 1 and identical(@flows[..@flows.size - 1], old @flows)
+  }
+
+  claim if succeeds {
+    identical(result.motion, @flows[@flows.size - 1].map(flow => flow.motion()))
+  }
+
   claim if succeeds { @checksums == old @checksums + [checksum(frame)] }
   claim if fails { identical(self, old self) }
   claim identical(@format, old @format)
@@ -82,15 +89,16 @@ export fn Survey.add(edit self, frame: [u8]) -> Measurement fails Problem {
 
   check_size(@format, frame)
   sight = Sight.new(Picture.of(frame, @format.first_plane()))
-  (measurement, background) = match @latest {
+  patches = @latest?.sight.patches.size else 0
+  (verdict, background) = match @latest {
     some(before) => measure(before, sight)
-    none => (Measurement { motion: none, patches: 0, agreeing: 0 }, [])
+    none => (Verdict { flow: none, agreeing: [] }, [])
   }
 
-  @motions.push(measurement.motion)
+  @flows.push(verdict.flow)
   @checksums.push(checksum(frame))
   @latest = Latest { sight, background }
-  measurement
+  Measurement { motion: verdict.motion(), patches, agreeing: verdict.agreeing.size }
 }
 
 fn checksum(frame: [u8]) -> u32 { crc.crc32c(0, frame) }
@@ -100,34 +108,32 @@ fn check_size(format: Format, buffer: [u8]) fails Problem {
   if buffer.size != expected { fail :wrong_size(WrongSize { expected, given: buffer.size }) }
 }
 
-// Also returns the cells that showed background. A cut needs no test of its own, since the old
-// scene's patches aren't in the new one.
-fn measure(before: Latest, after: Sight) -> (Measurement, List<Size>) {
+// Returns a verdict in the frame's own pixels, and the cells that showed background. A cut needs no
+// test of its own, since the old scene's patches aren't in the new one.
+fn measure(before: Latest, after: Sight) -> (Verdict, List<Size>) {
   // Nothing is remembered across a restart.
-  claim if result.0.motion is none { result.1.is_empty() }
+  claim if result.0.flow is none { result.1.is_empty() }
 
   (finest, patches) = (track_at(0, before, after), before.sight.patches.size)
   var level: Size = 0, tracks = finest, verdict = judge(finest, patches, before.background)
 
   // A fast shake blurs each frame differently, so that only the smaller pictures still match.
   for smaller in 1..after.pyramid.pictures.size {
-    if verdict.motion is not none { break }
+    if verdict.flow is not none { break }
     coarse = track_at(smaller, before, after)
     retried = judge(coarse, patches, before.background)
-    if retried.motion is not none and is_convincing(retried, coarse, before.sight.patches) {
+    if retried.flow is not none and is_convincing(retried, coarse, before.sight.patches) {
       (level, tracks, verdict) = (smaller, coarse, retried)
     }
   }
 
   (reviewed, background) =
     faint.review(before.sight, after, level, tracks, verdict, before.background)
-  scale = F64(before.sight.pyramid.scale << level)
-  motion = reviewed.motion.map(found => Motion { ..found, shift: found.shift.times(scale) })
-  measurement = Measurement { motion, patches, agreeing: reviewed.agreeing.size }
-  if motion is none { return (measurement, []) }
+  flow = reviewed.flow else return (reviewed, [])
+  enlarged = Verdict { ..reviewed, flow: flow.enlarged(before.sight.pyramid.halvings + level) }
 
   // In a repeated frame a subject agrees with the background, which says nothing about either.
-  (measurement, if is_repeat(finest, patches) { before.background } else { background })
+  (enlarged, if is_repeat(finest, patches) { before.background } else { background })
 }
 
 // Tracks the patches in the pyramid's picture at `level`, and settles which brick each went to.
@@ -163,7 +169,7 @@ fn is_convincing(verdict: Verdict, tracks: [Track], patches: [Patch]) -> Bool {
 export fn Survey.plan(self, allowance: Allowance) -> Plan {
   claim @is_planned_in(result, allowance, none)
 
-  poses = path.plan(@format, allowance, @motions, none)
+  poses = path.plan(@format, allowance, @flows, none)
   Plan { format: @format, allowance, poses, checksums: @checksums }
 }
 
@@ -172,7 +178,7 @@ export fn Survey.plan(self, allowance: Allowance) -> Plan {
 export fn Survey.plan_with_readout(self, allowance: Allowance, readout: Readout) -> Plan {
   claim @is_planned_in(result, allowance, readout)
 
-  poses = path.plan(@format, allowance, @motions, readout)
+  poses = path.plan(@format, allowance, @flows, readout)
   Plan { format: @format, allowance, poses, checksums: @checksums }
 }
 
@@ -182,15 +188,9 @@ spec fn Survey.is_planned_in(self, plan: Plan, allowance: Allowance, given: Read
     and identical(plan.format, @format)
     and plan.checksums == @checksums
     // **One shot never drags or bends the next.**
-    and every start in 0..@motions.size, end in 0..=@motions.size {
-      if path.is_shot(@motions, start, end) {
-        path.is_placed_alone(
-          @format,
-          allowance,
-          given,
-          @motions[start..end],
-          plan.poses[start..end],
-        )
+    and every start in 0..@flows.size, end in 0..=@flows.size {
+      if path.is_shot(@flows, start, end) {
+        path.is_placed_alone(@format, allowance, given, @flows[start..end], plan.poses[start..end])
       }
     }
 }

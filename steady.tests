@@ -314,13 +314,13 @@ test "a plan that asked for more than its allowance would say so" {
 
 // Plans a shake that's far too large for any border.
 fn violent_plan(format: Format, allowance: Allowance, seed: Int) -> Plan {
-  var rng = random.new(seed), motions: List<Motion?> = [none]
+  var rng = random.new(seed), flows: List<Flow?> = [none]
   for _ in 0..40 {
     shift = Point { x: F64(format.width) * rng.normal(), y: F64(format.height) * rng.normal() }
-    motions.push(Motion { shift, roll: 0.3 * rng.normal() })
+    flows.push(garden.rigid_flow(shift, 0.3 * rng.normal()))
   }
 
-  poses = path.plan(format, allowance, motions)
+  poses = path.plan(format, allowance, flows)
   Plan { format, allowance, poses, checksums: List.filled(poses.size, u32(0)) }
 }
 
