@@ -137,7 +137,8 @@ fn correct_shot(room: Room, given: Readout?, shot: [Flow?]) -> List<Correction> 
   if readout == 0.0 or shot.size < 2 { return corrections }
 
   // Steadying came first, and straightening gets what it left of the border.
-  bends = shutter.bends(room.format, readout, motions)
+  flows = shot[1..].map(flow => flow else panic("a shot has no restart inside it"))
+  bends = shutter.bends(room.format, readout, room.span, flows)
   shares = room.shares(corrections, bends)
   List.filled_by(shot.size, at => Correction {
     ..corrections[at],

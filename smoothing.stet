@@ -21,7 +21,7 @@ fn soften(amount: F64, limit: F64) -> F64 {
 // The path is a Gaussian average, which never swings past the start or the end of a pan. Near the
 // ends of a shot that would lag behind a pan, so each point comes from a fitted line and not from a
 // mean.
-fn shake(positions: [F64], span: F64) -> List<F64> {
+pub fn shake(positions: [F64], span: F64) -> List<F64> {
   claim result.size == positions.size
 
   reach = (4.0 * span).ceil().to_int_clamped(0, positions.size)

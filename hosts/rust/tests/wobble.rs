@@ -3,7 +3,7 @@
 mod common;
 
 use common::jolts::{HEIGHT, WIDTH};
-use common::rolling::{digest, dog, leaves, render, tremor, Clip, CORNERS, MIDDLE};
+use common::rolling::{digest, dog, hedge, leaves, render, tremor, Clip, CORNERS, MIDDLE};
 use steadier::garden::Camera;
 
 /// The crops and the digests are from before frames could be straightened.
@@ -20,13 +20,48 @@ fn a_clip_without_wobble_is_only_steadied() {
 }
 
 #[test]
-fn steadying_alone_leaves_the_corners_wobbling() {
-    let clip = Clip::film(120, 0.7, tremor, leaves(1));
-    for spots in [&MIDDLE[..], &CORNERS] {
-        assert!((21.0..24.0).contains(&clip.jolt(&clip.frames, spots)));
+fn the_corners_hold_still() {
+    for readout in [0.3, 0.7, -0.7] {
+        let clip = Clip::film(120, readout, tremor, leaves(1));
+        for spots in [&MIDDLE[..], &CORNERS] {
+            assert!((21.0..24.0).contains(&clip.jolt(&clip.frames, spots)));
+        }
+
+        let survey = clip.survey();
+        let (middle, corners) = clip.jolt_left(&survey.plan_with_readout(10, 0.0).unwrap());
+        assert!(middle < 0.05 && corners > 0.5 * readout.abs());
+
+        let (middle, corners) = clip.jolt_left(&survey.plan_with_readout(10, readout).unwrap());
+        assert!(middle < 0.05 && corners < 0.1);
     }
-    let (middle, corners) = clip.jolt_left(&clip.survey().plan(10).unwrap());
-    assert!(middle < 0.05 && corners > 0.35);
+}
+
+#[test]
+fn steadying_comes_first() {
+    let clip = Clip::film(120, 0.7, tremor, leaves(1));
+    let survey = clip.survey();
+    for allowance in [1, 3, 5] {
+        let [steadied, both] = [0.0, 0.7].map(|readout| {
+            let plan = survey.plan_with_readout(allowance, readout).unwrap();
+            assert!(plan.crop().unwrap() <= allowance as f64);
+            clip.jolt_left(&plan)
+        });
+        assert!(both.0 <= 1.1 * steadied.0 && both.1 <= steadied.1);
+    }
+
+    let plan = survey.plan_with_readout(0, 0.7).unwrap();
+    assert!(plan.crop().unwrap() == 0.0 && render(&plan, &clip.frames) == clip.frames);
+}
+
+/// The path already follows the hedge's own moment, so straightening mustn't move it a second time.
+#[test]
+fn a_hedge_under_a_blank_sky_is_not_bent() {
+    let clip = Clip::film(120, 0.7, tremor, hedge());
+    let survey = clip.survey();
+    let jolt =
+        |plan| clip.jolt(&render(&plan, &clip.frames), &[[0.05, 0.9], [0.5, 0.9], [0.95, 0.9]]);
+    let steadied = jolt(survey.plan_with_readout(10, 0.0).unwrap());
+    assert!(jolt(survey.plan_with_readout(10, 0.7).unwrap()) < steadied / 2.0);
 }
 
 /// Returns the middle of the bright post in one row of a frame.

@@ -40,6 +40,12 @@ pub fn dog() -> impl Fn(f64, f64, f64) -> f64 {
     }
 }
 
+/// Returns a hedge in the bottom 22% of the picture, under a blank sky.
+pub fn hedge() -> impl Fn(f64, f64, f64) -> f64 {
+    let garden = Garden::new(1);
+    move |x, y, _| if y > 0.28 * HEIGHT as f64 { garden.color(x, y, 0) } else { 220.0 }
+}
+
 /// U counts columns and V counts rows, from these numbers, so that neither wraps near a spot.
 const FIRST_MARKS: [usize; 2] = [96, 30];
 
