@@ -14,12 +14,9 @@ pub fn of(values: [F64]) -> List<Rate> {
   last = values.size - 1
   List.filled_by(values.size, at => {
     if 0 < at < last { return between(values, at) }
-    if last < 2 { return Rate { speed: values[last] - values[0] } }
 
-    // An end has only one side to go by, which says little about its acceleration.
-    inner = if at == 0 { 1 } else { last - 1 }
-    near = between(values, inner)
-    Rate { speed: near.speed + F64(at - inner) * near.acceleration }
+    // An end has only one side to go by, and a curve through that would overshoot in a tremor.
+    Rate { speed: values[min(at + 1, last)] - values[max(at - 1, 0)] }
   })
 }
 

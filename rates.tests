@@ -11,10 +11,15 @@ test "a steady pan has its own speed at every frame, the first and the last too"
   }
 }
 
-test "a pan that gathers speed evenly is followed to its ends" {
-  for at, rate in of(List.filled_by(each(3, 4, 20), at => F64(at * at))) {
-    expect rate.speed.is_near(2.0 * F64(at), 1e-9)
-  }
+test "a pan that gathers speed evenly is followed, up to the frames next to its ends" {
+  count = each(3, 4, 20)
+  rates = of(List.filled_by(count, at => F64(at * at)))
+  for at in 1..count - 1 { expect rates[at].speed.is_near(2.0 * F64(at), 1e-9) }
+}
+
+test "an end is never faster than a tremor gets" (phase: u8) {
+  rates = of(List.filled_by(9, at => (1.5 * F64(at) + F64(phase)).sin()))
+  expect rates[0].speed.abs() <= 1.5 and rates[8].speed.abs() <= 1.5
 }
 
 test "a tremor of up to 8 Hz is followed to a fiftieth" {
