@@ -12,16 +12,10 @@ const rows = 5
 pub type Outline { half: Point, spots: [Point; 2 * rows] }
 
 pub fn Outline.new(half: Point, pose: Pose) -> Outline {
-  along = Point { x: pose.size }.turned(pose.roll)
-  (to_side, to_foot) = (along.times(half.x), Point { x: -along.y, y: along.x }.times(half.y))
   var spots = [Point {}; 2 * rows]
   for row in 0..rows {
-    middle = Point { x: pose.x, y: pose.y }.plus(to_foot.times(F64(2 * row) / F64(rows - 1) - 1.0))
-    (spots[2 * row], spots[2 * row + 1]) = (middle.minus(to_side), middle.plus(to_side))
-  }
-
-  if pose.bend is some(bend) {
-    for edit spot in spots { spot = spot.plus(bend.at(spot)) }
+    (spots[2 * row], spots[2 * row + 1]) =
+      pose.ends(half.x, half.y * (F64(2 * row) / F64(rows - 1) - 1.0))
   }
 
   Outline { half, spots }

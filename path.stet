@@ -43,11 +43,8 @@ pub fn plan(
 
   // One size serves the whole clip, so that the picture never zooms in and out. It's the largest
   // that every correction leaves room for, so a clip that shakes little loses little.
-  var size = corrections.map(correction => room.largest_size(correction)).min() else 1.0
-  for correction in corrections {
-    if correction.bend is not none { size = room.shrink_for_bend(correction, size) }
-  }
-
+  var size = 1.0
+  for correction in corrections { size = room.largest_size(correction, size) }
   corrections.map(correction => correction.pose(size))
 }
 
@@ -216,9 +213,25 @@ fn Room.margins(self, roll: F64) -> Point {
   Point { x: max(x - sin * y, 0.0), y: max(y - sin * x, 0.0) }
 }
 
-fn Room.largest_size(self, correction: Correction) -> F64 {
+// Returns the largest size, up to `most`, at which a window is inside the frame.
+fn Room.largest_size(self, correction: Correction, most: F64) -> F64 {
+  if correction.bend is not none { return @largest_bent_size(correction, most) }
+
   (reach, offset) = (@reach(correction.roll), correction.offset)
-  min((@half.x - offset.x.abs()) / reach.x, (@half.y - offset.y.abs()) / reach.y)
+  min(most, min((@half.x - offset.x.abs()) / reach.x, (@half.y - offset.y.abs()) / reach.y))
+}
+
+// A window has only as much of its bend as fits at the least size, so the search starts from there.
+fn Room.largest_bent_size(self, correction: Correction, most: F64) -> F64 {
+  if most <= @least_size or Outline.new(@half, correction.pose(most)).is_inside() { return most }
+
+  var low = @least_size, high = most
+  while high - low > 1.0 / F64(window.unit) {
+    size = (low + high) / 2.0
+    if Outline.new(@half, correction.pose(size)).is_inside() { low = size } else { high = size }
+  }
+
+  low
 }
 
 // Returns how much of each frame's bend the smallest window has room for, across and down. A share
@@ -238,18 +251,4 @@ fn Room.shares(self, corrections: [Correction], bends: [Bend]) -> List<Point> {
 
 fn Room.eased(self, share: Point, neighbor: Point) -> Point {
   Point { x: min(share.x, neighbor.x + 1.0 / @span), y: min(share.y, neighbor.y + 1.0 / @span) }
-}
-
-// Returns the largest size, up to `most`, at which a bent window is inside the frame. It was given
-// only as much of its bend as fits at the least size.
-fn Room.shrink_for_bend(self, correction: Correction, most: F64) -> F64 {
-  if most <= @least_size or Outline.new(@half, correction.pose(most)).is_inside() { return most }
-
-  var low = @least_size, high = most
-  while high - low > 1.0 / F64(window.unit) {
-    size = (low + high) / 2.0
-    if Outline.new(@half, correction.pose(size)).is_inside() { low = size } else { high = size }
-  }
-
-  low
 }

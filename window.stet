@@ -27,6 +27,16 @@ pub data Pose {
   bend: Bend? = none,
 }
 
+// Returns where the two ends of a row come from. They're `reach` to each side of the output's
+// middle and `y` below it, and the results are measured from the frame's middle.
+pub fn Pose.ends(self, reach: F64, y: F64) -> (Point, Point) {
+  along = Point { x: @size }.turned(@roll)
+  middle = Point { x: @x - along.y * y, y: @y + along.x * y }
+  (start, end) = (middle.minus(along.times(reach)), middle.plus(along.times(reach)))
+  bend = @bend else return (start, end)
+  (start.plus(bend.at(start)), end.plus(bend.at(end)))
+}
+
 // Returns the same pose in a plane of half the width and height.
 pub fn Pose.halved(self) -> Pose {
   Pose { ..self, x: @x / 2.0, y: @y / 2.0, bend: @bend.map(whole => whole.halved()) }
@@ -80,9 +90,21 @@ pub fn Window.fit(width: Side, height: Side, allowance: Allowance, pose: Pose) -
   claim result.width == width and result.height == height
   claim result.keeps_enough(allowance)
 
-  (last_x, last_y) = (width - 1, height - 1)
   least_along = ((100 - allowance) * unit).ceil_div(100)
-  along = in_units(pose.size * pose.roll.cos(), least_along, unit)
+  limits = Limits { width, height, least_along }
+  Window {
+    width,
+    height,
+    lines: if pose.bend is none { limits.parallel_lines(pose) } else { limits.bent_lines(pose) },
+  }
+}
+
+// A frame's size, and the least that a window may step through it for each pixel of the output.
+data Limits { width: Side, height: Side, least_along: Along }
+
+fn Limits.parallel_lines(self, pose: Pose) -> List<Line> {
+  (last_x, last_y) = (@width - 1, @height - 1)
+  along = in_units(pose.size * pose.roll.cos(), @least_along, unit)
 
   // The border that's cropped is the room in which the window can turn and slide.
   (room_x, room_y) = ((unit - along) * last_x, (unit - along) * last_y)
@@ -91,30 +113,28 @@ pub fn Window.fit(width: Side, height: Side, allowance: Allowance, pose: Pose) -
 
   left = place(room_x, -across * last_y, pose.x)
   top = place(room_y, across * last_x, pose.y)
-  lines = List.filled_by(height, y => {
-    Line { left: left - across * y, top: top + along * y, along, across }
+  List.filled_by(@height, y => Line {
+    left: left - across * y,
+    top: top + along * y,
+    along,
+    across,
   })
-
-  bend = pose.bend else return Window { width, height, lines }
-  Window { width, height, lines: Limits { width, height, least_along }.bend_all(lines, bend) }
 }
-
-// A frame's size, and the least that a window may step through it for each pixel of the output.
-data Limits { width: Side, height: Side, least_along: Along }
 
 // How far down the frame one end of a line may be.
 data Range { low: Int, high: Int } where 0 <= low <= high <= format.max_side * unit
 
-// Moves each line as near as it can go to where `bend` puts it. The middle one goes first, and the
-// others keep their distance from it. So if a column would be too short, its ends give way, and the
-// middle of the picture stays steady.
-fn Limits.bend_all(self, lines: [Line], bend: Bend) -> List<Line> {
-  require lines.size == @height
+fn Range.hold(self, spot: Point) -> Point {
+  Point { ..spot, y: spot.y.clamp(F64(@low) / F64(unit), F64(@high) / F64(unit)) }
+}
 
+// The middle line is placed first, and the others keep their distance from it. So if a column would
+// be too short, its ends give way, and the middle of the picture stays steady.
+fn Limits.bent_lines(self, pose: Pose) -> List<Line> {
   (last_x, last_y, least) = (@width - 1, @height - 1, @least_along)
   (middle_y, room) = (last_y / 2, (unit - least) * last_y)
   anywhere = Range { low: least * middle_y, high: least * middle_y + room }
-  middle = @bend_line(lines[middle_y], bend, anywhere, anywhere)
+  middle = @bent_line(pose, middle_y, anywhere, anywhere)
 
   // These say how much of the room is above each end of the middle line.
   left = middle.top - anywhere.low
@@ -122,22 +142,24 @@ fn Limits.bend_all(self, lines: [Line], bend: Bend) -> List<Line> {
   List.filled_by(@height, y => {
     (low, high) = (least * y, least * y + room)
     if y < middle_y {
-      @bend_line(lines[y], bend, Range { low, high: low + left }, Range { low, high: low + right })
+      @bent_line(pose, y, Range { low, high: low + left }, Range { low, high: low + right })
     } else if y > middle_y {
-      @bend_line(lines[y], bend, Range { low: low + left, high }, Range { low: low + right, high })
+      @bent_line(pose, y, Range { low: low + left, high }, Range { low: low + right, high })
     } else {
       middle
     }
   })
 }
 
-// Moves a line as near as it can go to where `bend` puts it, with its ends in these two ranges.
-fn Limits.bend_line(self, line: Line, bend: Bend, first: Range, last: Range) -> Line {
+// Returns the line that's nearest to row `y` of a pose, of those whose ends are in these two
+// ranges.
+fn Limits.bent_line(self, pose: Pose, y: Int, first: Range, last: Range) -> Line {
   require first.low <= last.high, last.low <= first.high
 
   last_x = @width - 1
-  start = @follow(bend, line.left, line.top, first)
-  end = @follow(bend, line.left + line.along * last_x, line.top + line.across * last_x, last)
+  half = Point { x: F64(last_x), y: F64(@height - 1) }.times(0.5)
+  wanted = pose.ends(half.x, F64(y) - half.y)
+  (start, end) = (first.hold(wanted.0.plus(half)), last.hold(wanted.1.plus(half)))
   step = end.minus(start).times(1.0 / F64(max(last_x, 1)))
 
   along = in_units(step.x, @least_along, unit)
@@ -148,14 +170,6 @@ fn Limits.bend_line(self, line: Line, bend: Bend, first: Range, last: Range) -> 
   drop = across * last_x
   top = in_units(start.y, max(first.low, last.low - drop), min(first.high, last.high - drop))
   Line { left, top, along, across }
-}
-
-// Returns the place, in pixels, that `bend` moves a position to, held within `range`.
-fn Limits.follow(self, bend: Bend, x: Int, y: Int, range: Range) -> Point {
-  spot = Point { x: in_pixels(x), y: in_pixels(y) }
-  middle = Point { x: F64(@width - 1), y: F64(@height - 1) }.times(0.5)
-  moved = spot.plus(bend.at(spot.minus(middle)))
-  Point { ..moved, y: moved.y.clamp(in_pixels(range.low), in_pixels(range.high)) }
 }
 
 // Returns the greatest slope at which a side of this length stays within `room`.
@@ -174,8 +188,6 @@ fn place(room: Position, lean: Int, offset: F64) -> Position {
   centered = F64(room - lean) / F64(2 * unit)
   in_units(centered + offset, max(0, -lean), min(room, room - lean))
 }
-
-fn in_pixels(units: Int) -> F64 { F64(units) / F64(unit) }
 
 fn in_units(pixels: F64, low: Int, high: Int) -> Int {
   require low <= high
