@@ -93,21 +93,51 @@ pub fn best_flow(tracks: [Track], background: [Size] = []) -> Flow? {
 pub data Flow { shift: Point, per_x: Point, per_y: Point, roll: F64, footing: Footing }
 
 // Where the tracks were that a flow was fitted to: their mean place, and their covariance.
-pub data Footing { center: Point = Point {}, xx: F64 = 0.0, xy: F64 = 0.0, yy: F64 = 0.0 }
+// `grain` is the size of a pixel of the picture that they were tracked in.
+pub data Footing {
+  center: Point = Point {},
+  xx: F64 = 0.0,
+  xy: F64 = 0.0,
+  yy: F64 = 0.0,
+  grain: F64 = 1.0,
+}
+
+// Returns the variance of the tracks across the band that they lie in, or a little less.
+fn Footing.squared_breadth(self) -> F64 { (@xx * @yy - @xy * @xy) / (@xx + @yy) }
+
+// Whether a flow with this lean would move the tracks by enough to measure.
+pub fn Footing.would_show(self, lean: Point) -> Bool {
+  @squared_breadth() * lean.squared_length() >= (precision * @grain).powi(2)
+}
 
 pub fn Flow.motion(self) -> Motion { Motion { shift: @shift, roll: @roll } }
 
 // Returns the same flow in a picture that's `levels` further down the pyramid, each twice as large.
 pub fn Flow.enlarged(self, levels: Size) -> Flow {
   (scale, area) = (2.0.powi(levels), 4.0.powi(levels))
-  Footing { center, xx, xy, yy } = @footing
-  footing = Footing { center: center.times(scale), xx: xx * area, xy: xy * area, yy: yy * area }
+  Footing { center, xx, xy, yy, grain } = @footing
+  footing = Footing {
+    center: center.times(scale),
+    xx: xx * area,
+    xy: xy * area,
+    yy: yy * area,
+    grain: grain * scale,
+  }
+
   Flow { ..self, shift: @shift.times(scale), footing }
 }
 
 // Returns the shift at a spot that's measured from the middle of the picture.
 pub fn Flow.at(self, spot: Point) -> Point {
   @shift.plus(@per_x.times(spot.x)).plus(@per_y.times(spot.y))
+}
+
+// Returns how much further each row moved than the one above it, apart from any turn and zoom.
+pub fn Flow.lean(self) -> Point {
+  // The fit was drawn toward a plain turn and zoom, the more so in a narrow band.
+  pull = supple * (@footing.xx + @footing.yy)
+  fitted = Point { x: @per_y.x + @per_x.y, y: @per_y.y - @per_x.x }
+  fitted.times(1.0 + pull / @footing.squared_breadth())
 }
 
 fn Flow.squared_error(self, track: Track) -> F64 {

@@ -6,6 +6,7 @@ import ./detour
 import ./format { Format }
 import ./outline { Outline }
 import ./point { Point }
+import ./readout { work_out }
 import ./shutter { Readout }
 import ./smoothing
 import ./window { Allowance, Pose }
@@ -21,7 +22,7 @@ const roll_share = 0.7
 const sway_share = 0.75
 
 // Returns a pose for each frame. `flows` has none where smoothing restarts. `given` is the
-// readout, if the caller knows it.
+// readout, if the caller knows it, and otherwise each shot's is worked out.
 pub fn plan(
   format: Format,
   allowance: Allowance,
@@ -126,15 +127,15 @@ fn correct_clip(room: Room, given: Readout?, flows: [Flow?]) -> List<Correction>
 fn correct_shot(room: Room, given: Readout?, shot: [Flow?]) -> List<Correction> {
   claim result.size == shot.size
 
-  // Only the first frame has no motion, and it's where the shot's positions are counted from.
+  // Only the first frame has no flow, and it's where the shot's positions are counted from.
+  flows = shot.filter_map(flow => flow)
   motions = shot.map(flow => flow?.motion() else Motion {})
-  readout = given else 0.0
+  readout = given else work_out(room.format, flows)
   var corrections = steady_shot(room, motions)
   for edit correction in corrections { correction.readout = readout }
-  if readout == 0.0 or shot.size < 2 { return corrections }
+  if readout == 0.0 or flows.is_empty() { return corrections }
 
   // Steadying came first, and straightening gets what it left of the border.
-  flows = shot[1..].map(flow => flow else panic("a shot has no restart inside it"))
   bends = shutter.bends(room.format, readout, room.span, flows)
   shares = room.shares(corrections, bends)
   List.filled_by(shot.size, at => Correction {

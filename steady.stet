@@ -166,6 +166,7 @@ fn is_convincing(verdict: Verdict, tracks: [Track], patches: [Patch]) -> Bool {
 
 // Plans a smooth path for the frames so far. `allowance` is the most that may be cropped, as a
 // percentage of the width, and likewise of the height. It's quick, so it can be tried with several.
+// A rolling shutter's wobble is taken out of each shot whose readout can be worked out.
 export fn Survey.plan(self, allowance: Allowance) -> Plan {
   claim @is_planned_in(result, allowance, none)
 

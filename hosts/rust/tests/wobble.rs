@@ -2,8 +2,8 @@
 
 mod common;
 
-use common::jolts::{HEIGHT, WIDTH};
-use common::rolling::{digest, dog, hedge, leaves, render, tremor, Clip, CORNERS, MIDDLE};
+use common::jolts::{worst, HEIGHT, WIDTH};
+use common::rolling::{digest, dog, hedge, leaves, render, survey, tremor, Clip, CORNERS, MIDDLE};
 use steadier::garden::Camera;
 
 /// The crops and the digests are from before frames could be straightened.
@@ -11,6 +11,7 @@ use steadier::garden::Camera;
 fn a_clip_without_wobble_is_only_steadied() {
     let check = |clip: Clip, crop: f64, bytes: u64| {
         let plan = clip.survey().plan(10).unwrap();
+        assert_eq!(plan.readout(0).unwrap(), 0.0);
         assert_eq!((plan.crop().unwrap(), digest(&render(&plan, &clip.frames))), (crop, bytes));
     };
     check(Clip::film(120, 0.0, tremor, leaves(1)), 5.741422458776335, 0x258d_07b2_50d2_699f);
@@ -31,9 +32,44 @@ fn the_corners_hold_still() {
         let (middle, corners) = clip.jolt_left(&survey.plan_with_readout(10, 0.0).unwrap());
         assert!(middle < 0.05 && corners > 0.5 * readout.abs());
 
-        let (middle, corners) = clip.jolt_left(&survey.plan_with_readout(10, readout).unwrap());
-        assert!(middle < 0.05 && corners < 0.1);
+        for plan in [survey.plan(10).unwrap(), survey.plan_with_readout(10, readout).unwrap()] {
+            assert!((plan.readout(0).unwrap() - readout).abs() < 0.1);
+            let (middle, corners) = clip.jolt_left(&plan);
+            assert!(middle < 0.05 && corners < 0.1);
+        }
     }
+}
+
+#[test]
+fn a_dog_does_not_bend_the_garden() {
+    let clip = Clip::film(120, 0.7, tremor, dog());
+    let plan = clip.survey().plan(10).unwrap();
+    assert!((plan.readout(0).unwrap() - 0.7).abs() < 0.1 && clip.jolt_left(&plan).1 < 0.125);
+}
+
+#[test]
+fn each_shot_has_its_own_readout() {
+    let (first, last) =
+        (Clip::film(60, 0.7, tremor, leaves(1)), Clip::film(60, 0.0, tremor, leaves(2)));
+    let blank = Clip::film(1, 0.0, tremor, |_, _, _| 16.0);
+    let frames = [&first.frames[..], &blank.frames, &last.frames].concat();
+    let survey = survey(&frames);
+    let plan = survey.plan(10).unwrap();
+    let alone = [&first, &last].map(|shot| shot.survey().plan(10).unwrap().readout(0).unwrap());
+    assert!((alone[0] - 0.7).abs() < 0.1 && alone[1] == 0.0);
+    for index in 0..121 {
+        assert_eq!(plan.readout(index).unwrap(), if index < 60 { alone[0] } else { 0.0 });
+    }
+
+    // What's only shifted, rolled and zoomed keeps its right angles and its proportions.
+    let still = Clip::film(1, 0.0, |_| Camera::default(), |_, _, _| 0.0);
+    let skews = render(&plan, &frames).into_iter().map(|frame| {
+        let [a, b, c, _] = CORNERS.map(|spot| still.place(0, &frame, spot));
+        let (across, down) = ([b[0] - a[0], b[1] - a[1]], [c[0] - a[0], c[1] - a[1]]);
+        (down[0] + across[1] * 9.0 / 16.0).hypot(down[1] - across[0] * 9.0 / 16.0)
+    });
+    let skews: Vec<_> = skews.collect();
+    assert!(worst(&skews[..60]) > 10.0 && worst(&skews[60..]) < 0.5, "{skews:?}");
 }
 
 #[test]
@@ -56,12 +92,16 @@ fn steadying_comes_first() {
 /// The path already follows the hedge's own moment, so straightening mustn't move it a second time.
 #[test]
 fn a_hedge_under_a_blank_sky_is_not_bent() {
+    let plan = Clip::film(120, 0.0, tremor, hedge()).survey().plan(10).unwrap();
+    assert_eq!(plan.readout(0).unwrap(), 0.0);
+
     let clip = Clip::film(120, 0.7, tremor, hedge());
     let survey = clip.survey();
     let jolt =
         |plan| clip.jolt(&render(&plan, &clip.frames), &[[0.05, 0.9], [0.5, 0.9], [0.95, 0.9]]);
     let steadied = jolt(survey.plan_with_readout(10, 0.0).unwrap());
     assert!(jolt(survey.plan_with_readout(10, 0.7).unwrap()) < steadied / 2.0);
+    assert!(jolt(survey.plan(10).unwrap()) <= steadied);
 }
 
 /// Returns the middle of the bright post in one row of a frame.
