@@ -11,7 +11,7 @@ mkdir -p target
 cargo run --release --example shaky_garden > target/shaky.y4m
 cargo run --release -- target/shaky.y4m target/steady.y4m 10
 ```
-It prints `frames: 270, shots: 2, cropped: 8.7%`. It never replaces a file, so remove the output before you run it again.
+It prints `frames: 270, shots: 2, cropped: 8.7%, readout: 0.00`. It never replaces a file, so remove the output before you run it again.
 
 ## Call it
 Build the crate as above, or with `stet release` in place of `stet build` to ship it, and add `stet_steady = { path = "…/dist/rust" }` to your dependencies.

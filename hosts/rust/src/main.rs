@@ -1,8 +1,10 @@
 //! Steadies a .y4m clip. It reads the clip twice: once to measure it, and once to steady it.
 
+use std::cmp::Reverse;
 use std::ffi::OsStr;
 use std::fs::{self, File};
 use std::io::Write;
+use std::ops::Range;
 use std::path::Path;
 use std::process::ExitCode;
 use steadier::y4m::{write_frame, Reader, Result};
@@ -11,25 +13,36 @@ use stet_steady::{frame_size, Plan, Survey};
 fn main() -> ExitCode {
     let args: Vec<_> = std::env::args_os().skip(1).collect();
     let outcome = match &args[..] {
-        [input, output, allowance] => steady(input.as_ref(), output.as_ref(), allowance),
-        _ => Err("usage: steadier SHAKY.y4m STEADY.y4m PERCENT".into()),
+        [input, output, allowance] => steady(input.as_ref(), output.as_ref(), allowance, None),
+        [input, output, allowance, readout] => {
+            steady(input.as_ref(), output.as_ref(), allowance, Some(readout))
+        }
+        _ => Err("usage: steadier SHAKY.y4m STEADY.y4m PERCENT [READOUT]".into()),
     };
     let Err(error) = outcome else { return ExitCode::SUCCESS };
     eprintln!("{error}");
     ExitCode::FAILURE
 }
 
-fn steady(input: &Path, output: &Path, allowance: &OsStr) -> Result<()> {
+fn steady(input: &Path, output: &Path, allowance: &OsStr, readout: Option<&OsStr>) -> Result<()> {
     let allowance =
         allowance.to_string_lossy().parse().map_err(|_| "PERCENT has to be a whole number")?;
+    let readout = readout.map(parse_readout).transpose()?;
 
     let mut reader = Reader::open(input)?;
     let mut survey = Survey::new(&reader.format)?;
-    let mut shots = 0;
+    let mut shots: Vec<Range<usize>> = vec![];
     while let Some(frame) = reader.next_frame()? {
-        shots += usize::from(survey.add(frame)?.motion.is_none());
+        let index = survey.frame_count()?;
+        match (survey.add(frame)?.motion, shots.last_mut()) {
+            (Some(_), Some(shot)) => shot.end += 1,
+            _ => shots.push(index..index + 1),
+        }
     }
-    let plan = survey.plan(allowance)?;
+    let plan = match readout {
+        Some(readout) => survey.plan_with_readout(allowance, readout)?,
+        None => survey.plan(allowance)?,
+    };
 
     // This never replaces a file, which could be the only copy of a clip.
     let file = File::create_new(output).map_err(|e| format!("{}: {e}", output.display()))?;
@@ -37,8 +50,22 @@ fn steady(input: &Path, output: &Path, allowance: &OsStr) -> Result<()> {
         fs::remove_file(output)?;
         return Err(error);
     }
-    println!("frames: {}, shots: {shots}, cropped: {:.1}%", plan.frame_count()?, plan.crop()?);
+    println!("{}", summary(&plan, &shots)?);
     Ok(())
+}
+
+/// The library would refuse a bad one too, but only once the whole clip had been measured.
+fn parse_readout(text: &OsStr) -> Result<f64> {
+    let readout = text.to_string_lossy().parse().ok().filter(|each| (-1.0..=1.0).contains(each));
+    Ok(readout.ok_or("READOUT has to be a number from -1 to 1")?)
+}
+
+fn summary(plan: &Plan, shots: &[Range<usize>]) -> Result<String> {
+    let longest = shots.iter().max_by_key(|shot| (shot.len(), Reverse(shot.start)));
+    let readout = longest.map_or(Ok(0.0), |shot| plan.readout(shot.start))?;
+    let readout = format!("{readout:.2}").replace("-0.00", "0.00");
+    let (frames, shots, crop) = (plan.frame_count()?, shots.len(), plan.crop()?);
+    Ok(format!("frames: {frames}, shots: {shots}, cropped: {crop:.1}%, readout: {readout}"))
 }
 
 fn render(plan: &Plan, input: &Path, mut file: File) -> Result<()> {

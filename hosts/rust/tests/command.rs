@@ -10,6 +10,7 @@ fn run(
     name: &str,
     clip: &[u8],
     existing: Option<&[u8]>,
+    readout: Option<&str>,
 ) -> (Result<String, String>, Option<Vec<u8>>) {
     let folder = format!("{}/{name}", env!("CARGO_TARGET_TMPDIR"));
     let (input, output) = (format!("{folder}/in.y4m"), format!("{folder}/out.y4m"));
@@ -22,6 +23,7 @@ fn run(
 
     let ran = Command::new(env!("CARGO_BIN_EXE_steadier"))
         .args([&input, &output, "10"])
+        .args(readout)
         .output()
         .unwrap();
     let text = |bytes| String::from_utf8(bytes).unwrap();
@@ -41,7 +43,7 @@ fn each_frame_comes_back_in_its_place() {
         write_frame(&mut clip, &frame[..320 * 180]).unwrap();
     }
 
-    let (said, output) = run("order", &clip, None);
+    let (said, output) = run("order", &clip, None, None);
     assert!(said.unwrap().starts_with("frames: 40, shots: 1, cropped: "));
     let output = output.unwrap();
     assert!(output.len() == clip.len() && output.starts_with(header) && output != clip);
@@ -60,7 +62,7 @@ fn a_clip_that_cannot_be_read_leaves_no_output() {
         ("YUV4MPEG2 W999999 H2 F30:1\n", "width"),
         ("YUV4MPEG2 W2 H2 F0:0\n", "frames_per_second"),
     ] {
-        let (said, output) = run("unreadable", clip.as_bytes(), None);
+        let (said, output) = run("unreadable", clip.as_bytes(), None, None);
         assert!(said.as_ref().is_err_and(|text| text.contains(complaint)), "{said:?}");
         assert_eq!(output, None);
     }
@@ -69,8 +71,55 @@ fn a_clip_that_cannot_be_read_leaves_no_output() {
 #[test]
 fn an_existing_file_is_never_replaced() {
     let (said, output) =
-        run("existing", b"YUV4MPEG2 W2 H2 F30:1\nFRAME\nabcdef", Some(b"precious"));
+        run("existing", b"YUV4MPEG2 W2 H2 F30:1\nFRAME\nabcdef", Some(b"precious"), None);
     assert!(said.is_err() && output.unwrap() == b"precious");
+}
+
+/// Films a shot of another garden for each length and readout.
+fn shots(lengths_and_readouts: &[(u32, f64)]) -> Vec<u8> {
+    let mut clip = b"YUV4MPEG2 W320 H180 F30:1\n".to_vec();
+    for (seed, &(length, readout)) in (1..).zip(lengths_and_readouts) {
+        let (scene, format) = (Garden::new(2 * seed), garden::format(320, 180));
+        for index in 0..length {
+            let camera = |delay| Camera::trembling((f64::from(index) + delay) / 30.0, 6.0);
+            let color = |x, y, part| scene.color(x, y, part);
+            write_frame(&mut clip, &garden::film_by_rows(&format, readout, camera, color)).unwrap();
+        }
+    }
+    clip
+}
+
+#[test]
+fn the_line_ends_with_the_readout_of_the_first_of_the_longest_shots() {
+    let said = run("longest", &shots(&[(20, 0.0), (30, -0.6), (30, 0.6)]), None, None).0.unwrap();
+    let (start, readout) = said.trim_end().split_once("%, readout: ").unwrap();
+    assert!(start.starts_with("frames: 80, shots: 3, cropped: "));
+    assert!(readout.len() == 5 && (readout.parse::<f64>().unwrap() + 0.6).abs() < 0.1, "{said}");
+
+    for readout in [None, Some("0.5")] {
+        let said = run("longest", &shots(&[]), None, readout).0.unwrap();
+        assert_eq!(said, "frames: 0, shots: 0, cropped: 0.0%, readout: 0.00\n");
+    }
+}
+
+#[test]
+fn a_readout_that_is_given_is_used() {
+    let clip = shots(&[(20, 0.0)]);
+    let plain = run("given", &clip, None, None).1;
+    for (given, shown) in [("-0.5", "-0.50"), ("0.05", "0.05"), ("1", "1.00"), ("-0", "0.00")] {
+        let (said, output) = run("given", &clip, None, Some(given));
+        assert!(said.unwrap().ends_with(&format!(", readout: {shown}\n")));
+        assert_eq!(output == plain, shown == "0.00");
+    }
+}
+
+#[test]
+fn a_bad_readout_leaves_no_output() {
+    let clip = shots(&[(2, 0.0)]);
+    for readout in ["1.01", "-1.01", "NaN", "inf", "fast", ""] {
+        let (said, output) = run("refused", &clip, None, Some(readout));
+        assert!(said.is_err_and(|text| text.contains("from -1 to 1")) && output.is_none());
+    }
 }
 
 /// Older disks and memory cards have names in Latin-1.
