@@ -13,6 +13,17 @@ cargo run --release -- target/shaky.y4m target/steady.y4m 10
 ```
 It prints `frames: 270, shots: 2, cropped: 8.7%, readout: 0.00`. It never replaces a file, so remove the output before you run it again.
 
+A phone reads each picture a row at a time, so a tremor makes the garden wobble like jelly. This films such a clip, and takes the wobble out.
+```sh
+cargo run --release --example wobbly_garden > target/wobbly.y4m
+cargo run --release -- target/wobbly.y4m target/straight.y4m 12
+```
+It prints `frames: 120, shots: 1, cropped: 10.1%, readout: 0.70`. That's the readout of the longest shot, which is explained below. If you know your camera's, give it last. With 0, the clip is only steadied, so you can see the difference.
+```sh
+cargo run --release -- target/wobbly.y4m target/jelly.y4m 12 0
+```
+It prints `frames: 120, shots: 1, cropped: 8.2%, readout: 0.00`.
+
 ## Call it
 Build the crate as above, or with `stet release` in place of `stet build` to ship it, and add `stet_steady = { path = "…/dist/rust" }` to your dependencies.
 

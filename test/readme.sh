@@ -11,8 +11,14 @@ cp -R hosts/rust/Cargo.* hosts/rust/src hosts/rust/examples "$fresh/hosts/rust"
 
 commands=$(sed -n '/^```sh$/,/^```$/{/^```/!p;}' README.md)
 printed=$(cd "$fresh" && CARGO_NET_OFFLINE=true sh -ec "$commands")
-last_line=$(printf '%s\n' "$printed" | tail -n 1)
-if ! grep -qF "It prints \`$last_line\`." README.md; then
-  echo "README.md doesn't say that its commands print: $last_line" >&2
+promised=$(sed -n 's/^It prints `\([^`]*\)`.*/\1/p' README.md)
+if [ "$(printf '%s\n' "$printed" | grep '^frames: ')" != "$promised" ]; then
+  echo "README.md doesn't say that its commands print: $printed" >&2
+  exit 1
+fi
+
+# The first clip has no wobble, so it comes out as it did before frames could be straightened.
+if [ "$(cksum < "$fresh/hosts/rust/target/steady.y4m")" != "2495104448 93313663" ]; then
+  echo "README.md's first clip isn't steadied as it used to be" >&2
   exit 1
 fi

@@ -41,19 +41,23 @@ fn time(format: &Format, frames: &[Vec<u8>], count: usize) -> Result<()> {
     for index in 0..count {
         shots += usize::from(survey.add(&frames[index % CYCLE])?.motion.is_none());
     }
-    let surveyed = Instant::now();
-    let plan = survey.plan(10)?;
-    let planned = Instant::now();
-    for index in 0..count {
-        plan.render(index, &frames[index % CYCLE], &mut output)?;
-    }
-
     let Format { width, height, pixels, .. } = format;
-    println!(
-        "{width}x{height} {pixels:?}, frames: {count}, shots: {shots}, add: {:.1?}, render: {:.1?}, plan: {:.1?}",
-        (surveyed - started) / count as u32,
-        planned.elapsed() / count as u32,
-        planned - surveyed,
-    );
+    let add = started.elapsed() / count as u32;
+    println!("{width}x{height} {pixels:?}, frames: {count}, shots: {shots}, add: {add:.1?}");
+
+    // These frames have no wobble, so they're only straightened if a readout is given.
+    for readout in [None, Some(0.7)] {
+        let started = Instant::now();
+        let plan = match readout {
+            Some(readout) => survey.plan_with_readout(10, readout)?,
+            None => survey.plan(10)?,
+        };
+        let planned = Instant::now();
+        for index in 0..count {
+            plan.render(index, &frames[index % CYCLE], &mut output)?;
+        }
+        let render = planned.elapsed() / count as u32;
+        println!("  readout: {readout:?}, render: {render:.1?}, plan: {:.1?}", planned - started);
+    }
     Ok(())
 }
