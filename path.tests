@@ -112,6 +112,54 @@ test "a pan's lean doesn't come and go with a tremor that fills the border" {
   for at in 1..90 { expect leans[at].is_near(leans[at - 1], 2.0) }
 }
 
+fn windows_of(allowance: Allowance, poses: [Pose]) -> List<Window> {
+  poses.map(pose => Window.fit(hd.width, hd.height, allowance, pose))
+}
+
+// Returns how far down the frame the last row starts from the first, as a share of its height.
+fn height_of(view: Window) -> F64 {
+  F64(view.lines[719].top - view.lines[0].top) / F64(719 * unit)
+}
+
+test "a violent shot only takes from another the height that stretching it needs" {
+  shot = motions_of(List.filled_by(30, at => trembling(at, 8.0)))
+  violent = motions_of(List.filled_by(30, at => trembling(at, 90.0)))
+  (alone, joined) = (plan(hd, 10, shot, 0.7), plan(hd, 10, violent + shot, 0.7)[30..])
+  expect joined == alone.map(pose => Pose { ..pose, size: joined[0].size })
+  for at, view in windows_of(10, joined) {
+    zoom = joined[at].size / alone[at].size
+    expect lean_of(10, joined[at]).is_near(zoom * lean_of(10, alone[at]), 0.1)
+    wanted = zoom * height_of(Window.fit(hd.width, hd.height, 10, alone[at]))
+    expect height_of(view) >= 0.9 and height_of(view).is_near(max(wanted, 0.9), 0.002)
+  }
+}
+
+type Tremor = Int where 0 <= it <= 60
+
+test "a bent window is inside the frame as it's planned, and loses no more than is reported" (
+  allowance: Allowance,
+  readout: Readout,
+  size: Tremor,
+  pan: (i8, i8),
+) {
+  cameras = List.filled_by(12, at => {
+    camera = panned(trembling(at, F64(size)), F64(pan.0) / 2.0 * F64(at))
+    Camera { ..camera, y: camera.y + F64(pan.1) / 2.0 * F64(at) }
+  })
+
+  poses = plan(hd, allowance, motions_of(cameras), readout)
+  kept = 1.0 - crop(hd, allowance, poses) / 100.0
+  for at, view in windows_of(allowance, poses) {
+    if poses[at].bend is none { continue }
+    expect height_of(view) > kept - 0.001
+    for y in 0..720 by 9 {
+      (start, end) = poses[at].ends(639.5, F64(y) - 359.5)
+      expect max(start.x.abs(), end.x.abs()) < 640.0 and max(start.y.abs(), end.y.abs()) < 360.0
+      expect F64(view.lines[y].along) / F64(unit) > kept - 0.001
+    }
+  }
+}
+
 // If it did, the picture would be safe, but would jerk.
 test "the window never has to overrule the plan" (format: Format, allowance: Allowance, seed: u32) {
   var rng = random.new(seed), motions: List<Flow?> = [none]

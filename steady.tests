@@ -313,14 +313,14 @@ test "a plan that asked for more than its allowance would say so" {
 }
 
 // Plans a shake that's far too large for any border.
-fn violent_plan(format: Format, allowance: Allowance, seed: Int) -> Plan {
+fn violent_plan(format: Format, allowance: Allowance, seed: Int, given: Readout? = none) -> Plan {
   var rng = random.new(seed), flows: List<Flow?> = [none]
   for _ in 0..40 {
     shift = Point { x: F64(format.width) * rng.normal(), y: F64(format.height) * rng.normal() }
     flows.push(garden.rigid_flow(shift, 0.3 * rng.normal()))
   }
 
-  poses = path.plan(format, allowance, flows)
+  poses = path.plan(format, allowance, flows, given)
   Plan { format, allowance, poses, checksums: List.filled(poses.size, u32(0)) }
 }
 
@@ -328,8 +328,9 @@ test "no shake makes a plan ask for more than its allowance" (
   format: Format,
   allowance: Allowance,
   seed: u32,
+  given: Readout?,
 ) {
-  expect 0.0 <= violent_plan(format, allowance, seed).crop() <= F64(allowance)
+  expect 0.0 <= violent_plan(format, allowance, seed, given).crop() <= F64(allowance)
 }
 
 test "a violent shake uses nearly all of any allowance, and no more" {

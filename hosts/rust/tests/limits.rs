@@ -29,6 +29,12 @@ fn the_largest_frame_is_steadied() {
     plan.render(1, &jolted, &mut second).unwrap();
     let differing = first.iter().zip(&second).filter(|(a, b)| a.abs_diff(**b) > 8).count();
     assert!(differing < SIDE * SIDE / 100);
+
+    // The first frame was on its way to the second, so straightening it slides its top and its foot.
+    let plan = survey.plan_with_readout(10, 1.0).unwrap();
+    second.fill(0);
+    plan.render(0, &still, &mut second).unwrap();
+    assert!(second != first && !second.contains(&0) && plan.crop().unwrap() < 3.0);
 }
 
 #[test]
@@ -48,8 +54,14 @@ fn any_shape_rate_and_allowance_gives_every_frame_back() {
             survey.add(frame).unwrap();
         }
 
-        for allowance in [0, 1, 100] {
-            let plan = survey.plan(allowance).unwrap();
+        let plans = [0, 1, 100].into_iter().flat_map(|allowance| {
+            let given = [-1.0, 1.0].map(|readout| survey.plan_with_readout(allowance, readout));
+            given
+                .into_iter()
+                .chain([survey.plan(allowance)])
+                .map(move |plan| (allowance, plan.unwrap()))
+        });
+        for (allowance, plan) in plans {
             assert!((0.0..=allowance as f64).contains(&plan.crop().unwrap()));
             for (index, frame) in clip.iter().enumerate() {
                 // The garden has no black in it, so a zero would be a byte that wasn't written.

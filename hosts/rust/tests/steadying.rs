@@ -120,6 +120,29 @@ fn every_layout_of_pixels_gives_the_same_picture() {
 }
 
 #[test]
+fn color_stays_with_brightness_when_frames_are_straightened() {
+    // U is the brightness over again, and the scene is soft enough to survive being halved.
+    let (scene, format) = (Garden::new(1), garden::format(640, 360));
+    let film = |index: i32| {
+        let camera = |delay| Camera::trembling((f64::from(index) + delay) / 30.0, 14.0);
+        garden::film_by_rows(&format, -0.9, camera, |x, y, _| scene.color(x / 4.0, y / 4.0, 0))
+    };
+    let clip = (0..30).map(film).collect();
+    let plan = survey(&format, &clip).0.plan(20).unwrap();
+    assert!(plan.readout(0).unwrap() < -0.8);
+    for (index, source) in clip.iter().enumerate() {
+        let frame = render(&plan, index, source);
+        let halved = (0..320 * 180).map(|at| {
+            let corner = at / 320 * 2 * 640 + at % 320 * 2;
+            ([0, 1, 640, 641].map(|next| u16::from(frame[corner + next])).iter().sum::<u16>() / 4)
+                as u8
+        });
+        let difference = mean_difference(&halved.collect::<Vec<_>>(), &frame[640 * 360..]);
+        assert!(difference < 1.5, "{difference}");
+    }
+}
+
+#[test]
 fn threads_can_share_a_plan() {
     let format = garden::format(320, 180);
     let clip = shaky_clip(&Garden::new(1), &format, 24, 6.0, 1.0);

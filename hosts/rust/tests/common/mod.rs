@@ -9,7 +9,7 @@ pub mod rolling;
 use jolts::{aim, jolts, rulers, worst, Place, HEIGHT, WIDTH};
 use std::f64::consts::TAU;
 use steadier::garden;
-use stet_steady::Survey;
+use stet_steady::{Plan, Survey};
 
 /// A tremor of 4 to 8 Hz and up to `size` pixels each way, during a pan of `pan` pixels a frame.
 pub fn path(frames: usize, size: f64, pan: f64) -> Vec<Place> {
@@ -27,6 +27,11 @@ pub fn scatter(seed: i64, column: i64, row: i64) -> f64 {
     let mix = |bits: u64| (bits ^ (bits >> 31)).wrapping_mul(0xbf58_476d_1ce4_e5b9);
     let key = (seed << 40) + (column << 20) + row;
     (mix(mix(mix(key as u64))) >> 40) as f64 / 8_388_608.0 - 1.0
+}
+
+/// However hard a scene is to track, a clip that was filmed without wobble mustn't be given one.
+pub fn has_no_readout(plan: &Plan) -> bool {
+    (0..plan.frame_count().unwrap()).all(|index| plan.readout(index).unwrap() == 0.0)
 }
 
 pub struct Outcome {
@@ -73,6 +78,7 @@ pub fn steady(path: &[Place], noise: f64, scene: impl Fn(f64, f64, f64) -> f64) 
     }
 
     let (plan, mut output) = (survey.plan(10).unwrap(), clip[0].clone());
+    assert!(has_no_readout(&plan));
     let render = |index: usize| {
         plan.render(index, &clip[index], &mut output).unwrap();
         aim(path[index], &output)
