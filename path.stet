@@ -35,7 +35,10 @@ pub fn plan(
   // **One shot never drags or bends the next.** Only the window's size is shared between shots.
   claim every start in 0..flows.size, end in 0..=flows.size {
     if is_shot(flows, start, end) {
-      is_placed_alone(format, allowance, given, flows[start..end], result[start..end])
+      differ_only_in_size(
+        result[start..end],
+        poses_alone(format, allowance, given, flows[start..end]),
+      )
     }
   }
 
@@ -79,17 +82,20 @@ pub spec fn is_shot(flows: [Flow?], start: Int, end: Int) -> Bool {
     and every at in start + 1..end { flows[at] is not none }
 }
 
-// Whether `poses` have the shift, roll, readout and bend that come from planning just this shot.
-pub spec fn is_placed_alone(
+// Returns the poses that come from planning just this shot, before they're given a size.
+pub fn poses_alone(
   format: Format,
   allowance: Allowance,
   given: Readout?,
   shot: [Flow?],
-  poses: [Pose],
-) -> Bool {
-  alone = correct_shot(Room.new(format, allowance), given, shot)
-  poses.size == shot.size
-    and every at in 0..shot.size { identical(poses[at], alone[at].pose(poses[at].size)) }
+) -> List<Pose> {
+  correct_shot(Room.new(format, allowance), given, shot).map(correction => correction.pose(1.0))
+}
+
+pub spec fn differ_only_in_size(poses: [Pose], others: [Pose]) -> Bool {
+  poses.size == others.size and every at in 0..poses.size {
+    identical(poses[at], Pose { ..others[at], size: poses[at].size })
+  }
 }
 
 fn correct_clip(room: Room, given: Readout?, flows: [Flow?]) -> List<Correction> {

@@ -3,14 +3,16 @@
 
 part of steady
 
-// **One shot never drags the next.** `clip` already has any frames at all, and is given `shot` and
-// then `later`. If smoothing restarts on both sides of `shot`, its frames are measured, shifted and
-// rolled exactly as they are by a survey that never saw the others.
+// **One shot never drags or bends the next.** `clip` already has any frames at all, and is given
+// `shot` and then `later`. If smoothing restarts on both sides of `shot`, its frames have exactly
+// the flows, shifts, rolls, readout and bends that they get from a survey that never saw the
+// others.
 pub fn shot_stands_alone(
   take clip: Survey,
   shot: [List<u8>],
   later: [List<u8>],
   allowance: Allowance,
+  given: Readout?,
 ) -> ProofOnly<Bool> fails Problem {
   claim if succeeds { result }
 
@@ -35,16 +37,49 @@ pub fn shot_stands_alone(
     _ = clip.add(frame)
   }
 
-  (whole, part) = (clip.plan(allowance), alone.plan(allowance))
-  prove if path.is_shot(clip.flows, start, end) { clip.flows[start] is none }
-  prove if path.is_shot(clip.flows, start, end) { identical(alone.flows, clip.flows[start..end]) }
+  spec is_shot = path.is_shot(clip.flows, start, end)
+  prove if is_shot { clip.flows[start] is none }
+  prove if is_shot { identical(alone.flows, clip.flows[start..end]) }
+  is_alike = same_flows_same_poses(clip, start, alone, allowance, given)
+  proof_only(if is_shot { identical(clip.flows[start..end], alone.flows) and is_alike })
+}
 
-  prove if path.is_shot(clip.flows, start, end) { path.is_shot(alone.flows, 0, shot.size) }
+// If the flows of `alone` are a shot of `clip` that begins at `start`, the two plans give its
+// frames the same poses, apart from the zoom.
+fn same_flows_same_poses(
+  clip: Survey,
+  start: Size,
+  alone: Survey,
+  allowance: Allowance,
+  given: Readout?,
+) -> ProofOnly<Bool> {
+  spec end = start + alone.flows.size
+  spec is_same_shot = path.is_shot(clip.flows, start, end)
+    and identical(alone.flows, clip.flows[start..end])
+    and identical(alone.format, clip.format)
+
+  claim if is_same_shot { result }
+
+  (whole, part) = (clip.plan_by(allowance, given), alone.plan_by(allowance, given))
+  prove if is_same_shot { path.is_shot(alone.flows, 0, alone.flows.size) }
+  prove if is_same_shot { identical(alone.flows[0..alone.flows.size], alone.flows) }
+  prove if is_same_shot {
+    path.differ_only_in_size(
+      part.poses,
+      path.poses_alone(clip.format, allowance, given, alone.flows),
+    )
+  }
+
+  prove if is_same_shot {
+    path.differ_only_in_size(
+      whole.poses[start..end],
+      path.poses_alone(clip.format, allowance, given, alone.flows),
+    )
+  }
+
   proof_only(
-    if path.is_shot(clip.flows, start, end) {
-      identical(clip.flows[start..end], alone.flows) and every at in 0..shot.size {
-        identical(whole.poses[start + at], Pose { ..part.poses[at], size: whole.poses[start].size })
-      }
+    end <= whole.poses.size and every at in 0..part.poses.size {
+      identical(whole.poses[start + at], Pose { ..part.poses[at], size: whole.poses[start].size })
     }
   )
 }

@@ -168,32 +168,36 @@ fn is_convincing(verdict: Verdict, tracks: [Track], patches: [Patch]) -> Bool {
 // percentage of the width, and likewise of the height. It's quick, so it can be tried with several.
 // A rolling shutter's wobble is taken out of each shot whose readout can be worked out.
 export fn Survey.plan(self, allowance: Allowance) -> Plan {
-  claim @is_planned_in(result, allowance, none)
+  claim identical(result, @plan_by(allowance, none))
 
-  poses = path.plan(@format, allowance, @flows, none)
-  Plan { format: @format, allowance, poses, checksums: @checksums }
+  @plan_by(allowance, none)
 }
 
 // The same, for a camera whose readout is known. That's the time from the top row to the bottom
 // one, as a share of the time between frames, and is negative if the bottom row comes first.
 export fn Survey.plan_with_readout(self, allowance: Allowance, readout: Readout) -> Plan {
-  claim @is_planned_in(result, allowance, readout)
+  claim identical(result, @plan_by(allowance, readout))
 
-  poses = path.plan(@format, allowance, @flows, readout)
-  Plan { format: @format, allowance, poses, checksums: @checksums }
+  @plan_by(allowance, readout)
 }
 
-spec fn Survey.is_planned_in(self, plan: Plan, allowance: Allowance, given: Readout?) -> Bool {
-  plan.frame_count() == @frame_count()
-    and plan.allowance == allowance
-    and identical(plan.format, @format)
-    and plan.checksums == @checksums
-    // **One shot never drags or bends the next.**
-    and every start in 0..@flows.size, end in 0..=@flows.size {
-      if path.is_shot(@flows, start, end) {
-        path.is_placed_alone(@format, allowance, given, @flows[start..end], plan.poses[start..end])
-      }
+fn Survey.plan_by(self, allowance: Allowance, given: Readout?) -> Plan {
+  claim result.frame_count() == @frame_count()
+  claim result.allowance == allowance and identical(result.format, @format)
+  claim result.checksums == @checksums
+
+  // **One shot never drags or bends the next.**
+  claim every start in 0..@flows.size, end in 0..=@flows.size {
+    if path.is_shot(@flows, start, end) {
+      path.differ_only_in_size(
+        result.poses[start..end],
+        path.poses_alone(@format, allowance, given, @flows[start..end]),
+      )
     }
+  }
+
+  poses = path.plan(@format, allowance, @flows, given)
+  Plan { format: @format, allowance, poses, checksums: @checksums }
 }
 
 // The second pass over a clip, which steadies its frames. It never changes, so frames can be

@@ -76,13 +76,13 @@ pub type Window {
 // last columns all but the allowance of the frame's height.
 pub spec fn Window.keeps_enough(self, allowance: Int) -> Bool {
   least_span = (100 - allowance) * (@height - 1) * unit
-  100 * @column_span(0) >= least_span
-    and 100 * @column_span(@width - 1) >= least_span
+  100 * column_span(@lines, 0) >= least_span
+    and 100 * column_span(@lines, @width - 1) >= least_span
     and every line in @lines { 100 * line.along >= (100 - allowance) * unit }
 }
 
-spec fn Window.column_span(self, x: Int) -> Int {
-  @lines[@height - 1].source_y(x) - @lines[0].source_y(x)
+spec fn column_span(lines: [Line], x: Int) -> Int {
+  if lines.is_empty() { 0 } else { lines[lines.size - 1].source_y(x) - lines[0].source_y(x) }
 }
 
 // Returns the window that's nearest to `pose`, of those that the frame and the allowance permit.
@@ -92,17 +92,24 @@ pub fn Window.fit(width: Side, height: Side, allowance: Allowance, pose: Pose) -
 
   least_along = ((100 - allowance) * unit).ceil_div(100)
   limits = Limits { width, height, least_along }
-  Window {
-    width,
-    height,
-    lines: if pose.bend is none { limits.parallel_lines(pose) } else { limits.bent_lines(pose) },
-  }
+  lines = if pose.bend is none { limits.parallel_lines(pose) } else { limits.bent_lines(pose) }
+  prove 100 * least_along * (height - 1) >= (100 - allowance) * (height - 1) * unit
+  Window { width, height, lines }
 }
 
 // A frame's size, and the least that a window may step through it for each pixel of the output.
 data Limits { width: Side, height: Side, least_along: Along }
 
+spec fn Limits.are_kept_by(self, lines: [Line]) -> Bool {
+  lines.size == @height
+    and column_span(lines, 0) >= @least_along * (@height - 1)
+    and column_span(lines, @width - 1) >= @least_along * (@height - 1)
+    and every line in lines { line.fits(@width, @height) and line.along >= @least_along }
+}
+
 fn Limits.parallel_lines(self, pose: Pose) -> List<Line> {
+  claim @are_kept_by(result)
+
   (last_x, last_y) = (@width - 1, @height - 1)
   along = in_units(pose.size * pose.roll.cos(), @least_along, unit)
 
@@ -131,6 +138,8 @@ fn Range.hold(self, spot: Point) -> Point {
 // The middle line is placed first, and the others keep their distance from it. So if a column would
 // be too short, its ends give way, and the middle of the picture stays steady.
 fn Limits.bent_lines(self, pose: Pose) -> List<Line> {
+  claim @are_kept_by(result)
+
   (last_x, last_y, least) = (@width - 1, @height - 1, @least_along)
   (middle_y, room) = (last_y / 2, (unit - least) * last_y)
   anywhere = Range { low: least * middle_y, high: least * middle_y + room }
@@ -155,6 +164,9 @@ fn Limits.bent_lines(self, pose: Pose) -> List<Line> {
 // ranges.
 fn Limits.bent_line(self, pose: Pose, y: Int, first: Range, last: Range) -> Line {
   require first.low <= last.high, last.low <= first.high
+  claim first.low <= result.source_y(0) <= first.high
+  claim last.low <= result.source_y(@width - 1) <= last.high
+  claim result.along >= @least_along and result.source_x(@width - 1) <= (@width - 1) * unit
 
   last_x = @width - 1
   half = Point { x: F64(last_x), y: F64(@height - 1) }.times(0.5)
