@@ -133,12 +133,21 @@ fn correct_clip(room: Room, given: Readout?, flows: [Flow?]) -> List<Correction>
 fn correct_shot(room: Room, given: Readout?, shot: [Flow?]) -> List<Correction> {
   claim result.size == shot.size
 
+  // A readout that's given is the one that's used.
+  claim if given is some(known) {
+    every each in result { identical(each.readout, known) }
+  }
+
+  // Nothing is bent without a readout, and nor is a frame with a restart on both sides.
+  claim every each in result {
+    if each.readout == 0.0 or (shot.size == 1 and shot[0] is none) { each.bend is none }
+  }
+
   // Only the first frame has no flow, and it's where the shot's positions are counted from.
   flows = shot.filter_map(flow => flow)
   motions = shot.map(flow => flow?.motion() else Motion {})
   readout = given else work_out(room.format, flows)
-  var corrections = steady_shot(room, motions)
-  for edit correction in corrections { correction.readout = readout }
+  corrections = steady_shot(room, motions).map(each => Correction { ..each, readout, bend: none })
   if readout == 0.0 or flows.is_empty() { return corrections }
 
   // Steadying came first, and straightening gets what it left of the border.

@@ -216,6 +216,9 @@ export fn Plan.crop(self) -> F64 { path.crop(@format, @allowance, @poses) }
 
 // Returns the readout that was used for the shot that has the frame at `index`, counting from 0.
 export fn Plan.readout(self, index: Size) -> F64 fails Problem {
+  claim fails == (index >= @frame_count())
+  claim if succeeds { identical(result, @poses[index].readout) }
+
   pose = @poses.get(index) else fail :no_such_frame(index)
   pose.readout
 }

@@ -90,6 +90,13 @@ pub fn Window.fit(width: Side, height: Side, allowance: Allowance, pose: Pose) -
   claim result.width == width and result.height == height
   claim result.keeps_enough(allowance)
 
+  // With no allowance, each pixel comes from its own place, however the pose is bent.
+  claim if allowance == 0 {
+    every y in 0..height, x in 0..width {
+      result.lines[y].source_x(x) == x * unit and result.lines[y].source_y(x) == y * unit
+    }
+  }
+
   least_along = ((100 - allowance) * unit).ceil_div(100)
   limits = Limits { width, height, least_along }
   lines = if pose.bend is none { limits.parallel_lines(pose) } else { limits.bent_lines(pose) }
