@@ -33,10 +33,10 @@
 - Before a wall or a trellis, the motion is the one that the whole picture fits, or else there's none. Where several fit equally well but for noise, it's the shortest. README.md has the limits of that.
 - Before identical bricks, smoothing restarts if over a tenth of the picture is neither in its place nor seen to move as one, since that may be a cut. A flower bed in a gale can do that.
 - A subject that moves by less than about 2 pixels a frame at 720p can't be told from the background, and may pull the picture by that much.
-- Each frame is straightened as if it had been taken all at once, at the moment of its middle row.
-- Each shot's readout is worked out from that shot alone. It's 0 where the shot can't tell, or if it comes out within 0.1 of 0. A readout that's given, from -1 to 1, is used for every shot, however small it is.
-- With a readout of 0 in every shot, the frames are only steadied.
-- Where the allowance can't cover both, steadying comes first, and straightening gets what's left.
-- The command prints the readout of the longest shot, the first one's on a tie, and 0.00 if there are no frames.
+- Each shot's readout is worked out from that shot alone, and is believed only if most of its frames agree, both while the camera speeds up and while it slows down. README.md says when it can't be.
+- A readout that's given is used for every shot, however small it is. It's reported for a frame with a restart on both sides too, though that isn't straightened.
+- The readout doesn't change the planned path, and straightening gets the border that the path leaves. Where that's too little, straightening fades out and in over about half a second, separately across and down.
+- A frame that the shutter squashed is stretched only as far as the allowance lets its columns be cropped. So once any shake uses the whole allowance, some up-and-down wobble stays, all through the clip.
+- The command prints the readout of the longest shot, the first one's on a tie, and 0.00 if there are no frames. It never prints -0.00.
 - Pixels are taken to be square, and the command ignores a file's aspect. With widescreen DV, about 30% of the roll stays as a wobble.
 - Frames are taken to be evenly spaced in time, at up to 1,000 a second.

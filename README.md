@@ -1,6 +1,6 @@
 # steady
 
-A library that steadies shaky video, for a Rust program to call. It tracks textured patches, leaves out those on moving subjects, and smooths the camera's shift and roll within the border that you're willing to lose. Deliberate pans stay. Decoding, sound and saving are up to the caller.
+A library that steadies shaky video, for a Rust program to call. It tracks textured patches, leaves out those on moving subjects, and smooths the camera's shift and roll within the border that you're willing to lose. Deliberate pans stay, and a rolling shutter's wobble is taken out. Decoding, sound and saving are up to the caller.
 
 ## Try it
 This films a made-up garden with a tremor, and steadies it with an allowance of 10%. A `.y4m` file is plain decoded video, which players such as mpv and VLC open.
@@ -42,6 +42,7 @@ fn main() -> Result<(), Box<dyn std::error::Error>> {
 
     let plan = survey.plan(10)?; // Keep at least 90% of the width, and 90% of the height.
     println!("{:.1}% will be cropped", plan.crop()?);
+    println!("The first shot's readout is {:.2}", plan.readout(0)?);
 
     let mut steadied = vec![0; frame_size(&format)?];
     for (index, frame) in frames.iter().enumerate() {
@@ -53,10 +54,20 @@ fn main() -> Result<(), Box<dyn std::error::Error>> {
 ```
 - **Frames** are 8-bit gray, RGB, RGBA, I420 or NV12, with square pixels, no padding between rows, and up to 16,384 pixels each way. The output has the same size and format, so what's kept is enlarged to fill it.
 - **`add`** returns the motion that it measured, which is `None` where smoothing restarts.
-- **`plan`** can be called again with another allowance, without measuring again.
+- **`plan`** can be called again with another allowance, without measuring again. It works out each shot's readout, and `readout` tells the one that it used for a frame.
+- **`plan_with_readout(10, 0.7)`** uses your readout for every shot instead, and needs no new measuring either. It refuses anything but a number from -1 to 1. With 0, frames are only steadied.
+- **`crop`** is the most that's lost along any row or column, including what straightening takes.
 - **`render`** can be called in any order, and from several threads. It refuses a frame that doesn't have the checksum of the one that was added at that index, so apply any filters afterward.
 
-It doesn't remove motion blur, a rolling shutter's wobble or the parallax of walking.
+It doesn't remove motion blur or the parallax of walking.
+
+**The readout** is the time from the top row to the bottom one, as a share of the time between frames. It's negative if the bottom row comes first, as with a phone held upside down, and 0 for a camera that takes all its rows at once. Each frame is straightened as if it had been taken at the moment of its middle row. At 720p, with a tremor of 16 pixels and a readout of 0.7, the corners keep about 3% of their jolt, where steadying alone leaves 40%. That takes the crop from 6.6% to 9%.
+- **Give the rows as the camera read them, before any quarter turn.** If your decoder turns an upright clip for you, turn that off, and turn the frames after `render`.
+- **A readout can't always be worked out,** and is then 0. It takes a shot of at least 14 frames, in which the camera both speeds up and slows down, across or down. A tremor of 2 pixels at 720p is enough. A tripod, a steady pan and roll alone aren't, so posts still lean in a steady pan unless you give the readout. It's also 0 if there's only a thin strip to track, if one frame in five is a repeat, or if it comes out within 0.1 of 0.
+- A readout over 0.7 can come out up to a fifth short in a violent tremor.
+- If the camera shakes in only one direction, and the whole scene really leans in time with it just as a rolling shutter would make it, that's taken for a readout. Near ground, wind and moving subjects weren't, in the made-up clips that were tried. If it happens, give 0.
+- A shot's first and last frames are only partly straightened in a tremor, since there's only one side to tell the camera's speed from.
+- **Steadying comes first.** If straightening doesn't fit in what's left, it's lessened. So if `crop` is the whole allowance, a larger one may take out more wobble.
 
 **Identical bricks can still fool it,** with no warning. Before a wall or a trellis, the motion is the one that the whole picture fits, and smoothing restarts if there's none. A few levels between the bricks' shades, or a flower bed, are enough to follow a fast pan. Without anything like that, the frames can't tell:
 - Where several motions fit equally well but for noise, the shortest is taken. So a slight tremor is followed, but a move of over halfway to the next brick (about 13 pixels, for staggered bricks of 45 by 15) is measured a brick out, and a cut to more of the same wall is missed.
@@ -74,16 +85,17 @@ A wrong brick can also be chosen if the pattern hardly shows through the noise, 
 
 Each row is tested on five made-up clips. At 60 pixels, which was tried by hand, most of the shake stayed, and the worst jolt was up to 1.75 times the source's.
 
-On one core of a recent EPYC, a 1080p I420 frame takes about 2 ms to measure and 2 ms to render, and a 4K one 3 ms and 9 ms. An hour of video takes 0.15 s to plan. `cargo run --release --example timing` measures those. A cut or a badly blurred frame takes longer, since it's tracked again at each smaller size, a frame with much sky or dim garden takes 4 to 8 ms, and one of bricks or trellis about 30 ms at 720p and 60 at 1080p.
+On one core of a recent EPYC, a 1080p I420 frame takes about 2 ms to measure and 2 ms to render, and a 4K one 3 ms and 9 ms. Straightening adds about a tenth to the time to render. An hour of video takes 0.2 s to plan. `cargo run --release --example timing` measures those. A cut or a badly blurred frame takes longer, since it's tracked again at each smaller size, a frame with much sky or dim garden takes 4 to 8 ms, and one of bricks or trellis about 30 ms at 720p and 60 at 1080p.
 
 ## What's proved
 These hold for every call that returns.
-- **Nothing comes from outside the frame.** Whatever the tracker and the planner propose, each output pixel's place is inside the source frame, and it's a blend of just the pixels next to that place, no darker or brighter than they are. That's proved of the vector warp that really runs, which gives the same bytes as the plain one. That the blend's weights are bilinear is only tested.
-- **The crop never exceeds the allowance.** `render` fills every byte of the output from the window for that index's pose, and that window loses no more than the allowance at any edge, or at two opposite edges together, in brightness or in color. Every frame of a clip is planned at the same zoom. That the planner never asks for more than the allowance, which `crop` would show, and that the window then sits where the pose says, are only tested.
+- **Nothing comes from outside the frame.** Whatever the readout, and whatever the tracker and the planner propose, each output pixel's place is inside the source frame, and it's a blend of just the pixels next to that place, no darker or brighter than they are. That's proved of the vector warp that really runs, which gives the same bytes as the plain one. That the blend's weights are bilinear is only tested.
+- **The crop never exceeds the allowance.** `render` fills every byte of the output from the window for that index's pose, and however that window is bent, it loses no more than the allowance along any row or column, at one end or at both together, in brightness or in color. With an allowance of 0, each pixel comes from its own place. Every frame of a clip is planned at the same zoom. That the planner never asks for more than the allowance, that `crop` is what's really lost, and that the window sits where the pose says, are only tested.
 - **Every frame comes back, in its place.** A survey takes every frame of the right size and counts it once, and its plan has as many frames. `render` succeeds exactly when the buffers have the right size and the frame has the checksum that was recorded at that index. Otherwise it writes nothing, and it never panics. That a different frame has a different checksum is only tested, and rendering each index once is the caller's job.
-- **Smoothing restarts.** `add` reports a motion exactly when it reports that 8 patches agree, and a fifth of those that were looked for. From one restart to the next, `add` and `plan` give the motions, shifts and rolls that a survey of just those frames would, whatever came before or after. Only the zoom is shared. Deciding which patches agree, and so noticing a cut, is only tested.
+- **Smoothing restarts.** `add` reports a motion exactly when it reports that 8 patches agree, and a fifth of those that were looked for. From one restart to the next, `add` and either kind of plan give the motions, shifts, rolls, readout and bends that a survey of just those frames would, whatever came before or after. Only the zoom is shared. But a tighter zoom leaves less height for a window to follow its bend with, as NOTES.md says. That it changes nothing else is only tested. Deciding which patches agree, and so noticing a cut, is only tested.
+- **Nothing is bent without a readout.** A shot whose readout is 0 has no bend, and nor has a frame with a restart on both sides. A readout that you give is the one that's reported for every frame. That a clip without wobble is worked out as 0, and that its bytes are then as they were before there was straightening, are only tested.
 
 ## What's only tested
-That the shake is measured well, that subjects are ignored, that pans are kept and that calls other than `render` don't panic. NOTES.md says where a subject or a sudden pan still goes wrong. Indexes and arithmetic that aren't proved safe are checked at run time, and a failed check reaches Rust as an error.
+That the shake is measured well, that readouts are worked out right, that a bend straightens its frame, that subjects are ignored, that pans are kept and that calls other than `render` don't panic. NOTES.md says where a subject or a sudden pan still goes wrong. Indexes and arithmetic that aren't proved safe are checked at run time, and a failed check reaches Rust as an error.
 
-The tests film made-up scenes with a known camera path, with cuts, moving subjects, brick walls and trellises, repeated frames, noise, dim light, changes of exposure, a rolling shutter, and blur up to the limits in the table above. **No footage from a real camera has been tried.** The library's tests are in the .tests files, test/hosts.sh runs those of the Rust caller, test/readme.sh runs the commands under "Try it", and test/release.sh fails if a release does.
+The tests film made-up scenes with a known camera path, with cuts, moving subjects, brick walls and trellises, repeated frames, noise, dim light, changes of exposure, rolling shutters, and blur up to the limits in the table above. **No footage from a real camera has been tried.** The library's tests are in the .tests files, test/hosts.sh runs those of the Rust caller, test/readme.sh runs the commands under "Try it", and test/release.sh fails if a release does.
