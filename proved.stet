@@ -19,7 +19,6 @@ pub fn shot_stands_alone(
   (start, end) = (clip.frame_count(), clip.frame_count() + shot.size)
   var alone = Survey.new(clip.format)
   for done, frame in shot {
-    invariant identical(alone.format, clip.format)
     invariant clip.flows.size == start + done and alone.flows.size == done
     invariant if done > 0 and clip.flows[start] is none {
       identical(alone.latest, clip.latest) and identical(alone.flows, clip.flows[start..])
@@ -29,17 +28,9 @@ pub fn shot_stands_alone(
     _ = alone.add(frame)
   }
 
-  spec so_far = clip.flows
-  for frame in later {
-    invariant identical(alone.format, clip.format)
-    invariant clip.flows.size >= end and identical(clip.flows[..end], so_far)
-
-    _ = clip.add(frame)
-  }
+  for frame in later { _ = clip.add(frame) }
 
   spec is_shot = path.is_shot(clip.flows, start, end)
-  prove if is_shot { clip.flows[start] is none }
-  prove if is_shot { identical(alone.flows, clip.flows[start..end]) }
   is_alike = same_flows_same_poses(clip, start, alone, allowance, given)
   proof_only(if is_shot { identical(clip.flows[start..end], alone.flows) and is_alike })
 }
@@ -61,22 +52,6 @@ fn same_flows_same_poses(
   claim if is_same_shot { result }
 
   (whole, part) = (clip.plan_by(allowance, given), alone.plan_by(allowance, given))
-  prove if is_same_shot { path.is_shot(alone.flows, 0, alone.flows.size) }
-  prove if is_same_shot { identical(alone.flows[0..alone.flows.size], alone.flows) }
-  prove if is_same_shot {
-    path.differ_only_in_size(
-      part.poses,
-      path.poses_alone(clip.format, allowance, given, alone.flows),
-    )
-  }
-
-  prove if is_same_shot {
-    path.differ_only_in_size(
-      whole.poses[start..end],
-      path.poses_alone(clip.format, allowance, given, alone.flows),
-    )
-  }
-
   proof_only(
     end <= whole.poses.size and every at in 0..part.poses.size {
       identical(whole.poses[start + at], Pose { ..part.poses[at], size: whole.poses[start].size })

@@ -79,6 +79,7 @@ pub fn warp(source: Samples, view: Window, edit output: [u8]) {
   var lanes = Lanes.new(view.lines[0], source.channels)
   row_size = source.width * source.channels
   for y in 0..source.height {
+    // The lanes are right for some line, and are only made again if this one's steps differ.
     invariant every k in 0..block { lanes.is_right_at(source.channels, k) }
 
     line = view.lines[y]
@@ -256,10 +257,8 @@ fn warp_pixels(source: Samples, line: Line, first: Size, edit row: [u8]) {
   for x in first..source.width {
     invariant every at in 0..x * source.channels { row[at] == source.seen_along(line, at) }
 
-    proof window.every_pixel_is_inside(line, source.width, source.height, x)
     (from_x, from_y) = (line.left + line.along * x, line.top + line.across * x)
     for channel in 0..source.channels {
-      proof byte_of_pixel(source, line, x, channel)
       row[x * source.channels + channel] = source.sample(from_x, from_y, channel)
     }
   }
