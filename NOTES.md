@@ -1,30 +1,33 @@
 # Notes
 
 ## Open question
-**When one shot uses up the allowance, may another lose some of its straightening?** The ticket wants one crop for the clip, no column to lose more than the allowance, and nothing beyond a restart to affect how a frame is straightened. All three can't always hold. A frame that the shutter squashed is straightened by stretching it, which loses more of its height, and another shot's crop may have left none to lose. The allowance and the one crop win, so that frame is stretched only as far as the clip's crop leaves room for. Its lean and its readout are still its own. The other way out would be a zoom for each shot.
+**What gives way when the allowance has no room for the angle?** The ticket doesn't say. At 16:9, 2° takes 5.9% of the border and 10° takes 23.9%, before any shake. Rules 1, 2 and 5 outrank the ticket, so the turn is lessened until the tremor and its wobble fit beside it, by the same amount in every frame. The plan says how far it turned, and the command warns. But there's only one turn, so a bump or one rough shot could then undo the levelling of all the rest. So a turn that takes up to a third of the allowance is kept if at least half of the clip has room for it, and the rough part is steadied less. The other ways out would be to refuse such an angle, or to turn in full and leave the shake.
 
 ## Rules that must always hold
 1. **Nothing is made up.** Every pixel that I get comes from inside the frame that I filmed, so there's never a black wedge or a smeared edge.
-2. **I never lose more border than I allowed,** along any row or column, whatever the readout.
+2. **I never lose more border than I allowed,** along any row or column, whatever the readout and the angle.
 3. **I get every frame back, once, in its place,** so the sound still fits.
 4. **One shot never drags or bends the next.** Smoothing and straightening start afresh at a cut, or wherever too few patches agree.
 5. **The shake goes and my pans stay.**
 6. **Something that moves through the picture doesn't pull the picture with it, or bend the garden.**
 7. **Where the frames show how the garden moved, a motion that's reported is the garden's,** and not another brick's or a smaller subject's.
 8. **A clip that was filmed without wobble is never given one,** unless I give a readout myself.
+9. **Levelling never makes the picture rock.** The turn is the same from the first frame to the last.
+10. **With no angle, or an angle of 0, levelling changes no byte of any frame.**
 
 ## Other rules that a user would notice
-- A clip has one crop from start to end, even across cuts, so the picture never zooms. It's the least that the planned path and the straightening need, so a clip of identical frames comes back unchanged. The crop that's reported includes the straightening.
-- The allowance is a whole percentage from 0 to 100. With 0, every frame comes back unchanged.
+- A clip has one crop from start to end, even across cuts, so the picture never zooms. It's the least that the planned path, the straightening and the turn need, so with no angle a clip of identical frames comes back unchanged.
+- The allowance is a whole percentage from 0 to 100. With 0, every frame comes back unchanged, whatever the angle.
 - The allowance is for two opposite edges together. So 10% keeps at least 90% of the width and 90% of the height, and can lose 19% of the area.
 - Shake that's too large for the allowance is lessened as far as the border lets it be, and the rest stays.
 - Movement that takes less than about two seconds to swing and return counts as shake. A pan starts about half a second early and ends as much late, and goes the same distance. But one that's within a second of a shot's start or end is carried on to it, and can go further, by as much as the border.
 - A pan that's too sudden for the border swings back: the picture first drifts the wrong way, and at the end it overshoots and returns. At 720p with an allowance of 10%, that's nothing for a pan of 20 pixels a frame, 24 pixels for one of 60 that lasts a second, and 68 if it lasts a fifth of a second. At 2% it's 14 pixels for the slower pan.
-- Roll may use 70% of the border. At 16:9 with an allowance of 10%, that's 2.3° each way. A horizon that's tilted all the time stays tilted.
+- Roll may use 70% of the border that the turn leaves. At 16:9 with an allowance of 10% and no angle, that's 2.3° each way. A horizon that's tilted all the time stays tilted, unless I give an angle.
+- The turn gives way to a tremor, but not to a slow sway or to the easing of a pan. Those get the border that it leaves, so a pan can start more suddenly than with no angle.
 - A jump of more than 10% to 20% of the picture's longer side between two frames, depending on the frame size, can't be tracked, so smoothing restarts there.
 - A frame whose fine detail is lost to blur or noise is tracked in smaller copies of the picture, less exactly. There it takes 16 patches to agree and not 8, and they have to have moved, and to be spread over the picture. So in very noisy footage a slight tremor stays.
 - Nothing fades at a restart. Each side is steadied right up to it, so the picture can jump there further than the camera did.
-- A frame with a restart on both sides, such as a blank one, is cropped like the rest and isn't moved or straightened. Frames that are too small for 8 patches are all like that.
+- A frame with a restart on both sides, such as a blank one, is cropped and turned like the rest, and isn't moved or straightened. Frames that are too small for 8 patches are all like that.
 - A cut is noticed by the old scene's patches being gone. So a cut to nearly the same view counts as shake. In a thumbnail that's mostly sky, with about 40 patches, about one cut in 300 is missed by chance.
 - There's no way to mark an overlay. One with over a fifth of the patches hides a cut, and may then be taken for the background, so that the shot after it isn't steadied.
 - The background is the largest group of patches that move together, and the group that was background a frame ago counts four times over. A frame in which nothing moved, such as a repeated one, is passed over for that.
@@ -35,8 +38,8 @@
 - A subject that moves by less than about 2 pixels a frame at 720p can't be told from the background, and may pull the picture by that much.
 - Each shot's readout is worked out from that shot alone, and is believed only if most of its frames agree, both while the camera speeds up and while it slows down. README.md says when it can't be.
 - A readout that's given is used for every shot, however small it is. It's reported for a frame with a restart on both sides too, though that isn't straightened.
-- The readout doesn't change the planned path, and straightening gets the border that the path leaves. Where that's too little, straightening fades out and in over about half a second, separately across and down.
-- A frame that the shutter squashed is stretched only as far as the allowance lets its columns be cropped. So once any shake uses the whole allowance, some up-and-down wobble stays, all through the clip.
+- The readout doesn't change the planned path, except by lessening a turn, and straightening gets the border that the path and the turn leave. Where that's too little, straightening fades out and in over about half a second, separately across and down.
+- A shot may lose some of its straightening to another shot's crop. A frame that the shutter squashed is stretched only as far as the allowance lets its columns be cropped. So once any shake uses the whole allowance, some up-and-down wobble stays, all through the clip. Each shot's lean and readout are still its own.
 - The command prints the readout of the longest shot, the first one's on a tie, and 0.00 if there are no frames. It never prints -0.00.
-- Pixels are taken to be square, and the command ignores a file's aspect. With widescreen DV, about 30% of the roll stays as a wobble.
+- Pixels are taken to be square, and the command ignores a file's aspect. With widescreen DV, about 30% of the roll stays as a wobble, and a turn skews the picture a little.
 - Frames are taken to be evenly spaced in time, at up to 1,000 a second.
