@@ -57,9 +57,8 @@ pub fn crop(format: Format, allowance: Allowance, poses: [Pose]) -> F64 {
   first = poses.first() else return 0.0
   var most = 100.0 * (1.0 - first.size)
   for pose in poses {
-    if pose.bend is none { continue }
-
-    // A bend that would make a column too short is eased by the window, until it just fits.
+    // A window spans less than its size when it's turned or bent. A bend that would make a column
+    // too short is eased by the window, until it just fits.
     lost = 100.0 * (1.0 - Outline.new(half_of(format), pose).least_span())
     most = max(most, min(lost, F64(allowance)))
   }

@@ -134,6 +134,28 @@ test "a violent shot only takes from another the height that stretching it needs
   }
 }
 
+// Returns the largest percentage that any of these windows loses along a row or a column.
+fn worst_loss(views: [Window]) -> F64 {
+  var least = 1.0
+  for view in views {
+    (first, last) = (view.lines[0], view.lines[view.height - 1])
+    for x in [0, view.width - 1] {
+      span = last.top + last.across * x - (first.top + first.across * x)
+      least = min(least, F64(span) / F64((view.height - 1) * unit))
+    }
+
+    for line in view.lines { least = min(least, F64(line.along) / F64(unit)) }
+  }
+
+  100.0 * (1.0 - least)
+}
+
+test "the crop includes what a roll takes from each row and column" {
+  cameras = List.filled_by(30, at => Camera { roll: 0.06 * (1.3 * F64(at)).sin() })
+  poses = plan(hd, 30, motions_of(cameras))
+  expect crop(hd, 30, poses).is_near(worst_loss(windows_of(30, poses)), 0.001)
+}
+
 type Tremor = Int where 0 <= it <= 60
 
 test "a bent window is inside the frame as it's planned, and loses no more than is reported" (

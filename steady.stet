@@ -209,9 +209,9 @@ pub type Plan { format: Format, allowance: Allowance, poses: List<Pose>, checksu
 
 export fn Plan.frame_count(self) -> Size { @poses.size }
 
-// Returns how much of the allowance the clip needs, as a percentage of its width and of its height.
-// That includes straightening. The zoom in it is what the planner asked for, and isn't held to the
-// allowance as the window is, so a plan that asked for too much would show here.
+// Returns the most that's lost along any row or column, as a percentage of the width or the height.
+// That includes roll and straightening. The zoom in it is what the planner asked for, and isn't
+// held to the allowance as the window is, so a plan that asked for too much would show here.
 export fn Plan.crop(self) -> F64 { path.crop(@format, @allowance, @poses) }
 
 // Returns the readout that was used for the shot that has the frame at `index`, counting from 0.

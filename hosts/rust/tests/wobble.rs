@@ -6,7 +6,7 @@ use common::jolts::{worst, HEIGHT, WIDTH};
 use common::rolling::{digest, dog, hedge, leaves, render, survey, tremor, Clip, CORNERS, MIDDLE};
 use steadier::garden::Camera;
 
-/// The crops and the digests are from before frames could be straightened.
+/// The digests are from before frames could be straightened or levelled.
 #[test]
 fn a_clip_without_wobble_is_only_steadied() {
     let check = |clip: Clip, crop: f64, bytes: u64| {
@@ -14,10 +14,10 @@ fn a_clip_without_wobble_is_only_steadied() {
         assert_eq!(plan.readout(0).unwrap(), 0.0);
         assert_eq!((plan.crop().unwrap(), digest(&render(&plan, &clip.frames))), (crop, bytes));
     };
-    check(Clip::film(120, 0.0, tremor, leaves(1)), 5.741422458776335, 0x258d_07b2_50d2_699f);
-    check(Clip::film(120, 0.0, tremor, dog()), 5.742263626503242, 0x006d_4294_0876_bd1d);
+    check(Clip::film(120, 0.0, tremor, leaves(1)), 5.7456394089342, 0x258d_07b2_50d2_699f);
+    check(Clip::film(120, 0.0, tremor, dog()), 5.7464789599595, 0x006d_4294_0876_bd1d);
     let tripod = Clip::film(120, 0.7, |_| Camera::default(), leaves(1));
-    check(tripod, 0.000937961907399032, 0x9f94_7878_57aa_73a0);
+    check(tripod, 0.000937962728231323, 0x9f94_7878_57aa_73a0);
 }
 
 #[test]
