@@ -18,6 +18,7 @@ pub type Allowance = Int where 0 <= it <= 100
 // Where the planner would like a window to be. `size` is its share of the frame's width and height,
 // and `roll` is clockwise, in radians. `x` and `y` are the pixels from the frame's center to its
 // own. Its rows follow `bend`, so as to straighten the frame, and `readout` is what that's for.
+// The picture in it is turned clockwise by `level` degrees.
 pub data Pose {
   size: F64 = 1.0,
   roll: F64 = 0.0,
@@ -25,12 +26,16 @@ pub data Pose {
   y: F64 = 0.0,
   readout: F64 = 0.0,
   bend: Bend? = none,
+  level: F64 = 0.0,
 }
+
+// Returns how far the window is turned in all. It turns one way for its picture to turn the other.
+fn Pose.angle(self) -> F64 { @roll - @level.to_radians() }
 
 // Returns where the two ends of a row come from. They're `reach` to each side of the output's
 // middle and `y` below it, and the results are measured from the frame's middle.
 pub fn Pose.ends(self, reach: F64, y: F64) -> (Point, Point) {
-  along = Point { x: @size }.turned(@roll)
+  along = Point { x: @size }.turned(@angle())
   middle = Point { x: @x - along.y * y, y: @y + along.x * y }
   (start, end) = (middle.minus(along.times(reach)), middle.plus(along.times(reach)))
   bend = @bend else return (start, end)
@@ -118,12 +123,12 @@ fn Limits.parallel_lines(self, pose: Pose) -> List<Line> {
   claim @are_kept_by(result)
 
   (last_x, last_y) = (@width - 1, @height - 1)
-  along = in_units(pose.size * pose.roll.cos(), @least_along, unit)
+  along = in_units(pose.size * pose.angle().cos(), @least_along, unit)
 
   // The border that's cropped is the room in which the window can turn and slide.
   (room_x, room_y) = ((unit - along) * last_x, (unit - along) * last_y)
   most_across = min(steepest(room_x, last_y), steepest(room_y, last_x))
-  across = in_units(pose.size * pose.roll.sin(), -most_across, most_across)
+  across = in_units(pose.size * pose.angle().sin(), -most_across, most_across)
 
   left = place(room_x, -across * last_y, pose.x)
   top = place(room_y, across * last_x, pose.y)

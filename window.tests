@@ -29,6 +29,16 @@ test "a pose that fits is followed" {
   }
 }
 
+test "a positive level turns the picture clockwise about its middle, bent or not" {
+  pose = Pose { size: 0.7, x: -20.0, y: 7.5, level: 10.0, bend: each(none, some(Bend {})) }
+  window = Window.fit(1001, 501, 35, pose)
+  ((x, y), (right_x, right_y)) = (window.source(500, 250), window.source(1000, 250))
+  expect x.is_near(480.0, 0.01) and y.is_near(257.5, 0.01)
+
+  // What was up and to the right of the middle has come down to the middle row.
+  expect (y - right_y).atan2(right_x - x).to_degrees().is_near(10.0, 0.001)
+}
+
 test "a pose that asks too much stops at the allowance and at the frame's edges" {
   window = Window.fit(1001, 501, 25, Pose { size: 0.5, x: 900.0, y: -900.0 })
   expect window.lines[0] == Line { left: 250 * unit, top: 0, along: unit * 3 / 4, across: 0 }
