@@ -15,41 +15,68 @@ import ./window { Allowance, Pose }
 // starts a pan about this much early.
 const smoothing_seconds = 0.5
 
-// Roll may use this much of the border, so that there's always some left for shift.
+// The degrees by which to turn the picture clockwise, so as to level its horizon.
+pub type Level = F64 where -10.0 <= it <= 10.0
+
+// Roll may use this much of the border that levelling leaves, so that there's always some for
+// shift.
 const roll_share = 0.7
 
 // Sway and the easing of pans may use this much of an axis's room, so that some is left for tremor.
 const sway_share = 0.75
 
 // Returns a pose for each frame. `flows` has none where smoothing restarts. `given` is the
-// readout, if the caller knows it, and otherwise each shot's is worked out.
+// readout, if the caller knows it, and otherwise each shot's is worked out. The picture is turned
+// by as much of `level` as there's room for.
 pub fn plan(
   format: Format,
   allowance: Allowance,
   flows: [Flow?],
   given: Readout? = none,
+  level: Level = 0.0,
 ) -> List<Pose> {
   claim result.size == flows.size
   claim every pose in result { identical(pose.size, result[0].size) }
 
-  // **One shot never drags or bends the next.** Only the window's size is shared between shots.
+  // **Levelling never makes the picture rock.**
+  claim every pose in result { identical(pose.level, result[0].level) }
+
+  // **One shot never drags or bends the next.** Only the size and the turn are shared between
+  // shots.
   claim every start in 0..flows.size, end in 0..=flows.size {
     if is_shot(flows, start, end) {
       differ_only_in_size(
         result[start..end],
-        poses_alone(format, allowance, given, flows[start..end]),
+        poses_alone(format, allowance, given, result[0].level, flows[start..end]),
       )
     }
   }
 
-  room = Room.new(format, allowance)
+  room = Room.new(format, allowance, level_that_fits(format, allowance, level))
   corrections = correct_clip(room, given, flows)
 
   // One size serves the whole clip, so that the picture never zooms in and out. It's the largest
   // that every correction leaves room for, so a clip that shakes little loses little.
   var size = 1.0
   for correction in corrections { size = room.largest_size(correction, size) }
-  corrections.map(correction => correction.pose(size))
+  corrections.map(correction => correction.pose(size, room.level))
+}
+
+// Returns `level`, or the nearest to it that **keeps to the allowance.**
+fn level_that_fits(format: Format, allowance: Allowance, level: Level) -> F64 {
+  if level == 0.0 or Room.new(format, allowance, level).most_roll >= 0.0 { return level }
+
+  var low = 0.0, high: F64 = level
+  while (high - low).abs() > 0.0001 {
+    between = (low + high) / 2.0
+    if Room.new(format, allowance, between).most_roll >= 0.0 {
+      low = between
+    } else {
+      high = between
+    }
+  }
+
+  low
 }
 
 // Returns the percentage of the width or the height that a plan loses, where it loses most.
@@ -69,8 +96,8 @@ pub fn crop(format: Format, allowance: Allowance, poses: [Pose]) -> F64 {
 // How far one frame's window is from the middle, and how it's turned and bent.
 data Correction { offset: Point, roll: F64, readout: F64 = 0.0, bend: Bend? = none }
 
-fn Correction.pose(self, size: F64) -> Pose {
-  Pose { size, roll: @roll, x: @offset.x, y: @offset.y, readout: @readout, bend: @bend }
+fn Correction.pose(self, size: F64, level: F64) -> Pose {
+  Pose { size, roll: @roll, x: @offset.x, y: @offset.y, readout: @readout, bend: @bend, level }
 }
 
 // Whether the frames from `start` up to `end` run from one restart to the next.
@@ -86,9 +113,10 @@ pub fn poses_alone(
   format: Format,
   allowance: Allowance,
   given: Readout?,
+  level: F64,
   shot: [Flow?],
 ) -> List<Pose> {
-  correct_shot(Room.new(format, allowance), given, shot).map(correction => correction.pose(1.0))
+  correct_shot(Room.new(format, allowance, level), given, shot).map(each => each.pose(1.0, level))
 }
 
 pub spec fn differ_only_in_size(poses: [Pose], others: [Pose]) -> Bool {
@@ -170,7 +198,7 @@ fn steady_shot(room: Room, motions: [Motion]) -> List<Correction> {
   )
   rolls = arcs.map(arc => arc / radius)
 
-  // Shift is planned along the window's own axes, which are the ones that the viewer sees.
+  // Shift is planned along the window's own axes, as they are before it's levelled.
   shifts = List.filled_by(motions.size, at => motions[at].shift.turned(-rolls[at]))
   margins = rolls.map(roll => room.margins(roll))
   xs = room.follow(shifts.map(shift => shift.x), margins.map(margin => margin.x))
@@ -181,22 +209,30 @@ fn steady_shot(room: Room, motions: [Motion]) -> List<Correction> {
   })
 }
 
-// What a clip's format and allowance leave to plan with. `half` goes from the frame's middle to its
-// corner, `least_size` is the smallest window that's allowed, and `span` is in frames.
-data Room { format: Format, half: Point, least_size: F64, most_roll: F64, span: F64 }
+// What a clip's format, allowance and level leave to plan with. `half` goes from the frame's middle
+// to its corner, `least_size` is the smallest window that's allowed, and `span` is in frames.
+// `most_roll` is negative if the allowance has no room for the level.
+data Room { format: Format, level: F64, half: Point, least_size: F64, most_roll: F64, span: F64 }
 
 fn half_of(format: Format) -> Point {
   Point { x: F64(max(format.width - 1, 1)), y: F64(max(format.height - 1, 1)) }.times(0.5)
 }
 
-fn Room.new(format: Format, allowance: Allowance) -> Room {
+// Returns the share of each row and column that's lost by turning the picture, and nothing else.
+fn border_for(half: Point, level: F64) -> F64 {
+  1.0 - 1.0 / (1.0 + level.abs().to_radians().tan() * max(half.x, half.y) / min(half.x, half.y))
+}
+
+fn Room.new(format: Format, allowance: Allowance, level: F64) -> Room {
   half = half_of(format)
   border = F64(allowance) / 100.0
-  most_roll = (roll_share * border * min(half.x, half.y) / max(half.x, half.y)).asin()
+  spare = border - border_for(half, level)
+  most_roll = (roll_share * spare * min(half.x, half.y) / max(half.x, half.y)).asin()
 
   // A window spans less of the frame's width when it's turned.
-  least_size = (1.0 - border) / most_roll.cos()
-  Room { format, half, least_size, most_roll, span: smoothing_seconds * format.frames_per_second }
+  least_size = (1.0 - border) / (most_roll + level.abs().to_radians()).cos()
+  span = smoothing_seconds * format.frames_per_second
+  Room { format, level, half, least_size, most_roll, span }
 }
 
 // Returns the offsets by which the window follows the shake in one axis's steps, within `limits`.
@@ -215,9 +251,10 @@ fn Room.follow(self, steps: [F64], limits: [F64]) -> List<F64> {
   detour.confine(wanted, limits, stiffness)
 }
 
-// Returns how far from its middle a window of full size reaches, when it's turned.
+// Returns how far from its middle a window of full size reaches, when it's rolled and levelled.
 fn Room.reach(self, roll: F64) -> Point {
-  (cos, sin) = (roll.cos(), roll.sin().abs())
+  angle = Pose { roll, level: @level }.angle()
+  (cos, sin) = (angle.cos(), angle.sin().abs())
   Point { x: cos * @half.x + sin * @half.y, y: sin * @half.x + cos * @half.y }
 }
 
@@ -226,6 +263,10 @@ fn Room.margins(self, roll: F64) -> Point {
   upright = @half.minus(@reach(roll).times(@least_size))
   (x, y, sin) = (max(upright.x, 0.0), max(upright.y, 0.0), roll.sin().abs())
   Point { x: max(x - sin * y, 0.0), y: max(y - sin * x, 0.0) }
+}
+
+fn Room.outline(self, correction: Correction, size: F64) -> Outline {
+  Outline.new(@half, correction.pose(size, @level))
 }
 
 // Returns the largest size, up to `most`, at which a window is inside the frame.
@@ -238,12 +279,12 @@ fn Room.largest_size(self, correction: Correction, most: F64) -> F64 {
 
 // A window has only as much of its bend as fits at the least size, so the search starts from there.
 fn Room.largest_bent_size(self, correction: Correction, most: F64) -> F64 {
-  if most <= @least_size or Outline.new(@half, correction.pose(most)).is_inside() { return most }
+  if most <= @least_size or @outline(correction, most).is_inside() { return most }
 
   var low = @least_size, high = most
   while high - low > 1.0 / F64(window.unit) {
     size = (low + high) / 2.0
-    if Outline.new(@half, correction.pose(size)).is_inside() { low = size } else { high = size }
+    if @outline(correction, size).is_inside() { low = size } else { high = size }
   }
 
   low
@@ -255,9 +296,8 @@ fn Room.shares(self, corrections: [Correction], bends: [Bend]) -> List<Point> {
   require bends.size == corrections.size
   claim result.size == bends.size
 
-  var shares = List.filled_by(bends.size, at => {
-    Outline.new(@half, corrections[at].pose(@least_size)).room_for(bends[at])
-  })
+  var shares =
+    List.filled_by(bends.size, at => { @outline(corrections[at], @least_size).room_for(bends[at]) })
 
   for at in 1..shares.size { shares[at] = @eased(shares[at], shares[at - 1]) }
   for at in reverse 1..shares.size { shares[at - 1] = @eased(shares[at - 1], shares[at]) }

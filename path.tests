@@ -27,12 +27,12 @@ fn motions_of(cameras: [Camera]) -> List<Flow?> {
 }
 
 // Returns the cameras that the output seems to have been filmed with.
-fn steadied(cameras: [Camera], allowance: Allowance) -> List<Camera> {
-  poses = plan(hd, allowance, motions_of(cameras))
+fn steadied(cameras: [Camera], allowance: Allowance, level: Level = 0.0) -> List<Camera> {
+  poses = plan(hd, allowance, motions_of(cameras), none, level)
   List.filled_by(cameras.size, at => {
     (camera, pose) = (cameras[at], poses[at])
     offset = Point { x: pose.x, y: pose.y }.turned(camera.roll)
-    Camera { x: camera.x + offset.x, y: camera.y + offset.y, roll: camera.roll + pose.roll }
+    Camera { x: camera.x + offset.x, y: camera.y + offset.y, roll: camera.roll + pose.angle() }
   })
 }
 
@@ -163,13 +163,14 @@ test "a bent window is inside the frame as it's planned, and loses no more than 
   readout: Readout,
   size: Tremor,
   pan: (i8, i8),
+  level: Level,
 ) {
   cameras = List.filled_by(12, at => {
     camera = panned(trembling(at, F64(size)), F64(pan.0) / 2.0 * F64(at))
     Camera { ..camera, y: camera.y + F64(pan.1) / 2.0 * F64(at) }
   })
 
-  poses = plan(hd, allowance, motions_of(cameras), readout)
+  poses = plan(hd, allowance, motions_of(cameras), readout, each(0.0, level))
   kept = 1.0 - crop(hd, allowance, poses) / 100.0
   for at, view in windows_of(allowance, poses) {
     if poses[at].bend is none { continue }
@@ -183,7 +184,12 @@ test "a bent window is inside the frame as it's planned, and loses no more than 
 }
 
 // If it did, the picture would be safe, but would jerk.
-test "the window never has to overrule the plan" (format: Format, allowance: Allowance, seed: u32) {
+test "the window never has to overrule the plan" (
+  format: Format,
+  allowance: Allowance,
+  seed: u32,
+  level: Level,
+) {
   var rng = random.new(seed), motions: List<Flow?> = [none]
   (width, height) = (F64(format.width), F64(format.height))
   for _ in 0..60 {
@@ -191,13 +197,33 @@ test "the window never has to overrule the plan" (format: Format, allowance: All
     motions.push(if rng.chance(0.05) { none } else { rigid_flow(shift, 0.03 * rng.normal()) })
   }
 
-  for pose in plan(format, allowance, motions) {
+  for pose in plan(format, allowance, motions, none, each(0.0, level)) {
     first = Window.fit(format.width, format.height, allowance, pose).lines[0]
     (x, y) = ((width - 1.0) / 2.0, (height - 1.0) / 2.0)
-    expect F64(first.along).is_near(pose.size * pose.roll.cos() * F64(unit), 1.0)
-    corner = Point { x: -x, y: -y }.times(pose.size).turned(pose.roll)
+    expect F64(first.along).is_near(pose.size * pose.angle().cos() * F64(unit), 1.0)
+    corner = Point { x: -x, y: -y }.times(pose.size).turned(pose.angle())
     rounding = 0.5 + 2.0 * (width + height) / F64(unit)
     expect (F64(first.left) / F64(unit)).is_near(x + pose.x + corner.x, rounding)
     expect (F64(first.top) / F64(unit)).is_near(y + pose.y + corner.y, rounding)
   }
+}
+
+test "levelling leaves the path as it was, where there's room for both" {
+  (level, speed) = (each(-3.0, 2.0), each(0.0, 20.0))
+  cameras = List.filled_by(90, at => panned(trembling(at, 16.0), speed * F64(at)))
+  plain = steadied(cameras, 20)
+  for at, camera in steadied(cameras, 20, level) {
+    expect camera.x.is_near(plain[at].x, 0.01) and camera.y.is_near(plain[at].y, 0.01)
+    expect (plain[at].roll - camera.roll).to_degrees().is_near(level, 0.001)
+  }
+}
+
+test "a tripod is turned in full if the allowance has room, and otherwise as far as it has" (
+  allowance: Allowance,
+  level: Level,
+) {
+  poses = plan(hd, allowance, motions_of(List.filled(3, Camera {})) + [none], none, level)
+  most = (F64(allowance) / F64(100 - allowance) * 719.0 / 1279.0).atan().to_degrees()
+  expect poses.all(pose => pose.level.is_near(level.clamp(-most, most), 0.001))
+  expect crop(hd, allowance, poses).is_near(worst_loss(windows_of(allowance, poses)), 0.002)
 }

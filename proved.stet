@@ -6,12 +6,13 @@ part of steady
 // **One shot never drags or bends the next.** `clip` already has any frames at all, and is given
 // `shot` and then `later`. If smoothing restarts on both sides of `shot`, its frames have exactly
 // the flows, shifts, rolls, readout and bends that they get from a survey that never saw the
-// others.
+// others, and that turns them as far.
 pub fn shot_stands_alone(
   take clip: Survey,
   shot: [List<u8>],
   later: [List<u8>],
   allowance: Allowance,
+  level: Level,
   given: Readout?,
 ) -> ProofOnly<Bool> fails Problem {
   claim if succeeds { result }
@@ -31,17 +32,19 @@ pub fn shot_stands_alone(
   for frame in later { _ = clip.add(frame) }
 
   spec is_shot = path.is_shot(clip.flows, start, end)
-  is_alike = same_flows_same_poses(clip, start, alone, allowance, given)
+  is_alike = same_flows_same_poses(clip, start, alone, allowance, level, given)
   proof_only(if is_shot { identical(clip.flows[start..end], alone.flows) and is_alike })
 }
 
 // If the flows of `alone` are a shot of `clip` that begins at `start`, the two plans give its
-// frames the same poses, apart from the zoom.
+// frames the same poses, apart from the zoom. That's unless one of them lessens the turn further,
+// which can't happen if there's no angle.
 fn same_flows_same_poses(
   clip: Survey,
   start: Size,
   alone: Survey,
   allowance: Allowance,
+  level: Level,
   given: Readout?,
 ) -> ProofOnly<Bool> {
   spec end = start + alone.flows.size
@@ -51,10 +54,13 @@ fn same_flows_same_poses(
 
   claim if is_same_shot { result }
 
-  (whole, part) = (clip.plan_by(allowance, given), alone.plan_by(allowance, given))
+  whole = clip.plan_with_level(allowance, level, given)
+  part = alone.plan_with_level(allowance, level, given)
   proof_only(
-    end <= whole.poses.size and every at in 0..part.poses.size {
-      identical(whole.poses[start + at], Pose { ..part.poses[at], size: whole.poses[start].size })
+    if level == 0.0 or identical(whole.level(), part.level()) {
+      end <= whole.poses.size and every at in 0..part.poses.size {
+        identical(whole.poses[start + at], Pose { ..part.poses[at], size: whole.poses[start].size })
+      }
     }
   )
 }

@@ -9,6 +9,7 @@ import ./faint
 import ./format { Format, Plane, frame_size }
 import ./patches { Patch, scatter }
 import ./path
+import ./path { Level }
 import ./pattern
 import ./picture { Picture }
 import ./shutter { Readout }
@@ -168,20 +169,28 @@ fn is_convincing(verdict: Verdict, tracks: [Track], patches: [Patch]) -> Bool {
 // percentage of the width, and likewise of the height. It's quick, so it can be tried with several.
 // A rolling shutter's wobble is taken out of each shot whose readout can be worked out.
 export fn Survey.plan(self, allowance: Allowance) -> Plan {
-  claim identical(result, @plan_by(allowance, none))
+  claim identical(result, @plan_with_level(allowance, 0.0, none))
 
-  @plan_by(allowance, none)
+  @plan_with_level(allowance, 0.0, none)
 }
 
 // The same, for a camera whose readout is known. That's the time from the top row to the bottom
 // one, as a share of the time between frames, and is negative if the bottom row comes first.
 export fn Survey.plan_with_readout(self, allowance: Allowance, readout: Readout) -> Plan {
-  claim identical(result, @plan_by(allowance, readout))
+  claim identical(result, @plan_with_level(allowance, 0.0, readout))
 
-  @plan_by(allowance, readout)
+  @plan_with_level(allowance, 0.0, readout)
 }
 
-fn Survey.plan_by(self, allowance: Allowance, given: Readout?) -> Plan {
+// The same, with or without a readout, and with every frame turned clockwise by `level` degrees.
+// That levels a horizon that rises to the right. The turn is lessened if the allowance has no room
+// for it, which `Plan.level` shows.
+export fn Survey.plan_with_level(
+  self,
+  allowance: Allowance,
+  level: Level,
+  readout: Readout?,
+) -> Plan {
   claim result.frame_count() == @frame_count()
   claim result.allowance == allowance and identical(result.format, @format)
   claim result.checksums == @checksums
@@ -191,12 +200,12 @@ fn Survey.plan_by(self, allowance: Allowance, given: Readout?) -> Plan {
     if path.is_shot(@flows, start, end) {
       path.differ_only_in_size(
         result.poses[start..end],
-        path.poses_alone(@format, allowance, given, @flows[start..end]),
+        path.poses_alone(@format, allowance, readout, result.level(), @flows[start..end]),
       )
     }
   }
 
-  poses = path.plan(@format, allowance, @flows, given)
+  poses = path.plan(@format, allowance, @flows, readout, level)
   Plan { format: @format, allowance, poses, checksums: @checksums }
 }
 
@@ -206,13 +215,19 @@ pub type Plan { format: Format, allowance: Allowance, poses: List<Pose>, checksu
   where checksums.size == poses.size
   // The picture never zooms, so the first frame's crop is every frame's.
   claim every pose in @poses { identical(pose.size, @poses[0].size) }
+  // **Levelling never makes the picture rock.**
+  claim every pose in @poses { identical(pose.level, @poses[0].level) }
 
 export fn Plan.frame_count(self) -> Size { @poses.size }
 
 // Returns the most that's lost along any row or column, as a percentage of the width or the height.
-// That includes roll and straightening. The zoom in it is what the planner asked for, and isn't
-// held to the allowance as the window is, so a plan that asked for too much would show here.
+// That includes roll, levelling and straightening. The zoom in it is what the planner asked for,
+// and isn't held to the allowance as the window is, so a plan that asked for too much would show
+// here.
 export fn Plan.crop(self) -> F64 { path.crop(@format, @allowance, @poses) }
+
+// Returns the degrees by which every frame is turned clockwise, or 0 if there are no frames.
+export fn Plan.level(self) -> F64 { @poses.first()?.level else 0.0 }
 
 // Returns the readout that was used for the shot that has the frame at `index`, counting from 0.
 export fn Plan.readout(self, index: Size) -> F64 fails Problem {

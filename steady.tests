@@ -257,9 +257,12 @@ fn plan_of(format: Format, frames: [List<u8>], allowance: Allowance) -> Plan {
 }
 
 fn steadied(format: Format, frames: [List<u8>], allowance: Allowance) -> List<List<u8>> {
-  plan = plan_of(format, frames, allowance)
+  rendered(plan_of(format, frames, allowance), frames)
+}
+
+fn rendered(plan: Plan, frames: [List<u8>]) -> List<List<u8>> {
   List.filled_by(plan.frame_count(), index => {
-    var output = List.filled(frame_size(format), u8(0))
+    var output = List.filled(frame_size(plan.format), u8(0))
     plan.render(index, frames[index], edit output)
     output
   })
@@ -307,20 +310,48 @@ test "a clip from a tripod comes back as it was" {
   expect steadied(gray, frames, 20) == frames and plan_of(gray, frames, 20).crop() == 0.0
 }
 
+fn levelled(frames: [List<u8>], allowance: Allowance, level: Level) -> (F64, List<List<u8>>) {
+  var survey = Survey.new(gray)
+  for frame in frames { _ = survey.add(frame) }
+  plan = survey.plan_with_level(allowance, level, none)
+  (plan.level(), rendered(plan, frames))
+}
+
+test "a levelled frame is measured as having turned clockwise by the angle" {
+  (frame, level) = (frame_of(1, Camera {}), each(-0.5, 0.5))
+  (turn, output) = levelled([frame], 20, level)
+  expect turn == level
+  expect motions_in([frame, output[0]])[1] is some(motion)
+    and motion.roll.to_degrees().is_near(level, 0.05)
+}
+
+test "an angle of 0 changes nothing, and nor does any angle with no allowance" {
+  frames = shaky_frames(4)
+  expect levelled(frames, 15, each(0.0, -0.0)) == (0.0, steadied(gray, frames, 15))
+  expect levelled(frames, 0, each(-10.0, 0.00001, 2.0)) == (0.0, frames)
+  expect levelled([], 15, 2.0).0 == 0.0
+}
+
 test "a plan that asked for more than its allowance would say so" {
   plan = Plan { format: gray, allowance: 10, poses: [Pose { size: 0.75 }], checksums: [0] }
   expect plan.crop() == 25.0
 }
 
 // Plans a shake that's far too large for any border.
-fn violent_plan(format: Format, allowance: Allowance, seed: Int, given: Readout? = none) -> Plan {
+fn violent_plan(
+  format: Format,
+  allowance: Allowance,
+  seed: Int,
+  given: Readout? = none,
+  level: Level = 0.0,
+) -> Plan {
   var rng = random.new(seed), flows: List<Flow?> = [none]
   for _ in 0..40 {
     shift = Point { x: F64(format.width) * rng.normal(), y: F64(format.height) * rng.normal() }
     flows.push(garden.rigid_flow(shift, 0.3 * rng.normal()))
   }
 
-  poses = path.plan(format, allowance, flows, given)
+  poses = path.plan(format, allowance, flows, given, level)
   Plan { format, allowance, poses, checksums: List.filled(poses.size, u32(0)) }
 }
 
@@ -329,8 +360,11 @@ test "no shake makes a plan ask for more than its allowance" (
   allowance: Allowance,
   seed: u32,
   given: Readout?,
+  level: Level,
 ) {
-  expect 0.0 <= violent_plan(format, allowance, seed, given).crop() <= F64(allowance)
+  expect 0.0
+    <= violent_plan(format, allowance, seed, given, each(0.0, level)).crop()
+    <= F64(allowance)
 }
 
 test "a violent shake uses nearly all of any allowance, and no more" {

@@ -30,7 +30,7 @@ pub data Pose {
 }
 
 // Returns how far the window is turned in all. It turns one way for its picture to turn the other.
-fn Pose.angle(self) -> F64 { @roll - @level.to_radians() }
+pub fn Pose.angle(self) -> F64 { @roll - @level.to_radians() }
 
 // Returns where the two ends of a row come from. They're `reach` to each side of the output's
 // middle and `y` below it, and the results are measured from the frame's middle.
