@@ -23,7 +23,7 @@
 - Movement that takes less than about two seconds to swing and return counts as shake. A pan starts about half a second early and ends as much late, and goes the same distance. But one that's within a second of a shot's start or end is carried on to it, and can go further, by as much as the border.
 - A pan that's too sudden for the border swings back: the picture first drifts the wrong way, and at the end it overshoots and returns. At 720p with an allowance of 10%, that's nothing for a pan of 20 pixels a frame, 24 pixels for one of 60 that lasts a second, and 68 if it lasts a fifth of a second. At 2% it's 14 pixels for the slower pan.
 - Roll may use 70% of the border that the turn leaves. At 16:9 with an allowance of 10% and no angle, that's 2.3° each way. A horizon that's tilted all the time stays tilted, unless I give an angle.
-- The turn gives way to a tremor, but not to a slow sway or to the easing of a pan. Those get the border that it leaves, so a pan can start more suddenly than with no angle.
+- The turn gives way to roll and to a tremor, but not to a slow sway from side to side or up and down, or to the easing of a pan. Those get the border that it leaves, so a pan can start more suddenly than with no angle.
 - A jump of more than 10% to 20% of the picture's longer side between two frames, depending on the frame size, can't be tracked, so smoothing restarts there.
 - A frame whose fine detail is lost to blur or noise is tracked in smaller copies of the picture, less exactly. There it takes 16 patches to agree and not 8, and they have to have moved, and to be spread over the picture. So in very noisy footage a slight tremor stays.
 - Nothing fades at a restart. Each side is steadied right up to it, so the picture can jump there further than the camera did.

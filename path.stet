@@ -25,6 +25,10 @@ const roll_share = 0.7
 // Sway and the easing of pans may use this much of an axis's room, so that some is left for tremor.
 const sway_share = 0.75
 
+// Levelling may keep this much of the border from a bump or a rough shot, which would otherwise
+// leave the whole clip tilted.
+const level_share = 1.0 / 3.0
+
 // Returns a pose for each frame. `flows` has none where smoothing restarts. `given` is the
 // readout, if the caller knows it, and otherwise each shot's is worked out. The picture is turned
 // by as much of `level` as there's room for.
@@ -52,7 +56,7 @@ pub fn plan(
     }
   }
 
-  room = Room.new(format, allowance, level_that_fits(format, allowance, level))
+  room = Room.new(format, allowance, level_that_fits(format, allowance, flows, given, level))
   corrections = correct_clip(room, given, flows)
 
   // One size serves the whole clip, so that the picture never zooms in and out. It's the largest
@@ -62,21 +66,44 @@ pub fn plan(
   corrections.map(correction => correction.pose(size, room.level))
 }
 
-// Returns `level`, or the nearest to it that **keeps to the allowance.**
-fn level_that_fits(format: Format, allowance: Allowance, level: Level) -> F64 {
-  if level == 0.0 or Room.new(format, allowance, level).most_roll >= 0.0 { return level }
+// Returns `level`, or the nearest to it that **keeps to the allowance, and lets the shake go.**
+fn level_that_fits(
+  format: Format,
+  allowance: Allowance,
+  flows: [Flow?],
+  given: Readout?,
+  level: Level,
+) -> F64 {
+  if level == 0.0 { return level }
+
+  // These follow just the roll, the tremor and its wobble, with the whole frame to do it in. Sway
+  // and the easing of pans are left out, since they take nearly any border that they're given.
+  tremors = correct_clip(Room { ..Room.new(format, 100, 0.0), shift_sway: 0.0 }, given, flows)
+  if can_level(format, allowance, tremors, level) { return level }
 
   var low = 0.0, high: F64 = level
   while (high - low).abs() > 0.0001 {
     between = (low + high) / 2.0
-    if Room.new(format, allowance, between).most_roll >= 0.0 {
-      low = between
-    } else {
-      high = between
-    }
+    if can_level(format, allowance, tremors, between) { low = between } else { high = between }
   }
 
   low
+}
+
+// Whether `level` leaves room for the tremor. If it's a small turn, half of the clip is enough.
+fn can_level(format: Format, allowance: Allowance, tremors: [Correction], level: F64) -> Bool {
+  room = Room.new(format, allowance, level)
+
+  // A tremor has frames that need no room, so it's judged a stretch at a time.
+  stretch = room.span.ceil().to_int_clamped(1, max(tremors.size, 1))
+  is_small = border_for(room.half, level) <= level_share * F64(allowance) / 100.0
+  var excused = if is_small { tremors.size / 2 } else { 0 }
+  for frames in tremors.chunks(stretch) {
+    if not frames.all(tremor => room.holds(tremor)) { excused -= frames.size }
+    if excused < 0 { return false }
+  }
+
+  true
 }
 
 // Returns the percentage of the width or the height that a plan loses, where it loses most.
@@ -195,14 +222,15 @@ fn steady_shot(room: Room, motions: [Motion]) -> List<Correction> {
   arcs = room.follow(
     motions.map(motion => motion.roll * radius),
     List.filled(motions.size, room.most_roll * radius),
+    sway_share,
   )
   rolls = arcs.map(arc => arc / radius)
 
   // Shift is planned along the window's own axes, as they are before it's levelled.
   shifts = List.filled_by(motions.size, at => motions[at].shift.turned(-rolls[at]))
   margins = rolls.map(roll => room.margins(roll))
-  xs = room.follow(shifts.map(shift => shift.x), margins.map(margin => margin.x))
-  ys = room.follow(shifts.map(shift => shift.y), margins.map(margin => margin.y))
+  xs = room.follow(shifts.map(shift => shift.x), margins.map(margin => margin.x), room.shift_sway)
+  ys = room.follow(shifts.map(shift => shift.y), margins.map(margin => margin.y), room.shift_sway)
   List.filled_by(motions.size, at => Correction {
     offset: Point { x: xs[at], y: ys[at] }.turned(rolls[at]),
     roll: rolls[at],
@@ -211,8 +239,17 @@ fn steady_shot(room: Room, motions: [Motion]) -> List<Correction> {
 
 // What a clip's format, allowance and level leave to plan with. `half` goes from the frame's middle
 // to its corner, `least_size` is the smallest window that's allowed, and `span` is in frames.
-// `most_roll` is negative if the allowance has no room for the level.
-data Room { format: Format, level: F64, half: Point, least_size: F64, most_roll: F64, span: F64 }
+// `most_roll` is negative if the allowance has no room for the level, and `shift_sway` is the share
+// of a shift's room that sway may use.
+data Room {
+  format: Format,
+  level: F64,
+  half: Point,
+  least_size: F64,
+  most_roll: F64,
+  span: F64,
+  shift_sway: F64 = sway_share,
+}
 
 fn half_of(format: Format) -> Point {
   Point { x: F64(max(format.width - 1, 1)), y: F64(max(format.height - 1, 1)) }.times(0.5)
@@ -236,7 +273,8 @@ fn Room.new(format: Format, allowance: Allowance, level: F64) -> Room {
 }
 
 // Returns the offsets by which the window follows the shake in one axis's steps, within `limits`.
-fn Room.follow(self, steps: [F64], limits: [F64]) -> List<F64> {
+// `sway` is the share of those that slower movement may use.
+fn Room.follow(self, steps: [F64], limits: [F64], sway: F64) -> List<F64> {
   require limits.size == steps.size
   claim result.size == steps.size
 
@@ -244,7 +282,7 @@ fn Room.follow(self, steps: [F64], limits: [F64]) -> List<F64> {
   for at in 1..positions.size { positions[at] += positions[at - 1] }
 
   usual_limit = limits.sum() / F64(max(limits.size, 1))
-  wanted = smoothing.shake_within(positions, @span, sway_share * usual_limit)
+  wanted = smoothing.shake_within(positions, @span, sway * usual_limit)
 
   // A detour is then eased over about as many frames as the path is smoothed over.
   stiffness = @span.powi(4) / 4.0
@@ -267,6 +305,11 @@ fn Room.margins(self, roll: F64) -> Point {
 
 fn Room.outline(self, correction: Correction, size: F64) -> Outline {
   Outline.new(@half, correction.pose(size, @level))
+}
+
+// Whether the smallest window can follow all of a correction.
+fn Room.holds(self, correction: Correction) -> Bool {
+  correction.roll.abs() <= @most_roll and @outline(correction, @least_size).is_inside()
 }
 
 // Returns the largest size, up to `most`, at which a window is inside the frame.

@@ -227,3 +227,57 @@ test "a tripod is turned in full if the allowance has room, and otherwise as far
   expect poses.all(pose => pose.level.is_near(level.clamp(-most, most), 0.001))
   expect crop(hd, allowance, poses).is_near(worst_loss(windows_of(allowance, poses)), 0.002)
 }
+
+test "a turn gives way to a tremor, takes what that leaves, and doesn't rock" {
+  (allowance, level) = (each(7, 8, 10), each(-10.0, 2.0, 4.0))
+  cameras = List.filled_by(120, at => trembling(at, 16.0))
+  poses = plan(hd, allowance, motions_of(cameras), none, level)
+  expect 0.0 < poses[0].level / level < 1.0 and crop(hd, allowance, poses) > F64(allowance) - 0.3
+
+  // Under 9%, what's left is a small turn, which the roughest stretches may have to make room for.
+  output = steadied(cameras, allowance, level)
+  expect worst_jerk(cameras) > 30.0 and worst_jerk(output) < if allowance < 9 { 0.3 } else { 0.1 }
+  expect output.all(camera => camera.roll.to_degrees().is_near(-poses[0].level, 0.1))
+}
+
+test "a turn gives way to a slow roll, which would look like rocking" {
+  cameras = List.filled_by(150, at => Camera { roll: 0.01 * (tau * F64(at) / 30.0).sin() })
+  output = steadied(cameras, 20, 10.0)[30..120]
+  expect output.all(camera => camera.roll.to_degrees().is_near(output[0].roll.to_degrees(), 0.1))
+  expect output[0].roll.to_degrees() < -6.0
+}
+
+test "a turn gives way to the wobble too" {
+  flows = motions_of(List.filled_by(120, at => trembling(at, 16.0)))
+  (plain, levelled) = (plan(hd, 12, flows, 0.7), plan(hd, 12, flows, 0.7, 10.0))
+  expect 0.5 < levelled[0].level < plan(hd, 12, flows, 0.0, 10.0)[0].level
+  for at, pose in levelled {
+    (wanted, got) = (plain[at].bend else never, pose.bend else never)
+    corner = Point { x: 560.0, y: 315.0 }
+    expect got.at(corner).minus(wanted.at(corner)).squared_length() < 1.0
+  }
+}
+
+test "a pan that starts and stops takes nothing from the turn, and arrives" {
+  cameras =
+    List.filled_by(300, at => panned(trembling(at, 10.0), 30.0 * F64(at.clamp(120, 180) - 120)))
+  output = steadied(cameras, 20, 5.0)
+  expect output.all(camera => camera.roll.to_degrees().is_near(-5.0, 0.1))
+  expect worst_jerk(output) < 4.0
+  for at in 1..300 { expect output[at].x > output[at - 1].x - 0.5 }
+  expect output[0].x.is_near(0.0, 2.0) and output[299].x.is_near(1800.0, 2.0)
+}
+
+test "a bump or a rough shot leaves the turn a third of the allowance" {
+  calm = motions_of(List.filled_by(60, at => trembling(at, 8.0)))
+  rough = motions_of(List.filled_by(60, at => trembling(at, 90.0)))
+  bumped = motions_of(List.filled_by(120, at => Camera { y: if at == 50 { 100.0 } else { 0.0 } }))
+  flows = each(calm + rough, bumped)
+  expect plan(hd, 20, flows, none, 2.0).all(pose => pose.level == 2.0)
+  expect plan(hd, 20, flows, none, -5.0).all(pose => pose.level.is_near(-2.299, 0.001))
+}
+
+test "a clip that's too rough for its border all through isn't turned at the shake's cost" {
+  flows = motions_of(List.filled_by(60, at => trembling(at, 90.0)))
+  expect plan(hd, 20, flows, none, 2.0) == plan(hd, 20, flows)
+}
