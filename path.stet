@@ -92,14 +92,14 @@ fn level_that_fits(
 
 // Whether `level` leaves room for the tremor. If it's a small turn, half of the clip is enough.
 fn can_level(format: Format, allowance: Allowance, tremors: [Correction], level: F64) -> Bool {
-  room = Room.new(format, allowance, level)
+  (room, border) = (Room.new(format, allowance, level), F64(allowance) / 100.0)
 
   // A tremor has frames that need no room, so it's judged a stretch at a time.
   stretch = room.span.ceil().to_int_clamped(1, max(tremors.size, 1))
-  is_small = border_for(room.half, level) <= level_share * F64(allowance) / 100.0
+  is_small = border_for(room.half, level) <= level_share * border
   var excused = if is_small { tremors.size / 2 } else { 0 }
   for frames in tremors.chunks(stretch) {
-    if not frames.all(tremor => room.holds(tremor)) { excused -= frames.size }
+    if not room.holds(frames, 1.0 - border) { excused -= frames.size }
     if excused < 0 { return false }
   }
 
@@ -307,9 +307,12 @@ fn Room.outline(self, correction: Correction, size: F64) -> Outline {
   Outline.new(@half, correction.pose(size, @level))
 }
 
-// Whether the smallest window can follow all of a correction.
-fn Room.holds(self, correction: Correction) -> Bool {
-  correction.roll.abs() <= @most_roll and @outline(correction, @least_size).is_inside()
+// Whether there's one size at which a window can follow all of these, and span `kept` of the frame.
+fn Room.holds(self, corrections: [Correction], kept: F64) -> Bool {
+  // A frame that the shutter squashed needs a larger window than the smallest.
+  var size = @least_size
+  for each in corrections { size = max(size, kept / @outline(each, 1.0).least_span()) }
+  corrections.all(each => each.roll.abs() <= @most_roll and @outline(each, size).is_inside())
 }
 
 // Returns the largest size, up to `most`, at which a window is inside the frame.

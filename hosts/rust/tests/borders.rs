@@ -38,11 +38,17 @@ fn worst_loss(losses: &[[usize; 2]], length: usize) -> f64 {
 }
 
 /// Returns the crop, and the frames that come out.
-fn straighten(pixels: Pixels, frames: &Frames, allowance: i64, readout: f64) -> (f64, Frames) {
+fn straighten(
+    pixels: Pixels,
+    frames: &Frames,
+    allowance: i64,
+    level: f64,
+    readout: f64,
+) -> (f64, Frames) {
     let mut survey = Survey::new(&Format { pixels, ..garden::format(WIDTH, HEIGHT) }).unwrap();
     let shots = frames.iter().filter(|frame| survey.add(frame).unwrap().motion.is_none()).count();
     assert_eq!(shots, 1);
-    let plan = survey.plan_with_readout(allowance, readout).unwrap();
+    let plan = survey.plan_with_level(allowance, level, Some(readout)).unwrap();
     (plan.crop().unwrap(), render(&plan, frames))
 }
 
@@ -63,18 +69,27 @@ fn with_margins(clip: &Clip, axis: usize) -> Frames {
 #[test]
 fn the_crop_is_what_is_lost_and_no_more_than_is_needed() {
     let clip = Clip::film(40, 0.7, tremor, leaves(1));
+    assert!(checked_crop(&clip, 20, 0.0) < 9.0);
+    assert!(checked_crop(&clip, 20, 2.0) < 14.0);
+    assert!(checked_crop(&clip, 40, -10.0) < 31.0);
+    assert!(checked_crop(&clip, 12, 10.0) <= 12.0);
+}
+
+/// Returns the crop, having checked that it's what the frames lose, and that one touches an edge.
+fn checked_crop(clip: &Clip, allowance: i64, level: f64) -> f64 {
     let (mut crop, mut worst, mut least) = (0.0, 0.0f64, usize::MAX);
     for axis in [0, 1] {
         let output;
-        (crop, output) = straighten(Pixels::Rgba, &with_margins(&clip, axis), 20, 0.7);
+        (crop, output) = straighten(Pixels::Rgba, &with_margins(clip, axis), allowance, level, 0.7);
         for frame in output {
             let lost = losses(&channel(&frame, 3, 4), [WIDTH, HEIGHT], axis);
             worst = worst.max(worst_loss(&lost, [WIDTH, HEIGHT][axis]));
             least = least.min(*lost.iter().flatten().min().unwrap());
         }
     }
-    assert!(worst <= crop && crop < worst + 0.3 && crop < 9.0, "{worst} against {crop}");
+    assert!(worst <= crop && crop < worst + 0.3, "{worst} against {crop}");
     assert_eq!(least, 0);
+    crop
 }
 
 #[test]
@@ -90,7 +105,7 @@ fn a_fast_pan_up_or_down_keeps_to_the_allowance_in_every_format() {
             assert!(worst_loss(&losses(plane, size, axis), size[axis]) <= 5.0);
         };
         let run = |pixels, frames: Frames| {
-            let (crop, output) = straighten(pixels, &frames, 5, readout);
+            let (crop, output) = straighten(pixels, &frames, 5, 0.0, readout);
             assert!(4.9 < crop && crop <= 5.0, "{crop}");
             output
         };

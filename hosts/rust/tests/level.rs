@@ -204,6 +204,13 @@ fn the_wobble_still_goes() {
         assert!(middle < 0.05 && corners < 0.1);
         assert!(slopes(&clip, &plan).iter().sum::<f64>() / 120.0 < 0.1);
     }
+
+    // With too little border for both, it's the turn that gives way.
+    for allowance in [10, 12] {
+        let plan = survey.plan_with_level(allowance, 2.0, None).unwrap();
+        let (middle, corners) = clip.jolt_left(&plan);
+        assert!((0.3..2.0).contains(&plan.level().unwrap()) && middle < 0.05 && corners < 0.1);
+    }
 }
 
 #[test]
@@ -221,4 +228,13 @@ fn a_pan_along_the_horizon_stays() {
     assert!(levelled.iter().all(|aim| (aim[1] - levelled[0][1]).abs() < 1.0));
     let distance = |aims: &[Place]| aims[119][0] - aims[0][0];
     assert!((distance(&levelled) / distance(&plain) - 1.0).abs() < 0.01);
+}
+
+/// A turned row crosses many of the source's, and only its two ends are placed by the bend.
+#[test]
+fn the_middle_holds_still_at_the_steepest_angle() {
+    let clip = Clip::film(60, 0.7, |time| crooked(tremor(time), 10.0), leaves(1));
+    let plan = clip.survey().plan_with_level(40, 10.0, None).unwrap();
+    let left = clip.jolt(&render(&plan, &clip.frames), &MIDDLE) / clip.jolt(&clip.frames, &MIDDLE);
+    assert!(plan.level().unwrap() == 10.0 && left < 0.05, "{left}");
 }
