@@ -22,3 +22,17 @@ if [ "$(cksum < "$fresh/hosts/rust/target/steady.y4m")" != "2495104448 93313663"
   echo "README.md's first clip isn't steadied as it used to be" >&2
   exit 1
 fi
+
+# An angle of 0 changes nothing about it either, and another can go with a readout.
+cd "$fresh/hosts/rust/target"
+said=$(release/steadier --level 0 shaky.y4m zero.y4m 10 2>&1)
+if [ "$said" != "$(printf '%s\n' "$promised" | head -n 1)" ] || ! cmp -s steady.y4m zero.y4m; then
+  echo "--level 0 changes README.md's first clip, and prints: $said" >&2
+  exit 1
+fi
+
+said=$(release/steadier --level -1.5 shaky.y4m turned.y4m 25 0.05 2>&1)
+case "$said, bytes: $(($(wc -c < turned.y4m)))" in
+  "frames: 270, shots: 2,"*"readout: 0.05, bytes: 93313663") ;;
+  *) echo "--level -1.5 doesn't give all of README.md's first clip, and prints: $said" >&2; exit 1 ;;
+esac

@@ -1,7 +1,7 @@
 //! Steadies a .y4m clip. It reads the clip twice: once to measure it, and once to steady it.
 
 use std::cmp::Reverse;
-use std::ffi::OsStr;
+use std::ffi::{OsStr, OsString};
 use std::fs::{self, File};
 use std::io::Write;
 use std::ops::Range;
@@ -12,22 +12,39 @@ use stet_steady::{frame_size, Plan, Survey};
 
 fn main() -> ExitCode {
     let args: Vec<_> = std::env::args_os().skip(1).collect();
-    let outcome = match &args[..] {
-        [input, output, allowance] => steady(input.as_ref(), output.as_ref(), allowance, None),
-        [input, output, allowance, readout] => {
-            steady(input.as_ref(), output.as_ref(), allowance, Some(readout))
-        }
-        _ => Err("usage: steadier SHAKY.y4m STEADY.y4m PERCENT [READOUT]".into()),
-    };
-    let Err(error) = outcome else { return ExitCode::SUCCESS };
+    let Err(error) = run(&args) else { return ExitCode::SUCCESS };
     eprintln!("{error}");
     ExitCode::FAILURE
 }
 
-fn steady(input: &Path, output: &Path, allowance: &OsStr, readout: Option<&OsStr>) -> Result<()> {
+fn run(args: &[OsString]) -> Result<()> {
+    let (level, args) = match args {
+        [flag, degrees, rest @ ..] if flag == "--level" => {
+            (parse_within("DEGREES", degrees, 10.0)?, rest)
+        }
+        _ => (0.0, args),
+    };
+    match args {
+        [input, output, allowance] => {
+            steady(input.as_ref(), output.as_ref(), allowance, level, None)
+        }
+        [input, output, allowance, readout] => {
+            steady(input.as_ref(), output.as_ref(), allowance, level, Some(readout))
+        }
+        _ => Err("usage: steadier [--level DEGREES] SHAKY.y4m STEADY.y4m PERCENT [READOUT]".into()),
+    }
+}
+
+fn steady(
+    input: &Path,
+    output: &Path,
+    allowance: &OsStr,
+    level: f64,
+    readout: Option<&OsStr>,
+) -> Result<()> {
     let allowance =
         allowance.to_string_lossy().parse().map_err(|_| "PERCENT has to be a whole number")?;
-    let readout = readout.map(parse_readout).transpose()?;
+    let readout = readout.map(|text| parse_within("READOUT", text, 1.0)).transpose()?;
 
     let mut reader = Reader::open(input)?;
     let mut survey = Survey::new(&reader.format)?;
@@ -39,10 +56,7 @@ fn steady(input: &Path, output: &Path, allowance: &OsStr, readout: Option<&OsStr
             _ => shots.push(index..index + 1),
         }
     }
-    let plan = match readout {
-        Some(readout) => survey.plan_with_readout(allowance, readout)?,
-        None => survey.plan(allowance)?,
-    };
+    let plan = survey.plan_with_level(allowance, level, readout)?;
 
     // This never replaces a file, which could be the only copy of a clip.
     let file = File::create_new(output).map_err(|e| format!("{}: {e}", output.display()))?;
@@ -51,13 +65,17 @@ fn steady(input: &Path, output: &Path, allowance: &OsStr, readout: Option<&OsStr
         return Err(error);
     }
     println!("{}", summary(&plan, &shots)?);
+    let turned = plan.level()?;
+    if turned != level && !shots.is_empty() {
+        eprintln!("turned by only {turned:.2} of the {level} degrees, since PERCENT is too small");
+    }
     Ok(())
 }
 
 /// The library would refuse a bad one too, but only once the whole clip had been measured.
-fn parse_readout(text: &OsStr) -> Result<f64> {
-    let readout = text.to_string_lossy().parse().ok().filter(|each| (-1.0..=1.0).contains(each));
-    Ok(readout.ok_or("READOUT has to be a number from -1 to 1")?)
+fn parse_within(name: &str, text: &OsStr, most: f64) -> Result<f64> {
+    let number = text.to_string_lossy().parse().ok().filter(|each| (-most..=most).contains(each));
+    Ok(number.ok_or(format!("{name} has to be a number from -{most} to {most}"))?)
 }
 
 fn summary(plan: &Plan, shots: &[Range<usize>]) -> Result<String> {

@@ -12,6 +12,17 @@ fn run(
     existing: Option<&[u8]>,
     readout: Option<&str>,
 ) -> (Result<String, String>, Option<Vec<u8>>) {
+    run_with(name, &[], clip, existing, readout)
+}
+
+/// The same, with `flags` first. A warning comes after what was printed.
+fn run_with(
+    name: &str,
+    flags: &[&str],
+    clip: &[u8],
+    existing: Option<&[u8]>,
+    readout: Option<&str>,
+) -> (Result<String, String>, Option<Vec<u8>>) {
     let folder = format!("{}/{name}", env!("CARGO_TARGET_TMPDIR"));
     let (input, output) = (format!("{folder}/in.y4m"), format!("{folder}/out.y4m"));
     let _ = fs::remove_dir_all(&folder);
@@ -22,12 +33,17 @@ fn run(
     }
 
     let ran = Command::new(env!("CARGO_BIN_EXE_steadier"))
+        .args(flags)
         .args([&input, &output, "10"])
         .args(readout)
         .output()
         .unwrap();
     let text = |bytes| String::from_utf8(bytes).unwrap();
-    let said = if ran.status.success() { Ok(text(ran.stdout)) } else { Err(text(ran.stderr)) };
+    let said = if ran.status.success() {
+        Ok(text(ran.stdout) + &text(ran.stderr))
+    } else {
+        Err(text(ran.stderr))
+    };
     (said, fs::read(&output).ok())
 }
 
@@ -119,6 +135,37 @@ fn a_bad_readout_leaves_no_output() {
     for readout in ["1.01", "-1.01", "NaN", "inf", "fast", ""] {
         let (said, output) = run("refused", &clip, None, Some(readout));
         assert!(said.is_err_and(|text| text.contains("from -1 to 1")) && output.is_none());
+    }
+}
+
+#[test]
+fn an_angle_is_used_and_there_is_a_warning_if_it_is_lessened() {
+    let clip = shots(&[(1, 0.0)]);
+    let level = |degrees| run_with("level", &["--level", degrees], &clip, None, None);
+    assert!(level("0") == run("level", &clip, None, None));
+
+    let ((said, clockwise), (same, back)) = (level("2"), level("-2"));
+    assert_eq!(said.as_ref().unwrap(), "frames: 1, shots: 1, cropped: 5.9%, readout: 0.00\n");
+    assert!(same == said && clockwise != back);
+    assert_eq!(
+        level("-10").0.unwrap(),
+        "frames: 1, shots: 1, cropped: 10.0%, readout: 0.00\n\
+         turned by only -3.57 of the -10 degrees, since PERCENT is too small\n"
+    );
+
+    let said = run_with("level", &["--level", "2"], &shots(&[]), None, None).0.unwrap();
+    assert_eq!(said, "frames: 0, shots: 0, cropped: 0.0%, readout: 0.00\n");
+}
+
+#[test]
+fn a_bad_or_missing_angle_leaves_no_output() {
+    let clip = shots(&[(2, 0.0)]);
+    let bad = ["11", "-10.01", "NaN", "inf", "left", ""].map(|degrees| vec!["--level", degrees]);
+    for flags in bad.into_iter().chain([vec!["--level"]]) {
+        for readout in [None, Some("0.05")] {
+            let (said, output) = run_with("no-angle", &flags, &clip, None, readout);
+            assert!(said.is_err_and(|text| text.contains("from -10 to 10")) && output.is_none());
+        }
     }
 }
 
