@@ -46,18 +46,18 @@ fn time(format: &Format, frames: &[Vec<u8>], count: usize) -> Result<()> {
     println!("{width}x{height} {pixels:?}, frames: {count}, shots: {shots}, add: {add:.1?}");
 
     // These frames have no wobble, so they're only straightened if a readout is given.
-    for readout in [None, Some(0.7)] {
+    for (level, readout) in [(0.0, None), (0.0, Some(0.7)), (2.0, None), (10.0, Some(0.7))] {
         let started = Instant::now();
-        let plan = match readout {
-            Some(readout) => survey.plan_with_readout(10, readout)?,
-            None => survey.plan(10)?,
-        };
+        let plan = survey.plan_with_level(if level == 0.0 { 10 } else { 30 }, level, readout)?;
         let planned = Instant::now();
         for index in 0..count {
             plan.render(index, &frames[index % CYCLE], &mut output)?;
         }
         let render = planned.elapsed() / count as u32;
-        println!("  readout: {readout:?}, render: {render:.1?}, plan: {:.1?}", planned - started);
+        let (level, plan) = (plan.level()?, planned - started);
+        println!(
+            "  level: {level:.1}, readout: {readout:?}, render: {render:.1?}, plan: {plan:.1?}"
+        );
     }
     Ok(())
 }

@@ -35,6 +35,13 @@ fn the_largest_frame_is_steadied() {
     second.fill(0);
     plan.render(0, &still, &mut second).unwrap();
     assert!(second != first && !second.contains(&0) && plan.crop().unwrap() < 3.0);
+
+    // Turning a square by 10 degrees loses 15% of each row.
+    let plan = survey.plan_with_level(20, 10.0, None).unwrap();
+    second.fill(0);
+    plan.render(0, &still, &mut second).unwrap();
+    assert!(plan.level().unwrap() == 10.0 && (15.0..16.5).contains(&plan.crop().unwrap()));
+    assert!(second != first && !second.contains(&0));
 }
 
 #[test]
@@ -59,6 +66,8 @@ fn any_shape_rate_and_allowance_gives_every_frame_back() {
             given
                 .into_iter()
                 .chain([survey.plan(allowance)])
+                .chain([survey.plan_with_level(allowance, 10.0, None)])
+                .chain([survey.plan_with_level(allowance, -10.0, Some(1.0))])
                 .map(move |plan| (allowance, plan.unwrap()))
         });
         for (allowance, plan) in plans {
