@@ -44,6 +44,7 @@ pub fn plan(
 
   // **Levelling never makes the picture rock.**
   claim every pose in result { identical(pose.level, result[0].level) }
+  claim every pose in result { is_part_of(pose.level, level) }
 
   // **One shot never drags or bends the next.** Only the size and the turn are shared between
   // shots.
@@ -66,6 +67,11 @@ pub fn plan(
   corrections.map(correction => correction.pose(size, room.level))
 }
 
+// Whether a turn goes the same way as `level`, and no further. With no angle, there's no turn.
+pub spec fn is_part_of(turn: F64, level: F64) -> Bool {
+  if level == 0.0 { identical(turn, level) } else { 0.0 <= turn <= level or level <= turn <= 0.0 }
+}
+
 // Returns `level`, or the nearest to it that **keeps to the allowance, and lets the shake go.**
 fn level_that_fits(
   format: Format,
@@ -74,6 +80,8 @@ fn level_that_fits(
   given: Readout?,
   level: Level,
 ) -> F64 {
+  claim is_part_of(result, level)
+
   if level == 0.0 { return level }
 
   // These follow just the roll, the tremor and its wobble, with the whole frame to do it in. Sway
@@ -83,6 +91,8 @@ fn level_that_fits(
 
   var low = 0.0, high: F64 = level
   while (high - low).abs() > 0.0001 {
+    invariant if level > 0.0 { 0.0 <= low <= high <= level } else { level <= high <= low <= 0.0 }
+
     between = (low + high) / 2.0
     if can_level(format, allowance, tremors, between) { low = between } else { high = between }
   }
@@ -187,9 +197,9 @@ fn correct_clip(room: Room, given: Readout?, flows: [Flow?]) -> List<Correction>
 fn correct_shot(room: Room, given: Readout?, shot: [Flow?]) -> List<Correction> {
   claim result.size == shot.size
 
-  // A readout that's given is the one that's used.
-  claim if given is some(known) {
-    every each in result { identical(each.readout, known) }
+  // A readout that's given is the one that's used. One that isn't doesn't depend on the level.
+  claim every each in result {
+    identical(each.readout, given else work_out(room.format, shot.filter_map(flow => flow)))
   }
 
   // Nothing is bent without a readout, and nor is a frame with a restart on both sides.

@@ -64,3 +64,21 @@ fn same_flows_same_poses(
     }
   )
 }
+
+// The angle doesn't change the readout that's worked out for any shot.
+pub fn level_leaves_the_readout(
+  clip: Survey,
+  allowance: Allowance,
+  level: Level,
+  start: Size,
+  end: Size,
+) -> ProofOnly<Bool> {
+  claim if path.is_shot(clip.flows, start, end) { result }
+
+  (plain, levelled) = (clip.plan(allowance), clip.plan_with_level(allowance, level, none))
+  proof_only(
+    end <= clip.frame_count() and every at in start..end {
+      identical(levelled.poses[at].readout, plain.poses[at].readout)
+    }
+  )
+}

@@ -195,6 +195,9 @@ export fn Survey.plan_with_level(
   claim result.allowance == allowance and identical(result.format, @format)
   claim result.checksums == @checksums
 
+  // The picture is never turned the wrong way, or further than was asked.
+  claim every pose in result.poses { path.is_part_of(pose.level, level) }
+
   // **One shot never drags or bends the next.**
   claim every start in 0..@flows.size, end in 0..=@flows.size {
     if path.is_shot(@flows, start, end) {
