@@ -7,7 +7,7 @@
 1. **Nothing is made up.** Every pixel that I get comes from inside the frame that I filmed, so there's never a black wedge or a smeared edge.
 2. **I never lose more border than I allowed,** along any row or column, whatever the readout and the angle.
 3. **I get every frame back, once, in its place,** so the sound still fits.
-4. **One shot never drags or bends the next.** Smoothing and straightening start afresh at a cut, or wherever too few patches agree.
+4. **One shot never drags or bends the next.** Smoothing and straightening start afresh at a cut, or wherever too few patches agree. Only the crop and the turn are shared.
 5. **The shake goes and my pans stay.**
 6. **Something that moves through the picture doesn't pull the picture with it, or bend the garden.**
 7. **Where the frames show how the garden moved, a motion that's reported is the garden's,** and not another brick's or a smaller subject's.

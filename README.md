@@ -1,6 +1,6 @@
 # steady
 
-A library that steadies shaky video, for a Rust program to call. It tracks textured patches, leaves out those on moving subjects, and smooths the camera's shift and roll within the border that you're willing to lose. Deliberate pans stay, and a rolling shutter's wobble is taken out. Decoding, sound and saving are up to the caller.
+A library that steadies shaky video, for a Rust program to call. It tracks textured patches, leaves out those on moving subjects, and smooths the camera's shift and roll within the border that you're willing to lose. Deliberate pans stay, a rolling shutter's wobble is taken out, and a tilted horizon is levelled by an angle that you give. Decoding, sound and saving are up to the caller.
 
 ## Try it
 This films a made-up garden with a tremor, and steadies it with an allowance of 10%. A `.y4m` file is plain decoded video, which players such as mpv and VLC open.
@@ -23,6 +23,13 @@ It prints `frames: 120, shots: 1, cropped: 10.1%, readout: 0.70`. That's the rea
 cargo run --release -- target/wobbly.y4m target/jelly.y4m 12 0
 ```
 It prints `frames: 120, shots: 1, cropped: 8.2%, readout: 0.00`.
+
+If you held the camera crooked, put `--level` and an angle first, from -10 to 10 degrees. **A positive angle turns the picture clockwise,** so it levels a horizon that rises to the right. This films a hedge that rises by 2°, and levels it as it's steadied.
+```sh
+cargo run --release --example crooked_garden > target/crooked.y4m
+cargo run --release -- --level 2 target/crooked.y4m target/level.y4m 15
+```
+It prints `frames: 120, shots: 1, cropped: 11.6%, readout: 0.00`. With an allowance of 10% there's room for only 1.5° beside the shake, so it turns by that much, and says so on standard error.
 
 ## Call it
 Build the crate as above, or with `stet release` in place of `stet build` to ship it, and add `stet_steady = { path = "…/dist/rust" }` to your dependencies.
@@ -56,10 +63,16 @@ fn main() -> Result<(), Box<dyn std::error::Error>> {
 - **`add`** returns the motion that it measured, which is `None` where smoothing restarts.
 - **`plan`** can be called again with another allowance, without measuring again. It works out each shot's readout, and `readout` tells the one that it used for a frame.
 - **`plan_with_readout(10, 0.7)`** uses your readout for every shot instead, and needs no new measuring either. It refuses anything but a number from -1 to 1. With 0, frames are only steadied.
-- **`crop`** is the most that's lost along any row or column, including what straightening takes.
+- **`plan_with_level(20, 2.0, None)`** also turns every frame 2° clockwise about its middle, with no new measuring. Pass `Some(0.7)` to give a readout too. It refuses an angle that isn't a number from -10 to 10. With 0, nothing is turned.
+- **`level`** is the angle that the plan turns by. It's yours exactly, unless the allowance had no room for it, or there are no frames.
+- **`crop`** is the most that's lost along any row or column, including what roll, straightening and levelling take.
 - **`render`** can be called in any order, and from several threads. It refuses a frame that doesn't have the checksum of the one that was added at that index, so apply any filters afterward.
 
 It doesn't remove motion blur or the parallax of walking.
+
+**Levelling takes border,** on top of what the shake takes. At 16:9, upright or not, 1° takes 3%, 2° takes 5.9%, 5° takes 13.5% and 10° takes 23.9%. The angle is never guessed, and is the same for every frame of every shot.
+- **If the allowance is too small, the turn is lessened** for the whole clip, until the tremor and its wobble fit beside it. If they need all of the allowance, nothing is turned. So compare `level` with your angle, and allow more if it's short.
+- A bump or a rough shot can't lessen the turn to under a third of the allowance, so long as half of the clip has room for that. The rough part is steadied less instead.
 
 **The readout** is the time from the top row to the bottom one, as a share of the time between frames. It's negative if the bottom row comes first, as with a phone held upside down, and 0 for a camera that takes all its rows at once. Each frame is straightened as if it had been taken at the moment of its middle row. At 720p, with a tremor of 16 pixels and a readout of 0.7, the corners keep about 3% of their jolt, where steadying alone leaves 40%. That takes the crop from 6.6% to 9%.
 - **Give the rows as the camera read them, before any quarter turn.** If your decoder turns an upright clip for you, turn that off, and turn the frames after `render`.
@@ -85,17 +98,18 @@ A wrong brick can also be chosen if the pattern hardly shows through the noise, 
 
 Each row is tested on five made-up clips. At 60 pixels, which was tried by hand, most of the shake stayed, and the worst jolt was up to 1.75 times the source's.
 
-On one core of a recent EPYC, a 1080p I420 frame takes about 2 ms to measure and 2 ms to render, and a 4K one 3 ms and 9 ms. Straightening adds about a tenth to the time to render. An hour of video takes 0.2 s to plan. `cargo run --release --example timing` measures those. A cut or a badly blurred frame takes longer, since it's tracked again at each smaller size, a frame with much sky or dim garden takes 4 to 8 ms, and one of bricks or trellis about 30 ms at 720p and 60 at 1080p.
+On one core of a recent EPYC, a 1080p I420 frame takes about 2 ms to measure and 2 ms to render, and a 4K one 3 ms and 9 ms. Straightening adds about a tenth to the time to render. Levelling by 2° adds about a tenth too, or more at 4K, where 6° can double it. An hour of video takes 0.2 s to plan. `cargo run --release --example timing` measures those. A cut or a badly blurred frame takes longer, since it's tracked again at each smaller size, a frame with much sky or dim garden takes 4 to 8 ms, and one of bricks or trellis about 30 ms at 720p and 60 at 1080p.
 
 ## What's proved
 These hold for every call that returns.
-- **Nothing comes from outside the frame.** Whatever the readout, and whatever the tracker and the planner propose, each output pixel's place is inside the source frame, and it's a blend of just the pixels next to that place, no darker or brighter than they are. That's proved of the vector warp that really runs, which gives the same bytes as the plain one. That the blend's weights are bilinear is only tested.
+- **Nothing comes from outside the frame.** Whatever the readout and the angle, and whatever the tracker and the planner propose, each output pixel's place is inside the source frame, and it's a blend of just the pixels next to that place, no darker or brighter than they are. That's proved of the vector warp that really runs, which gives the same bytes as the plain one. That the blend's weights are bilinear is only tested.
 - **The crop never exceeds the allowance.** `render` fills every byte of the output from the window for that index's pose, and however that window is bent, it loses no more than the allowance along any row or column, at one end or at both together, in brightness or in color. With an allowance of 0, each pixel comes from its own place. Every frame of a clip is planned at the same zoom. That the planner never asks for more than the allowance, that `crop` is what's really lost, and that the window sits where the pose says, are only tested.
 - **Every frame comes back, in its place.** A survey takes every frame of the right size and counts it once, and its plan has as many frames. `render` succeeds exactly when the buffers have the right size and the frame has the checksum that was recorded at that index. Otherwise it writes nothing, and it never panics. That a different frame has a different checksum is only tested, and rendering each index once is the caller's job.
-- **Smoothing restarts.** `add` reports a motion exactly when it reports that 8 patches agree, and a fifth of those that were looked for. From one restart to the next, `add` and either kind of plan give the motions, shifts, rolls, readout and bends that a survey of just those frames would, whatever came before or after. Only the zoom is shared. But a tighter zoom leaves less height for a window to follow its bend with, as NOTES.md says. That it changes nothing else is only tested. Deciding which patches agree, and so noticing a cut, is only tested.
+- **Smoothing restarts.** `add` reports a motion exactly when it reports that 8 patches agree, and a fifth of those that were looked for. From one restart to the next, `add` and any kind of plan give the motions, shifts, rolls, readout and bends that a survey of just those frames would, whatever came before or after. With an angle, that's if both plans turn equally far, since one shot can lessen the clip's turn. Only the zoom and the turn are shared. But a tighter zoom leaves less height for a window to follow its bend with, as NOTES.md says. That it changes nothing else is only tested. Deciding which patches agree, and so noticing a cut, is only tested.
 - **Nothing is bent without a readout.** A shot whose readout is 0 has no bend, and nor has a frame with a restart on both sides. A readout that you give is the one that's reported for every frame. That a clip without wobble is worked out as 0, and that its bytes are then as they were before there was straightening, are only tested.
+- **Every frame is planned with the same turn.** It's never the wrong way or more than you asked for, and is 0 if you gave no angle. The angle doesn't change any readout that's worked out. That the turn is all that you asked for when there's room, that the picture really turns by it, and that an angle of 0 leaves every byte as it was before there was levelling, are only tested.
 
 ## What's only tested
 That the shake is measured well, that readouts are worked out right, that a bend straightens its frame, that subjects are ignored, that pans are kept and that calls other than `render` don't panic. NOTES.md says where a subject or a sudden pan still goes wrong. Indexes and arithmetic that aren't proved safe are checked at run time, and a failed check reaches Rust as an error.
 
-The tests film made-up scenes with a known camera path, with cuts, moving subjects, brick walls and trellises, repeated frames, noise, dim light, changes of exposure, rolling shutters, and blur up to the limits in the table above. **No footage from a real camera has been tried.** The library's tests are in the .tests files, test/hosts.sh runs those of the Rust caller, test/readme.sh runs the commands under "Try it", and test/release.sh fails if a release does.
+The tests film made-up scenes with a known camera path, with cuts, moving subjects, brick walls and trellises, repeated frames, noise, dim light, changes of exposure, rolling shutters, crooked cameras, and blur up to the limits in the table above. **No footage from a real camera has been tried.** The library's tests are in the .tests files, test/hosts.sh runs those of the Rust caller, test/readme.sh runs the commands under "Try it", and test/release.sh fails if a release does.
