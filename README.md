@@ -101,15 +101,20 @@ Each row is tested on five made-up clips. At 60 pixels, which was tried by hand,
 On one core of a recent EPYC, a 1080p I420 frame takes about 2 ms to measure and 2 ms to render, and a 4K one 3 ms and 9 ms. Straightening adds about a tenth to the time to render. Levelling by 2° adds about a tenth too, or more at 4K, where 6° can double it. An hour of video takes 0.2 s to plan. `cargo run --release --example timing` measures those. A cut or a badly blurred frame takes longer, since it's tracked again at each smaller size, a frame with much sky or dim garden takes 4 to 8 ms, and one of bricks or trellis about 30 ms at 720p and 60 at 1080p.
 
 ## What's proved
-These hold for every call that returns.
-- **Nothing comes from outside the frame.** Whatever the readout and the angle, and whatever the tracker and the planner propose, each output pixel's place is inside the source frame, and it's a blend of just the pixels next to that place, no darker or brighter than they are. That's proved of the vector warp that really runs, which gives the same bytes as the plain one. That the blend's weights are bilinear is only tested.
-- **The crop never exceeds the allowance.** `render` fills every byte of the output from the window for that index's pose, and however that window is bent, it loses no more than the allowance along any row or column, at one end or at both together, in brightness or in color. With an allowance of 0, each pixel comes from its own place. Every frame of a clip is planned at the same zoom. That the planner never asks for more than the allowance, that `crop` is what's really lost, and that the window sits where the pose says, are only tested.
+These hold for every call that returns, whatever the frames, the readout and the angle.
+- **Nothing comes from outside the frame.** Each output pixel's place is inside the source frame, and it's a blend of just the pixels next to that place, no darker or brighter than they are. That's proved of the fast code that really runs. That the blend is bilinear is only tested.
+- **The crop never exceeds the allowance.** `render` fills every byte of the output, and loses no more than the allowance along any row or column, counting both ends together, in brightness or in color. With an allowance of 0, each pixel comes from its own place. That `crop` reports what's really lost is only tested.
 - **Every frame comes back, in its place.** A survey takes every frame of the right size and counts it once, and its plan has as many frames. `render` succeeds exactly when the buffers have the right size and the frame has the checksum that was recorded at that index. Otherwise it writes nothing, and it never panics. That a different frame has a different checksum is only tested, and rendering each index once is the caller's job.
-- **Smoothing restarts.** `add` reports a motion exactly when it reports that 8 patches agree, and a fifth of those that were looked for. From one restart to the next, `add` and any kind of plan give the motions, shifts, rolls, readout and bends that a survey of just those frames would, whatever came before or after. With an angle, that's if both plans turn equally far, since one shot can lessen the clip's turn. Only the zoom and the turn are shared. But a tighter zoom leaves less height for a window to follow its bend with, as NOTES.md says. That it changes nothing else is only tested. Deciding which patches agree, and so noticing a cut, is only tested.
-- **Nothing is bent without a readout.** A shot whose readout is 0 has no bend, and nor has a frame with a restart on both sides. A readout that you give is the one that's reported for every frame. That a clip without wobble is worked out as 0, and that its bytes are then as they were before there was straightening, are only tested.
-- **Every frame is planned with the same turn.** It's never the wrong way or more than you asked for, and is 0 if you gave no angle. The angle doesn't change any readout that's worked out. That the turn is all that you asked for when there's room, that the picture really turns by it, and that an angle of 0 leaves every byte as it was before there was levelling, are only tested.
+- **Smoothing restarts where too few patches agree.** `add` reports a motion exactly when it reports that at least 8 patches agree, and at least a fifth of those that were looked for. Deciding which patches agree, and so noticing a cut, is only tested.
+
+The next three are proved of the plan. That the picture then moves, turns and is straightened as planned is only tested.
+- **One shot never drags the next.** From one restart to the next, the motions, the steadying, the readout and the straightening are what they'd be if that shot were the whole clip and were turned as far. Only the zoom and the turn are shared. So a rough shot can still cost the others some of their turn, and its tighter zoom can leave more wobble in them.
+- **Every frame has the same zoom and the same turn.** The turn is never the wrong way or more than you asked for, and is 0 if you gave no angle. That it's all you asked for when there's room is only tested.
+- **The angle doesn't change any readout that's worked out.** It can still leave less room for straightening, and so more wobble.
+
+**Nothing is straightened without a readout,** nor in a frame with a restart on both sides, and a readout that you give is used for every shot. That's proved only of the step that plans one shot. That it reaches the finished plan, and what `readout` reports, is only tested.
 
 ## What's only tested
-That the shake is measured well, that readouts are worked out right, that a bend straightens its frame, that subjects are ignored, that pans are kept and that calls other than `render` don't panic. NOTES.md says where a subject or a sudden pan still goes wrong. Indexes and arithmetic that aren't proved safe are checked at run time, and a failed check reaches Rust as an error.
+That the shake is measured well, that readouts are worked out right, that the wobble goes, that subjects are ignored, that pans are kept and that calls other than `render` don't panic. It's also only tested that a clip without wobble gets a readout of 0, and that with a readout and an angle of 0, the output is exactly that of steadying alone. NOTES.md says where a subject or a sudden pan still goes wrong, and REVIEWS.md lists the bugs that were found in review. Indexes and arithmetic that aren't proved safe are checked at run time, and a failed check reaches Rust as an error.
 
 The tests film made-up scenes with a known camera path, with cuts, moving subjects, brick walls and trellises, repeated frames, noise, dim light, changes of exposure, rolling shutters, crooked cameras, and blur up to the limits in the table above. **No footage from a real camera has been tried.** The library's tests are in the .tests files, test/hosts.sh runs those of the Rust caller, test/readme.sh runs the commands under "Try it", and test/release.sh fails if a release does.
