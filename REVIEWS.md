@@ -35,3 +35,29 @@ README.md or NOTES.md names all but the first of these. Only the third comes wit
 - **A large subject shakes a tripod clip.** One that fills 70% of the picture from the start, and sways, swings the garden through 121 pixels. At 240 frames a second, a slow bush that fills under a third of it drags the garden through 8.
 - **An overlay hides a cut.** With a detailed banner over the bottom quarter, the cut is missed, and the clip keeps half of its jolt.
 - **A whip pan swings back.** At 10%, a pan of 360 pixels in a fifth of a second ranges over 487.
+
+## 2027-01-09, again, at cdc3042
+I looked where the review above didn't, with the same kind of throwaway caller. Its defaults and its tremor hold here too, and a clip is 2 seconds long with an allowance of 15% unless it says otherwise. I didn't retry its bugs, and no real footage was tried.
+
+These were steadied well: railings, fine lawn, low contrast, a sensor's fixed noise, JPEG blocks, wind over the whole garden, mains flicker, a date stamp at dusk, doubled frames, a deliberate quarter turn and 5° of roll. Pans of 120 pixels a frame were tracked. Planning in the middle of a survey, refused calls and eight surveys at once changed no byte. Ten minutes at 240 frames a second planned in under 2 seconds. Nothing panicked, including frames of 16384x40 and the command on odd headers, and no reported crop was over the allowance.
+
+### Bugs
+**1. A small bush in front of plain boards shakes the whole picture, even from a tripod.**
+- **Input:** Boards at level 150 fill the picture, one every 60 pixels, with gaps of 5 pixels at level 50. In the middle is a bush, 320 by 240 pixels of the garden, which is a twelfth of the picture. It sways by 30 sin(2π 1.5t) pixels across and 10 sin(2π 2t) down.
+- **Right:** The boards hold still, or smoothing restarts and they move as they were filmed. That's rules 6 and 7 in NOTES.md. Its exceptions are for a subject that has most of the picture, and for a picture with nothing else to make out.
+- **Seen:** From a tripod, with the boards lying flat as on a shed, the picture slides through **47 pixels**, with a worst jolt of 45 and 13 restarts. With upright boards and a quarter of the tremor, the fence moves through **64 pixels, where it was filmed moving through 8**. A grain of about 2 levels in the wood doesn't save that clip, whose worst jolt then grows from 8 to 33, but one of about 10 mostly does. With `Garden::new(2)` as a lawn in the bottom 60 rows, the upright fence swings through 45 pixels from a tripod, with no restart to hint at it.
+
+**2. Someone who walks past close to the camera drags the picture along.**
+- **Input:** 128 frames from a tripod. A strip of `Garden::new(2)`, of full height and 70% of the width, comes in from the left after 10 frames, and crosses at 20 pixels a frame without stopping.
+- **Right:** The garden holds still, by rule 6. It always has 30% of the picture, and NOTES.md says that it counts four times over. The exception there is for a subject that has most of the picture when a shot starts, or that stops.
+- **Seen:** From about halfway across, `add` reports the subject's motion for over 30 frames, with no restart. The garden swings through **186 pixels**, and the whole clip is cropped by 14.9% where it needed nothing. Speeds of 30 and 60 do the same, as does 40 with the tremor. A width of 65% is ignored at 1280x720, but at 720x1280 it swings the garden through 107 pixels at speeds of 30 and 60. 60% was always ignored.
+
+**3. Through a wide lens, the wobble stays, and a smooth pan can come out jerky.**
+- **Input:** The tests' cameras slide over a flat garden, but a hand turns the camera. So film through a pinhole that's 100° wide and turns in place, with the garden wrapped around it, and count movements in pixels at the middle of the picture. (a) The tremor, with a readout of 0.7. (b) A tripod that pans at a steady 40 pixels a frame, where the garden starts 16° below the middle and all above it is blank.
+- **Right:** (a) A readout of about 0.7. README.md says that a tremor of 2 pixels is enough, and names no lens. (b) The pan stays smooth, by rule 5.
+- **Seen:** (a) The readout is 0.00, so nothing is straightened, and the corners keep 59% of their jolt. (b) There are 9 restarts, the worst jolt grows from none to **50 pixels**, the picture wanders through 49 up and down, and 9.7% is cropped. At 70°, the readout is 0.60, and the pan's worst jolt is 3.
+
+### For the owner to decide
+- **Should the corners hold still through an ordinary lens?** README.md says that they keep about 3% of their jolt, and doesn't say that this takes a long lens. With the camera of bug 3(a), they keep 3% at 10° wide, 10% at 50°, and **22% at 70°**, which is a phone's usual lens. At 70° they keep 18% even with no rolling shutter, while the middle holds still. SPEC.md asks only for shift and roll.
+- **Should easing a pan come before straightening?** Take 4 seconds of the tremor with a readout of 0.7, and pan at 20 pixels a frame from t = 1 to 2.5. At 15%, the corners keep 20% of their jolt. At 25% they keep 3%, but 20.4% is cropped, against about 9% with no pan. README.md's "Steadying comes first" allows it.
+- **Should a close-up of a swaying flower be steadied?** With the tremor, and the bush of bug 1 before a garden that's out of focus (soft blobs 80 pixels across, up to 60 levels either way), 55 of 59 frames restart, and all of the shake stays. So it does before upright boards with a faint grain and no bush. NOTES.md allows it, and the command's only sign is its count of shots.
