@@ -1,8 +1,5 @@
 # Notes
 
-## Open question
-**What gives way when the allowance has no room for the angle?** The ticket doesn't say. At 16:9, 2° takes 5.9% of the border and 10° takes 23.9%, before any shake. Rules 1, 2 and 5 outrank the ticket, so the turn is lessened until the tremor and its wobble fit beside it, by the same amount in every frame. The plan says how far it turned, and the command warns. But there's only one turn, so a bump or one rough shot could then undo the levelling of all the rest. So a turn that takes up to a third of the allowance is kept if at least half of the clip has room for it, and the rough part is steadied less. The other ways out would be to refuse such an angle, or to turn in full and leave the shake.
-
 ## Rules that must always hold
 1. **Nothing is made up.** Every pixel that I get comes from inside the frame that I filmed, so there's never a black wedge or a smeared edge.
 2. **I never lose more border than I allowed,** along any row or column, whatever the readout and the angle.
@@ -23,6 +20,7 @@
 - Movement that takes less than about two seconds to swing and return counts as shake. A pan starts about half a second early and ends as much late, and goes the same distance. But one that's within a second of a shot's start or end is carried on to it, and can go further, by as much as the border.
 - A pan that's too sudden for the border swings back: the picture first drifts the wrong way, and at the end it overshoots and returns. At 720p with an allowance of 10%, that's nothing for a pan of 20 pixels a frame, 24 pixels for one of 60 that lasts a second, and 68 if it lasts a fifth of a second. At 2% it's 14 pixels for the slower pan.
 - Roll may use 70% of the border that the turn leaves. At 16:9 with an allowance of 10% and no angle, that's 2.3° each way. A horizon that's tilted all the time stays tilted, unless I give an angle.
+- Where the allowance has no room for the angle, the turn is lessened until the tremor and its wobble fit beside it, by the same amount in every frame. The plan says how far it turned, and the command warns. But a turn that takes up to a third of the allowance is kept if at least half of the clip has room for it, and the rough part is steadied less.
 - The turn gives way to roll and to a tremor, but not to a slow sway from side to side or up and down, or to the easing of a pan. Those get the border that it leaves, so a pan can start more suddenly than with no angle.
 - A jump of more than 10% to 20% of the picture's longer side between two frames, depending on the frame size, can't be tracked, so smoothing restarts there.
 - A frame whose fine detail is lost to blur or noise is tracked in smaller copies of the picture, less exactly. There it takes 16 patches to agree and not 8, and they have to have moved, and to be spread over the picture. So in very noisy footage a slight tremor stays.
