@@ -3,6 +3,7 @@
 // Each file of tests uses only some of this.
 #![allow(dead_code)]
 
+pub mod footage;
 pub mod jolts;
 pub mod rolling;
 
