@@ -171,6 +171,35 @@ test "however noisy the frames, a motion is the background's or there's none" (
   }
 }
 
+// The rows at the foot of the picture that aren't sky.
+type HedgeRows = Int where 20 <= it <= 100
+
+// In hundredths of a level for each pixel.
+type Slope = Int where -30 <= it <= 30
+
+test "noise in a blank sky doesn't lose a hedge that's followed under a clean one" (
+  noise: Noise,
+  rows: HedgeRows,
+  slope: Slope,
+  jolt: Jolt,
+) {
+  set_time_limit(120s)
+  var rng = random.new(2)
+  shift = Point { x: F64(jolt) / 10.0 }
+  motions = [0.0, F64(noise)].map(spread => motion_in(0.0, (seen, step) => {
+    spot = seen.minus(shift.times(step))
+    if spot.y > 96.0 - F64(rows) {
+      garden.brightness(1, spot.x, spot.y)
+    } else {
+      150.0 + F64(slope) / 100.0 * spot.y + spread * rng.normal()
+    }
+  }))
+
+  if motions[0] is not none {
+    expect motions[1] is some(found) and length(found.shift.minus(shift)) < 1.0
+  }
+}
+
 // A sharp subject, of up to a fifth of the picture. `x` and `y` are its middle.
 data Flower {
   width: Int where 60 <= it <= 130,
