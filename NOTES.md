@@ -30,6 +30,7 @@
 - There's no way to mark an overlay. One with over a fifth of the patches hides a cut, and may then be taken for the background, so that the shot after it isn't steadied.
 - The background is the largest group of patches that move together, and the group that was background a frame ago counts four times over. A frame in which nothing moved, such as a repeated one, is passed over for that.
 - Parts that are too dim or soft for their patches to be tracked count toward the background too, if they're seen to move together. If they outvote a sharp subject, the motion is theirs, or there's none if too few patches are on them. So clouds that race by over 2 pixels a frame can outvote a hedge. A blank sky has no vote, and a picture with nothing else to make out is steadied on what there is.
+- A patch with nothing in it but noise doesn't count against those that agree, unless it was found in this frame or the one before. Noise that comes in blotches of several pixels, or that lies over soft clouds or a very dim garden, still counts.
 - A subject that has most of the picture when a shot starts, or that stops there, may be taken for the background. It stays so until it's down to about a quarter of the picture.
 - Before a wall or a trellis, the motion is the one that the whole picture fits, or else there's none. Where several fit equally well but for noise, it's the shortest. README.md has the limits of that.
 - Before identical bricks, smoothing restarts if over a tenth of the picture is neither in its place nor seen to move as one, since that may be a cut. A flower bed in a gale can do that.

@@ -105,7 +105,7 @@ These hold for every call that returns, whatever the frames, the readout and the
 - **Nothing comes from outside the frame.** Each output pixel's place is inside the source frame, and it's a blend of just the pixels next to that place, no darker or brighter than they are. That's proved of the fast code that really runs. That the blend is bilinear is only tested.
 - **The crop never exceeds the allowance.** `render` fills every byte of the output, and loses no more than the allowance along any row or column, counting both ends together, in brightness or in color. With an allowance of 0, each pixel comes from its own place. That `crop` reports what's really lost is only tested.
 - **Every frame comes back, in its place.** A survey takes every frame of the right size and counts it once, and its plan has as many frames. `render` succeeds exactly when the buffers have the right size and the frame has the checksum that was recorded at that index. Otherwise it writes nothing, and it never panics. That a different frame has a different checksum is only tested, and rendering each index once is the caller's job.
-- **Smoothing restarts where too few patches agree.** `add` reports a motion exactly when it reports that at least 8 patches agree, and at least a fifth of those that were looked for. Deciding which patches agree, and so noticing a cut, is only tested.
+- **Smoothing restarts where too few patches agree.** `add` reports a motion exactly when it reports that at least 8 patches agree, and at least a fifth of those that count. Every patch that was looked for counts, unless it was marked as being like noise. Marking them and deciding which patches agree, and so noticing a cut, are only tested.
 
 The next three are proved of the plan. That the picture then moves, turns and is straightened as planned is only tested.
 - **One shot never drags the next.** From one restart to the next, the motions, the steadying, the readout and the straightening are what they'd be if that shot were the whole clip and were turned as far. Only the zoom and the turn are shared. So a rough shot can still cost the others some of their turn, and its tighter zoom can leave more wobble in them.

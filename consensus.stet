@@ -9,8 +9,14 @@ import ./tracking { Track }
 // picture went, in pixels, and `roll` is clockwise, in radians.
 pub data Motion { shift: Point = Point {}, roll: F64 = 0.0 }
 
-// `agreeing` has the cells whose patches moved together. If they're too few, there's no flow.
-pub data Verdict { flow: Flow?, agreeing: List<Size> }
+// `agreeing` has the cells whose patches moved together, out of the `picked` that count. If they're
+// too few, there's no flow.
+pub data Verdict { flow: Flow? = none, agreeing: List<Size> = [], picked: Size }
+
+// A motion is believed exactly when eight patches agree on it, and a fifth of those that count.
+pub spec fn Verdict.is_sound(self) -> Bool {
+  (@flow is not none) == (@agreeing.size >= 8 and 5 * @agreeing.size >= @picked)
+}
 
 pub fn Verdict.motion(self) -> Motion? { @flow.map(flow => flow.motion()) }
 
@@ -36,11 +42,9 @@ pub fn vote(cell: Size, background: [Size]) -> F64 {
 
 // `picked` is the number of patches that were looked for, including those that weren't found.
 pub fn judge(tracks: [Track], picked: Size, background: [Size] = []) -> Verdict {
-  // A motion is believed exactly when eight patches agree on it, and a fifth of those looked for.
-  claim (result.flow is not none)
-    == (result.agreeing.size >= 8 and 5 * result.agreeing.size >= picked)
+  claim result.is_sound() and result.picked == picked
 
-  flow = best_flow(tracks, background) else return Verdict { flow: none, agreeing: [] }
+  flow = best_flow(tracks, background) else return Verdict { picked }
   agreeing = tracks.filter(track => flow.agrees_with(track)).map(track => track.cell)
   conclude(flow, agreeing, picked)
 }
@@ -48,10 +52,10 @@ pub fn judge(tracks: [Track], picked: Size, background: [Size] = []) -> Verdict 
 // Returns the verdict on a flow, given the cells whose patches agree with it.
 pub fn conclude(flow: Flow, take agreeing: List<Size>, picked: Size) -> Verdict {
   if agreeing.size < least_agreeing or 5 * agreeing.size < picked {
-    return Verdict { flow: none, agreeing }
+    return Verdict { agreeing, picked }
   }
 
-  Verdict { flow, agreeing }
+  Verdict { flow, agreeing, picked }
 }
 
 pub fn best_flow(tracks: [Track], background: [Size] = []) -> Flow? {

@@ -17,10 +17,8 @@ pub fn review(
   verdict: Verdict,
   background: [Size],
 ) -> (Verdict, List<Size>) {
-  // A motion is still believed exactly when eight patches agree on it, and a fifth of them.
-  claim identical(result.0, verdict)
-    or (result.0.flow is not none)
-      == (result.0.agreeing.size >= 8 and 5 * result.0.agreeing.size >= before.patches.size)
+  claim identical(result.0, verdict) or result.0.is_sound()
+  claim result.0.picked == verdict.picked
 
   flow = verdict.flow else return (verdict, [])
   if 3 * verdict.agreeing.size >= 2 * Cells.new(before.pyramid.finest()).size() {
@@ -30,11 +28,11 @@ pub fn review(
   // A blurred wall can show that the motion was a subject's, but not which brick is which.
   group = recount(before, after, level, tracks, background)
   if group.flow.shift.minus(flow.shift).squared_length() > near * near and before.repeats() {
-    return (Verdict { flow: none, agreeing: [] }, [])
+    return (Verdict { picked: verdict.picked }, [])
   }
 
   agreeing = group.cells.filter(cell => before.patches.any(patch => patch.cell == cell))
-  (conclude(group.flow, agreeing, before.patches.size), group.cells)
+  (conclude(group.flow, agreeing, verdict.picked), group.cells)
 }
 
 // Shifts that are within this many pixels look much the same once a picture is softened.

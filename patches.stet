@@ -16,7 +16,8 @@ const wanted_cells = 160
 const least_texture = 1.5
 
 // `x` and `y` are a patch's top left pixel. A cell has the same number in each frame of a clip.
-pub data Patch { cell: Size, x: Int, y: Int }
+// One that's like noise may be a blank sky, or a lawn whose blades are as fine as the pixels.
+pub data Patch { cell: Size, x: Int, y: Int, is_like_noise: Bool = false }
 
 pub fn Patch.middle(self) -> Point { Point { x: F64(@x + side / 2), y: F64(@y + side / 2) } }
 
@@ -66,11 +67,15 @@ fn Cells.patch(self, cell: Size, place: Int) -> Patch {
 
 pub fn Cells.middle(self, cell: Size) -> Patch { @patch(cell, 4) }
 
+pub fn Cells.candidates(self, cell: Size) -> List<Patch> {
+  List.filled_by(9, place => @patch(cell, place))
+}
+
 pub fn pick(picture: Picture) -> List<Patch> {
   cells = Cells.new(picture)
   var patches = List<Patch>()
   for cell in 0..cells.size() {
-    candidates = List.filled_by(9, place => cells.patch(cell, place))
+    candidates = cells.candidates(cell)
     textures = candidates.map(patch => texture(picture, patch.x, patch.y))
     best = textures.find_max_by(amount => amount) else never
     if textures[best] >= least_texture { patches.push(candidates[best]) }
@@ -91,7 +96,7 @@ fn spread(index: Int, count: Int, length: Int) -> Int { (2 * index + 1) * length
 
 // Measures how much a patch changes when it slides in the direction that changes it least (Shi and
 // Tomasi's measure). An even slope doesn't count, since sliding it looks like a change of exposure.
-simd fn texture(picture: Picture, x: Int, y: Int) -> F64 {
+pub simd fn texture(picture: Picture, x: Int, y: Int) -> F64 {
   var across = [i32(0); side], down = [i32(0); side]
   var across_squared = [i32(0); side], down_squared = [i32(0); side], product = [i32(0); side]
   for row in y..y + side {

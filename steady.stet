@@ -42,7 +42,8 @@ pub data Measurement {
   // How the background moved since the frame before. There's none where smoothing restarts, which
   // is at the first frame, at a cut, and wherever too few patches agree.
   motion: Motion?,
-  // The patches of the frame before that were looked for in this one.
+  // The patches of the frame before that were looked for in this one, apart from any that had
+  // nothing in them but noise.
   patches: Size,
   // Those of them that moved together.
   agreeing: Size,
@@ -55,8 +56,26 @@ pub type Survey { format: Format, latest: Latest?, flows: List<Flow?>, checksums
   // A clip starts with a restart.
   claim if @flows.is_empty() { @latest is none } else { @flows[0] is none }
 
-// The latest frame, and the cells that showed background on the way to it.
-data Latest { sight: Sight, background: List<Size> }
+// The latest frame, and the cells that showed background on the way to it, not counting a repeated
+// frame. `agreeing` has those whose patches agreed on its own motion.
+data Latest { sight: Sight, background: List<Size> = [], agreeing: List<Size> = [] }
+
+// Returns the patches that count, given the tracks that were found. One that's like noise doesn't,
+// unless it was found now or a frame ago, so that a noisy sky counts no more than a clean one.
+fn Latest.counted(self, tracks: [Track]) -> List<Patch> {
+  claim @could_count(result.size)
+
+  @sight.patches.filter(patch => {
+    not patch.is_like_noise
+      or @agreeing.has(patch.cell)
+      or tracks.any(track => track.cell == patch.cell)
+  })
+}
+
+// Whether this many patches is all of them, less some or all of those that are like noise.
+spec fn Latest.could_count(self, patches: Int) -> Bool {
+  @sight.patches.count(patch => not patch.is_like_noise) <= patches <= @sight.patches.size
+}
 
 export fn Survey.new(format: Format) -> Survey {
   claim result.frame_count() == 0 and identical(result.format, format)
@@ -84,22 +103,33 @@ export fn Survey.add(edit self, frame: [u8]) -> Measurement fails Problem {
 
   // **Smoothing restarts** exactly where fewer than eight patches agree, or less than a fifth.
   claim if succeeds {
-    result.patches == ((old @latest)?.sight.patches.size else 0)
-      and (result.motion is none) == (result.agreeing < 8 or 5 * result.agreeing < result.patches)
+    (result.motion is none) == (result.agreeing < 8 or 5 * result.agreeing < result.patches)
+  }
+
+  claim if succeeds {
+    if (old @latest) is some(before) {
+      before.could_count(result.patches)
+    } else {
+      result.patches == 0
+    }
   }
 
   check_size(@format, frame)
   sight = Sight.new(Picture.of(frame, @format.first_plane()))
-  patches = @latest?.sight.patches.size else 0
   (verdict, background) = match @latest {
     some(before) => measure(before, sight)
-    none => (Verdict { flow: none, agreeing: [] }, [])
+    none => (Verdict { picked: 0 }, [])
   }
 
   @flows.push(verdict.flow)
   @checksums.push(checksum(frame))
-  @latest = Latest { sight, background }
-  Measurement { motion: verdict.motion(), patches, agreeing: verdict.agreeing.size }
+  @latest = if verdict.flow is none {
+    Latest { sight }
+  } else {
+    Latest { sight, background, agreeing: verdict.agreeing }
+  }
+
+  Measurement { motion: verdict.motion(), patches: verdict.picked, agreeing: verdict.agreeing.size }
 }
 
 fn checksum(frame: [u8]) -> u32 { crc.crc32c(0, frame) }
@@ -115,15 +145,17 @@ fn measure(before: Latest, after: Sight) -> (Verdict, List<Size>) {
   // Nothing is remembered across a restart.
   claim if result.0.flow is none { result.1.is_empty() }
 
-  (finest, patches) = (track_at(0, before, after), before.sight.patches.size)
+  finest = track_at(0, before, after)
+  patches = before.counted(finest).size
   var level: Size = 0, tracks = finest, verdict = judge(finest, patches, before.background)
 
   // A fast shake blurs each frame differently, so that only the smaller pictures still match.
   for smaller in 1..after.pyramid.pictures.size {
     if verdict.flow is not none { break }
     coarse = track_at(smaller, before, after)
-    retried = judge(coarse, patches, before.background)
-    if retried.flow is not none and is_convincing(retried, coarse, before.sight.patches) {
+    counted = before.counted(coarse)
+    retried = judge(coarse, counted.size, before.background)
+    if retried.flow is not none and is_convincing(retried, coarse, counted) {
       (level, tracks, verdict) = (smaller, coarse, retried)
     }
   }

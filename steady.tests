@@ -177,13 +177,7 @@ type HedgeRows = Int where 20 <= it <= 100
 // In hundredths of a level for each pixel.
 type Slope = Int where -30 <= it <= 30
 
-test "noise in a blank sky doesn't lose a hedge that's followed under a clean one" (
-  noise: Noise,
-  rows: HedgeRows,
-  slope: Slope,
-  jolt: Jolt,
-) {
-  set_time_limit(120s)
+fn outlasts_noise(noise: Noise, rows: HedgeRows, slope: Slope, jolt: Jolt) -> Bool {
   var rng = random.new(2)
   shift = Point { x: F64(jolt) / 10.0 }
   motions = [0.0, F64(noise)].map(spread => motion_in(0.0, (seen, step) => {
@@ -195,9 +189,33 @@ test "noise in a blank sky doesn't lose a hedge that's followed under a clean on
     }
   }))
 
-  if motions[0] is not none {
-    expect motions[1] is some(found) and length(found.shift.minus(shift)) < 1.0
-  }
+  motions[0] is none or (motions[1] is some(found) and length(found.shift.minus(shift)) < 1.0)
+}
+
+test "noise in a blank sky doesn't lose a hedge that's followed under a clean one" (
+  noise: Noise,
+  rows: HedgeRows,
+  slope: Slope,
+  jolt: Jolt,
+) {
+  set_time_limit(120s)
+  expect outlasts_noise(noise, rows, slope, jolt)
+}
+
+test "noise doesn't draw a thin hedge's patches up into the sky" {
+  expect outlasts_noise(13, 20, 0, 0)
+}
+
+test "a cut is noticed under a caption, even if the lawn is as fine as noise" {
+  frames = [1, 1, 2].map(seed => {
+    var rng = random.new(seed)
+    garden.paint(wide.width, wide.height, (x, y) => {
+      if x > 0.0 and y > 50.0 { garden.brightness(1, x, y) } else { 120.0 + 20.0 * rng.normal() }
+    }).levels
+  })
+
+  var survey = Survey.new(wide)
+  expect frames.map(frame => survey.add(frame).motion is not none) == [false, true, false]
 }
 
 // A sharp subject, of up to a fifth of the picture. `x` and `y` are its middle.

@@ -2,6 +2,7 @@
 
 import random
 import ./align { Alignment, align, soft_likeness }
+import ./noise
 import ./patches { Patch, rim, side }
 import ./picture { Picture, Pyramid }
 import ./point { Point }
@@ -26,7 +27,8 @@ pub type Sight {
 
 pub fn Sight.new(take picture: Picture) -> Sight {
   pyramid = Pyramid.new(picture)
-  (picked, reliefs) = (patches.pick(pyramid.finest()), pyramid.pictures.map(Relief.new))
+  picked = noise.mark(pyramid, patches.pick(pyramid.finest()))
+  reliefs = pyramid.pictures.map(Relief.new)
   Sight { pyramid, patches: picked, reliefs }
 }
 
@@ -131,12 +133,18 @@ const samples = 12
 // Whether a quarter of the patches have a twin, as on a trellis or a brick wall. Other scenes
 // aren't searched for every match, which is slow, and finds more by chance across a cut.
 pub fn Sight.repeats(self) -> Bool {
-  if @patches.is_empty() { return false }
+  // A noisy sky mustn't hide a wall, but a very fine pattern can be like noise itself.
+  clear = @patches.filter(patch => not patch.is_like_noise)
+  @often_twinned(clear) or (clear.size < @patches.size and @often_twinned(@patches))
+}
+
+fn Sight.often_twinned(self, patches: [Patch]) -> Bool {
+  if patches.is_empty() { return false }
 
   // The seed is fixed, so that a clip is always steadied in the same way.
   var rng = random.new(1), twinned = 0
   for _ in 0..samples {
-    if @has_twin(@patches[rng.below(@patches.size)]) { twinned += 1 }
+    if @has_twin(patches[rng.below(patches.size)]) { twinned += 1 }
   }
 
   4 * twinned >= samples
