@@ -281,6 +281,61 @@ test "repeating a frame changes nothing about the others" {
   expect motions == motions_in(frames)
 }
 
+// A strip that walks right through the picture from one side. Its `width` is in pixels.
+data Passer {
+  width: Int where 40 <= it <= 200,
+  stride: Int where 8 <= it <= 14,
+  side: Side,
+  is_shaken: Bool,
+}
+
+type Side = left | right | top
+
+// The way that it walks, and how far it has to go to the middle.
+table Side.way(self) -> (Point, F64) {
+  :left  => (Point { x: 1.0 }, 80.0)
+  :right => (Point { x: -1.0 }, 80.0)
+  :top   => (Point { y: 1.0 }, 48.0)
+}
+
+fn Passer.shake(self, at: Int) -> Point {
+  if @is_shaken { Point { x: F64(at).sin(), y: (2.0 * F64(at)).cos() } } else { Point {} }
+}
+
+fn Passer.frame(self, at: Int) -> List<u8> {
+  ((way, half), shake) = (@side.way(), @shake(at))
+  walked = way.times(F64(@stride * (at - 1)) - half)
+  garden.paint(gray.width, gray.height, (x, y) => {
+    spot = Point { x, y }.minus(shake)
+    own = spot.minus(walked)
+    is_hidden = -F64(@width) <= own.dot(way) < 0.0
+    if is_hidden {
+      garden.brightness(2, own.x, own.y)
+    } else {
+      garden.brightness(1, spot.x, spot.y)
+    }
+  }).levels
+}
+
+test "a shot follows the garden or a passer-by, and never one and then the other" (passer: Passer) {
+  set_time_limit(120s)
+  (way, half) = passer.side.way()
+  count = 3 + (2 * half.to_int_clamped() + passer.width) / passer.stride
+  var was_garden: Bool? = none
+  for at, found in motions_in(List.filled_by(count, at => passer.frame(at))) {
+    motion = found else {
+      was_garden = none
+      continue
+    }
+
+    own = motion.shift.minus(passer.shake(at)).plus(passer.shake(at - 1))
+    is_garden = length(own) < 1.0
+    expect is_garden or length(own.minus(way.times(F64(passer.stride)))) < 1.0
+    expect is_garden == (was_garden else is_garden)
+    was_garden = is_garden
+  }
+}
+
 test "no motion is measured across a cut, or into or out of a blank frame" {
   var survey = Survey.new(gray)
   (first, second) = (frame_of(1, Camera {}), frame_of(2, Camera {}))
