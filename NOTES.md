@@ -31,10 +31,11 @@
 - The background is the largest group of patches that move together, and the group that was background a frame ago counts four times over. A frame in which nothing moved, such as a repeated one, is passed over for that.
 - Parts that are too dim or soft for their patches to be tracked count toward the background too, if they're seen to move together. If they outvote a sharp subject, the motion is theirs, or there's none if too few patches are on them. So clouds that race by over 2 pixels a frame can outvote a hedge. A blank sky has no vote, and a picture with nothing else to make out is steadied on what there is.
 - A patch with nothing in it but noise doesn't count against those that agree, unless it was found in this frame or the one before. Noise that comes in blotches of several pixels, or that lies over soft clouds or a very dim garden, still counts.
-- A subject that has most of the picture when a shot starts, or that stops there, may be taken for the background. It stays so until it's down to about a quarter of the picture.
+- A subject that has most of the picture when a shot starts, or that stops there, may be taken for the background. It stays so until it has under a fifth of the patches, and smoothing then restarts.
+- A subject that walks in never takes over in the middle of a shot. The garden is followed while it has a fifth of the patches, and smoothing restarts when it hasn't. The shot after that may follow the subject, and ends when the garden takes over again.
 - Before a wall or a trellis, the motion is the one that the whole picture fits, or else there's none. Where several fit equally well but for noise, it's the shortest. README.md has the limits of that.
 - Before identical bricks, smoothing restarts if over a tenth of the picture is neither in its place nor seen to move as one, since that may be a cut. A flower bed in a gale can do that.
-- A subject that moves by less than about 2 pixels a frame at 720p can't be told from the background, and may pull the picture by that much.
+- A subject that moves by less than about 2 pixels a frame at 720p can't be told from the background, and may pull the picture by that much. In a strong tremor, one that moves by up to about 4 may take over unnoticed.
 - Each shot's readout is worked out from that shot alone, and is believed only if most of its frames agree, both while the camera speeds up and while it slows down. README.md says when it can't be.
 - A readout that's given is used for every shot, however small it is. It's reported for a frame with a restart on both sides too, though that isn't straightened.
 - The readout doesn't change the planned path, except by lessening a turn, and straightening gets the border that the path and the turn leave. Where that's too little, straightening fades out and in over about half a second, separately across and down.

@@ -20,6 +20,10 @@ pub spec fn Verdict.is_sound(self) -> Bool {
 
 pub fn Verdict.motion(self) -> Motion? { @flow.map(flow => flow.motion()) }
 
+pub fn Verdict.enlarged(self, levels: Size) -> Verdict {
+  Verdict { ..self, flow: @flow.map(flow => flow.enlarged(levels)) }
+}
+
 // Three patches always agree, and a few more can by chance, or because they're on a date stamp.
 const least_agreeing = 8
 
@@ -151,6 +155,12 @@ fn Flow.squared_error(self, track: Track) -> F64 {
 // A fast movement blurs the patches, so it's allowed a larger error.
 pub fn Flow.agrees_with(self, track: Track) -> Bool {
   @squared_error(track) <= 1.0 + 0.05 * 0.05 * @shift.squared_length()
+}
+
+// Whether a track is no further out than a rolling shutter would leave one just beside those that
+// agree.
+pub fn Flow.nearly_agrees_with(self, track: Track) -> Bool {
+  @squared_error(track) <= 1.0 + 0.15 * 0.15 * @shift.squared_length()
 }
 
 // This falls quickly from 1, so that a flow that fits the background exactly beats one that roughly

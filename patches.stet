@@ -67,6 +67,22 @@ fn Cells.patch(self, cell: Size, place: Int) -> Patch {
 
 pub fn Cells.middle(self, cell: Size) -> Patch { @patch(cell, 4) }
 
+// Whether a cell is one of `others`, or meets one at a side or a corner.
+pub fn Cells.touches(self, cell: Size, others: [Size]) -> Bool {
+  others.any(other => {
+    (cell % @columns - other % @columns).abs() <= 1
+      and (cell / @columns - other / @columns).abs() <= 1
+  })
+}
+
+// Returns the cell that has a spot, which is measured from the picture's top left corner.
+pub fn Cells.around(self, spot: Point) -> Size? {
+  (x, y) = (spot.x - F64(rim + side / 2), spot.y - F64(rim + side / 2))
+  column = try (x * F64(@columns) / F64(@places_x)).floor().to_int(0, @columns - 1)
+  row = try (y * F64(@rows) / F64(@places_y)).floor().to_int(0, @rows - 1)
+  row * @columns + column
+}
+
 pub fn Cells.candidates(self, cell: Size) -> List<Patch> {
   List.filled_by(9, place => @patch(cell, place))
 }

@@ -25,3 +25,14 @@ test "patches stay clear of the edges" (width: SmallLength, height: SmallLength)
     expect 1 <= patch.x <= width - 17 and 1 <= patch.y <= height - 17
   }
 }
+
+test "a cell's own patches are in it, and it touches just the cells around it" {
+  cells = Cells.new(garden.film(1, Camera {}, 320, 180))
+  for cell in 0..cells.size() {
+    expect cells.candidates(cell).all(patch => cells.around(patch.middle()) == cell)
+  }
+
+  expect cells.around(Point { x: 160.0, y: -5.0 }) is none
+  expect List.filled_by(cells.size(), cell => cell).filter(cell => cells.touches(cell, [17]))
+    == [0, 1, 17, 18, 34, 35]
+}

@@ -7,6 +7,7 @@ import crc
 import ./consensus { Flow, Motion, Verdict, judge }
 import ./faint
 import ./format { Format, Plane, frame_size }
+import ./memory { Memory, could_count }
 import ./patches { Patch, scatter }
 import ./path
 import ./path { Level }
@@ -56,26 +57,7 @@ pub type Survey { format: Format, latest: Latest?, flows: List<Flow?>, checksums
   // A clip starts with a restart.
   claim if @flows.is_empty() { @latest is none } else { @flows[0] is none }
 
-// The latest frame, and the cells that showed background on the way to it, not counting a repeated
-// frame. `agreeing` has those whose patches agreed on its own motion.
-data Latest { sight: Sight, background: List<Size> = [], agreeing: List<Size> = [] }
-
-// Returns the patches that count, given the tracks that were found. One that's like noise doesn't,
-// unless it was found now or a frame ago, so that a noisy sky counts no more than a clean one.
-fn Latest.counted(self, tracks: [Track]) -> List<Patch> {
-  claim @could_count(result.size)
-
-  @sight.patches.filter(patch => {
-    not patch.is_like_noise
-      or @agreeing.has(patch.cell)
-      or tracks.any(track => track.cell == patch.cell)
-  })
-}
-
-// Whether this many patches is all of them, less some or all of those that are like noise.
-spec fn Latest.could_count(self, patches: Int) -> Bool {
-  @sight.patches.count(patch => not patch.is_like_noise) <= patches <= @sight.patches.size
-}
+data Latest { sight: Sight, memory: Memory }
 
 export fn Survey.new(format: Format) -> Survey {
   claim result.frame_count() == 0 and identical(result.format, format)
@@ -108,7 +90,7 @@ export fn Survey.add(edit self, frame: [u8]) -> Measurement fails Problem {
 
   claim if succeeds {
     if (old @latest) is some(before) {
-      before.could_count(result.patches)
+      could_count(before.sight, result.patches)
     } else {
       result.patches == 0
     }
@@ -116,19 +98,14 @@ export fn Survey.add(edit self, frame: [u8]) -> Measurement fails Problem {
 
   check_size(@format, frame)
   sight = Sight.new(Picture.of(frame, @format.first_plane()))
-  (verdict, background) = match @latest {
-    some(before) => measure(before, sight)
-    none => (Verdict { picked: 0 }, [])
+  (verdict, memory) = match @latest {
+    some(before) => measure(before.sight, sight, before.memory)
+    none => (Verdict { picked: 0 }, Memory {})
   }
 
   @flows.push(verdict.flow)
   @checksums.push(checksum(frame))
-  @latest = if verdict.flow is none {
-    Latest { sight }
-  } else {
-    Latest { sight, background, agreeing: verdict.agreeing }
-  }
-
+  @latest = Latest { sight, memory }
   Measurement { motion: verdict.motion(), patches: verdict.picked, agreeing: verdict.agreeing.size }
 }
 
@@ -139,40 +116,40 @@ fn check_size(format: Format, buffer: [u8]) fails Problem {
   if buffer.size != expected { fail :wrong_size(WrongSize { expected, given: buffer.size }) }
 }
 
-// Returns a verdict in the frame's own pixels, and the cells that showed background. A cut needs no
+// Returns a verdict in the frame's own pixels, and what's then known of the shot. A cut needs no
 // test of its own, since the old scene's patches aren't in the new one.
-fn measure(before: Latest, after: Sight) -> (Verdict, List<Size>) {
+fn measure(before: Sight, after: Sight, known: Memory) -> (Verdict, Memory) {
   // Nothing is remembered across a restart.
-  claim if result.0.flow is none { result.1.is_empty() }
+  claim if result.0.flow is none { identical(result.1, Memory {}) }
 
-  finest = track_at(0, before, after)
-  patches = before.counted(finest).size
-  var level: Size = 0, tracks = finest, verdict = judge(finest, patches, before.background)
+  finest = track_at(0, before, after, known)
+  patches = known.counted(before, finest).size
+  var level: Size = 0, tracks = finest, verdict = judge(finest, patches, known.background)
 
   // A fast shake blurs each frame differently, so that only the smaller pictures still match.
   for smaller in 1..after.pyramid.pictures.size {
     if verdict.flow is not none { break }
-    coarse = track_at(smaller, before, after)
-    counted = before.counted(coarse)
-    retried = judge(coarse, counted.size, before.background)
+    coarse = track_at(smaller, before, after, known)
+    counted = known.counted(before, coarse)
+    retried = judge(coarse, counted.size, known.background)
     if retried.flow is not none and is_convincing(retried, coarse, counted) {
       (level, tracks, verdict) = (smaller, coarse, retried)
     }
   }
 
-  (reviewed, background) =
-    faint.review(before.sight, after, level, tracks, verdict, before.background)
-  flow = reviewed.flow else return (reviewed, [])
-  enlarged = Verdict { ..reviewed, flow: flow.enlarged(before.sight.pyramid.halvings + level) }
+  (reviewed, group) = faint.review(before, after, level, tracks, verdict, known.background)
+  (kept, background) = known.keep_background(before, finest, level, reviewed, group)
+  flow = kept.flow else return (kept, Memory {})
 
   // In a repeated frame a subject agrees with the background, which says nothing about either.
-  (enlarged, if is_repeat(finest, patches) { before.background } else { background })
+  seen = Memory { ..known, agreeing: kept.agreeing }
+  memory = if is_repeat(finest, patches) { seen } else { seen.moved(before, flow, background) }
+  (kept.enlarged(before.pyramid.halvings), memory)
 }
 
 // Tracks the patches in the pyramid's picture at `level`, and settles which brick each went to.
-fn track_at(level: Size, before: Latest, after: Sight) -> List<Track> {
-  tracks = tracking.track(before.sight, after, level)
-  pattern.settle(before.sight, after, level, tracks, before.background)
+fn track_at(level: Size, before: Sight, after: Sight, known: Memory) -> List<Track> {
+  pattern.settle(before, after, level, tracking.track(before, after, level), known.background)
 }
 
 // Whether nine in ten of the patches are within a quarter of a pixel of where they were.

@@ -4,6 +4,7 @@ mod common;
 
 use common::footage::{tremor_of, Footage, Setup, USUAL};
 use common::rolling::{leaves, render, MIDDLE};
+use steadier::garden::Camera;
 
 /// A strip that's `share` of the picture wide comes in from the left after 10 frames, and crosses at
 /// `speed` pixels a frame. The clip ends 10 frames after it has gone.
@@ -56,4 +57,11 @@ fn one_who_leaves_enough_of_the_garden_is_ignored() {
         let clip = passer_by(USUAL, 0.0, 0.6, speed);
         assert_eq!((clip.restarts(), clip.out_by(1.0)), (vec![], vec![]));
     }
+}
+
+/// Only a band of the picture agrees on each motion, and not always the same one.
+#[test]
+fn a_violent_wobble_is_not_taken_for_a_passer_by() {
+    let path = |time| Camera { x: tremor_of(30.0)(time).x + 30.0 * time, ..tremor_of(30.0)(time) };
+    assert_eq!(Setup { readout: -1.0, ..USUAL }.film(path, leaves(1)).restarts(), []);
 }
