@@ -1,0 +1,57 @@
+//! Films through a pinhole that turns in place, so that the sides of the picture move further than
+//! its middle.
+
+mod common;
+
+use common::footage::{tremor_of, Footage, Setup, USUAL};
+use common::jolts::{jolts, worst};
+use common::rolling::{leaves, render, MIDDLE};
+use steadier::garden::Camera;
+
+const WIDE: Setup = Setup { lens: Some(100.0), ..USUAL };
+
+/// Films a tremor during a steady pan of `speed` pixels a frame.
+fn pan(setup: Setup, tremor: f64, speed: f64, scene: impl Fn(f64, f64, f64) -> f64) -> Footage {
+    let shake = tremor_of(tremor);
+    setup.film(move |time| Camera { x: shake(time).x + speed * time, ..shake(time) }, scene)
+}
+
+#[test]
+fn the_middle_holds_still_and_the_readout_is_found() {
+    for degrees in [70.0, 100.0] {
+        for speed in [0.0, 20.0] {
+            let clip =
+                pan(Setup { lens: Some(degrees), readout: 0.7, ..USUAL }, 16.0, speed, leaves(1));
+            let plan = clip.plan();
+            let output = render(&plan, &clip.frames);
+            assert_eq!(clip.restarts(), []);
+            assert!(clip.jolt_left(&output, &MIDDLE) < 0.05);
+            assert!((0.6..0.8).contains(&plan.readout(0).unwrap()));
+        }
+    }
+}
+
+#[test]
+fn a_lens_is_not_taken_for_a_rolling_shutter() {
+    for degrees in [70.0, 100.0] {
+        for speed in [0.0, 20.0] {
+            let clip = pan(Setup { lens: Some(degrees), ..USUAL }, 16.0, speed, leaves(1));
+            assert!(common::has_no_readout(&clip.plan()));
+        }
+    }
+}
+
+#[test]
+fn a_fast_pan_is_followed() {
+    assert!(pan(WIDE, 0.0, 40.0, leaves(1)).restarts().len() <= 5);
+}
+
+#[test]
+fn a_smooth_pan_under_a_blank_sky_stays_smooth() {
+    let (garden, top) = (leaves(1), WIDE.focal_length().unwrap() * 16f64.to_radians());
+    let clip =
+        pan(WIDE, 0.0, 40.0, |x, y, index| if y > top { garden(x, y, index) } else { 210.0 });
+    let output = render(&clip.plan(), &clip.frames);
+    assert!(worst(&jolts(&clip.places(&output, MIDDLE[0]))) < 5.0);
+    assert!(clip.range(&output)[1] < 10.0);
+}
