@@ -63,6 +63,16 @@ pub fn film(seed: Int, camera: Camera, width: Length, height: Length) -> Picture
   )
 }
 
+// Returns the place in a garden that's wrapped around a pinhole, for a spot in its picture. The
+// camera has turned so that `aim` is in the middle.
+pub fn through_lens(focal_length: F64, aim: Point, spot: Point) -> Point {
+  ray = Point { x: focal_length, y: spot.y }.turned(aim.y / focal_length)
+  Point {
+    x: aim.x + focal_length * spot.x.atan2(ray.x),
+    y: focal_length * ray.y.atan2(spot.x.hypot(ray.x)),
+  }
+}
+
 // Returns the flow of a picture that just shifts and rolls.
 pub fn rigid_flow(shift: Point, roll: F64 = 0.0) -> Flow {
   per_x = Point { x: roll.cos() - 1.0, y: roll.sin() }

@@ -171,6 +171,29 @@ test "however noisy the frames, a motion is the background's or there's none" (
   }
 }
 
+type Degrees = Int where 10 <= it <= 100
+
+// The rows of blank sky at the top of the picture.
+type SkyRows = Int where 0 <= it <= 110
+
+test "through any lens, the motion is that of the middle of the picture" (
+  width: Degrees,
+  x: Jolt,
+  y: Jolt,
+  sky: SkyRows,
+) {
+  set_time_limit(120s)
+  focal_length = 168.0 / (F64(width) / 2.0).to_radians().tan()
+  turn = Point { x: F64(x) / 10.0, y: F64(y) / 20.0 }
+  motion = motion_in(1.0, (seen, step) => {
+    spot = garden.through_lens(focal_length, turn.times(step), seen)
+    cover = (spot.y + 97.0 - F64(sky)).clamp(0.0, 1.0)
+    210.0 + cover * (garden.brightness(1, spot.x, spot.y) - 210.0)
+  })
+
+  expect motion is some(found) and length(found.shift.plus(turn)) < 0.25 + 0.02 * length(turn)
+}
+
 // The rows at the foot of the picture that aren't sky.
 type HedgeRows = Int where 20 <= it <= 100
 
