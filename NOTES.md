@@ -36,6 +36,7 @@
 - Before a wall or a trellis, the motion is the one that the whole picture fits, or else there's none. Where several fit equally well but for noise, it's the shortest. README.md has the limits of that.
 - Before identical bricks, smoothing restarts if over a tenth of the picture is neither in its place nor seen to move as one, since that may be a cut. A flower bed in a gale can do that.
 - A subject that moves by less than about 2 pixels a frame at 720p can't be told from the background, and may pull the picture by that much. In a strong tremor, one that moves by up to about 4 may take over unnoticed.
+- Each shot's lens is worked out from its frames so far, and is taken to keep straight lines straight. It's only allowed for once the camera has turned enough to show it, and not if it's under about 20° wide.
 - Each shot's readout is worked out from that shot alone, and is believed only if most of its frames agree, both while the camera speeds up and while it slows down. README.md says when it can't be.
 - A readout that's given is used for every shot, however small it is. It's reported for a frame with a restart on both sides too, though that isn't straightened.
 - The readout doesn't change the planned path, except by lessening a turn, and straightening gets the border that the path and the turn leave. Where that's too little, straightening fades out and in over about half a second, separately across and down.

@@ -70,11 +70,13 @@ fn main() -> Result<(), Box<dyn std::error::Error>> {
 
 It doesn't remove motion blur or the parallax of walking.
 
+**Through a wide lens, the corners still move.** When a hand turns the camera, the sides of the picture move further than the middle. The lens is worked out from the frames, up to 100° wide, so that the motion is the middle's and the readout is still found. But the corners aren't corrected for it. At 720p with a tremor of 16 pixels, the middle keeps about 2% of its jolt, and the corners keep about 19% at 70°, which is a phone's usual lens, and 39% at 100°.
+
 **Levelling takes border,** on top of what the shake takes. At 16:9, upright or not, 1° takes 3%, 2° takes 5.9%, 5° takes 13.5% and 10° takes 23.9%. The angle is never guessed, and is the same for every frame of every shot.
 - **If the allowance is too small, the turn is lessened** for the whole clip, until the tremor and its wobble fit beside it. If they need all of the allowance, nothing is turned. So compare `level` with your angle, and allow more if it's short.
 - A bump or a rough shot can't lessen the turn to under a third of the allowance, so long as half of the clip has room for that. The rough part is steadied less instead.
 
-**The readout** is the time from the top row to the bottom one, as a share of the time between frames. It's negative if the bottom row comes first, as with a phone held upside down, and 0 for a camera that takes all its rows at once. Each frame is straightened as if it had been taken at the moment of its middle row. At 720p, with a tremor of 16 pixels and a readout of 0.7, the corners keep about 3% of their jolt, where steadying alone leaves 40%. That takes the crop from 6.6% to 9%.
+**The readout** is the time from the top row to the bottom one, as a share of the time between frames. It's negative if the bottom row comes first, as with a phone held upside down, and 0 for a camera that takes all its rows at once. Each frame is straightened as if it had been taken at the moment of its middle row. At 720p through a long lens, with a tremor of 16 pixels and a readout of 0.7, the corners keep about 3% of their jolt, where steadying alone leaves 40%. That takes the crop from 6.6% to 9%.
 - **Give the rows as the camera read them, before any quarter turn.** If your decoder turns an upright clip for you, turn that off, and turn the frames after `render`.
 - **A readout can't always be worked out,** and is then 0. It takes a shot of at least 14 frames, in which the camera both speeds up and slows down, across or down. A tremor of 2 pixels at 720p is enough. A tripod, a steady pan and roll alone aren't, so posts still lean in a steady pan unless you give the readout. It's also 0 if there's only a thin strip to track, if one frame in five is a repeat, or if it comes out within 0.1 of 0.
 - A readout over 0.7 can come out up to a fifth short in a violent tremor.
@@ -117,4 +119,4 @@ The next three are proved of the plan. That the picture then moves, turns and is
 ## What's only tested
 That the shake is measured well, that readouts are worked out right, that the wobble goes, that subjects are ignored, that pans are kept and that calls other than `render` don't panic. It's also only tested that a clip without wobble gets a readout of 0, and that with a readout and an angle of 0, the output is exactly that of steadying alone. NOTES.md says where a subject or a sudden pan still goes wrong, and REVIEWS.md lists the bugs that were found in review. Indexes and arithmetic that aren't proved safe are checked at run time, and a failed check reaches Rust as an error.
 
-The tests film made-up scenes with a known camera path, with cuts, moving subjects, brick walls and trellises, repeated frames, noise, dim light, changes of exposure, rolling shutters, crooked cameras, and blur up to the limits in the table above. **No footage from a real camera has been tried.** The library's tests are in the .tests files, test/hosts.sh runs those of the Rust caller, test/readme.sh runs the commands under "Try it", and test/release.sh fails if a release does.
+The tests film made-up scenes with a known camera path, with cuts, moving subjects, brick walls and trellises, repeated frames, noise, dim light, changes of exposure, rolling shutters, wide lenses, crooked cameras, and blur up to the limits in the table above. **No footage from a real camera has been tried.** The library's tests are in the .tests files, test/hosts.sh runs those of the Rust caller, test/readme.sh runs the commands under "Try it", and test/release.sh fails if a release does.

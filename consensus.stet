@@ -45,10 +45,10 @@ pub fn vote(cell: Size, background: [Size]) -> F64 {
 }
 
 // `picked` is the number of patches that were looked for, including those that weren't found.
-pub fn judge(tracks: [Track], picked: Size, background: [Size] = []) -> Verdict {
+pub fn judge(tracks: [Track], picked: Size, background: [Size] = [], lens: F64 = 0.0) -> Verdict {
   claim result.is_sound() and result.picked == picked
 
-  flow = best_flow(tracks, background) else return Verdict { picked }
+  flow = best_flow(tracks, background, lens) else return Verdict { picked }
   agreeing = tracks.filter(track => flow.agrees_with(track)).map(track => track.cell)
   conclude(flow, agreeing, picked)
 }
@@ -62,7 +62,19 @@ pub fn conclude(flow: Flow, take agreeing: List<Size>, picked: Size) -> Verdict 
   Verdict { flow, agreeing, picked }
 }
 
-pub fn best_flow(tracks: [Track], background: [Size] = []) -> Flow? {
+pub fn best_flow(tracks: [Track], background: [Size] = [], lens: F64 = 0.0) -> Flow? {
+  Flow { ..(try best_flat_flow(tracks.map(track => flattened(track, lens)), background)), lens }
+}
+
+// A camera that turns moves a spot further, the further out it is. This returns the track that it
+// would have had through a long lens. Going by the middle of the track makes that exact for a roll.
+fn flattened(track: Track, lens: F64) -> Track {
+  middle = track.from.plus(track.shift.times(0.5))
+  extra = lens * middle.dot(track.shift) / (1.0 + lens * middle.squared_length())
+  Track { ..track, shift: track.shift.minus(middle.times(extra)) }
+}
+
+fn best_flat_flow(tracks: [Track], background: [Size]) -> Flow? {
   if tracks.size < 3 { return none }
   votes = tracks.map(track => vote(track.cell, background))
 
@@ -76,7 +88,10 @@ pub fn best_flow(tracks: [Track], background: [Size] = []) -> Flow? {
     for (stiffness, worth) in [(rigid, 1.0), (supple, 0.5)] {
       flow = Flow.fit([tracks[a], tracks[b], tracks[c]], [1.0; 3], stiffness) else continue
       var support = 0.0
-      for at, track in tracks { support += worth * votes[at] * flow.closeness(track) }
+      for at, track in tracks {
+        support += worth * votes[at] * closeness(flow.flat_error(track))
+      }
+
       if support > best_support { (best, best_support) = (flow, support) }
     }
   }
@@ -84,7 +99,7 @@ pub fn best_flow(tracks: [Track], background: [Size] = []) -> Flow? {
   var refined = try best
   for _ in 0..refinements {
     weights = tracks.map(track => if refined.agrees_with(track) {
-      refined.closeness(track).powi(2)
+      closeness(refined.error(track)).powi(2)
     } else {
       0.0
     })
@@ -98,7 +113,16 @@ pub fn best_flow(tracks: [Track], background: [Size] = []) -> Flow? {
 // How the whole background moved: by `shift` in the middle, and by `per_x` and `per_y` more for
 // each pixel right and down. Only shift and roll are steadied, but patches would seem to disagree
 // if this couldn't also grow as the camera comes closer, and lean as a rolling shutter makes it.
-pub data Flow { shift: Point, per_x: Point, per_y: Point, roll: F64, footing: Footing }
+// All that is as a long lens would show it. `lens` is 1 over the square of the real one's focal
+// length.
+pub data Flow {
+  shift: Point,
+  per_x: Point,
+  per_y: Point,
+  roll: F64,
+  footing: Footing,
+  lens: F64 = 0.0,
+}
 
 // Where the tracks were that a flow was fitted to: their mean place, and their covariance.
 // `grain` is the size of a pixel of the picture that they were tracked in.
@@ -132,11 +156,25 @@ pub fn Flow.enlarged(self, levels: Size) -> Flow {
     grain: grain * scale,
   }
 
-  Flow { ..self, shift: @shift.times(scale), footing }
+  Flow { ..self, shift: @shift.times(scale), footing, lens: @lens / area }
 }
 
 // Returns the shift at a spot that's measured from the middle of the picture.
 pub fn Flow.at(self, spot: Point) -> Point {
+  flat = @flat_at(spot)
+  if @lens == 0.0 { return flat }
+
+  // This undoes `flattened`, and each pass comes about ten times as close.
+  var shift = flat
+  for _ in 0..3 {
+    middle = spot.plus(shift.times(0.5))
+    shift = flat.plus(middle.times(@lens * middle.dot(flat)))
+  }
+
+  shift
+}
+
+fn Flow.flat_at(self, spot: Point) -> Point {
   @shift.plus(@per_x.times(spot.x)).plus(@per_y.times(spot.y))
 }
 
@@ -148,31 +186,43 @@ pub fn Flow.lean(self) -> Point {
   fitted.times(1.0 + pull / @footing.squared_breadth())
 }
 
-fn Flow.squared_error(self, track: Track) -> F64 {
-  track.shift.minus(@at(track.from)).squared_length()
-}
+// Returns how much further a track went than the flow says, as a long lens would show it.
+pub fn Flow.error(self, track: Track) -> Point { @flat_error(flattened(track, @lens)) }
+
+fn Flow.flat_error(self, track: Track) -> Point { track.shift.minus(@flat_at(track.from)) }
 
 // A fast movement blurs the patches, so it's allowed a larger error.
 pub fn Flow.agrees_with(self, track: Track) -> Bool {
-  @squared_error(track) <= 1.0 + 0.05 * 0.05 * @shift.squared_length()
+  @error(track).squared_length() <= 1.0 + 0.05 * 0.05 * @shift.squared_length()
 }
 
 // Whether a track is no further out than a rolling shutter would leave one just beside those that
 // agree.
 pub fn Flow.nearly_agrees_with(self, track: Track) -> Bool {
-  @squared_error(track) <= 1.0 + 0.15 * 0.15 * @shift.squared_length()
+  @error(track).squared_length() <= 1.0 + 0.15 * 0.15 * @shift.squared_length()
 }
 
 // This falls quickly from 1, so that a flow that fits the background exactly beats one that roughly
 // fits both the background and a slow subject.
-fn Flow.closeness(self, track: Track) -> F64 {
-  1.0 / (1.0 + @squared_error(track) / (precision * precision))
+fn closeness(error: Point) -> F64 {
+  1.0 / (1.0 + error.squared_length() / (precision * precision))
+}
+
+// Returns the votes for a flow, with each counting for less the less exactly its track fits.
+pub fn Flow.support(self, tracks: [Track], background: [Size]) -> F64 {
+  tracks.sum(track => vote(track.cell, background) * closeness(@error(track)))
 }
 
 // How strongly a flow is drawn toward a plain turn and zoom. That decides it where the tracks
 // can't, as when they're all along a horizon. A rigid flow can't lean at all.
 const supple = 0.005
 const rigid = 1000.0
+
+// Fits a flow through a lens to all of these tracks.
+pub fn Flow.through(lens: F64, tracks: [Track]) -> Flow? {
+  flat = tracks.map(track => flattened(track, lens))
+  Flow { ..(try Flow.fit(flat, List.filled(flat.size, 1.0), supple)), lens }
+}
 
 // Fits a flow by weighted least squares. Returns none if the tracks are all in one place.
 fn Flow.fit(tracks: [Track], weights: [F64], stiffness: F64) -> Flow? {

@@ -26,7 +26,7 @@ pub fn review(
   }
 
   // A blurred wall can show that the motion was a subject's, but not which brick is which.
-  group = recount(before, after, level, tracks, background)
+  group = recount(before, after, level, tracks, flow, background)
   if group.flow.shift.minus(flow.shift).squared_length() > near * near and before.repeats() {
     return (Verdict { picked: verdict.picked }, [])
   }
@@ -45,8 +45,14 @@ data Group { flow: Flow, cells: List<Size>, votes: F64, dim: Size }
 const dim_worth = 1.5
 
 // Returns the group with the most votes, when cells that have no track are counted too.
-fn recount(before: Sight, after: Sight, level: Size, tracks: [Track], background: [Size]) -> Group {
-  winner = best_flow(tracks, background) else panic("the tracks gave a motion")
+fn recount(
+  before: Sight,
+  after: Sight,
+  level: Size,
+  tracks: [Track],
+  winner: Flow,
+  background: [Size],
+) -> Group {
   tiling = Tiling.new(before.pyramid.finest(), after.pyramid.finest())
   unheard = tiling.tiles.filter(tile => {
     not tile.is_blank() and not tracks.any(track => track.cell == tile.cell)
@@ -60,7 +66,10 @@ fn recount(before: Sight, after: Sight, level: Size, tracks: [Track], background
   })
 
   dissenting = all.filter(track => not winner.agrees_with(track))
-  flows = [winner] + [best_flow(all), best_flow(dissenting)].filter_map(rival => rival)
+  flows = [winner]
+    + [best_flow(all, [], winner.lens), best_flow(dissenting, [], winner.lens)].filter_map(
+      rival => rival
+    )
   enlarged = flows.map(flow => flow.enlarged(level))
   groups = flows.map(flow => {
     sharp = tracks.filter(track => flow.agrees_with(track)).map(track => track.cell)

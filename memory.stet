@@ -1,13 +1,20 @@
-// What a shot's frames so far have shown about its background. A restart forgets all of it.
+// What a shot's frames so far have shown about its background and its lens. A restart forgets all
+// of it.
 
 import ./consensus { Flow, Verdict, judge }
+import ./lens { Lens }
 import ./patches { Cells, Patch }
 import ./tracking { Sight, Track }
 
 // `background` has the cells that showed background on the way to the latest frame, and `landed`
 // those that it went to. A repeated frame is passed over for both. `agreeing` has the cells whose
 // patches agreed on the latest frame's own motion.
-pub data Memory { background: List<Size> = [], landed: List<Size> = [], agreeing: List<Size> = [] }
+pub data Memory {
+  background: List<Size> = [],
+  landed: List<Size> = [],
+  agreeing: List<Size> = [],
+  lens: Lens = Lens {},
+}
 
 // Returns the patches that count, given the tracks that were found. One that's like noise doesn't,
 // unless it was found now or a frame ago, so that a noisy sky counts no more than a clean one.
@@ -42,13 +49,18 @@ pub fn Memory.keep_background(
 
   // A smaller picture can't tell a slow subject from the background, but the finest still may.
   if level > 0 {
-    sharp = judge(finest.filter(track => group.has(track.cell)), verdict.picked)
+    sharp = judge(finest.filter(track => group.has(track.cell)), verdict.picked, [], flow.lens)
     if sharp.flow is some(own) { (flow, suspects) = (own, sharp.agreeing) }
   }
 
   if not @is_takeover(cells, finest, flow, suspects) { return (verdict.enlarged(level), group) }
 
-  rest = judge(finest.filter(track => not suspects.has(track.cell)), verdict.picked, @background)
+  rest = judge(
+    finest.filter(track => not suspects.has(track.cell)),
+    verdict.picked,
+    @background,
+    flow.lens,
+  )
   if rest.flow is some(other) and @is_takeover(cells, finest, other, rest.agreeing) {
     return (Verdict { picked: verdict.picked }, [])
   }

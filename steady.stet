@@ -4,7 +4,7 @@
 part proved
 
 import crc
-import ./consensus { Flow, Motion, Verdict, judge }
+import ./consensus { Flow, Motion, Verdict }
 import ./faint
 import ./format { Format, Plane, frame_size }
 import ./memory { Memory, could_count }
@@ -124,16 +124,19 @@ fn measure(before: Sight, after: Sight, known: Memory) -> (Verdict, Memory) {
 
   finest = track_at(0, before, after, known)
   patches = known.counted(before, finest).size
-  var level: Size = 0, tracks = finest, verdict = judge(finest, patches, known.background)
+  var level: Size = 0, tracks = finest
+  var (verdict, lens) =
+    known.lens.judge(before.pyramid.finest().center(), finest, patches, known.background)
 
   // A fast shake blurs each frame differently, so that only the smaller pictures still match.
   for smaller in 1..after.pyramid.pictures.size {
     if verdict.flow is not none { break }
     coarse = track_at(smaller, before, after, known)
     counted = known.counted(before, coarse)
-    retried = judge(coarse, counted.size, known.background)
+    half = before.pyramid.pictures[smaller].center()
+    (retried, refocused) = known.lens.judge(half, coarse, counted.size, known.background)
     if retried.flow is not none and is_convincing(retried, coarse, counted) {
-      (level, tracks, verdict) = (smaller, coarse, retried)
+      (level, tracks, verdict, lens) = (smaller, coarse, retried, refocused)
     }
   }
 
@@ -142,7 +145,7 @@ fn measure(before: Sight, after: Sight, known: Memory) -> (Verdict, Memory) {
   flow = kept.flow else return (kept, Memory {})
 
   // In a repeated frame a subject agrees with the background, which says nothing about either.
-  seen = Memory { ..known, agreeing: kept.agreeing }
+  seen = Memory { ..known, agreeing: kept.agreeing, lens }
   memory = if is_repeat(finest, patches) { seen } else { seen.moved(before, flow, background) }
   (kept.enlarged(before.pyramid.halvings), memory)
 }

@@ -5,7 +5,7 @@ mod common;
 
 use common::footage::{tremor_of, Footage, Setup, USUAL};
 use common::jolts::{jolts, worst};
-use common::rolling::{leaves, render, MIDDLE};
+use common::rolling::{leaves, render, CORNERS, MIDDLE};
 use steadier::garden::Camera;
 
 const WIDE: Setup = Setup { lens: Some(100.0), ..USUAL };
@@ -18,7 +18,8 @@ fn pan(setup: Setup, tremor: f64, speed: f64, scene: impl Fn(f64, f64, f64) -> f
 
 #[test]
 fn the_middle_holds_still_and_the_readout_is_found() {
-    for degrees in [70.0, 100.0] {
+    // README.md gives what the corners keep.
+    for (degrees, corners) in [(70.0, 0.2), (100.0, 0.4)] {
         for speed in [0.0, 20.0] {
             let clip =
                 pan(Setup { lens: Some(degrees), readout: 0.7, ..USUAL }, 16.0, speed, leaves(1));
@@ -26,6 +27,7 @@ fn the_middle_holds_still_and_the_readout_is_found() {
             let output = render(&plan, &clip.frames);
             assert_eq!(clip.restarts(), []);
             assert!(clip.jolt_left(&output, &MIDDLE) < 0.05);
+            assert!((clip.jolt_left(&output, &CORNERS) - corners).abs() < 0.02);
             assert!((0.6..0.8).contains(&plan.readout(0).unwrap()));
         }
     }
