@@ -275,6 +275,46 @@ test "however dim the garden, a motion is its own or there's none" (
   if motion is some(found) { expect length(found.shift.minus(shift)) < 1.0 }
 }
 
+// Plain boards at any slant. `spacing` is in pixels, and each gap is `depth` levels darker.
+data Fence {
+  spacing: Int where 24 <= it <= 45,
+  degrees: Int where 0 <= it < 180,
+  depth: Int where 40 <= it <= 120,
+}
+
+fn Fence.across(self) -> Point { Point { x: 1.0 }.turned(F64(@degrees).to_radians()) }
+
+fn Fence.brightness(self, spot: Point) -> F64 {
+  boards = spot.dot(@across()) / F64(@spacing)
+  150.0 - F64(@depth) * (2.0 - F64(@spacing) * (boards - boards.round()).abs()).clamp(0.0, 1.0)
+}
+
+// The flower moves by its stride across the boards, and by `slide` along them.
+test "before any boards, a motion is their own or there's none" (
+  fence: Fence,
+  flower: Flower,
+  slide: Jolt,
+  x: Jolt,
+  y: Jolt,
+) {
+  set_time_limit(120s)
+  shift = Point { x: F64(x), y: F64(y) }.times(0.05)
+  own = Point { x: F64(flower.stride), y: F64(slide) / 20.0 }.turned(
+    F64(fence.degrees).to_radians()
+  )
+  motion = motion_in(1.0, (seen, step) => {
+    spot = seen.minus(shift.times(step))
+    petal = spot.minus(own.times(step)).minus(Point { x: F64(flower.x), y: F64(flower.y) })
+    if 2.0 * petal.x.abs() < F64(flower.width) and 2.0 * petal.y.abs() < F64(flower.height) {
+      garden.brightness(2, petal.x, petal.y)
+    } else {
+      fence.brightness(spot)
+    }
+  })
+
+  if motion is some(found) { expect length(found.shift.minus(shift)) < 1.0 }
+}
+
 // A subject walks in from the left, until it fills two thirds of the picture.
 fn walk(stride: Stride) -> List<List<u8>> {
   List.filled_by(110 / stride, at => {
