@@ -34,6 +34,7 @@
 - A subject that has most of the picture when a shot starts, or that stops there, may be taken for the background. It stays so until it has under a fifth of the patches, and smoothing then restarts.
 - A subject that walks in never takes over in the middle of a shot. The garden is followed while it has a fifth of the patches, and smoothing restarts when it hasn't. The shot after that may follow the subject, and ends when the garden takes over again.
 - Before a wall or a trellis, the motion is the one that the whole picture fits, or else there's none. Where several fit equally well but for noise, it's the shortest. README.md has the limits of that.
+- Plain boards rule out a motion that they didn't share, if they have a fifth of the picture and more votes than it has. They never give a motion themselves. Where two groups both fit them, the background is the one that's spread across the picture, and there's none if both are bunched in one place. README.md has the limits of that.
 - Before identical bricks, smoothing restarts if over a tenth of the picture is neither in its place nor seen to move as one, since that may be a cut. A flower bed in a gale can do that.
 - A subject that moves by less than about 2 pixels a frame at 720p can't be told from the background, and may pull the picture by that much. In a strong tremor, one that moves by up to about 4 may take over unnoticed.
 - Each shot's lens is worked out from its frames so far, and is taken to keep straight lines straight. It's only allowed for once the camera has turned enough to show it, and not if it's under about 20° wide.

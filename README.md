@@ -90,6 +90,8 @@ It doesn't remove motion blur or the parallax of walking.
 
 A wrong brick can also be chosen if the pattern hardly shows through the noise, if its rows are only about 6 pixels high at 720p, or if it was drawn with jagged lines. And where a wall is blurred past tracking, a large subject in front of it may be followed.
 
+**Plain boards only show how they moved across themselves.** That's enough to tell that a swaying bush in front of them isn't the background. The motion is then that of a lawn or whatever else there is to track, and smoothing restarts if there's nothing. But **where a subject moves only along plain boards and nothing else shows, the frames can't tell** it from a camera that moves, and it's followed. At 720p, that's whenever it moves across them by less than about a pixel a frame, or two in a strong tremor. Boards have to fill a fifth of the picture, and more of it than the subject does. With a grain of about 3 levels, or heavy noise, they're neither plain nor easy to track, and a motion along them can be wrong.
+
 **A long blur can still defeat it.** These figures are for 720p at 30 frames a second, with each frame exposed for its whole time, a tremor of 4 to 8 Hz and an allowance of 15%. A jolt is the second difference of the picture's position. Smoothing restarts at each frame that can't be tracked, and the picture can jump there further than the camera did.
 
 | Tremor, each way | Restarts in 2 seconds | Mean jolt, against the source's | Worst jolt, against the source's |
@@ -119,4 +121,4 @@ The next three are proved of the plan. That the picture then moves, turns and is
 ## What's only tested
 That the shake is measured well, that readouts are worked out right, that the wobble goes, that subjects are ignored, that pans are kept and that calls other than `render` don't panic. It's also only tested that a clip without wobble gets a readout of 0, and that with a readout and an angle of 0, the output is exactly that of steadying alone. NOTES.md says where a subject or a sudden pan still goes wrong, and REVIEWS.md lists the bugs that were found in review. Indexes and arithmetic that aren't proved safe are checked at run time, and a failed check reaches Rust as an error.
 
-The tests film made-up scenes with a known camera path, with cuts, moving subjects, brick walls and trellises, repeated frames, noise, dim light, changes of exposure, rolling shutters, wide lenses, crooked cameras, and blur up to the limits in the table above. **No footage from a real camera has been tried.** The library's tests are in the .tests files, test/hosts.sh runs those of the Rust caller, test/readme.sh runs the commands under "Try it", and test/release.sh fails if a release does.
+The tests film made-up scenes with a known camera path, with cuts, moving subjects, brick walls, trellises and plain boards, repeated frames, noise, dim light, changes of exposure, rolling shutters, wide lenses, crooked cameras, and blur up to the limits in the table above. **No footage from a real camera has been tried.** The library's tests are in the .tests files, test/hosts.sh runs those of the Rust caller, test/readme.sh runs the commands under "Try it", and test/release.sh fails if a release does.

@@ -16,11 +16,18 @@ const settled = 0.02
 pub data Alignment { shift: Point, likeness: F64 }
 
 // Aligns the patch whose top left pixel is at `x`, `y` in `before`. Returns none if it leaves the
-// picture, or has nothing to be aligned by.
-pub fn align(before: Picture, after: Picture, x: Int, y: Int, guess: Point) -> Alignment? {
+// picture, or has nothing to be aligned by. A straight edge is only moved `across` itself.
+pub fn align(
+  before: Picture,
+  after: Picture,
+  x: Int,
+  y: Int,
+  guess: Point,
+  across: Point? = none,
+) -> Alignment? {
   template = Template.new(before, x, y)
   determinant = template.xx * template.yy - template.xy * template.xy
-  if determinant <= 0.0 or template.energy <= 0.0 { return none }
+  if (across is none and determinant <= 0.0) or template.energy <= 0.0 { return none }
 
   var shift = guess, likeness = 0.0
   for _ in 0..most_steps {
@@ -30,9 +37,12 @@ pub fn align(before: Picture, after: Picture, x: Int, y: Int, guess: Point) -> A
     likeness = sums.level / (sums.energy * template.energy).sqrt()
     gain = (template.energy / sums.energy).sqrt()
     error = sums.slope.times(gain).minus(template.slope)
-    step = Point {
-      x: (template.yy * error.x - template.xy * error.y) / determinant,
-      y: (template.xx * error.y - template.xy * error.x) / determinant,
+    step = match across {
+      some(way) => way.times(error.dot(way) / (template.xx + template.yy))
+      none => Point {
+        x: (template.yy * error.x - template.xy * error.y) / determinant,
+        y: (template.xx * error.y - template.xy * error.x) / determinant,
+      }
     }
 
     shift = shift.minus(step)

@@ -142,6 +142,16 @@ pub fn Footing.would_show(self, lean: Point) -> Bool {
   @squared_breadth() * lean.squared_length() >= (precision * @grain).powi(2)
 }
 
+// The lean of a strong tremor through a rolling shutter.
+const usual_lean = 0.05
+
+// Returns how far a rolling shutter may put a spot from where the flow says. That's because the
+// tracks in a narrow band show little of a lean.
+pub fn Footing.hidden_wobble(self, spot: Point) -> F64 {
+  pull = supple * (@xx + @yy)
+  usual_lean * (spot.y - @center.y).abs() * pull / (pull + @yy)
+}
+
 pub fn Flow.motion(self) -> Motion { Motion { shift: @shift, roll: @roll } }
 
 // Returns the same flow in a picture that's `levels` further down the pyramid, each twice as large.

@@ -7,8 +7,8 @@ import ./tiles { Tile, Tiling }
 import ./tracking { Sight, Track, glimpses }
 
 // Puts the verdict on `tracks` to the rest of the picture, unless two thirds of it agree already.
-// The tracks are from the pyramid's picture at `level`. Also returns the cells that showed
-// background, including any that have no patch.
+// The tracks are from the pyramid's picture at `level`, and those in the cells of `subjects` have
+// no vote. Also returns the cells that showed background, including any that have no patch.
 pub fn review(
   before: Sight,
   after: Sight,
@@ -16,6 +16,7 @@ pub fn review(
   tracks: [Track],
   verdict: Verdict,
   background: [Size],
+  subjects: [Size],
 ) -> (Verdict, List<Size>) {
   claim identical(result.0, verdict) or result.0.is_sound()
   claim result.0.picked == verdict.picked
@@ -26,7 +27,7 @@ pub fn review(
   }
 
   // A blurred wall can show that the motion was a subject's, but not which brick is which.
-  group = recount(before, after, level, tracks, flow, background)
+  group = recount(before, after, level, tracks, flow, background, subjects)
   if group.flow.shift.minus(flow.shift).squared_length() > near * near and before.repeats() {
     return (Verdict { picked: verdict.picked }, [])
   }
@@ -49,13 +50,19 @@ fn recount(
   before: Sight,
   after: Sight,
   level: Size,
-  tracks: [Track],
+  found: [Track],
   winner: Flow,
   background: [Size],
+  subjects: [Size],
 ) -> Group {
+  tracks = found.filter(track => not subjects.has(track.cell))
   tiling = Tiling.new(before.pyramid.finest(), after.pyramid.finest())
+
+  // A plain board seems to go along with anything that moves along it.
   unheard = tiling.tiles.filter(tile => {
-    not tile.is_blank() and not tracks.any(track => track.cell == tile.cell)
+    not tile.is_blank()
+      and not found.any(track => track.cell == tile.cell)
+      and not before.edges.any(edge => edge.patch.cell == tile.cell)
   })
 
   // Glimpses are too rough to outvote a subject's tracks, so they only put up rivals.

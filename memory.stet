@@ -8,11 +8,12 @@ import ./tracking { Sight, Track }
 
 // `background` has the cells that showed background on the way to the latest frame, and `landed`
 // those that it went to. A repeated frame is passed over for both. `agreeing` has the cells whose
-// patches agreed on the latest frame's own motion.
+// patches agreed on the latest frame's own motion, and `boards` those whose edges did.
 pub data Memory {
   background: List<Size> = [],
   landed: List<Size> = [],
   agreeing: List<Size> = [],
+  boards: List<Size> = [],
   lens: Lens = Lens {},
 }
 

@@ -7,7 +7,7 @@ import ./picture { Picture, Pyramid }
 // picture. So none is marked unless most of them are still like noise there. That can't be asked of
 // each one, since those at the foot of the sky take in the hedge.
 pub fn mark(pyramid: Pyramid, take patches: List<Patch>) -> List<Patch> {
-  noisy = patches.filter(patch => shape(pyramid, patch, 0) < most_shape)
+  noisy = patches.filter(patch => is_like(pyramid, patch))
   level = min(2, pyramid.pictures.size - 1)
   if 2 * noisy.count(patch => shape(pyramid, patch, level) < usual_shape) <= noisy.size {
     return patches
@@ -15,9 +15,11 @@ pub fn mark(pyramid: Pyramid, take patches: List<Patch>) -> List<Patch> {
 
   patches.map(patch => {
     clear = out_of_the_noise(pyramid.finest(), patch)
-    Patch { ..clear, is_like_noise: shape(pyramid, clear, 0) < most_shape }
+    Patch { ..clear, is_like_noise: is_like(pyramid, clear) }
   })
 }
+
+pub fn is_like(pyramid: Pyramid, patch: Patch) -> Bool { shape(pyramid, patch, 0) < most_shape }
 
 // Noise passes for texture, and so draws a patch on top of a hedge up into the sky. This moves it
 // to any place in its cell that's far clearer.

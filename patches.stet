@@ -13,7 +13,7 @@ pub const rim = 1
 const wanted_cells = 160
 
 // In squared levels per pixel. Less than this is a blank wall, the sky or a straight edge.
-const least_texture = 1.5
+pub const least_texture = 1.5
 
 // `x` and `y` are a patch's top left pixel. A cell has the same number in each frame of a clip.
 // One that's like noise may be a blank sky, or a lawn whose blades are as fine as the pixels.

@@ -4,6 +4,7 @@
 part proved
 
 import crc
+import ./boards
 import ./consensus { Flow, Motion, Verdict }
 import ./faint
 import ./format { Format, Plane, frame_size }
@@ -140,12 +141,15 @@ fn measure(before: Sight, after: Sight, known: Memory) -> (Verdict, Memory) {
     }
   }
 
-  (reviewed, group) = faint.review(before, after, level, tracks, verdict, known.background)
-  (kept, background) = known.keep_background(before, finest, level, reviewed, group)
+  heard = boards.review(before, after, level, tracks, verdict, known.background + known.boards)
+  (reviewed, group) =
+    faint.review(before, after, level, tracks, heard.verdict, known.background, heard.subjects)
+  sharp = finest.filter(track => not heard.subjects.has(track.cell))
+  (kept, background) = known.keep_background(before, sharp, level, reviewed, group)
   flow = kept.flow else return (kept, Memory {})
 
   // In a repeated frame a subject agrees with the background, which says nothing about either.
-  seen = Memory { ..known, agreeing: kept.agreeing, lens }
+  seen = Memory { ..known, agreeing: kept.agreeing, boards: heard.boards, lens }
   memory = if is_repeat(finest, patches) { seen } else { seen.moved(before, flow, background) }
   (kept.enlarged(before.pyramid.halvings), memory)
 }

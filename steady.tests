@@ -290,6 +290,23 @@ fn Fence.brightness(self, spot: Point) -> F64 {
 }
 
 // The flower moves by its stride across the boards, and by `slide` along them.
+fn Fence.is_measured_or_lost(self, flower: Flower, slide: Jolt, x: Jolt, y: Jolt) -> Bool {
+  shift = Point { x: F64(x), y: F64(y) }.times(0.05)
+  own = Point { x: F64(flower.stride), y: F64(slide) / 20.0 }.turned(F64(@degrees).to_radians())
+  motion = motion_in(1.0, (seen, step) => {
+    spot = seen.minus(shift.times(step))
+    petal = spot.minus(own.times(step)).minus(Point { x: F64(flower.x), y: F64(flower.y) })
+    if 2.0 * petal.x.abs() < F64(flower.width) and 2.0 * petal.y.abs() < F64(flower.height) {
+      garden.brightness(2, petal.x, petal.y)
+    } else {
+      @brightness(spot)
+    }
+  })
+
+  found = motion else return true
+  length(found.shift.minus(shift)) < 1.0
+}
+
 test "before any boards, a motion is their own or there's none" (
   fence: Fence,
   flower: Flower,
@@ -298,21 +315,30 @@ test "before any boards, a motion is their own or there's none" (
   y: Jolt,
 ) {
   set_time_limit(120s)
-  shift = Point { x: F64(x), y: F64(y) }.times(0.05)
-  own = Point { x: F64(flower.stride), y: F64(slide) / 20.0 }.turned(
-    F64(fence.degrees).to_radians()
-  )
-  motion = motion_in(1.0, (seen, step) => {
-    spot = seen.minus(shift.times(step))
-    petal = spot.minus(own.times(step)).minus(Point { x: F64(flower.x), y: F64(flower.y) })
-    if 2.0 * petal.x.abs() < F64(flower.width) and 2.0 * petal.y.abs() < F64(flower.height) {
-      garden.brightness(2, petal.x, petal.y)
-    } else {
-      fence.brightness(spot)
-    }
-  })
+  expect fence.is_measured_or_lost(flower, slide, x, y)
+}
 
-  if motion is some(found) { expect length(found.shift.minus(shift)) < 1.0 }
+test "faint boards that slant don't seem to slide along themselves" {
+  flower = Flower { width: 60, height: 50, x: 0, y: 0, stride: 4 }
+  expect Fence { spacing: 24, degrees: 7, depth: 40 }.is_measured_or_lost(flower, 0, -3, 0)
+}
+
+test "patches that have both a flower and an edge aren't taken for the boards" {
+  ((spacing, degrees, depth), (width, height, x, y, stride), slide, across, down) = each(
+    ((40, 1, 69), (116, 50, 0, 0, 4), -12, 0, 0),
+    ((39, 0, 41), (116, 94, 93, 0, 4), -11, 0, 0),
+    ((24, 114, 67), (66, 78, 14, 12, 7), -8, 20, 0),
+    ((37, 119, 101), (130, 100, -59, 19, 4), 57, 98, 93),
+    ((29, 0, 92), (97, 56, -13, 22, 4), -32, 46, 84),
+    ((26, 6, 111), (66, 54, -29, -37, 4), -60, 27, -23),
+  )
+  flower = Flower { width, height, x, y, stride }
+  expect Fence { spacing, degrees, depth }.is_measured_or_lost(flower, slide, across, down)
+}
+
+test "a flower's own outline doesn't bear it out" {
+  flower = Flower { width: 90, height: 86, x: -77, y: 32, stride: 9 }
+  expect Fence { spacing: 33, degrees: 0, depth: 43 }.is_measured_or_lost(flower, 58, 22, 92)
 }
 
 // A subject walks in from the left, until it fills two thirds of the picture.

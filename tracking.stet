@@ -2,6 +2,7 @@
 
 import random
 import ./align { Alignment, align, soft_likeness }
+import ./edges { Edge, sort_out }
 import ./noise
 import ./patches { Patch, rim, side }
 import ./picture { Picture, Pyramid }
@@ -22,14 +23,15 @@ const blurred_square = 16
 pub type Sight {
   pub readonly pyramid: Pyramid,
   pub readonly patches: List<Patch>,
+  pub readonly edges: List<Edge>,
   reliefs: List<Relief>,
 }
 
 pub fn Sight.new(take picture: Picture) -> Sight {
   pyramid = Pyramid.new(picture)
-  picked = noise.mark(pyramid, patches.pick(pyramid.finest()))
+  (picked, edges) = sort_out(pyramid, noise.mark(pyramid, patches.pick(pyramid.finest())))
   reliefs = pyramid.pictures.map(Relief.new)
-  Sight { pyramid, patches: picked, reliefs }
+  Sight { pyramid, patches: picked, edges, reliefs }
 }
 
 // A patch that was found again. `from` is its middle, measured from the middle of the picture. Both
@@ -133,6 +135,9 @@ const samples = 12
 // Whether a quarter of the patches have a twin, as on a trellis or a brick wall. Other scenes
 // aren't searched for every match, which is slow, and finds more by chance across a cut.
 pub fn Sight.repeats(self) -> Bool {
+  // The tops of boards are alike too, though the line that they're on hides that from `has_twin`.
+  if not @edges.is_empty() { return true }
+
   // A noisy sky mustn't hide a wall, but a very fine pattern can be like noise itself.
   clear = @patches.filter(patch => not patch.is_like_noise)
   @often_twinned(clear) or (clear.size < @patches.size and @often_twinned(@patches))

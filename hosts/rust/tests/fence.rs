@@ -62,3 +62,12 @@ fn a_lawn_or_a_bush_that_keeps_still_is_enough_to_steady_by() {
         assert!(clip.jolt_left(&render(&clip.plan(), &clip.frames), &MIDDLE) < 0.1);
     }
 }
+
+#[test]
+fn a_lawn_tells_a_bush_that_only_sways_along_the_boards() {
+    for (is_upright, sway) in [(true, [0.0, 20.0]), (false, [30.0, 0.0])] {
+        let clip = Fence { is_upright, has_lawn: true, sway: Some(sway) }.film(4.0);
+        assert_eq!(clip.out_by(3.0), []);
+        assert!(clip.restarts().len() <= 5);
+    }
+}
