@@ -281,3 +281,56 @@ test "a clip that's too rough for its border all through isn't turned at the sha
   flows = motions_of(List.filled_by(60, at => trembling(at, 90.0)))
   expect plan(hd, 20, flows, none, 2.0) == plan(hd, 20, flows)
 }
+
+// A sway at 0.7 Hz, in pixels and in thousandths of a radian, and a pan that starts and stops.
+data Drift {
+  sway_x: Int where 0 <= it <= 60,
+  sway_y: Int where 0 <= it <= 60,
+  sway_roll: Int where 0 <= it <= 30,
+  pan_x: Int where -40 <= it <= 40,
+  pan_y: Int where -10 <= it <= 10,
+}
+
+fn Drift.added_to(self, camera: Camera, frame: Int) -> Camera {
+  (swing, panning) = ((tau * 0.7 * F64(frame) / 30.0).sin(), F64(frame.clamp(30, 75) - 30))
+  Camera {
+    x: camera.x + F64(@sway_x) * swing + F64(@pan_x) * panning,
+    y: camera.y + F64(@sway_y) * swing + F64(@pan_y) * panning,
+    roll: camera.roll + F64(@sway_roll) / 1000.0 * swing,
+  }
+}
+
+// Returns the mean distance of the windows' corners from where they'd be if they had all the border
+// that they wanted for these bends.
+fn wobble_left(allowance: Allowance, poses: [Pose], bends: [Bend]) -> F64 {
+  var total = 0.0
+  for at, view in windows_of(allowance, poses) {
+    for y in [0, 719] {
+      (start, end) = Pose { ..poses[at], bend: bends[at] }.ends(639.5, F64(y) - 359.5)
+      for (x, wanted) in [(0, start), (1279, end)] {
+        line = view.lines[y]
+        got = Point { x: F64(line.left + line.along * x), y: F64(line.top + line.across * x) }
+        error = got.times(1.0 / F64(unit)).minus(Point { x: 639.5, y: 359.5 }).minus(wanted)
+        total += error.squared_length().sqrt()
+      }
+    }
+  }
+
+  total / F64(4 * poses.size)
+}
+
+// This much has room for a tremor of 10 pixels and its wobble, and for the wobble of any drift.
+type Roomy = Int where 11 <= it <= 25
+
+test "no sway or pan takes the border that the wobble needs, with an angle or without" (
+  drift: Drift,
+  allowance: Roomy,
+  level: Level,
+  is_upside_down: Bool,
+) {
+  readout = if is_upside_down { -0.7 } else { 0.7 }
+  flows = motions_of(List.filled_by(105, at => drift.added_to(trembling(at, 10.0), at)))
+  poses = plan(hd, allowance, flows, readout, each(0.0, level))
+  bends = shutter.bends(hd, readout, 15.0, flows.filter_map(flow => flow))
+  expect wobble_left(allowance, poses, bends) < 0.25
+}
