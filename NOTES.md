@@ -18,10 +18,10 @@
 - The allowance is for two opposite edges together. So 10% keeps at least 90% of the width and 90% of the height, and can lose 19% of the area.
 - Shake that's too large for the allowance is lessened as far as the border lets it be, and the rest stays.
 - Movement that takes less than about two seconds to swing and return counts as shake. A pan starts about half a second early and ends as much late, and goes the same distance. But one that's within a second of a shot's start or end is carried on to it, and can go further, by as much as the border.
-- A pan that's too sudden for the border swings back: the picture first drifts the wrong way, and at the end it overshoots and returns. At 720p with an allowance of 10%, that's nothing for a pan of 20 pixels a frame, 24 pixels for one of 60 that lasts a second, and 68 if it lasts a fifth of a second. At 2% it's 14 pixels for the slower pan.
+- A pan that's too sudden for the border swings back: the picture first drifts the wrong way, and at the end it overshoots and returns. At 720p with an allowance of 10%, that's nothing for a pan of 20 pixels a frame, 24 pixels for one of 60 that lasts a second, and 68 if it lasts a fifth of a second. At 2% it's 14 pixels for the slower pan. Straightening can add about 10 pixels, since it has the border first.
 - Roll may use 70% of the border that the turn leaves. At 16:9 with an allowance of 10% and no angle, that's 2.3° each way. A horizon that's tilted all the time stays tilted, unless I give an angle.
 - Where the allowance has no room for the angle, the turn is lessened until the tremor and its wobble fit beside it, by the same amount in every frame. The plan says how far it turned, and the command warns. But a turn that takes up to a third of the allowance is kept if at least half of the clip has room for it, and the rough part is steadied less.
-- The turn gives way to roll and to a tremor, but not to a slow sway from side to side or up and down, or to the easing of a pan. Those get the border that it leaves, so a pan can start more suddenly than with no angle.
+- The turn gives way to roll and to a tremor, but not to a slow sway from side to side or up and down, or to the easing of a pan. Those get the border that it and the wobble leave, so a pan can start more suddenly than with no angle.
 - A jump of more than 10% to 20% of the picture's longer side between two frames, depending on the frame size, can't be tracked, so smoothing restarts there.
 - A frame whose fine detail is lost to blur or noise is tracked in smaller copies of the picture, less exactly. There it takes 16 patches to agree and not 8, and they have to have moved, and to be spread over the picture. So in very noisy footage a slight tremor stays.
 - Nothing fades at a restart. Each side is steadied right up to it, so the picture can jump there further than the camera did.
@@ -40,7 +40,8 @@
 - Each shot's lens is worked out from its frames so far, and is taken to keep straight lines straight. It's only allowed for once the camera has turned enough to show it, and not if it's under about 20° wide.
 - Each shot's readout is worked out from that shot alone, and is believed only if most of its frames agree, both while the camera speeds up and while it slows down. README.md says when it can't be.
 - A readout that's given is used for every shot, however small it is. It's reported for a frame with a restart on both sides too, though that isn't straightened.
-- The readout doesn't change the planned path, except by lessening a turn, and straightening gets the border that the path and the turn leave. Where that's too little, straightening fades out and in over about half a second, separately across and down.
+- The border goes first to the tremor, then to its wobble, and what's left to a slow sway, a slow roll or the easing of a pan. Where a shot has room for all of them, the readout doesn't change its path, except by lessening a turn.
+- Where the tremor leaves too little for the wobble, straightening fades out and in over about half a second, separately across and down.
 - A shot may lose some of its straightening to another shot's crop. A frame that the shutter squashed is stretched only as far as the allowance lets its columns be cropped. So once any shake uses the whole allowance, some up-and-down wobble stays, all through the clip. Each shot's lean and readout are still its own.
 - The command prints the readout of the longest shot, the first one's on a tie, and 0.00 if there are no frames. It never prints -0.00.
 - Pixels are taken to be square, and the command ignores a file's aspect. With widescreen DV, about 30% of the roll stays as a wobble, and a turn skews the picture a little.

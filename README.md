@@ -82,7 +82,7 @@ It doesn't remove motion blur or the parallax of walking.
 - A readout over 0.7 can come out up to a fifth short in a violent tremor.
 - If the camera shakes in only one direction, and the whole scene really leans in time with it just as a rolling shutter would make it, that's taken for a readout. Near ground, wind and moving subjects weren't, in the made-up clips that were tried. If it happens, give 0.
 - A shot's first and last frames are only partly straightened in a tremor, since there's only one side to tell the camera's speed from.
-- **Steadying comes first.** If straightening doesn't fit in what's left, it's lessened. So if `crop` is the whole allowance, a larger one may take out more wobble.
+- **The tremor comes first, and its wobble next.** If straightening doesn't fit beside the tremor, it's lessened. A slow sway or the easing of a pan gets only the border that both leave. So if `crop` is the whole allowance, a larger one may take out more wobble or sway.
 
 **Identical bricks can still fool it,** with no warning. Before a wall or a trellis, the motion is the one that the whole picture fits, and smoothing restarts if there's none. A few levels between the bricks' shades, or a flower bed, are enough to follow a fast pan. Without anything like that, the frames can't tell:
 - Where several motions fit equally well but for noise, the shortest is taken. So a slight tremor is followed, but a move of over halfway to the next brick (about 13 pixels, for staggered bricks of 45 by 15) is measured a brick out, and a cut to more of the same wall is missed.
@@ -102,7 +102,7 @@ A wrong brick can also be chosen if the pattern hardly shows through the noise, 
 
 Each row is tested on five made-up clips. At 60 pixels, which was tried by hand, most of the shake stayed, and the worst jolt was up to 1.75 times the source's.
 
-On one core of a recent EPYC, a 1080p I420 frame takes about 2 ms to measure and 2 ms to render, and a 4K one 3 ms and 9 ms. Straightening adds about a tenth to the time to render. Levelling by 2° adds about a tenth too, or more at 4K, where 6° can double it. An hour of video takes 0.2 s to plan. `cargo run --release --example timing` measures those. A cut or a badly blurred frame takes longer, since it's tracked again at each smaller size, a frame with much sky or dim garden takes 4 to 8 ms, and one of bricks or trellis about 30 ms at 720p and 60 at 1080p.
+On one core of a recent EPYC, a 1080p I420 frame takes about 2 ms to measure and 2 ms to render, and a 4K one 3 ms and 9 ms. Straightening adds about a tenth to the time to render. Levelling by 2° adds about a tenth too, or more at 4K, where 6° can double it. An hour of video takes 0.2 s to plan. `cargo run --release --example timing` measures those. Planning takes up to 0.8 s if the border has no room for everything. A cut or a badly blurred frame takes longer, since it's tracked again at each smaller size, a frame with much sky or dim garden takes 4 to 8 ms, and one of bricks or trellis about 30 ms at 720p and 60 at 1080p.
 
 ## What's proved
 These hold for every call that returns, whatever the frames, the readout and the angle.

@@ -25,6 +25,20 @@ pub fn Outline.is_inside(self) -> Bool {
   @spots.all(spot => spot.x.abs() <= @half.x and spot.y.abs() <= @half.y)
 }
 
+// Returns how far it could slide without leaving the frame: left and up, and then right and down.
+pub fn Outline.slack(self) -> (Point, Point) {
+  var before = @half.times(2.0), after = @half.times(2.0)
+  for spot in @spots {
+    before = Point { x: min(before.x, @half.x + spot.x), y: min(before.y, @half.y + spot.y) }
+    after = Point { x: min(after.x, @half.x - spot.x), y: min(after.y, @half.y - spot.y) }
+  }
+
+  (
+    Point { x: max(before.x, 0.0), y: max(before.y, 0.0) },
+    Point { x: max(after.x, 0.0), y: max(after.y, 0.0) },
+  )
+}
+
 // Returns the share of the frame's width or height that's spanned by the shortest side.
 pub fn Outline.least_span(self) -> F64 {
   [top_left, top_right, .., bottom_left, bottom_right] = @spots

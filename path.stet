@@ -1,5 +1,7 @@
 // Plans where the window goes in each frame of a clip.
 
+part wobble
+
 import ./bend { Bend }
 import ./consensus { Flow, Motion }
 import ./detour
@@ -105,11 +107,10 @@ fn can_level(format: Format, allowance: Allowance, tremors: [Correction], level:
   (room, border) = (Room.new(format, allowance, level), F64(allowance) / 100.0)
 
   // A tremor has frames that need no room, so it's judged a stretch at a time.
-  stretch = room.span.ceil().to_int_clamped(1, max(tremors.size, 1))
   is_small = border_for(room.half, level) <= level_share * border
   var excused = if is_small { tremors.size / 2 } else { 0 }
-  for frames in tremors.chunks(stretch) {
-    if not room.holds(frames, 1.0 - border) { excused -= frames.size }
+  for frames in tremors.chunks(room.stretch(tremors.size)) {
+    if not room.holds(frames) { excused -= frames.size }
     if excused < 0 { return false }
   }
 
@@ -211,50 +212,65 @@ fn correct_shot(room: Room, given: Readout?, shot: [Flow?]) -> List<Correction> 
   flows = shot.filter_map(flow => flow)
   motions = shot.map(flow => flow?.motion() else Motion {})
   readout = given else work_out(room.format, flows)
-  corrections = steady_shot(room, motions).map(each => Correction { ..each, readout, bend: none })
-  if readout == 0.0 or flows.is_empty() { return corrections }
+  var corrections = steady_shot(room, motions)
+  if readout == 0.0 or flows.is_empty() {
+    return corrections.map(each => Correction { ..each, readout, bend: none })
+  }
 
-  // Steadying came first, and straightening gets what it left of the border.
   bends = shutter.bends(room.format, readout, room.span, flows)
-  shares = room.shares(corrections, bends)
-  List.filled_by(shot.size, at => Correction {
-    ..corrections[at],
-    bend: bends[at].part(shares[at]),
-  })
+  if room.shift_sway > 0.0 and not room.straightens(corrections, bends) {
+    corrections = steady_beside_wobble(room, motions, bends)
+  }
+
+  room.bent(corrections, bends).map(each => Correction { ..each, readout })
 }
 
 fn steady_shot(room: Room, motions: [Motion]) -> List<Correction> {
   claim result.size == motions.size
 
-  // Roll comes first, since it decides the room that's left. It's planned as the distance that it
-  // moves a corner, so that every axis is in pixels.
-  radius = room.half.squared_length().sqrt()
-  arcs = room.follow(
-    motions.map(motion => motion.roll * radius),
-    List.filled(motions.size, room.most_roll * radius),
-    sway_share,
-  )
-  rolls = arcs.map(arc => arc / radius)
-
-  // Shift is planned along the window's own axes, as they are before it's levelled.
-  shifts = List.filled_by(motions.size, at => motions[at].shift.turned(-rolls[at]))
-  margins = rolls.map(roll => room.margins(roll))
+  // Roll comes first, since it decides the room that's left.
+  rolls = room.rolls(motions, sway_share)
+  (shifts, margins) = (along_window(motions, rolls), rolls.map(roll => room.margins(roll)))
   xs = room.follow(shifts.map(shift => shift.x), margins.map(margin => margin.x), room.shift_sway)
   ys = room.follow(shifts.map(shift => shift.y), margins.map(margin => margin.y), room.shift_sway)
-  List.filled_by(motions.size, at => Correction {
+  corrections_of(xs, ys, rolls)
+}
+
+// Roll is planned as the distance that it moves a corner, so that every axis is in pixels.
+fn Room.rolls(self, motions: [Motion], sway: F64) -> List<F64> {
+  claim result.size == motions.size
+
+  radius = @half.squared_length().sqrt()
+  limits = List.filled(motions.size, @most_roll * radius)
+  @follow(motions.map(motion => motion.roll * radius), limits, sway).map(arc => arc / radius)
+}
+
+// Shift is planned along the window's own axes, as they are before it's levelled.
+fn along_window(motions: [Motion], rolls: [F64]) -> List<Point> {
+  claim result.size == motions.size
+
+  List.filled_by(motions.size, at => motions[at].shift.turned(-rolls[at]))
+}
+
+fn corrections_of(xs: [F64], ys: [F64], rolls: [F64]) -> List<Correction> {
+  claim result.size == rolls.size
+
+  List.filled_by(rolls.size, at => Correction {
     offset: Point { x: xs[at], y: ys[at] }.turned(rolls[at]),
     roll: rolls[at],
   })
 }
 
 // What a clip's format, allowance and level leave to plan with. `half` goes from the frame's middle
-// to its corner, `least_size` is the smallest window that's allowed, and `span` is in frames.
-// `most_roll` is negative if the allowance has no room for the level, and `shift_sway` is the share
-// of a shift's room that sway may use.
+// to its corner, `kept` is the share of each row and column that has to be kept, `least_size` is
+// the smallest window that's allowed, and `span` is in frames. `most_roll` is negative if the
+// allowance has no room for the level, and `shift_sway` is the share of a shift's room that sway
+// may use.
 data Room {
   format: Format,
   level: F64,
   half: Point,
+  kept: F64,
   least_size: F64,
   most_roll: F64,
   span: F64,
@@ -279,7 +295,7 @@ fn Room.new(format: Format, allowance: Allowance, level: F64) -> Room {
   // A window spans less of the frame's width when it's turned.
   least_size = (1.0 - border) / (most_roll + level.abs().to_radians()).cos()
   span = smoothing_seconds * format.frames_per_second
-  Room { format, level, half, least_size, most_roll, span }
+  Room { format, level, half, kept: 1.0 - border, least_size, most_roll, span }
 }
 
 // Returns the offsets by which the window follows the shake in one axis's steps, within `limits`.
@@ -288,16 +304,24 @@ fn Room.follow(self, steps: [F64], limits: [F64], sway: F64) -> List<F64> {
   require limits.size == steps.size
   claim result.size == steps.size
 
+  usual_limit = limits.sum() / F64(max(limits.size, 1))
+  wanted = smoothing.shake_within(positions_of(steps), @span, sway * usual_limit)
+  detour.confine(wanted, limits, @stiffness())
+}
+
+fn positions_of(steps: [F64]) -> List<F64> {
+  claim result.size == steps.size
+
   var positions = copy steps
   for at in 1..positions.size { positions[at] += positions[at - 1] }
-
-  usual_limit = limits.sum() / F64(max(limits.size, 1))
-  wanted = smoothing.shake_within(positions, @span, sway * usual_limit)
-
-  // A detour is then eased over about as many frames as the path is smoothed over.
-  stiffness = @span.powi(4) / 4.0
-  detour.confine(wanted, limits, stiffness)
+  positions
 }
+
+// A detour is eased over about as many frames as the path is smoothed over.
+fn Room.stiffness(self) -> F64 { @span.powi(4) / 4.0 }
+
+// Returns how many of `count` frames take in a few swings of a tremor.
+fn Room.stretch(self, count: Size) -> Int { @span.ceil().to_int_clamped(1, max(count, 1)) }
 
 // Returns how far from its middle a window of full size reaches, when it's rolled and levelled.
 fn Room.reach(self, roll: F64) -> Point {
@@ -317,12 +341,17 @@ fn Room.outline(self, correction: Correction, size: F64) -> Outline {
   Outline.new(@half, correction.pose(size, @level))
 }
 
-// Whether there's one size at which a window can follow all of these, and span `kept` of the frame.
-fn Room.holds(self, corrections: [Correction], kept: F64) -> Bool {
-  // A frame that the shutter squashed needs a larger window than the smallest.
-  var size = @least_size
-  for each in corrections { size = max(size, kept / @outline(each, 1.0).least_span()) }
+// Whether there's one size at which a window can follow all of these, and keep to the allowance.
+fn Room.holds(self, corrections: [Correction]) -> Bool {
+  size = @size_to_stretch(corrections)
   corrections.all(each => each.roll.abs() <= @most_roll and @outline(each, size).is_inside())
+}
+
+// A frame that the shutter squashed needs a larger window than the smallest.
+fn Room.size_to_stretch(self, corrections: [Correction]) -> F64 {
+  var size = @least_size
+  for each in corrections { size = max(size, @kept / @outline(each, 1.0).least_span()) }
+  size
 }
 
 // Returns the largest size, up to `most`, at which a window is inside the frame.
@@ -346,18 +375,27 @@ fn Room.largest_bent_size(self, correction: Correction, most: F64) -> F64 {
   low
 }
 
-// Returns how much of each frame's bend the smallest window has room for, across and down. A share
-// changes slowly, or the steady lean of a pan would come and go with the tremor.
+// Returns how much of each frame's bend the smallest window has room for, across and down.
 fn Room.shares(self, corrections: [Correction], bends: [Bend]) -> List<Point> {
   require bends.size == corrections.size
   claim result.size == bends.size
 
-  var shares =
-    List.filled_by(bends.size, at => { @outline(corrections[at], @least_size).room_for(bends[at]) })
+  List.filled_by(bends.size, at => @outline(corrections[at], @least_size).room_for(bends[at]))
+}
 
+// Gives each frame the share of its bend that there's room for. A share changes slowly, or the
+// steady lean of a pan would come and go with the tremor.
+fn Room.bent(self, corrections: [Correction], bends: [Bend]) -> List<Correction> {
+  require bends.size == corrections.size
+  claim result.size == bends.size
+
+  var shares = @shares(corrections, bends)
   for at in 1..shares.size { shares[at] = @eased(shares[at], shares[at - 1]) }
   for at in reverse 1..shares.size { shares[at - 1] = @eased(shares[at - 1], shares[at]) }
-  shares
+  List.filled_by(bends.size, at => Correction {
+    ..corrections[at],
+    bend: bends[at].part(shares[at]),
+  })
 }
 
 fn Room.eased(self, share: Point, neighbor: Point) -> Point {

@@ -10,6 +10,18 @@ pub fn shake_within(positions: [F64], span: F64, limit: F64) -> List<F64> {
   List.filled_by(positions.size, at => quick[at] + soften(whole[at] - quick[at], limit))
 }
 
+// Returns the quick part of the shake, less the easing of any pan. Where a pan starts or stops, all
+// of the shake is 4 times its quick part. In a swing of 2 Hz or more it's under 1.5 times.
+pub fn tremor(positions: [F64], span: F64) -> List<F64> {
+  claim result.size == positions.size
+
+  (whole, quick) = (shake(positions, span), shake(positions, span / 4.0))
+  List.filled_by(positions.size, at => {
+    easing = (whole[at] - 1.5 * quick[at]) / (4.0 - 1.5)
+    quick[at] - easing.clamp(min(quick[at], 0.0), max(quick[at], 0.0))
+  })
+}
+
 // Leaves an amount that's well under `limit` almost as it is, and brings any other just under it.
 fn soften(amount: F64, limit: F64) -> F64 {
   if limit > 0.0 { amount / (1.0 + (amount / limit).powi(4)).sqrt().sqrt() } else { 0.0 }

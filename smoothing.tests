@@ -43,3 +43,13 @@ test "a sudden pan stays near a narrow limit, and still never swings back" {
     expect positions[at] - offsets[at] >= positions[at - 1] - offsets[at - 1] - 1e-6
   }
 }
+
+test "a tremor is kept whole, and the start of a pan is left out of it" {
+  swings = List.filled_by(300, at => 16.0 * (tau * 5.0 * F64(at) / 30.0).sin())
+  found = tremor(swings, half_second)
+  for at in 60..240 { expect found[at].is_near(swings[at], 0.1) }
+
+  pan = List.filled_by(300, at => 30.0 * F64(max(at - 150, 0)))
+  expect shake(pan, half_second / 4.0)[150] < -40.0
+  expect tremor(pan, half_second).all(offset => offset.abs() < 0.5)
+}
