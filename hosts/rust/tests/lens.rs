@@ -11,7 +11,12 @@ use steadier::garden::Camera;
 const WIDE: Setup = Setup { lens: Some(100.0), ..USUAL };
 
 /// Films a tremor during a steady pan of `speed` pixels a frame.
-fn pan(setup: Setup, tremor: f64, speed: f64, scene: impl Fn(f64, f64, f64) -> f64) -> Footage {
+fn pan(
+    setup: Setup,
+    tremor: f64,
+    speed: f64,
+    scene: impl Fn(f64, f64, f64) -> f64 + Sync,
+) -> Footage {
     let shake = tremor_of(tremor);
     setup.film(move |time| Camera { x: shake(time).x + speed * time, ..shake(time) }, scene)
 }

@@ -44,7 +44,7 @@ fn film_lamps(format: &Format, seed: u64, degrees: f64, count: usize) -> Vec<Vec
             Pixels::Nv12 => noisy.chain(u.iter().zip(v).flat_map(|(&u, &v)| [u, v])).collect(),
         }
     };
-    (0..count).map(film).collect()
+    common::on_every_core(count, film)
 }
 
 /// Returns where the lamps are in each channel of a frame, in whole pixels from its middle.

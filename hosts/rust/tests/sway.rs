@@ -8,7 +8,7 @@ use steadier::garden::Camera;
 use stet_steady::Plan;
 
 /// Adds a tremor to a slower movement.
-fn film(slow: impl Fn(f64) -> Camera + 'static) -> Footage {
+fn film(slow: impl Fn(f64) -> Camera + Sync + 'static) -> Footage {
     let path = move |time| {
         let (a, b) = (tremor_of(16.0)(time), slow(time));
         Camera { x: a.x + b.x, y: a.y + b.y, roll: a.roll + b.roll }

@@ -1,7 +1,7 @@
 //! Films at any size, through any lens and with any noise, and says what steadying made of that.
 
 use super::jolts::{jolts, Place};
-use super::scatter;
+use super::{on_every_core, scatter};
 use std::f64::consts::TAU;
 use steadier::garden::{self, Camera};
 use stet_steady::{Plan, Survey};
@@ -66,8 +66,8 @@ impl Setup {
     /// `scene` is given a place and a frame's number, and returns the brightness there.
     pub fn film(
         self,
-        path: impl Fn(f64) -> Camera + 'static,
-        scene: impl Fn(f64, f64, f64) -> f64,
+        path: impl Fn(f64) -> Camera + Sync + 'static,
+        scene: impl Fn(f64, f64, f64) -> f64 + Sync,
     ) -> Footage {
         let [width, height] = self.size;
         let film = |index: usize| {
@@ -90,7 +90,7 @@ impl Setup {
             }
             frame
         };
-        let frames: Vec<_> = (0..self.frames).map(film).collect();
+        let frames = on_every_core(self.frames, film);
 
         let mut survey = Survey::new(&garden::format(width, height)).unwrap();
         let motions = frames.iter().map(|frame| survey.add(frame).unwrap().motion);

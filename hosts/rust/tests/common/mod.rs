@@ -87,3 +87,15 @@ pub fn steady(path: &[Place], noise: f64, scene: impl Fn(f64, f64, f64) -> f64) 
     let steadied: Vec<_> = (0..clip.len()).map(render).collect();
     Outcome { shifts, errors, jolt_left: worst(&jolts(&steadied)) / worst(&jolts(path)) }
 }
+
+/// Returns what `make` gives for each index below `count`.
+pub fn on_every_core<T: Send>(count: usize, make: impl Fn(usize) -> T + Sync) -> Vec<T> {
+    let cores = std::thread::available_parallelism().map_or(1, usize::from);
+    let make = &make;
+    std::thread::scope(|scope| {
+        let share = move |core| count * core / cores..count * (core + 1) / cores;
+        let start = |core| scope.spawn(move || Vec::from_iter(share(core).map(make)));
+        let workers: Vec<_> = (0..cores).map(start).collect();
+        workers.into_iter().flat_map(|worker| worker.join().unwrap()).collect()
+    })
+}

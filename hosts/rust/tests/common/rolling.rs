@@ -2,7 +2,7 @@
 //! output shows, without the library's help.
 
 use super::jolts::{jolts, Place, HEIGHT, WIDTH};
-use super::scatter;
+use super::{on_every_core, scatter};
 use std::f64::consts::TAU;
 use steadier::garden::{self, Camera, Garden};
 use stet_steady::{Plan, Survey};
@@ -62,7 +62,7 @@ impl Clip {
         count: usize,
         readout: f64,
         path: fn(f64) -> Camera,
-        scene: impl Fn(f64, f64, f64) -> f64,
+        scene: impl Fn(f64, f64, f64) -> f64 + Sync,
     ) -> Clip {
         let film = |index: usize| {
             let mut frame = garden::film_by_rows(
@@ -83,7 +83,7 @@ impl Clip {
             }
             frame
         };
-        Clip { frames: (0..count).map(film).collect(), readout, path }
+        Clip { frames: on_every_core(count, film), readout, path }
     }
 
     pub fn survey(&self) -> Survey {
@@ -137,12 +137,11 @@ pub fn survey(frames: &[Vec<u8>]) -> Survey {
 }
 
 pub fn render(plan: &Plan, frames: &[Vec<u8>]) -> Vec<Vec<u8>> {
-    let render = |(index, frame): (usize, &Vec<u8>)| {
-        let mut output = vec![0; frame.len()];
-        plan.render(index, frame, &mut output).unwrap();
+    on_every_core(frames.len(), |index| {
+        let mut output = vec![0; frames[index].len()];
+        plan.render(index, &frames[index], &mut output).unwrap();
         output
-    };
-    frames.iter().enumerate().map(render).collect()
+    })
 }
 
 /// Returns the FNV-1a hash of all the frames' bytes.
