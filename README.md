@@ -102,7 +102,7 @@ A wrong brick can also be chosen if the pattern hardly shows through the noise, 
 
 Each row is tested on five made-up clips. At 60 pixels, which was tried by hand, most of the shake stayed, and the worst jolt was up to 1.75 times the source's.
 
-On one core of a recent EPYC, a 1080p I420 frame takes about 2 ms to measure and 2 ms to render, and a 4K one 3 ms and 9 ms. Straightening adds about a tenth to the time to render. Levelling by 2° adds about a tenth too, or more at 4K, where 6° can double it. An hour of video takes 0.2 s to plan. `cargo run --release --example timing` measures those. Planning takes up to 0.8 s if the border has no room for everything. A cut or a badly blurred frame takes longer, since it's tracked again at each smaller size, a frame with much sky or dim garden takes 4 to 8 ms, and one of bricks or trellis about 30 ms at 720p and 60 at 1080p.
+On one core of a recent EPYC, a 1080p I420 frame takes about 2 ms to measure and 2 ms to render, and a 4K one 3 ms and 9 ms. Straightening adds about a tenth to the time to render. Levelling by 2° adds about a tenth too, or more at 4K, where 6° can double it. An hour at 30 frames a second takes 0.2 s to plan, or up to 0.8 s if the border has no room for all of the wobble and the sway. `cargo run --release --example timing` measures those. A cut or a badly blurred frame takes longer, since it's tracked again at each smaller size, a frame with much sky or dim garden takes 4 to 8 ms, and one of bricks or trellis about 30 ms at 720p and 60 at 1080p.
 
 ## What's proved
 These hold for every call that returns, whatever the frames, the readout and the angle.
@@ -119,6 +119,6 @@ The next three are proved of the plan. That the picture then moves, turns and is
 **Nothing is straightened without a readout,** nor in a frame with a restart on both sides, and a readout that you give is used for every shot. That's proved only of the step that plans one shot. That it reaches the finished plan, and what `readout` reports, is only tested.
 
 ## What's only tested
-That the shake is measured well, that readouts are worked out right, that the wobble goes, that subjects are ignored, that pans are kept and that calls other than `render` don't panic. It's also only tested that a clip without wobble gets a readout of 0, and that with a readout and an angle of 0, the output is exactly that of steadying alone. NOTES.md says where a subject or a sudden pan still goes wrong, and REVIEWS.md lists the bugs that were found in review. Indexes and arithmetic that aren't proved safe are checked at run time, and a failed check reaches Rust as an error.
+That the shake is measured well, that readouts are worked out right, that the wobble goes, that subjects are ignored, that pans are kept and that calls other than `render` don't panic. It's also only tested that a clip without wobble gets a readout of 0, and that with a readout and an angle of 0, the output is exactly that of steadying alone. NOTES.md says where a subject or a sudden pan still goes wrong, and REVIEWS.md lists the bugs that were found in review, and which of them are still open. Indexes and arithmetic that aren't proved safe are checked at run time, and a failed check reaches Rust as an error.
 
 The tests film made-up scenes with a known camera path, with cuts, moving subjects, brick walls, trellises and plain boards, repeated frames, noise, dim light, changes of exposure, rolling shutters, wide lenses, crooked cameras, and blur up to the limits in the table above. **No footage from a real camera has been tried.** The library's tests are in the .tests files, test/hosts.sh runs those of the Rust caller, test/readme.sh runs the commands under "Try it", and test/release.sh fails if a release does.

@@ -1,5 +1,7 @@
 # Reviews
 
+Bugs 2, 3 and 4 of the first review are still open. Its bug 1 and all three of the second's have been fixed. Of the questions for the owner, the one on easing a pan before straightening was decided for straightening, and the rest stay as built.
+
 ## 2027-01-09, at b549c66
 I called the library from a throwaway Rust program, and read where each output frame came from off ramps in its color planes. I tried levelling with pans, sway, roll, bumps and a rolling shutter; 1 to 240 frames a second; 160x120 to 4K; black bars, fades, flashes, flicker, rain, a zoom and a dissolve; and an hour of frames, which planned in under a second. About 7,000 random short clips, of odd sizes and in all five formats, gave no panic and no reported crop over the allowance. The command refused bad arguments, a file cut short, a pipe, and an output that's its input or a link to it. No real footage was tried.
 
