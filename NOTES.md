@@ -10,39 +10,40 @@
 7. **Where the frames show how the garden moved, a motion that's reported is the garden's,** and not another brick's or a smaller subject's.
 8. **A clip that was filmed without wobble is never given one,** unless I give a readout myself.
 9. **Levelling never makes the picture rock.** The turn is the same from the first frame to the last.
-10. **With no angle, or an angle of 0, levelling changes no byte of any frame.**
 
 ## Other rules that a user would notice
-- A clip has one crop from start to end, even across cuts, so the picture never zooms. It's the least that the planned path, the straightening and the turn need, so with no angle a clip of identical frames comes back unchanged.
-- The allowance is a whole percentage from 0 to 100. With 0, every frame comes back unchanged, whatever the angle.
-- The allowance is for two opposite edges together. So 10% keeps at least 90% of the width and 90% of the height, and can lose 19% of the area.
-- Shake that's too large for the allowance is lessened as far as the border lets it be, and the rest stays.
-- Movement that takes less than about two seconds to swing and return counts as shake. A pan starts about half a second early and ends as much late, and goes the same distance. But one that's within a second of a shot's start or end is carried on to it, and can go further, by as much as the border.
+
+### Planning
+- **The crop** is the least that the planned path, the straightening and the turn need, so with no angle a clip of identical frames comes back unchanged. Shake that's too large for the allowance is lessened as far as the border lets it be, and the rest stays.
+- **Shake** is movement that takes less than about two seconds to swing and return. A pan starts about half a second early and ends as much late, and goes the same distance. But one that's within a second of a shot's start or end is carried on to it, and can go further, by as much as the border.
+- **The border** that the turn leaves goes first to the tremor, then to its wobble, and then to a slow sway, a slow roll or the easing of a pan. Roll may use 70% of it, which is 2.3° each way at 16:9 with an allowance of 10% and no angle.
+- **The turn** is lessened, for the whole clip, until all of the roll, the tremor and its wobble fit beside it. It also gives way to a pan that starts or stops at once. It doesn't give way to a slow sway or to the rest of a pan's easing, so a pan can start more suddenly than with no angle. A turn that takes up to a third of the allowance is kept if at least half of the clip has room for it, and the rough part is steadied less.
+- **Straightening** changes a shot's path only if the shot has no room for everything, or by lessening the turn. Where the tremor leaves too little for the wobble, straightening fades out and in over about half a second, separately across and down. A frame that the shutter squashed is stretched only as far as the allowance lets its columns be cropped. So once any shot's shake uses the whole allowance, some up-and-down wobble stays all through the clip, though each shot's lean and readout are still its own.
+- **A readout** that's worked out is believed only if most of the shot's frames agree, both while the camera speeds up and while it slows down. One that's given is used however small it is.
+- **At a restart** nothing fades, and each side is steadied right up to it. A frame with a restart on both sides, such as a blank one, is cropped and turned like the rest, and reports any readout that was given, but isn't moved or straightened. Frames that are too small for 8 patches are all like that.
+
+### Measuring
+- **The background** is the largest group of patches that move together, and the group that was background a frame ago counts four times over. A frame in which nothing moved, such as a repeated one, is passed over for that. Nothing takes over in the middle of a shot: the background is followed while it has a fifth of the patches, and smoothing restarts when it hasn't. That holds too for a subject that was taken for the background, so a shot that follows a passer-by ends when the garden takes over again.
+- **Dim or soft parts,** whose patches can't be tracked, count toward the background too if they're seen to move together. If they outvote a sharp subject, the motion is theirs, or there's none if too few patches are on them. A blank sky has no vote, and a picture with nothing else to make out is steadied on what there is.
+- **A patch with nothing in it but noise** doesn't count against those that agree, unless it was found in this frame or the one before.
+- **A blurred or noisy frame,** whose fine detail is lost, is tracked in smaller copies of the picture, less exactly. There it takes 16 patches to agree and not 8, and they have to have moved, and to be spread over the picture.
+- **Before a wall or a trellis,** the motion is the one that the whole picture fits, or else there's none. Where several fit equally well but for noise, it's the shortest. But smoothing then restarts if over a tenth of the picture is neither in its place nor seen to move as one, since that may be a cut.
+- **Plain boards** rule out a motion that they didn't share, if they have a fifth of the picture and more votes than it has. They never give a motion themselves. Where two groups both fit them, the background is the one that's spread across the picture, and there's none if both are bunched in one place.
+- **The lens** is worked out for each shot, from its frames so far. It's only allowed for once the camera has turned enough to show it, and not if it's under about 20° wide.
+
+### The command
+- It prints the readout of the longest shot, the first one's on a tie, and 0.00 if there are no frames. It never prints -0.00.
+
+### Limits
+- The allowance is a whole percentage from 0 to 100, for two opposite edges together. So 10% keeps at least 90% of the width and 90% of the height, and can lose 19% of the area. With 0, every frame comes back unchanged, whatever the angle.
 - A pan that's too sudden for the border swings back: the picture first drifts the wrong way, and at the end it overshoots and returns. At 720p with an allowance of 10%, that's nothing for a pan of 20 pixels a frame, 24 pixels for one of 60 that lasts a second, and 68 if it lasts a fifth of a second. At 2% it's 14 pixels for the slower pan. Straightening can add about 10 pixels, since it has the border first.
-- Roll may use 70% of the border that the turn leaves. At 16:9 with an allowance of 10% and no angle, that's 2.3° each way. A horizon that's tilted all the time stays tilted, unless I give an angle.
-- Where the allowance has no room for the angle, the turn is lessened until the tremor and its wobble fit beside it, by the same amount in every frame. The plan says how far it turned, and the command warns. But a turn that takes up to a third of the allowance is kept if at least half of the clip has room for it, and the rough part is steadied less.
-- The turn gives way to roll and to a tremor, but not to a slow sway from side to side or up and down, or to the easing of a pan. Those get the border that it and the wobble leave, so a pan can start more suddenly than with no angle.
 - A jump of more than 10% to 20% of the picture's longer side between two frames, depending on the frame size, can't be tracked, so smoothing restarts there.
-- A frame whose fine detail is lost to blur or noise is tracked in smaller copies of the picture, less exactly. There it takes 16 patches to agree and not 8, and they have to have moved, and to be spread over the picture. So in very noisy footage a slight tremor stays.
-- Nothing fades at a restart. Each side is steadied right up to it, so the picture can jump there further than the camera did.
-- A frame with a restart on both sides, such as a blank one, is cropped and turned like the rest, and isn't moved or straightened. Frames that are too small for 8 patches are all like that.
 - A cut is noticed by the old scene's patches being gone. So a cut to nearly the same view counts as shake. In a thumbnail that's mostly sky, with about 40 patches, about one cut in 300 is missed by chance.
-- There's no way to mark an overlay. One with over a fifth of the patches hides a cut, and may then be taken for the background, so that the shot after it isn't steadied.
-- The background is the largest group of patches that move together, and the group that was background a frame ago counts four times over. A frame in which nothing moved, such as a repeated one, is passed over for that.
-- Parts that are too dim or soft for their patches to be tracked count toward the background too, if they're seen to move together. If they outvote a sharp subject, the motion is theirs, or there's none if too few patches are on them. So clouds that race by over 2 pixels a frame can outvote a hedge. A blank sky has no vote, and a picture with nothing else to make out is steadied on what there is.
-- A patch with nothing in it but noise doesn't count against those that agree, unless it was found in this frame or the one before. Noise that comes in blotches of several pixels, or that lies over soft clouds or a very dim garden, still counts.
-- A subject that has most of the picture when a shot starts, or that stops there, may be taken for the background. It stays so until it has under a fifth of the patches, and smoothing then restarts.
-- A subject that walks in never takes over in the middle of a shot. The garden is followed while it has a fifth of the patches, and smoothing restarts when it hasn't. The shot after that may follow the subject, and ends when the garden takes over again.
-- Before a wall or a trellis, the motion is the one that the whole picture fits, or else there's none. Where several fit equally well but for noise, it's the shortest. README.md has the limits of that.
-- Plain boards rule out a motion that they didn't share, if they have a fifth of the picture and more votes than it has. They never give a motion themselves. Where two groups both fit them, the background is the one that's spread across the picture, and there's none if both are bunched in one place. README.md has the limits of that.
-- Before identical bricks, smoothing restarts if over a tenth of the picture is neither in its place nor seen to move as one, since that may be a cut. A flower bed in a gale can do that.
+- There's no way to mark an overlay. One with over a fifth of the patches can hide a cut, and may then be taken for the background, so that the shot after it isn't steadied.
+- A subject that has most of the picture when a shot starts, or that stops there, may be taken for the background. Clouds that race by over 2 pixels a frame can outvote a hedge.
 - A subject that moves by less than about 2 pixels a frame at 720p can't be told from the background, and may pull the picture by that much. In a strong tremor, one that moves by up to about 4 may take over unnoticed.
-- Each shot's lens is worked out from its frames so far, and is taken to keep straight lines straight. It's only allowed for once the camera has turned enough to show it, and not if it's under about 20° wide.
-- Each shot's readout is worked out from that shot alone, and is believed only if most of its frames agree, both while the camera speeds up and while it slows down. README.md says when it can't be.
-- A readout that's given is used for every shot, however small it is. It's reported for a frame with a restart on both sides too, though that isn't straightened.
-- The border goes first to the tremor, then to its wobble, and what's left to a slow sway, a slow roll or the easing of a pan. Where a shot has room for all of them, the readout doesn't change its path, except by lessening a turn.
-- Where the tremor leaves too little for the wobble, straightening fades out and in over about half a second, separately across and down.
-- A shot may lose some of its straightening to another shot's crop. A frame that the shutter squashed is stretched only as far as the allowance lets its columns be cropped. So once any shake uses the whole allowance, some up-and-down wobble stays, all through the clip. Each shot's lean and readout are still its own.
-- The command prints the readout of the longest shot, the first one's on a tie, and 0.00 if there are no frames. It never prints -0.00.
+- In very noisy footage a slight tremor stays. Noise that comes in blotches of several pixels, or that lies over soft clouds or a very dim garden, still counts against the patches that agree.
+- Before identical bricks, a flower bed in a gale can make smoothing restart.
+- The lens is taken to keep straight lines straight.
 - Pixels are taken to be square, and the command ignores a file's aspect. With widescreen DV, about 30% of the roll stays as a wobble, and a turn skews the picture a little.
 - Frames are taken to be evenly spaced in time, at up to 1,000 a second.

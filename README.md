@@ -119,6 +119,6 @@ The next three are proved of the plan. That the picture then moves, turns and is
 **Nothing is straightened without a readout,** nor in a frame with a restart on both sides, and a readout that you give is used for every shot. That's proved only of the step that plans one shot. That it reaches the finished plan, and what `readout` reports, is only tested.
 
 ## What's only tested
-That the shake is measured well, that readouts are worked out right, that the wobble goes, that subjects are ignored, that pans are kept and that calls other than `render` don't panic. It's also only tested that a clip without wobble gets a readout of 0, and that with a readout and an angle of 0, the output is exactly that of steadying alone. NOTES.md says where a subject or a sudden pan still goes wrong, and REVIEWS.md lists the bugs that were found in review, and which of them are still open. Indexes and arithmetic that aren't proved safe are checked at run time, and a failed check reaches Rust as an error.
+That the shake is measured well, that readouts are worked out right, that the wobble goes, that subjects are ignored, that pans are kept and that calls other than `render` don't panic. It's also only tested that a clip without wobble gets a readout of 0, and that with a readout and an angle of 0, the output is exactly that of steadying alone. NOTES.md says where a subject or a sudden pan still goes wrong. Indexes and arithmetic that aren't proved safe are checked at run time, and a failed check reaches Rust as an error.
 
 The tests film made-up scenes with a known camera path, with cuts, moving subjects, brick walls, trellises and plain boards, repeated frames, noise, dim light, changes of exposure, rolling shutters, wide lenses, crooked cameras, and blur up to the limits in the table above. **No footage from a real camera has been tried.** The library's tests are in the .tests files, test/hosts.sh runs those of the Rust caller, test/readme.sh runs the commands under "Try it", and test/release.sh fails if a release does.
