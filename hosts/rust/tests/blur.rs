@@ -66,7 +66,7 @@ fn steady(clip: &[Frame]) -> Outcome {
     let restarts: Vec<_> = (0..clip.len()).filter(is_lost).skip(1).collect();
 
     let (plan, mut output) = (survey.plan(15).unwrap(), clip[0].bytes.clone());
-    assert!(common::has_no_readout(&plan));
+    assert!(common::passes::has_no_readout(&plan));
     let (mut shaky, mut steadied) = (vec![], vec![]);
     for (index, frame) in clip.iter().enumerate() {
         plan.render(index, &frame.bytes, &mut output).unwrap();

@@ -3,11 +3,12 @@
 mod common;
 
 use common::jolts::{HEIGHT, WIDTH};
-use common::rolling::{leaves, render, tremor, Clip};
+use common::passes::{render, restarts, survey, Frames};
+use common::paths::tremor_of;
+use common::rolling::Clip;
+use common::scenes::leaves;
 use steadier::garden::{self, Camera};
-use stet_steady::{Format, Pixels, Survey};
-
-type Frames = Vec<Vec<u8>>;
+use stet_steady::{Format, Pixels};
 
 /// Returns a plane in which each sample is 1 more than its distance from the nearer of two opposite
 /// edges, or 255. Those are the left and right edges for an `axis` of 0.
@@ -45,9 +46,8 @@ fn straighten(
     level: f64,
     readout: f64,
 ) -> (f64, Frames) {
-    let mut survey = Survey::new(&Format { pixels, ..garden::format(WIDTH, HEIGHT) }).unwrap();
-    let shots = frames.iter().filter(|frame| survey.add(frame).unwrap().motion.is_none()).count();
-    assert_eq!(shots, 1);
+    let (survey, motions) = survey(&Format { pixels, ..garden::format(WIDTH, HEIGHT) }, frames);
+    assert_eq!(restarts(&motions), []);
     let plan = survey.plan_with_level(allowance, level, Some(readout)).unwrap();
     (plan.crop().unwrap(), render(&plan, frames))
 }
@@ -68,7 +68,7 @@ fn with_margins(clip: &Clip, axis: usize) -> Frames {
 
 #[test]
 fn the_crop_is_what_is_lost_and_no_more_than_is_needed() {
-    let clip = Clip::film(40, 0.7, tremor, leaves(1));
+    let clip = Clip::film(40, 0.7, tremor_of(16.0), leaves(1));
     assert!(checked_crop(&clip, 20, 0.0) < 9.0);
     assert!(checked_crop(&clip, 20, 2.0) < 14.0);
     assert!(checked_crop(&clip, 40, -10.0) < 31.0);

@@ -3,7 +3,8 @@
 mod common;
 
 use common::jolts::Place;
-use common::{path, scatter, steady, Outcome};
+use common::scenes::scatter;
+use common::{path, steady, Outcome};
 use std::f64::consts::TAU;
 use steadier::garden::Garden;
 

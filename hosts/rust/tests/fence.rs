@@ -2,8 +2,11 @@
 
 mod common;
 
-use common::footage::{tremor_of, wave, Footage, USUAL};
-use common::rolling::{leaves, render, MIDDLE};
+use common::footage::{Footage, USUAL};
+use common::jolts::MIDDLE;
+use common::passes::render;
+use common::paths::{tremor_of, wave};
+use common::scenes::leaves;
 
 #[derive(Clone, Copy)]
 struct Fence {

@@ -3,9 +3,11 @@
 
 mod common;
 
-use common::footage::{tremor_of, Footage, Setup, USUAL};
-use common::jolts::{jolts, worst};
-use common::rolling::{leaves, render, CORNERS, MIDDLE};
+use common::footage::{Footage, Setup, USUAL};
+use common::jolts::{jolts, worst, CORNERS, MIDDLE};
+use common::passes::{has_no_readout, render};
+use common::paths::tremor_of;
+use common::scenes::leaves;
 use steadier::garden::Camera;
 
 const WIDE: Setup = Setup { lens: Some(100.0), ..USUAL };
@@ -43,7 +45,7 @@ fn a_lens_is_not_taken_for_a_rolling_shutter() {
     for degrees in [70.0, 100.0] {
         for speed in [0.0, 20.0] {
             let clip = pan(Setup { lens: Some(degrees), ..USUAL }, 16.0, speed, leaves(1));
-            assert!(common::has_no_readout(&clip.plan()));
+            assert!(has_no_readout(&clip.plan()));
         }
     }
 }

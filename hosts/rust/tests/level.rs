@@ -2,11 +2,13 @@
 
 mod common;
 
-use common::jolts::Place;
-use common::rolling::{leaves, render, tremor, Clip, MIDDLE};
-use common::scatter;
+use common::jolts::{Place, MIDDLE};
+use common::passes::{render, restarts, survey};
+use common::paths::tremor_of;
+use common::rolling::Clip;
+use common::scenes::{leaves, scatter};
 use steadier::garden::{self, Camera, Garden};
-use stet_steady::{Format, Pixels, Plan, Survey};
+use stet_steady::{Format, Pixels, Plan};
 
 /// Holds a camera so that the horizon rises to the right by so many more degrees.
 fn crooked(camera: Camera, degrees: f64) -> Camera {
@@ -76,13 +78,6 @@ fn lamps_in(format: &Format, frame: &[u8]) -> Vec<[Place; 3]> {
     channels.into_iter().map(find).collect()
 }
 
-/// Returns the survey, and the number of shots that it found.
-fn survey_of(format: &Format, frames: &[Vec<u8>]) -> (Survey, usize) {
-    let mut survey = Survey::new(format).unwrap();
-    let shots = frames.iter().filter(|frame| survey.add(frame).unwrap().motion.is_none()).count();
-    (survey, shots)
-}
-
 /// Checks that in every channel of every frame, the horizon rises by `degrees`, the middle lamp is
 /// in the middle, and the picture is enlarged by what the crop says.
 fn check_lamps(format: &Format, plan: &Plan, frames: &[Vec<u8>], degrees: f64) {
@@ -106,7 +101,7 @@ fn a_tripod_is_turned_either_way_in_every_format() {
         for pixels in [Pixels::Gray, Pixels::Rgb, Pixels::Rgba, Pixels::I420, Pixels::Nv12] {
             let format = Format { pixels, ..garden::format(width, height) };
             let frames = film_lamps(&format, 1, 2.0, 120);
-            let (survey, _) = survey_of(&format, &frames);
+            let (survey, _) = survey(&format, &frames);
             for (level, degrees) in [(2.0, 0.0), (-2.0, 4.0)] {
                 let plan = survey.plan_with_level(20, level, None).unwrap();
                 assert!((5.8..5.9).contains(&plan.crop().unwrap()));
@@ -120,7 +115,7 @@ fn a_tripod_is_turned_either_way_in_every_format() {
 fn the_steepest_horizon_is_levelled_as_far_as_the_allowance_lets_it_be() {
     let format = garden::format(1280, 720);
     let frames = film_lamps(&format, 1, -10.0, 120);
-    let (survey, _) = survey_of(&format, &frames);
+    let (survey, _) = survey(&format, &frames);
     for allowance in [24, 30] {
         let plan = survey.plan_with_level(allowance, -10.0, None).unwrap();
         assert!((23.85..23.95).contains(&plan.crop().unwrap()) && plan.level().unwrap() == -10.0);
@@ -138,9 +133,9 @@ fn every_shot_is_levelled_even_one_of_a_single_frame() {
     let format = garden::format(1280, 720);
     let shots =
         [(2, 60), (4, 1), (6, 60)].map(|(seed, count)| film_lamps(&format, seed, 2.0, count));
-    for (frames, count) in [(&shots.concat(), 3), (&shots[1], 1)] {
-        let (survey, found) = survey_of(&format, frames);
-        assert_eq!(found, count);
+    for (frames, cuts) in [(&shots.concat(), vec![60, 61]), (&shots[1], vec![])] {
+        let (survey, motions) = survey(&format, frames);
+        assert_eq!(restarts(&motions), cuts);
         for readout in [None, Some(0.7)] {
             check_lamps(&format, &survey.plan_with_level(20, 2.0, readout).unwrap(), frames, 0.0);
         }
@@ -151,7 +146,7 @@ fn every_shot_is_levelled_even_one_of_a_single_frame() {
 fn an_angle_has_to_be_a_number_from_minus_ten_to_ten() {
     let format = garden::format(1280, 720);
     let frames = film_lamps(&format, 1, 2.0, 3);
-    let (survey, _) = survey_of(&format, &frames);
+    let (survey, _) = survey(&format, &frames);
     for level in [10.01, -11.0, f64::INFINITY, f64::NAN] {
         assert!(survey.plan_with_level(20, level, None).is_err());
         assert!(survey.plan_with_level(20, level, Some(0.7)).is_err());
@@ -171,7 +166,7 @@ fn slopes(clip: &Clip, plan: &Plan) -> Vec<f64> {
 
 #[test]
 fn the_shake_still_goes() {
-    let clip = Clip::film(120, 0.0, |time| crooked(tremor(time), 2.0), leaves(1));
+    let clip = Clip::film(120, 0.0, |time| crooked(tremor_of(16.0)(time), 2.0), leaves(1));
     let survey = clip.survey();
     let plan = survey.plan_with_level(20, 2.0, None).unwrap();
     assert!(slopes(&clip, &plan).iter().all(|&slope| slope < 0.1));
@@ -194,7 +189,7 @@ fn the_shake_still_goes() {
 
 #[test]
 fn the_wobble_still_goes() {
-    let clip = Clip::film(120, 0.7, |time| crooked(tremor(time), 2.0), leaves(1));
+    let clip = Clip::film(120, 0.7, |time| crooked(tremor_of(16.0)(time), 2.0), leaves(1));
     let survey = clip.survey();
     let worked_out = survey.plan(20).unwrap().readout(0).unwrap();
     for given in [None, Some(0.7)] {
@@ -233,7 +228,7 @@ fn a_pan_along_the_horizon_stays() {
 /// A turned row crosses many of the source's, and only its two ends are placed by the bend.
 #[test]
 fn the_middle_holds_still_at_the_steepest_angle() {
-    let clip = Clip::film(60, 0.7, |time| crooked(tremor(time), 10.0), leaves(1));
+    let clip = Clip::film(60, 0.7, |time| crooked(tremor_of(16.0)(time), 10.0), leaves(1));
     let plan = clip.survey().plan_with_level(40, 10.0, None).unwrap();
     let left = clip.jolt(&render(&plan, &clip.frames), &MIDDLE) / clip.jolt(&clip.frames, &MIDDLE);
     assert!(plan.level().unwrap() == 10.0 && left < 0.05, "{left}");

@@ -1,5 +1,8 @@
 //! Runs the largest and the oddest frames that the library accepts.
 
+mod common;
+
+use common::passes::survey;
 use steadier::garden::{self, Camera, Garden};
 use stet_steady::{frame_size, Format, Pixels, Survey};
 
@@ -56,10 +59,7 @@ fn any_shape_rate_and_allowance_gives_every_frame_back() {
         let format = Format { frames_per_second, ..garden::format(width, height) };
         let film = |index| scene.film(&format, Camera::trembling(f64::from(index) / 30.0, 3.0));
         let clip: Vec<_> = (0..4).map(film).collect();
-        let mut survey = Survey::new(&format).unwrap();
-        for frame in &clip {
-            survey.add(frame).unwrap();
-        }
+        let (survey, _) = survey(&format, &clip);
 
         let plans = [0, 1, 100].into_iter().flat_map(|allowance| {
             let given = [-1.0, 1.0].map(|readout| survey.plan_with_readout(allowance, readout));

@@ -2,8 +2,11 @@
 
 mod common;
 
-use common::footage::{tremor_of, Footage, Setup, USUAL};
-use common::rolling::{leaves, render, MIDDLE};
+use common::footage::{Footage, Setup, USUAL};
+use common::jolts::MIDDLE;
+use common::passes::render;
+use common::paths::tremor_of;
+use common::scenes::leaves;
 use steadier::garden::Camera;
 
 /// A strip that's `share` of the picture wide comes in from the left after 10 frames, and crosses at

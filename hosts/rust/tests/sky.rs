@@ -2,8 +2,11 @@
 
 mod common;
 
-use common::footage::{tremor_of, Setup, USUAL};
-use common::rolling::{leaves, render, MIDDLE};
+use common::footage::{Setup, USUAL};
+use common::jolts::MIDDLE;
+use common::passes::render;
+use common::paths::tremor_of;
+use common::scenes::leaves;
 
 const SKY: f64 = 210.0;
 const NOISY: Setup = Setup { frames: 120, noise: 7.0, ..USUAL };

@@ -1,31 +1,20 @@
 //! Runs whole clips through both passes, and looks only at the frames that come out.
 
+mod common;
+
+use common::passes::{render, render_frame, survey, Frames};
 use steadier::garden::{self, Camera, Garden};
-use stet_steady::{frame_size, Format, Motion, Pixels, Plan, Survey};
+use stet_steady::{frame_size, Format, Motion, Pixels};
 
-type Clip = Vec<Vec<u8>>;
-
-fn survey(format: &Format, clip: &Clip) -> (Survey, Vec<Option<Motion>>) {
-    let mut survey = Survey::new(format).unwrap();
-    let motions = clip.iter().map(|frame| survey.add(frame).unwrap().motion).collect();
-    (survey, motions)
-}
-
-fn render(plan: &Plan, index: usize, source: &[u8]) -> Vec<u8> {
-    let mut output = vec![0; source.len()];
-    plan.render(index, source, &mut output).unwrap();
-    output
-}
-
-fn steadied(format: &Format, clip: &Clip, allowance: i64) -> Clip {
+fn steadied(format: &Format, clip: &Frames, allowance: i64) -> Frames {
     let plan = survey(format, clip).0.plan(allowance).unwrap();
     assert_eq!(plan.frame_count().unwrap(), clip.len());
     assert!(plan.crop().unwrap() <= allowance as f64);
-    clip.iter().enumerate().map(|(index, source)| render(&plan, index, source)).collect()
+    render(&plan, clip)
 }
 
 /// Films a tremor of `size` pixels, during a pan of `speed` pixels a frame.
-fn shaky_clip(scene: &Garden, format: &Format, frames: usize, size: f64, speed: f64) -> Clip {
+fn shaky_clip(scene: &Garden, format: &Format, frames: usize, size: f64, speed: f64) -> Frames {
     let film = |index: usize| {
         let camera = Camera::trembling(index as f64 / 30.0, size);
         scene.film(format, Camera { x: camera.x + speed * index as f64, ..camera })
@@ -43,7 +32,7 @@ fn a_trembling_view_holds_still_in_brightness_and_in_color() {
     let clip = shaky_clip(&Garden::new(1), &format, 150, 10.0, 0.0);
     let output = steadied(&format, &clip, 12);
     for part in [0..641 * 361, 641 * 361..clip[0].len()] {
-        let change = |clip: &Clip, index: usize| {
+        let change = |clip: &Frames, index: usize| {
             mean_difference(&clip[index][part.clone()], &clip[75][part.clone()])
         };
         let before = (40..110).map(|index| change(&clip, index)).sum::<f64>() / 70.0;
@@ -115,7 +104,7 @@ fn every_layout_of_pixels_gives_the_same_picture() {
         let format = Format { pixels, ..i420 };
         assert_eq!(frame_size(&format).unwrap(), convert(&clip[0]).len());
         let output = steadied(&format, &clip.iter().map(convert).collect(), 10);
-        assert!(output == expected.iter().map(convert).collect::<Clip>(), "{pixels:?}");
+        assert!(output == expected.iter().map(convert).collect::<Frames>(), "{pixels:?}");
     }
 }
 
@@ -127,11 +116,11 @@ fn color_stays_with_brightness_when_frames_are_straightened() {
         let camera = |delay| Camera::trembling((f64::from(index) + delay) / 30.0, 14.0);
         garden::film_by_rows(&format, -0.9, camera, |x, y, _| scene.color(x / 4.0, y / 4.0, 0))
     };
-    let clip = (0..30).map(film).collect();
+    let clip: Frames = (0..30).map(film).collect();
     let plan = survey(&format, &clip).0.plan(20).unwrap();
     assert!(plan.readout(0).unwrap() < -0.8);
     for (index, source) in clip.iter().enumerate() {
-        let frame = render(&plan, index, source);
+        let frame = render_frame(&plan, index, source);
         let halved = (0..320 * 180).map(|at| {
             let corner = at / 320 * 2 * 640 + at % 320 * 2;
             ([0, 1, 640, 641].map(|next| u16::from(frame[corner + next])).iter().sum::<u16>() / 4)
@@ -153,7 +142,7 @@ fn threads_can_share_a_plan() {
             let (plan, clip, expected) = (&plan, &clip, &expected);
             scope.spawn(move || {
                 for index in (0..240).map(|count| count * stride % 24) {
-                    assert!(render(plan, index, &clip[index]) == expected[index]);
+                    assert!(render_frame(plan, index, &clip[index]) == expected[index]);
                 }
             });
         }
@@ -161,7 +150,7 @@ fn threads_can_share_a_plan() {
 }
 
 /// Returns how much the frames of a clip differ from its first, at most.
-fn worst_change(clip: &Clip) -> f64 {
+fn worst_change(clip: &Frames) -> f64 {
     clip.iter().map(|frame| mean_difference(frame, &clip[0])).fold(0.0, f64::max)
 }
 
@@ -174,14 +163,14 @@ fn a_slight_tremor_in_front_of_a_trellis_is_steadied() {
         behind + cover * ([220.0, 128.0, 128.0][part] - behind)
     };
     let camera = |index| Camera::trembling(f64::from(index) / 30.0, 3.0);
-    let clip: Clip = (0..45).map(|index| garden::film(&format, camera(index), trellis)).collect();
+    let clip: Frames = (0..45).map(|index| garden::film(&format, camera(index), trellis)).collect();
     let (before, after) = (worst_change(&clip), worst_change(&steadied(&format, &clip, 15)));
     assert!(after < before / 3.0, "{before} became {after}");
 }
 
 /// Returns how much the bottom of the picture ever differs from the first frame's. A subject that
 /// stays above it can only change it by pulling the picture.
-fn worst_change_at_foot(format: &Format, clip: &Clip) -> f64 {
+fn worst_change_at_foot(format: &Format, clip: &Frames) -> f64 {
     let (width, height) = (format.width as usize, format.height as usize);
     let foot = width * (height - height / 10)..width * height;
     worst_change(&clip.iter().map(|frame| frame[foot.clone()].to_vec()).collect())
@@ -219,6 +208,6 @@ fn a_cat_at_dusk_does_not_move_a_still_picture() {
             30.0 + 0.2 * color + 14.0 * noise
         })
     };
-    let plan = survey(&format, &(0..45).map(film).collect()).0.plan(15).unwrap();
+    let plan = survey(&format, &Frames::from_iter((0..45).map(film))).0.plan(15).unwrap();
     assert!(plan.crop().unwrap() < 0.2, "{:?}", plan.crop());
 }

@@ -2,8 +2,11 @@
 
 mod common;
 
-use common::footage::{tremor_of, wave, Footage, Setup, USUAL};
-use common::rolling::{leaves, render, CORNERS, MIDDLE};
+use common::footage::{Footage, Setup, USUAL};
+use common::jolts::{CORNERS, MIDDLE};
+use common::passes::render;
+use common::paths::{tremor_of, wave};
+use common::scenes::leaves;
 use steadier::garden::Camera;
 use stet_steady::Plan;
 

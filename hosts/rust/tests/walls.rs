@@ -3,7 +3,8 @@
 mod common;
 
 use common::jolts::Place;
-use common::{path, scatter, steady, Outcome};
+use common::scenes::scatter;
+use common::{path, steady, Outcome};
 use steadier::garden::Garden;
 
 /// Staggered bricks of 45 by 15 pixels, with mortar that's 2.5 pixels wide and 80 levels paler.

@@ -2,9 +2,37 @@
 
 mod common;
 
-use common::jolts::{worst, HEIGHT, WIDTH};
-use common::rolling::{digest, dog, hedge, leaves, render, survey, tremor, Clip, CORNERS, MIDDLE};
-use steadier::garden::Camera;
+use common::jolts::{worst, CORNERS, HEIGHT, MIDDLE, WIDTH};
+use common::passes::{render, survey};
+use common::paths::tremor_of;
+use common::rolling::Clip;
+use common::scenes::leaves;
+use steadier::garden::{self, Camera, Garden};
+
+/// Returns a garden that a dog of 440 by 320 pixels crosses, at 10 pixels a frame.
+fn dog() -> impl Fn(f64, f64, f64) -> f64 {
+    let (garden, coat) = (Garden::new(1), Garden::new(2));
+    move |x, y, index| {
+        let (x_in_dog, y_in_dog) = (x + 600.0 - 10.0 * index, y - 80.0);
+        if x_in_dog.abs() < 220.0 && y_in_dog.abs() < 160.0 {
+            coat.color(x_in_dog, y_in_dog, 0)
+        } else {
+            garden.color(x, y, 0)
+        }
+    }
+}
+
+/// Returns a hedge in the bottom 22% of the picture, under a blank sky.
+fn hedge() -> impl Fn(f64, f64, f64) -> f64 {
+    let garden = Garden::new(1);
+    move |x, y, _| if y > 0.28 * HEIGHT as f64 { garden.color(x, y, 0) } else { 220.0 }
+}
+
+/// Returns the FNV-1a hash of all the frames' bytes.
+fn digest(frames: &[Vec<u8>]) -> u64 {
+    let mix = |hash: u64, &byte: &u8| (hash ^ u64::from(byte)).wrapping_mul(0x100_0000_01b3);
+    frames.iter().flatten().fold(0xcbf2_9ce4_8422_2325, mix)
+}
 
 /// The digests are from before frames could be straightened or levelled.
 #[test]
@@ -14,8 +42,8 @@ fn a_clip_without_wobble_is_only_steadied() {
         assert_eq!(plan.readout(0).unwrap(), 0.0);
         assert_eq!((plan.crop().unwrap(), digest(&render(&plan, &clip.frames))), (crop, bytes));
     };
-    check(Clip::film(120, 0.0, tremor, leaves(1)), 5.7456394089342, 0x258d_07b2_50d2_699f);
-    check(Clip::film(120, 0.0, tremor, dog()), 5.7464789599595, 0x006d_4294_0876_bd1d);
+    check(Clip::film(120, 0.0, tremor_of(16.0), leaves(1)), 5.7456394089342, 0x258d_07b2_50d2_699f);
+    check(Clip::film(120, 0.0, tremor_of(16.0), dog()), 5.7464789599595, 0x006d_4294_0876_bd1d);
     let tripod = Clip::film(120, 0.7, |_| Camera::default(), leaves(1));
     check(tripod, 0.000937962728231323, 0x9f94_7878_57aa_73a0);
 }
@@ -23,7 +51,7 @@ fn a_clip_without_wobble_is_only_steadied() {
 #[test]
 fn the_corners_hold_still() {
     for readout in [0.3, 0.7, -0.7] {
-        let clip = Clip::film(120, readout, tremor, leaves(1));
+        let clip = Clip::film(120, readout, tremor_of(16.0), leaves(1));
         for spots in [&MIDDLE[..], &CORNERS] {
             assert!((21.0..24.0).contains(&clip.jolt(&clip.frames, spots)));
         }
@@ -42,18 +70,20 @@ fn the_corners_hold_still() {
 
 #[test]
 fn a_dog_does_not_bend_the_garden() {
-    let clip = Clip::film(120, 0.7, tremor, dog());
+    let clip = Clip::film(120, 0.7, tremor_of(16.0), dog());
     let plan = clip.survey().plan(10).unwrap();
     assert!((plan.readout(0).unwrap() - 0.7).abs() < 0.1 && clip.jolt_left(&plan).1 < 0.125);
 }
 
 #[test]
 fn each_shot_has_its_own_readout() {
-    let (first, last) =
-        (Clip::film(60, 0.7, tremor, leaves(1)), Clip::film(60, 0.0, tremor, leaves(2)));
-    let blank = Clip::film(1, 0.0, tremor, |_, _, _| 16.0);
+    let (first, last) = (
+        Clip::film(60, 0.7, tremor_of(16.0), leaves(1)),
+        Clip::film(60, 0.0, tremor_of(16.0), leaves(2)),
+    );
+    let blank = Clip::film(1, 0.0, tremor_of(16.0), |_, _, _| 16.0);
     let frames = [&first.frames[..], &blank.frames, &last.frames].concat();
-    let survey = survey(&frames);
+    let survey = survey(&garden::format(WIDTH, HEIGHT), &frames).0;
     let plan = survey.plan(10).unwrap();
     let alone = [&first, &last].map(|shot| shot.survey().plan(10).unwrap().readout(0).unwrap());
     assert!((alone[0] - 0.7).abs() < 0.1 && alone[1] == 0.0);
@@ -74,7 +104,7 @@ fn each_shot_has_its_own_readout() {
 
 #[test]
 fn steadying_comes_first() {
-    let clip = Clip::film(120, 0.7, tremor, leaves(1));
+    let clip = Clip::film(120, 0.7, tremor_of(16.0), leaves(1));
     let survey = clip.survey();
     for allowance in [1, 3, 5] {
         let [steadied, both] = [0.0, 0.7].map(|readout| {
@@ -92,10 +122,10 @@ fn steadying_comes_first() {
 /// The path already follows the hedge's own moment, so straightening mustn't move it a second time.
 #[test]
 fn a_hedge_under_a_blank_sky_is_not_bent() {
-    let plan = Clip::film(120, 0.0, tremor, hedge()).survey().plan(10).unwrap();
+    let plan = Clip::film(120, 0.0, tremor_of(16.0), hedge()).survey().plan(10).unwrap();
     assert_eq!(plan.readout(0).unwrap(), 0.0);
 
-    let clip = Clip::film(120, 0.7, tremor, hedge());
+    let clip = Clip::film(120, 0.7, tremor_of(16.0), hedge());
     let survey = clip.survey();
     let jolt =
         |plan| clip.jolt(&render(&plan, &clip.frames), &[[0.05, 0.9], [0.5, 0.9], [0.95, 0.9]]);
@@ -142,7 +172,7 @@ fn a_steady_pan_leans_unless_the_readout_is_given() {
 
 #[test]
 fn a_readout_has_to_be_a_number_from_minus_one_to_one() {
-    let survey = Clip::film(1, 0.0, tremor, leaves(1)).survey();
+    let survey = Clip::film(1, 0.0, tremor_of(16.0), leaves(1)).survey();
     for readout in [1.01, -1.01, f64::NAN, f64::INFINITY] {
         assert!(survey.plan_with_readout(10, readout).is_err());
     }

@@ -1,23 +1,11 @@
 //! Films at any size, through any lens and with any noise, and says what steadying made of that.
 
 use super::jolts::{jolts, Place};
-use super::{on_every_core, scatter};
-use std::f64::consts::TAU;
+use super::on_every_core;
+use super::passes::{restarts, survey};
+use super::scenes::scatter;
 use steadier::garden::{self, Camera};
-use stet_steady::{Plan, Survey};
-
-/// `size` pixels each way at 5 Hz across and 7 Hz down, with a roll at 6 Hz. Time is in frames.
-pub fn tremor_of(size: f64) -> impl Fn(f64) -> Camera + Copy {
-    move |time| Camera {
-        x: size * wave(time, 5.0, 0.3),
-        y: size * wave(time, 7.0, 2.0),
-        roll: (size / 32.0).to_radians() * wave(time, 6.0, 4.0),
-    }
-}
-
-pub fn wave(time: f64, hertz: f64, phase: f64) -> f64 {
-    (TAU * hertz * time / 30.0 + phase).sin()
-}
+use stet_steady::{Motion, Plan, Survey};
 
 #[derive(Clone, Copy, Debug)]
 pub struct Setup {
@@ -92,10 +80,8 @@ impl Setup {
         };
         let frames = on_every_core(self.frames, film);
 
-        let mut survey = Survey::new(&garden::format(width, height)).unwrap();
-        let motions = frames.iter().map(|frame| survey.add(frame).unwrap().motion);
-        let shifts = motions.map(|motion| motion.map(|it| [it.shift.x, it.shift.y])).collect();
-        Footage { setup: self, path: Box::new(path), frames, shifts, survey }
+        let (survey, motions) = survey(&garden::format(width, height), &frames);
+        Footage { setup: self, path: Box::new(path), frames, motions, survey }
     }
 }
 
@@ -104,25 +90,25 @@ pub struct Footage {
     setup: Setup,
     path: Box<dyn Fn(f64) -> Camera>,
     pub frames: Vec<Vec<u8>>,
-    pub shifts: Vec<Option<Place>>,
+    pub motions: Vec<Option<Motion>>,
     pub survey: Survey,
 }
 
 impl Footage {
     /// The frames at which smoothing restarted, apart from the first.
     pub fn restarts(&self) -> Vec<usize> {
-        (1..self.shifts.len()).filter(|&index| self.shifts[index].is_none()).collect()
+        restarts(&self.motions)
     }
 
     /// The frames whose motion is further than `pixels` from that of the scene in the middle.
     pub fn out_by(&self, pixels: f64) -> Vec<usize> {
         let is_out = |&index: &usize| {
             let (before, after) = ((self.path)(index as f64 - 1.0), (self.path)(index as f64));
-            self.shifts[index].is_some_and(|[x, y]| {
-                (x + after.x - before.x).hypot(y + after.y - before.y) > pixels
+            self.motions[index].is_some_and(|Motion { shift, .. }| {
+                (shift.x + after.x - before.x).hypot(shift.y + after.y - before.y) > pixels
             })
         };
-        (1..self.shifts.len()).filter(is_out).collect()
+        (1..self.motions.len()).filter(is_out).collect()
     }
 
     pub fn plan(&self) -> Plan {

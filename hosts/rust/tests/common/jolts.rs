@@ -5,6 +5,10 @@ pub const HEIGHT: usize = 720;
 
 pub type Place = [f64; 2];
 
+/// Spots in a picture, as shares of its width and its height.
+pub const MIDDLE: [Place; 1] = [[0.5, 0.5]];
+pub const CORNERS: [Place; 4] = [[0.05, 0.05], [0.95, 0.05], [0.05, 0.95], [0.95, 0.95]];
+
 /// Returns color planes in which U counts columns and V counts rows, with 128 in the middle. Only
 /// brightness is tracked, so these show where an output frame came from without affecting that.
 pub fn rulers() -> impl Iterator<Item = u8> {

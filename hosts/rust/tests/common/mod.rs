@@ -5,12 +5,16 @@
 
 pub mod footage;
 pub mod jolts;
+pub mod passes;
+pub mod paths;
 pub mod rolling;
+pub mod scenes;
 
 use jolts::{aim, jolts, rulers, worst, Place, HEIGHT, WIDTH};
+use passes::{has_no_readout, survey};
+use scenes::scatter;
 use std::f64::consts::TAU;
 use steadier::garden;
-use stet_steady::{Plan, Survey};
 
 /// A tremor of 4 to 8 Hz and up to `size` pixels each way, during a pan of `pan` pixels a frame.
 pub fn path(frames: usize, size: f64, pan: f64) -> Vec<Place> {
@@ -21,18 +25,6 @@ pub fn path(frames: usize, size: f64, pan: f64) -> Vec<Place> {
         [size * x + pan * index, size * y]
     };
     (0..frames).map(|index| place(index as f64)).collect()
-}
-
-/// Returns a number from -1 to 1 that seems random, but is always the same for the same arguments.
-pub fn scatter(seed: i64, column: i64, row: i64) -> f64 {
-    let mix = |bits: u64| (bits ^ (bits >> 31)).wrapping_mul(0xbf58_476d_1ce4_e5b9);
-    let key = (seed << 40) + (column << 20) + row;
-    (mix(mix(mix(key as u64))) >> 40) as f64 / 8_388_608.0 - 1.0
-}
-
-/// However hard a scene is to track, a clip that was filmed without wobble mustn't be given one.
-pub fn has_no_readout(plan: &Plan) -> bool {
-    (0..plan.frame_count().unwrap()).all(|index| plan.readout(index).unwrap() == 0.0)
 }
 
 pub struct Outcome {
@@ -68,8 +60,7 @@ pub fn steady(path: &[Place], noise: f64, scene: impl Fn(f64, f64, f64) -> f64) 
     };
     let clip: Vec<_> = path.iter().enumerate().map(film).collect();
 
-    let mut survey = Survey::new(&garden::format(WIDTH, HEIGHT)).unwrap();
-    let motions: Vec<_> = clip.iter().map(|frame| survey.add(frame).unwrap().motion).collect();
+    let (survey, motions) = survey(&garden::format(WIDTH, HEIGHT), &clip);
     let (mut shifts, mut errors) = (vec![], vec![]);
     for (motion, step) in motions[1..].iter().zip(path.windows(2)) {
         let shift = motion.as_ref().map(|motion| [motion.shift.x, motion.shift.y]);

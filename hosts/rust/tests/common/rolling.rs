@@ -1,50 +1,12 @@
 //! Films at 720p with a rolling shutter, and finds the place in the garden that a spot of the
 //! output shows, without the library's help.
 
-use super::jolts::{jolts, Place, HEIGHT, WIDTH};
-use super::{on_every_core, scatter};
-use std::f64::consts::TAU;
-use steadier::garden::{self, Camera, Garden};
+use super::jolts::{jolts, Place, CORNERS, HEIGHT, MIDDLE, WIDTH};
+use super::on_every_core;
+use super::passes::{render, survey};
+use super::scenes::scatter;
+use steadier::garden::{self, Camera};
 use stet_steady::{Plan, Survey};
-
-pub const MIDDLE: [Place; 1] = [[0.5, 0.5]];
-pub const CORNERS: [Place; 4] = [[0.05, 0.05], [0.95, 0.05], [0.05, 0.95], [0.95, 0.95]];
-
-/// 16 pixels each way at 5 Hz across and 7 Hz down, and half a degree of roll at 6 Hz. `time` is in
-/// frames.
-pub fn tremor(time: f64) -> Camera {
-    let wave = |hertz: f64, phase: f64| (TAU * hertz * time / 30.0 + phase).sin();
-    Camera {
-        x: 16.0 * wave(5.0, 0.3),
-        y: 16.0 * wave(7.0, 2.0),
-        roll: 0.5f64.to_radians() * wave(6.0, 4.0),
-    }
-}
-
-/// Returns a scene that's all garden.
-pub fn leaves(seed: u64) -> impl Fn(f64, f64, f64) -> f64 {
-    let garden = Garden::new(seed);
-    move |x, y, _| garden.color(x, y, 0)
-}
-
-/// Returns a garden that a dog of 440 by 320 pixels crosses, at 10 pixels a frame.
-pub fn dog() -> impl Fn(f64, f64, f64) -> f64 {
-    let (garden, coat) = (Garden::new(1), Garden::new(2));
-    move |x, y, index| {
-        let (x_in_dog, y_in_dog) = (x + 600.0 - 10.0 * index, y - 80.0);
-        if x_in_dog.abs() < 220.0 && y_in_dog.abs() < 160.0 {
-            coat.color(x_in_dog, y_in_dog, 0)
-        } else {
-            garden.color(x, y, 0)
-        }
-    }
-}
-
-/// Returns a hedge in the bottom 22% of the picture, under a blank sky.
-pub fn hedge() -> impl Fn(f64, f64, f64) -> f64 {
-    let garden = Garden::new(1);
-    move |x, y, _| if y > 0.28 * HEIGHT as f64 { garden.color(x, y, 0) } else { 220.0 }
-}
 
 /// U counts columns and V counts rows, from these numbers, so that neither wraps near a spot.
 const FIRST_MARKS: [usize; 2] = [96, 30];
@@ -52,7 +14,7 @@ const FIRST_MARKS: [usize; 2] = [96, 30];
 pub struct Clip {
     pub frames: Vec<Vec<u8>>,
     readout: f64,
-    path: fn(f64) -> Camera,
+    path: Box<dyn Fn(f64) -> Camera>,
 }
 
 impl Clip {
@@ -61,7 +23,7 @@ impl Clip {
     pub fn film(
         count: usize,
         readout: f64,
-        path: fn(f64) -> Camera,
+        path: impl Fn(f64) -> Camera + Sync + 'static,
         scene: impl Fn(f64, f64, f64) -> f64 + Sync,
     ) -> Clip {
         let film = |index: usize| {
@@ -83,11 +45,11 @@ impl Clip {
             }
             frame
         };
-        Clip { frames: on_every_core(count, film), readout, path }
+        Clip { frames: on_every_core(count, film), readout, path: Box::new(path) }
     }
 
     pub fn survey(&self) -> Survey {
-        survey(&self.frames)
+        survey(&garden::format(WIDTH, HEIGHT), &self.frames).0
     }
 
     /// Returns the place in the garden that a spot shows, in what was made from frame `index`. The
@@ -126,26 +88,4 @@ impl Clip {
         println!("the middle keeps {middle:.3} of its jolt, and the corners {corners:.3}");
         (middle, corners)
     }
-}
-
-pub fn survey(frames: &[Vec<u8>]) -> Survey {
-    let mut survey = Survey::new(&garden::format(WIDTH, HEIGHT)).unwrap();
-    for frame in frames {
-        survey.add(frame).unwrap();
-    }
-    survey
-}
-
-pub fn render(plan: &Plan, frames: &[Vec<u8>]) -> Vec<Vec<u8>> {
-    on_every_core(frames.len(), |index| {
-        let mut output = vec![0; frames[index].len()];
-        plan.render(index, &frames[index], &mut output).unwrap();
-        output
-    })
-}
-
-/// Returns the FNV-1a hash of all the frames' bytes.
-pub fn digest(frames: &[Vec<u8>]) -> u64 {
-    let mix = |hash: u64, &byte: &u8| (hash ^ u64::from(byte)).wrapping_mul(0x100_0000_01b3);
-    frames.iter().flatten().fold(0xcbf2_9ce4_8422_2325, mix)
 }
