@@ -2,10 +2,10 @@
 
 mod common;
 
+use common::footage::{Footage, Setup, LONG};
 use common::jolts::{HEIGHT, WIDTH};
 use common::passes::{render, restarts, survey, Frames};
 use common::paths::tremor_of;
-use common::rolling::Clip;
 use common::scenes::leaves;
 use steadier::garden::{self, Camera};
 use stet_steady::{Format, Pixels};
@@ -52,7 +52,7 @@ fn straighten(
     (plan.crop().unwrap(), render(&plan, frames))
 }
 
-fn convert(clip: &Clip, layout: impl Fn(&[u8]) -> Vec<u8>) -> Frames {
+fn convert(clip: &Footage, layout: impl Fn(&[u8]) -> Vec<u8>) -> Frames {
     clip.frames.iter().map(|frame| layout(&frame[..WIDTH * HEIGHT])).collect()
 }
 
@@ -61,14 +61,14 @@ fn channel(bytes: &[u8], first: usize, channels: usize) -> Vec<u8> {
 }
 
 /// Returns an RGBA clip whose alpha, which isn't tracked, has the margins along one axis.
-fn with_margins(clip: &Clip, axis: usize) -> Frames {
+fn with_margins(clip: &Footage, axis: usize) -> Frames {
     let marks = margins([WIDTH, HEIGHT], axis);
     convert(clip, |levels| levels.iter().zip(&marks).flat_map(|(&y, &a)| [y, y, y, a]).collect())
 }
 
 #[test]
 fn the_crop_is_what_is_lost_and_no_more_than_is_needed() {
-    let clip = Clip::film(40, 0.7, tremor_of(16.0), leaves(1));
+    let clip = Setup { frames: 40, readout: 0.7, ..LONG }.film(tremor_of(16.0), leaves(1));
     assert!(checked_crop(&clip, 20, 0.0) < 9.0);
     assert!(checked_crop(&clip, 20, 2.0) < 14.0);
     assert!(checked_crop(&clip, 40, -10.0) < 31.0);
@@ -76,7 +76,7 @@ fn the_crop_is_what_is_lost_and_no_more_than_is_needed() {
 }
 
 /// Returns the crop, having checked that it's what the frames lose, and that one touches an edge.
-fn checked_crop(clip: &Clip, allowance: i64, level: f64) -> f64 {
+fn checked_crop(clip: &Footage, allowance: i64, level: f64) -> f64 {
     let (mut crop, mut worst, mut least) = (0.0, 0.0f64, usize::MAX);
     for axis in [0, 1] {
         let output;
@@ -100,7 +100,7 @@ fn a_fast_pan_up_or_down_keeps_to_the_allowance_in_every_format() {
     let (u, v) = (margins(half, 0), margins(half, 1));
     let uv: Vec<_> = u.iter().zip(&v).flat_map(|(&u, &v)| [u, v]).collect();
     for (path, readout) in [(down, 1.0), (down, -1.0), (up, 1.0), (up, -1.0)] {
-        let clip = Clip::film(12, 0.7, path, leaves(1));
+        let clip = Setup { frames: 12, readout: 0.7, ..LONG }.film(path, leaves(1));
         let check = |plane: &[u8], size: [usize; 2], axis: usize| {
             assert!(worst_loss(&losses(plane, size, axis), size[axis]) <= 5.0);
         };

@@ -62,7 +62,7 @@ fn a_lawn_or_a_bush_that_keeps_still_is_enough_to_steady_by() {
     for (has_lawn, sway) in [(true, None), (false, Some([0.0, 0.0]))] {
         let clip = Fence { has_lawn, sway, ..FENCE }.film(4.0);
         assert_eq!(clip.restarts(), []);
-        assert!(clip.jolt_left(&render(&clip.plan(), &clip.frames), &MIDDLE) < 0.1);
+        assert!(clip.mean_jolt_left(&render(&clip.plan(), &clip.frames), &MIDDLE) < 0.1);
     }
 }
 

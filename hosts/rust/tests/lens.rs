@@ -33,8 +33,8 @@ fn the_middle_holds_still_and_the_readout_is_found() {
             let plan = clip.plan();
             let output = render(&plan, &clip.frames);
             assert_eq!(clip.restarts(), []);
-            assert!(clip.jolt_left(&output, &MIDDLE) < 0.05);
-            assert!((clip.jolt_left(&output, &CORNERS) - corners).abs() < 0.02);
+            assert!(clip.mean_jolt_left(&output, &MIDDLE) < 0.05);
+            assert!((clip.mean_jolt_left(&output, &CORNERS) - corners).abs() < 0.02);
             assert!((0.6..0.8).contains(&plan.readout(0).unwrap()));
         }
     }

@@ -2,10 +2,10 @@
 
 mod common;
 
+use common::footage::{Footage, Setup, LONG};
 use common::jolts::{Place, MIDDLE};
 use common::passes::{render, restarts, survey};
 use common::paths::tremor_of;
-use common::rolling::Clip;
 use common::scenes::{leaves, scatter};
 use steadier::garden::{self, Camera, Garden};
 use stet_steady::{Format, Pixels, Plan};
@@ -157,20 +157,19 @@ fn an_angle_has_to_be_a_number_from_minus_ten_to_ten() {
 }
 
 /// Returns how many degrees the middle row of each frame is from the garden's horizon.
-fn slopes(clip: &Clip, plan: &Plan) -> Vec<f64> {
-    let slope = |(index, frame): (usize, &Vec<u8>)| {
-        rise(clip.place(index, frame, [0.05, 0.5]), clip.place(index, frame, [0.95, 0.5])).abs()
-    };
-    render(plan, &clip.frames).iter().enumerate().map(slope).collect()
+fn slopes(clip: &Footage, plan: &Plan) -> Vec<f64> {
+    let output = render(plan, &clip.frames);
+    let [left, right] = [[0.05, 0.5], [0.95, 0.5]].map(|spot| clip.places(&output, spot));
+    left.into_iter().zip(right).map(|(left, right)| rise(left, right).abs()).collect()
 }
 
 #[test]
 fn the_shake_still_goes() {
-    let clip = Clip::film(120, 0.0, |time| crooked(tremor_of(16.0)(time), 2.0), leaves(1));
-    let survey = clip.survey();
+    let clip = LONG.film(|time| crooked(tremor_of(16.0)(time), 2.0), leaves(1));
+    let survey = &clip.survey;
     let plan = survey.plan_with_level(20, 2.0, None).unwrap();
     assert!(slopes(&clip, &plan).iter().all(|&slope| slope < 0.1));
-    let (middle, corners) = clip.jolt_left(&plan);
+    let (middle, corners) = clip.middle_and_corners(&plan);
     assert!(middle < 0.02 && corners < 0.02 && plan.crop().unwrap() < 12.5);
 
     // With too little border for both, it's the turn that gives way.
@@ -179,7 +178,7 @@ fn the_shake_still_goes() {
         let left = 2.0 - plan.level().unwrap();
         assert!(left < 2.0 - least && plan.crop().unwrap() <= allowance as f64);
         assert!(slopes(&clip, &plan).iter().all(|&slope| (slope - left).abs() < 0.1));
-        let (middle, corners) = clip.jolt_left(&plan);
+        let (middle, corners) = clip.middle_and_corners(&plan);
         assert!(middle < 0.02 && corners < 0.02);
     }
 
@@ -189,13 +188,14 @@ fn the_shake_still_goes() {
 
 #[test]
 fn the_wobble_still_goes() {
-    let clip = Clip::film(120, 0.7, |time| crooked(tremor_of(16.0)(time), 2.0), leaves(1));
-    let survey = clip.survey();
+    let clip =
+        Setup { readout: 0.7, ..LONG }.film(|time| crooked(tremor_of(16.0)(time), 2.0), leaves(1));
+    let survey = &clip.survey;
     let worked_out = survey.plan(20).unwrap().readout(0).unwrap();
     for given in [None, Some(0.7)] {
         let plan = survey.plan_with_level(20, 2.0, given).unwrap();
         assert_eq!(plan.readout(0).unwrap(), given.unwrap_or(worked_out));
-        let (middle, corners) = clip.jolt_left(&plan);
+        let (middle, corners) = clip.middle_and_corners(&plan);
         assert!(middle < 0.05 && corners < 0.1);
         assert!(slopes(&clip, &plan).iter().sum::<f64>() / 120.0 < 0.1);
     }
@@ -203,7 +203,7 @@ fn the_wobble_still_goes() {
     // With too little border for both, it's the turn that gives way.
     for allowance in [10, 12] {
         let plan = survey.plan_with_level(allowance, 2.0, None).unwrap();
-        let (middle, corners) = clip.jolt_left(&plan);
+        let (middle, corners) = clip.middle_and_corners(&plan);
         assert!((0.3..2.0).contains(&plan.level().unwrap()) && middle < 0.05 && corners < 0.1);
     }
 }
@@ -211,15 +211,13 @@ fn the_wobble_still_goes() {
 #[test]
 fn a_pan_along_the_horizon_stays() {
     let pan = |time| crooked(Camera { x: 20.0 * time, ..Camera::default() }, 2.0);
-    let clip = Clip::film(120, 0.0, pan, leaves(1));
-    let survey = clip.survey();
+    let clip = LONG.film(pan, leaves(1));
+    let survey = &clip.survey;
     let plan = survey.plan_with_level(20, 2.0, None).unwrap();
     assert!(slopes(&clip, &plan).iter().all(|&slope| slope < 0.05));
 
-    let [plain, levelled] = [survey.plan(20).unwrap(), plan].map(|plan| {
-        let frames = render(&plan, &clip.frames);
-        (0..120).map(|at| clip.place(at, &frames[at], MIDDLE[0])).collect::<Vec<_>>()
-    });
+    let [plain, levelled] = [survey.plan(20).unwrap(), plan]
+        .map(|plan| clip.places(&render(&plan, &clip.frames), MIDDLE[0]));
     assert!(levelled.iter().all(|aim| (aim[1] - levelled[0][1]).abs() < 1.0));
     let distance = |aims: &[Place]| aims[119][0] - aims[0][0];
     assert!((distance(&levelled) / distance(&plain) - 1.0).abs() < 0.01);
@@ -228,8 +226,9 @@ fn a_pan_along_the_horizon_stays() {
 /// A turned row crosses many of the source's, and only its two ends are placed by the bend.
 #[test]
 fn the_middle_holds_still_at_the_steepest_angle() {
-    let clip = Clip::film(60, 0.7, |time| crooked(tremor_of(16.0)(time), 10.0), leaves(1));
-    let plan = clip.survey().plan_with_level(40, 10.0, None).unwrap();
-    let left = clip.jolt(&render(&plan, &clip.frames), &MIDDLE) / clip.jolt(&clip.frames, &MIDDLE);
+    let clip = Setup { frames: 60, readout: 0.7, ..LONG }
+        .film(|time| crooked(tremor_of(16.0)(time), 10.0), leaves(1));
+    let plan = clip.survey.plan_with_level(40, 10.0, None).unwrap();
+    let left = clip.mean_jolt_left(&render(&plan, &clip.frames), &MIDDLE);
     assert!(plan.level().unwrap() == 10.0 && left < 0.05, "{left}");
 }

@@ -51,7 +51,7 @@ fn smoothing_restarts_when_the_garden_is_hidden_and_when_it_is_back() {
     let output = render(&clip.plan(), &clip.frames);
     assert_eq!(clip.restarts().len(), 2);
     assert!(clip.range(&output).iter().all(|&pixels| pixels < 45.0));
-    assert!(clip.jolt_left(&output, &MIDDLE) < 1.0 / 3.0);
+    assert!(clip.mean_jolt_left(&output, &MIDDLE) < 1.0 / 3.0);
 }
 
 #[test]

@@ -2,14 +2,14 @@
 
 mod common;
 
-use common::footage::{Setup, USUAL};
+use common::footage::{Noise, Setup, USUAL};
 use common::jolts::MIDDLE;
 use common::passes::render;
 use common::paths::tremor_of;
 use common::scenes::leaves;
 
 const SKY: f64 = 210.0;
-const NOISY: Setup = Setup { frames: 120, noise: 7.0, ..USUAL };
+const NOISY: Setup = Setup { frames: 120, noise: Noise::Even(7.0), ..USUAL };
 
 /// Puts a sky over all but the bottom fifth of a scene.
 fn under_the_sky(
@@ -21,10 +21,12 @@ fn under_the_sky(
 
 #[test]
 fn a_hedge_under_a_noisy_sky_is_steadied() {
-    for (setup, tremor) in [(NOISY, 16.0), (Setup { size: [640, 480], noise: 3.5, ..NOISY }, 8.0)] {
+    for (setup, tremor) in
+        [(NOISY, 16.0), (Setup { size: [640, 480], noise: Noise::Even(3.5), ..NOISY }, 8.0)]
+    {
         let clip = setup.film(tremor_of(tremor), under_the_sky(setup, leaves(1)));
         assert_eq!(clip.restarts(), []);
-        assert!(clip.jolt_left(&render(&clip.plan(), &clip.frames), &MIDDLE) < 0.1);
+        assert!(clip.mean_jolt_left(&render(&clip.plan(), &clip.frames), &MIDDLE) < 0.1);
     }
 }
 

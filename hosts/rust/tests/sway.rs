@@ -3,15 +3,13 @@
 mod common;
 
 use common::footage::{Footage, Setup, USUAL};
-use common::jolts::{CORNERS, MIDDLE};
-use common::passes::render;
 use common::paths::{tremor_of, wave};
 use common::scenes::leaves;
 use steadier::garden::Camera;
 use stet_steady::Plan;
 
 /// Adds a tremor to a slower movement.
-fn film(slow: impl Fn(f64) -> Camera + Sync + 'static) -> Footage {
+fn film(slow: impl Fn(f64) -> Camera + Copy + Sync + 'static) -> Footage {
     let path = move |time| {
         let (a, b) = (tremor_of(16.0)(time), slow(time));
         Camera { x: a.x + b.x, y: a.y + b.y, roll: a.roll + b.roll }
@@ -25,8 +23,7 @@ fn sway(time: f64) -> Camera {
 
 #[track_caller]
 fn assert_straight(clip: &Footage, plan: &Plan) {
-    let output = render(plan, &clip.frames);
-    let (middle, corners) = (clip.jolt_left(&output, &MIDDLE), clip.jolt_left(&output, &CORNERS));
+    let (middle, corners) = clip.middle_and_corners(plan);
     assert!(middle < 0.05 && corners < 0.1, "{middle}, {corners}");
 }
 

@@ -2,10 +2,11 @@
 
 mod common;
 
+use common::footage::{Footage, Setup, LONG};
 use common::jolts::{worst, CORNERS, HEIGHT, MIDDLE, WIDTH};
 use common::passes::{render, survey};
 use common::paths::tremor_of;
-use common::rolling::Clip;
+use common::rulers::source_of;
 use common::scenes::leaves;
 use steadier::garden::{self, Camera, Garden};
 
@@ -34,35 +35,41 @@ fn digest(frames: &[Vec<u8>]) -> u64 {
     frames.iter().flatten().fold(0xcbf2_9ce4_8422_2325, mix)
 }
 
-/// The digests are from before frames could be straightened or levelled.
+/// Rounds a scene to whole levels, before any noise is added.
+fn rounded(scene: impl Fn(f64, f64, f64) -> f64) -> impl Fn(f64, f64, f64) -> f64 {
+    move |x, y, index| (scene(x, y, index) + 0.5).floor()
+}
+
+/// The digests are from before frames could be straightened or levelled, and are of rounded scenes.
 #[test]
 fn a_clip_without_wobble_is_only_steadied() {
-    let check = |clip: Clip, crop: f64, bytes: u64| {
-        let plan = clip.survey().plan(10).unwrap();
+    let check = |clip: Footage, crop: f64, bytes: u64| {
+        let plan = clip.survey.plan(10).unwrap();
         assert_eq!(plan.readout(0).unwrap(), 0.0);
         assert_eq!((plan.crop().unwrap(), digest(&render(&plan, &clip.frames))), (crop, bytes));
     };
-    check(Clip::film(120, 0.0, tremor_of(16.0), leaves(1)), 5.7456394089342, 0x258d_07b2_50d2_699f);
-    check(Clip::film(120, 0.0, tremor_of(16.0), dog()), 5.7464789599595, 0x006d_4294_0876_bd1d);
-    let tripod = Clip::film(120, 0.7, |_| Camera::default(), leaves(1));
+    check(LONG.film(tremor_of(16.0), rounded(leaves(1))), 5.7456394089342, 0x258d_07b2_50d2_699f);
+    check(LONG.film(tremor_of(16.0), rounded(dog())), 5.7464789599595, 0x006d_4294_0876_bd1d);
+    let tripod = Setup { readout: 0.7, ..LONG }.film(|_| Camera::default(), rounded(leaves(1)));
     check(tripod, 0.000937962728231323, 0x9f94_7878_57aa_73a0);
 }
 
 #[test]
 fn the_corners_hold_still() {
     for readout in [0.3, 0.7, -0.7] {
-        let clip = Clip::film(120, readout, tremor_of(16.0), leaves(1));
+        let clip = Setup { readout, ..LONG }.film(tremor_of(16.0), leaves(1));
         for spots in [&MIDDLE[..], &CORNERS] {
-            assert!((21.0..24.0).contains(&clip.jolt(&clip.frames, spots)));
+            assert!((21.0..24.0).contains(&clip.mean_jolt(&clip.frames, spots)));
         }
 
-        let survey = clip.survey();
-        let (middle, corners) = clip.jolt_left(&survey.plan_with_readout(10, 0.0).unwrap());
+        let survey = &clip.survey;
+        let (middle, corners) =
+            clip.middle_and_corners(&survey.plan_with_readout(10, 0.0).unwrap());
         assert!(middle < 0.05 && corners > 0.5 * readout.abs());
 
         for plan in [survey.plan(10).unwrap(), survey.plan_with_readout(10, readout).unwrap()] {
             assert!((plan.readout(0).unwrap() - readout).abs() < 0.1);
-            let (middle, corners) = clip.jolt_left(&plan);
+            let (middle, corners) = clip.middle_and_corners(&plan);
             assert!(middle < 0.05 && corners < 0.1);
         }
     }
@@ -70,31 +77,32 @@ fn the_corners_hold_still() {
 
 #[test]
 fn a_dog_does_not_bend_the_garden() {
-    let clip = Clip::film(120, 0.7, tremor_of(16.0), dog());
-    let plan = clip.survey().plan(10).unwrap();
-    assert!((plan.readout(0).unwrap() - 0.7).abs() < 0.1 && clip.jolt_left(&plan).1 < 0.125);
+    let clip = Setup { readout: 0.7, ..LONG }.film(tremor_of(16.0), dog());
+    let plan = clip.survey.plan(10).unwrap();
+    assert!(
+        (plan.readout(0).unwrap() - 0.7).abs() < 0.1 && clip.middle_and_corners(&plan).1 < 0.125
+    );
 }
 
 #[test]
 fn each_shot_has_its_own_readout() {
     let (first, last) = (
-        Clip::film(60, 0.7, tremor_of(16.0), leaves(1)),
-        Clip::film(60, 0.0, tremor_of(16.0), leaves(2)),
+        Setup { frames: 60, readout: 0.7, ..LONG }.film(tremor_of(16.0), leaves(1)),
+        Setup { frames: 60, ..LONG }.film(tremor_of(16.0), leaves(2)),
     );
-    let blank = Clip::film(1, 0.0, tremor_of(16.0), |_, _, _| 16.0);
+    let blank = Setup { frames: 1, ..LONG }.film(tremor_of(16.0), |_, _, _| 16.0);
     let frames = [&first.frames[..], &blank.frames, &last.frames].concat();
     let survey = survey(&garden::format(WIDTH, HEIGHT), &frames).0;
     let plan = survey.plan(10).unwrap();
-    let alone = [&first, &last].map(|shot| shot.survey().plan(10).unwrap().readout(0).unwrap());
+    let alone = [&first, &last].map(|shot| shot.survey.plan(10).unwrap().readout(0).unwrap());
     assert!((alone[0] - 0.7).abs() < 0.1 && alone[1] == 0.0);
     for index in 0..121 {
         assert_eq!(plan.readout(index).unwrap(), if index < 60 { alone[0] } else { 0.0 });
     }
 
     // What's only shifted, rolled and zoomed keeps its right angles and its proportions.
-    let still = Clip::film(1, 0.0, |_| Camera::default(), |_, _, _| 0.0);
     let skews = render(&plan, &frames).into_iter().map(|frame| {
-        let [a, b, c, _] = CORNERS.map(|spot| still.place(0, &frame, spot));
+        let [a, b, c, _] = CORNERS.map(|spot| source_of(LONG.size, &frame, spot));
         let (across, down) = ([b[0] - a[0], b[1] - a[1]], [c[0] - a[0], c[1] - a[1]]);
         (down[0] + across[1] * 9.0 / 16.0).hypot(down[1] - across[0] * 9.0 / 16.0)
     });
@@ -104,13 +112,13 @@ fn each_shot_has_its_own_readout() {
 
 #[test]
 fn steadying_comes_first() {
-    let clip = Clip::film(120, 0.7, tremor_of(16.0), leaves(1));
-    let survey = clip.survey();
+    let clip = Setup { readout: 0.7, ..LONG }.film(tremor_of(16.0), leaves(1));
+    let survey = &clip.survey;
     for allowance in [1, 3, 5] {
         let [steadied, both] = [0.0, 0.7].map(|readout| {
             let plan = survey.plan_with_readout(allowance, readout).unwrap();
             assert!(plan.crop().unwrap() <= allowance as f64);
-            clip.jolt_left(&plan)
+            clip.middle_and_corners(&plan)
         });
         assert!(both.0 <= 1.1 * steadied.0 && both.1 <= steadied.1);
     }
@@ -122,13 +130,14 @@ fn steadying_comes_first() {
 /// The path already follows the hedge's own moment, so straightening mustn't move it a second time.
 #[test]
 fn a_hedge_under_a_blank_sky_is_not_bent() {
-    let plan = Clip::film(120, 0.0, tremor_of(16.0), hedge()).survey().plan(10).unwrap();
+    let plan = LONG.film(tremor_of(16.0), hedge()).survey.plan(10).unwrap();
     assert_eq!(plan.readout(0).unwrap(), 0.0);
 
-    let clip = Clip::film(120, 0.7, tremor_of(16.0), hedge());
-    let survey = clip.survey();
-    let jolt =
-        |plan| clip.jolt(&render(&plan, &clip.frames), &[[0.05, 0.9], [0.5, 0.9], [0.95, 0.9]]);
+    let clip = Setup { readout: 0.7, ..LONG }.film(tremor_of(16.0), hedge());
+    let survey = &clip.survey;
+    let jolt = |plan| {
+        clip.mean_jolt(&render(&plan, &clip.frames), &[[0.05, 0.9], [0.5, 0.9], [0.95, 0.9]])
+    };
     let steadied = jolt(survey.plan_with_readout(10, 0.0).unwrap());
     assert!(jolt(survey.plan_with_readout(10, 0.7).unwrap()) < steadied / 2.0);
     assert!(jolt(survey.plan(10).unwrap()) <= steadied);
@@ -153,8 +162,9 @@ fn a_steady_pan_leans_unless_the_readout_is_given() {
             garden(x, y, index)
         }
     };
-    let clip = Clip::film(120, 0.7, |time| Camera { x: 20.0 * time, y: 0.0, roll: 0.0 }, scene);
-    let survey = clip.survey();
+    let clip = Setup { readout: 0.7, ..LONG }
+        .film(|time| Camera { x: 20.0 * time, y: 0.0, roll: 0.0 }, scene);
+    let survey = &clip.survey;
     let (plain, given) = (survey.plan(10).unwrap(), survey.plan_with_readout(10, 0.7).unwrap());
     assert_eq!((plain.readout(60).unwrap(), given.readout(60).unwrap()), (0.0, 0.7));
     assert!((1.0..1.5).contains(&given.crop().unwrap()));
@@ -164,15 +174,15 @@ fn a_steady_pan_leans_unless_the_readout_is_given() {
         for frame in &output {
             assert!((post_in(frame, 0) - post_in(frame, HEIGHT - 1) - lean).abs() < 1.5);
         }
-        let aim = |index: usize| clip.place(index, &output[index], MIDDLE[0])[0];
-        aim(119) - aim(0)
+        let places = clip.places(&output, MIDDLE[0]);
+        places[119][0] - places[0][0]
     });
     assert!((after - before).abs() < 1.0 && (after - 20.0 * 119.0).abs() < 1.0);
 }
 
 #[test]
 fn a_readout_has_to_be_a_number_from_minus_one_to_one() {
-    let survey = Clip::film(1, 0.0, tremor_of(16.0), leaves(1)).survey();
+    let survey = Setup { frames: 1, ..LONG }.film(tremor_of(16.0), leaves(1)).survey;
     for readout in [1.01, -1.01, f64::NAN, f64::INFINITY] {
         assert!(survey.plan_with_readout(10, readout).is_err());
     }

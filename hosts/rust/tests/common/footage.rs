@@ -1,26 +1,57 @@
 //! Films at any size, through any lens and with any noise, and says what steadying made of that.
 
-use super::jolts::{jolts, Place};
+use super::jolts::{jolts, Place, CORNERS, MIDDLE};
 use super::on_every_core;
-use super::passes::{restarts, survey};
+use super::passes::{render, restarts, survey, Frames};
+use super::rulers::{source_of, Rulers};
 use super::scenes::scatter;
 use steadier::garden::{self, Camera};
 use stet_steady::{Motion, Plan, Survey};
+
+/// A sensor's noise, in levels.
+#[derive(Clone, Copy, Debug)]
+pub enum Noise {
+    /// Any amount up to this either way is as likely as any other.
+    Even(f64),
+    /// It's roughly normal, with this spread.
+    Bell(f64),
+}
+
+impl Noise {
+    fn speck(self, index: i64, pixel: i64) -> f64 {
+        match self {
+            Noise::Even(most) => most * scatter(-1, 4 * index, pixel),
+            Noise::Bell(spread) => {
+                spread * (1..=3).map(|seed| scatter(-seed, index, pixel)).sum::<f64>()
+            }
+        }
+    }
+}
 
 #[derive(Clone, Copy, Debug)]
 pub struct Setup {
     pub size: [usize; 2],
     pub frames: usize,
     pub readout: f64,
-    /// The noise is even, and up to this many levels either way.
-    pub noise: f64,
+    pub noise: Noise,
     /// How many degrees wide the lens is, if the camera turns in place with the scene wrapped around
     /// it. Otherwise it slides over a flat scene.
     pub lens: Option<f64>,
+    pub rulers: Rulers,
 }
 
-pub const USUAL: Setup =
-    Setup { size: [1280, 720], frames: 60, readout: 0.0, noise: 2.0, lens: None };
+pub const USUAL: Setup = Setup {
+    size: [1280, 720],
+    frames: 60,
+    readout: 0.0,
+    noise: Noise::Even(2.0),
+    lens: None,
+    rulers: Rulers::Dithered,
+};
+
+/// Four seconds, for looking closely at what's left of a strong tremor.
+pub const LONG: Setup =
+    Setup { frames: 120, noise: Noise::Bell(1.5), rulers: Rulers::Plain, ..USUAL };
 
 impl Setup {
     /// The pixels that the middle of the picture moves by, for each radian that the camera turns.
@@ -42,45 +73,43 @@ impl Setup {
         }
     }
 
-    /// U counts columns and V counts rows. Neither wraps near the middle, or at 720p near a corner.
-    fn first_mark(&self, axis: usize) -> usize {
-        match self.size[axis] {
-            1280 => 96,
-            720 => 30,
-            side => 128 + 256 - side / 4 % 256,
+    /// Returns the brightness of frame `index`.
+    pub fn expose(
+        &self,
+        path: impl Fn(f64) -> Camera,
+        scene: impl Fn(f64, f64, f64) -> f64,
+        index: usize,
+    ) -> Vec<u8> {
+        let [width, height] = self.size;
+        let mut levels = Vec::with_capacity(width * height);
+        for row in 0..height {
+            let place = self.row(&path, index, row as f64 - (height - 1) as f64 / 2.0);
+            levels.extend((0..width).map(|column| {
+                let [x, y] = place(column as f64 - (width - 1) as f64 / 2.0);
+                let speck = self.noise.speck(index as i64, (row * width + column) as i64);
+                (scene(x, y, index as f64) + speck + 0.5) as u8
+            }));
         }
+        levels
     }
 
-    /// `scene` is given a place and a frame's number, and returns the brightness there.
     pub fn film(
         self,
-        path: impl Fn(f64) -> Camera + Sync + 'static,
+        path: impl Fn(f64) -> Camera + Copy + Sync + 'static,
         scene: impl Fn(f64, f64, f64) -> f64 + Sync,
     ) -> Footage {
-        let [width, height] = self.size;
-        let film = |index: usize| {
-            let mut frame = Vec::with_capacity(width * height * 3 / 2);
-            for row in 0..height {
-                let place = self.row(&path, index, row as f64 - (height - 1) as f64 / 2.0);
-                frame.extend((0..width).map(|column| {
-                    let [x, y] = place(column as f64 - (width - 1) as f64 / 2.0);
-                    let speck = scatter(-1, 4 * index as i64, (row * width + column) as i64);
-                    (scene(x, y, index as f64) + self.noise * speck + 0.5) as u8
-                }));
-            }
-            for axis in [0, 1] {
-                let mark = |at| [at % (width / 2), at / (width / 2)][axis] + self.first_mark(axis);
+        self.record(path, |index| self.expose(path, &scene, index))
+    }
 
-                // The output's marks are rounded, and this lets their mean show less than a pixel.
-                let dither = |at| (4.0 * scatter(-2, 0, at as i64)).round() as i8;
-                let dithered = |at| (mark(at) as u8).wrapping_add_signed(dither(at));
-                frame.extend((0..width * height / 4).map(dithered));
-            }
-            frame
-        };
-        let frames = on_every_core(self.frames, film);
-
-        let (survey, motions) = survey(&garden::format(width, height), &frames);
+    /// Makes a clip of the brightness that `expose` returns for each frame, and measures it.
+    pub fn record(
+        self,
+        path: impl Fn(f64) -> Camera + 'static,
+        expose: impl Fn(usize) -> Vec<u8> + Sync,
+    ) -> Footage {
+        let colors = self.rulers.planes(self.size);
+        let frames = on_every_core(self.frames, |index| [&expose(index)[..], &colors].concat());
+        let (survey, motions) = survey(&garden::format(self.size[0], self.size[1]), &frames);
         Footage { setup: self, path: Box::new(path), frames, motions, survey }
     }
 }
@@ -89,7 +118,7 @@ impl Setup {
 pub struct Footage {
     setup: Setup,
     path: Box<dyn Fn(f64) -> Camera>,
-    pub frames: Vec<Vec<u8>>,
+    pub frames: Frames,
     pub motions: Vec<Option<Motion>>,
     pub survey: Survey,
 }
@@ -118,34 +147,36 @@ impl Footage {
     /// Returns the place in the scene that a spot shows in each of `frames`, which were made from
     /// this clip's. The spot is given as shares of the width and the height.
     pub fn places(&self, frames: &[Vec<u8>], spot: Place) -> Vec<Place> {
-        let [width, height] = self.setup.size.map(|side| side / 2);
-        let pixel = [spot[0] * width as f64, spot[1] * height as f64].map(|at| at.round() as usize);
         let place = |(index, frame): (usize, &Vec<u8>)| {
-            let [x, y] = [0, 1].map(|axis| {
-                let plane = &frame[(4 + axis) * width * height..];
-                let rows = plane.chunks(width).skip(pixel[1] - 16).take(32);
-                let marks = rows.flat_map(|row| &row[pixel[0] - 16..][..32]);
-                let mark = marks.map(|&mark| f64::from(mark)).sum::<f64>() / (32.0 * 32.0);
-                let first = self.setup.first_mark(axis);
-                let source = mark + ((pixel[axis] + first) / 256 * 256) as f64 - first as f64;
-                2.0 * source + 1.0 - [width, height][axis] as f64
-            });
+            let [x, y] = source_of(self.setup.size, frame, spot);
             self.setup.row(&self.path, index, y)(x)
         };
         frames.iter().enumerate().map(place).collect()
     }
 
+    /// Returns the mean jolt at `spots` in `frames`, in pixels.
+    pub fn mean_jolt(&self, frames: &[Vec<u8>], spots: &[Place]) -> f64 {
+        let total: f64 = spots.iter().flat_map(|&spot| jolts(&self.places(frames, spot))).sum();
+        total / (spots.len() * (frames.len() - 2)) as f64
+    }
+
     /// Returns the share of the source's mean jolt at `spots` that's left in `frames`.
-    pub fn jolt_left(&self, frames: &[Vec<u8>], spots: &[Place]) -> f64 {
-        let total = |frames| -> f64 {
-            spots.iter().flat_map(|&spot| jolts(&self.places(frames, spot))).sum()
-        };
-        total(frames) / total(&self.frames)
+    pub fn mean_jolt_left(&self, frames: &[Vec<u8>], spots: &[Place]) -> f64 {
+        self.mean_jolt(frames, spots) / self.mean_jolt(&self.frames, spots)
+    }
+
+    /// Returns the `mean_jolt_left` that a plan gives in the middle, and at the corners.
+    pub fn middle_and_corners(&self, plan: &Plan) -> (f64, f64) {
+        let output = render(plan, &self.frames);
+        let (middle, corners) =
+            (self.mean_jolt_left(&output, &MIDDLE), self.mean_jolt_left(&output, &CORNERS));
+        println!("the middle keeps {middle:.3} of its jolt, and the corners {corners:.3}");
+        (middle, corners)
     }
 
     /// Returns how far the place in the middle of `frames` travels, across and down.
     pub fn range(&self, frames: &[Vec<u8>]) -> Place {
-        let places = self.places(frames, [0.5, 0.5]);
+        let places = self.places(frames, MIDDLE[0]);
         [0, 1].map(|axis| {
             let along = || places.iter().map(|place| place[axis]);
             along().fold(f64::MIN, f64::max) - along().fold(f64::MAX, f64::min)

@@ -7,7 +7,7 @@ pub mod footage;
 pub mod jolts;
 pub mod passes;
 pub mod paths;
-pub mod rolling;
+pub mod rulers;
 pub mod scenes;
 
 use jolts::{aim, jolts, rulers, worst, Place, HEIGHT, WIDTH};
