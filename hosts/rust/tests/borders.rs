@@ -2,8 +2,7 @@
 
 mod common;
 
-use common::footage::{Footage, Setup, LONG};
-use common::jolts::{HEIGHT, WIDTH};
+use common::footage::{Footage, Setup, HEIGHT, LONG, WIDTH};
 use common::passes::{render, restarts, survey, Frames};
 use common::paths::tremor_of;
 use common::scenes::leaves;

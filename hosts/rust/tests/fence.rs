@@ -4,7 +4,6 @@ mod common;
 
 use common::footage::{Footage, USUAL};
 use common::jolts::MIDDLE;
-use common::passes::render;
 use common::paths::{tremor_of, wave};
 use common::scenes::leaves;
 
@@ -44,7 +43,7 @@ fn a_swaying_bush_does_not_move_the_boards() {
     for is_upright in [false, true] {
         for (tremor, most) in [(0.0, 5.0), (4.0, 15.0)] {
             let clip = Fence { is_upright, ..FENCE }.film(tremor);
-            let range = clip.range(&render(&clip.plan(), &clip.frames));
+            let range = clip.range(&clip.steadied(15));
             assert!(range.iter().all(|&pixels| pixels < most), "{range:?}");
         }
     }
@@ -62,7 +61,7 @@ fn a_lawn_or_a_bush_that_keeps_still_is_enough_to_steady_by() {
     for (has_lawn, sway) in [(true, None), (false, Some([0.0, 0.0]))] {
         let clip = Fence { has_lawn, sway, ..FENCE }.film(4.0);
         assert_eq!(clip.restarts(), []);
-        assert!(clip.mean_jolt_left(&render(&clip.plan(), &clip.frames), &MIDDLE) < 0.1);
+        assert!(clip.mean_jolt_left(&clip.steadied(15), &MIDDLE) < 0.1);
     }
 }
 

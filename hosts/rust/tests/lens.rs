@@ -4,11 +4,10 @@
 mod common;
 
 use common::footage::{Footage, Setup, USUAL};
-use common::jolts::{jolts, worst, CORNERS, MIDDLE};
+use common::jolts::{worst, CORNERS, MIDDLE};
 use common::passes::{has_no_readout, render};
-use common::paths::tremor_of;
+use common::paths::{panning, tremor_of};
 use common::scenes::leaves;
-use steadier::garden::Camera;
 
 const WIDE: Setup = Setup { lens: Some(100.0), ..USUAL };
 
@@ -19,8 +18,7 @@ fn pan(
     speed: f64,
     scene: impl Fn(f64, f64, f64) -> f64 + Sync,
 ) -> Footage {
-    let shake = tremor_of(tremor);
-    setup.film(move |time| Camera { x: shake(time).x + speed * time, ..shake(time) }, scene)
+    setup.film(panning(tremor_of(tremor), speed), scene)
 }
 
 #[test]
@@ -60,7 +58,7 @@ fn a_smooth_pan_under_a_blank_sky_stays_smooth() {
     let (garden, top) = (leaves(1), WIDE.focal_length().unwrap() * 16f64.to_radians());
     let clip =
         pan(WIDE, 0.0, 40.0, |x, y, index| if y > top { garden(x, y, index) } else { 210.0 });
-    let output = render(&clip.plan(), &clip.frames);
-    assert!(worst(&jolts(&clip.places(&output, MIDDLE[0]))) < 5.0);
+    let output = clip.steadied(15);
+    assert!(worst(&clip.middle_jolts(&output)) < 5.0);
     assert!(clip.range(&output)[1] < 10.0);
 }

@@ -5,9 +5,8 @@ mod common;
 use common::footage::{Footage, Setup, USUAL};
 use common::jolts::MIDDLE;
 use common::passes::render;
-use common::paths::tremor_of;
+use common::paths::{panning, tremor_of};
 use common::scenes::leaves;
-use steadier::garden::Camera;
 
 /// A strip that's `share` of the picture wide comes in from the left after 10 frames, and crosses at
 /// `speed` pixels a frame. The clip ends 10 frames after it has gone.
@@ -48,7 +47,7 @@ fn nor_does_one_in_an_upright_clip() {
 #[test]
 fn smoothing_restarts_when_the_garden_is_hidden_and_when_it_is_back() {
     let clip = passer_by(USUAL, 16.0, 0.9, 40.0);
-    let output = render(&clip.plan(), &clip.frames);
+    let output = clip.steadied(15);
     assert_eq!(clip.restarts().len(), 2);
     assert!(clip.range(&output).iter().all(|&pixels| pixels < 45.0));
     assert!(clip.mean_jolt_left(&output, &MIDDLE) < 1.0 / 3.0);
@@ -65,6 +64,6 @@ fn one_who_leaves_enough_of_the_garden_is_ignored() {
 /// Only a band of the picture agrees on each motion, and not always the same one.
 #[test]
 fn a_violent_wobble_is_not_taken_for_a_passer_by() {
-    let path = |time| Camera { x: tremor_of(30.0)(time).x + 30.0 * time, ..tremor_of(30.0)(time) };
+    let path = panning(tremor_of(30.0), 30.0);
     assert_eq!(Setup { readout: -1.0, ..USUAL }.film(path, leaves(1)).restarts(), []);
 }

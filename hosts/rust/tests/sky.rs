@@ -4,7 +4,6 @@ mod common;
 
 use common::footage::{Noise, Setup, USUAL};
 use common::jolts::MIDDLE;
-use common::passes::render;
 use common::paths::tremor_of;
 use common::scenes::leaves;
 
@@ -26,7 +25,7 @@ fn a_hedge_under_a_noisy_sky_is_steadied() {
     {
         let clip = setup.film(tremor_of(tremor), under_the_sky(setup, leaves(1)));
         assert_eq!(clip.restarts(), []);
-        assert!(clip.mean_jolt_left(&render(&clip.plan(), &clip.frames), &MIDDLE) < 0.1);
+        assert!(clip.mean_jolt_left(&clip.steadied(15), &MIDDLE) < 0.1);
     }
 }
 
@@ -41,5 +40,5 @@ fn a_cut_under_a_noisy_sky_is_the_only_restart() {
 fn nothing_but_noise_comes_back_unchanged() {
     let clip = NOISY.film(tremor_of(16.0), |_, _, _| SKY);
     assert_eq!(clip.restarts().len(), 119);
-    assert!(render(&clip.plan(), &clip.frames) == clip.frames);
+    assert!(clip.steadied(15) == clip.frames);
 }

@@ -2,10 +2,11 @@
 
 mod common;
 
+use common::footage::{Footage, Noise, Setup, USUAL};
 use common::jolts::Place;
+use common::paths::{panning, uneven_tremor_of};
 use common::scenes::scatter;
-use common::{path, steady, Outcome};
-use steadier::garden::Garden;
+use steadier::garden::{Camera, Garden};
 
 /// Staggered bricks of 45 by 15 pixels, with mortar that's 2.5 pixels wide and 80 levels paler.
 /// Each brick's own shade is within `shades` levels either way, and `grain` is a spread.
@@ -47,23 +48,37 @@ fn with_a_dog(wall: fn(f64, f64, f64) -> f64, speed: f64) -> impl Fn(f64, f64, f
     }
 }
 
+const SETUP: Setup = Setup { noise: Noise::Bell(1.5), ..USUAL };
+
+/// Films a tremor of `size` pixels, during a pan of `pan` pixels a frame.
+fn film(
+    frames: usize,
+    size: f64,
+    pan: f64,
+    scene: impl Fn(f64, f64, f64) -> f64 + Sync,
+) -> Footage {
+    Setup { frames, ..SETUP }.film(panning(uneven_tremor_of(size), pan), scene)
+}
+
 #[track_caller]
-fn assert_followed(outcome: &Outcome) {
-    assert_eq!(outcome.count_out_by(1.0), 0, "of {} motions", outcome.errors.len());
-    assert!(10 * outcome.restarts() <= outcome.shifts.len(), "{} restarts", outcome.restarts());
+fn assert_followed(clip: &Footage) {
+    assert_eq!(clip.out_by(1.0), []);
+    assert!(10 * clip.restarts().len() < clip.frames.len(), "{:?}", clip.restarts());
 }
 
 /// Returns the shift for one move of the camera, to the nearest half pixel.
-fn shift(to: Place, scene: impl Fn(f64, f64, f64) -> f64) -> Option<Place> {
-    let exact = steady(&[[0.0, 0.0], to], 1.5, scene).shifts[0]?;
-    Some(exact.map(|pixels| (2.0 * pixels).round() / 2.0))
+fn shift([x, y]: Place, scene: impl Fn(f64, f64, f64) -> f64 + Sync) -> Option<Place> {
+    let path = move |time| Camera { x: x * time, y: y * time, roll: 0.0 };
+    let exact = Setup { frames: 2, ..SETUP }.film(path, scene).motions[1]?.shift;
+    Some([exact.x, exact.y].map(|pixels| (2.0 * pixels).round() / 2.0))
 }
 
 #[test]
 fn a_slight_tremor_before_identical_bricks_is_steadied() {
-    let outcome = steady(&path(90, 4.0, 0.0), 1.5, identical);
-    assert_followed(&outcome);
-    assert!(outcome.jolt_left < 0.25, "{}", outcome.jolt_left);
+    let clip = film(90, 4.0, 0.0, identical);
+    assert_followed(&clip);
+    let left = clip.worst_jolt_left(&clip.steadied(10));
+    assert!(left < 0.25, "{left}");
     assert_eq!(shift([4.0, 3.0], identical), Some([-4.0, -3.0]));
 }
 
@@ -72,7 +87,7 @@ fn a_flower_bed_tells_identical_bricks_apart() {
     let scene = above_a_bed();
     assert_eq!(shift([45.0, 0.0], &scene), Some([-45.0, 0.0]));
     for pan in [0.0, 45.0] {
-        assert_followed(&steady(&path(30, 16.0, pan), 1.5, &scene));
+        assert_followed(&film(30, 16.0, pan, &scene));
     }
 }
 
@@ -80,19 +95,19 @@ fn a_flower_bed_tells_identical_bricks_apart() {
 fn bricks_are_told_apart_by_their_own_shades() {
     assert_eq!(shift([50.0, 7.0], shaded), Some([-50.0, -7.0]));
     for pan in [0.0, 15.0, 30.0, 45.0] {
-        assert_followed(&steady(&path(30, 16.0, pan), 1.5, shaded));
+        assert_followed(&film(30, 16.0, pan, shaded));
     }
 }
 
 #[test]
 fn a_dog_that_crosses_a_wall_is_ignored() {
-    assert_followed(&steady(&path(45, 16.0, 0.0), 1.5, with_a_dog(shaded, 10.0)));
+    assert_followed(&film(45, 16.0, 0.0, with_a_dog(shaded, 10.0)));
 }
 
 #[test]
 fn a_dog_that_moves_nearly_a_brick_a_frame_is_not_taken_for_a_pan() {
-    assert_followed(&steady(&path(12, 4.0, 0.0), 1.5, with_a_dog(identical, 40.0)));
-    assert_followed(&steady(&path(12, 4.0, 0.0), 1.5, with_a_dog(shaded, 45.0)));
+    assert_followed(&film(12, 4.0, 0.0, with_a_dog(identical, 40.0)));
+    assert_followed(&film(12, 4.0, 0.0, with_a_dog(shaded, 45.0)));
 }
 
 #[test]

@@ -2,8 +2,8 @@
 
 mod common;
 
-use common::footage::{Footage, Setup, LONG};
-use common::jolts::{worst, CORNERS, HEIGHT, MIDDLE, WIDTH};
+use common::footage::{Footage, Setup, HEIGHT, LONG, WIDTH};
+use common::jolts::{worst, CORNERS, MIDDLE};
 use common::passes::{render, survey};
 use common::paths::tremor_of;
 use common::rulers::source_of;

@@ -1,8 +1,8 @@
 //! Films at any size, through any lens and with any noise, and says what steadying made of that.
 
-use super::jolts::{jolts, Place, CORNERS, MIDDLE};
+use super::jolts::{jolts, worst, Place, CORNERS, MIDDLE};
 use super::on_every_core;
-use super::passes::{render, restarts, survey, Frames};
+use super::passes::{has_no_readout, render, restarts, survey, Frames};
 use super::rulers::{source_of, Rulers};
 use super::scenes::scatter;
 use steadier::garden::{self, Camera};
@@ -48,6 +48,9 @@ pub const USUAL: Setup = Setup {
     lens: None,
     rulers: Rulers::Dithered,
 };
+
+pub const WIDTH: usize = USUAL.size[0];
+pub const HEIGHT: usize = USUAL.size[1];
 
 /// Four seconds, for looking closely at what's left of a strong tremor.
 pub const LONG: Setup =
@@ -110,6 +113,9 @@ impl Setup {
         let colors = self.rulers.planes(self.size);
         let frames = on_every_core(self.frames, |index| [&expose(index)[..], &colors].concat());
         let (survey, motions) = survey(&garden::format(self.size[0], self.size[1]), &frames);
+
+        // However hard a scene is to track, a clip that was filmed without wobble mustn't be given one.
+        assert!(self.readout != 0.0 || has_no_readout(&survey.plan(10).unwrap()));
         Footage { setup: self, path: Box::new(path), frames, motions, survey }
     }
 }
@@ -129,19 +135,24 @@ impl Footage {
         restarts(&self.motions)
     }
 
-    /// The frames whose motion is further than `pixels` from that of the scene in the middle.
+    /// The frames whose motion is `pixels` or more from that of the scene in the middle.
     pub fn out_by(&self, pixels: f64) -> Vec<usize> {
         let is_out = |&index: &usize| {
             let (before, after) = ((self.path)(index as f64 - 1.0), (self.path)(index as f64));
             self.motions[index].is_some_and(|Motion { shift, .. }| {
-                (shift.x + after.x - before.x).hypot(shift.y + after.y - before.y) > pixels
+                (shift.x + after.x - before.x).hypot(shift.y + after.y - before.y) >= pixels
             })
         };
         (1..self.motions.len()).filter(is_out).collect()
     }
 
+    /// Plans it with an allowance of 15%.
     pub fn plan(&self) -> Plan {
         self.survey.plan(15).unwrap()
+    }
+
+    pub fn steadied(&self, allowance: i64) -> Frames {
+        render(&self.survey.plan(allowance).unwrap(), &self.frames)
     }
 
     /// Returns the place in the scene that a spot shows in each of `frames`, which were made from
@@ -163,6 +174,16 @@ impl Footage {
     /// Returns the share of the source's mean jolt at `spots` that's left in `frames`.
     pub fn mean_jolt_left(&self, frames: &[Vec<u8>], spots: &[Place]) -> f64 {
         self.mean_jolt(frames, spots) / self.mean_jolt(&self.frames, spots)
+    }
+
+    /// Returns the jolt in the middle of each of `frames`, in pixels.
+    pub fn middle_jolts(&self, frames: &[Vec<u8>]) -> Vec<f64> {
+        jolts(&self.places(frames, MIDDLE[0]))
+    }
+
+    /// Returns the worst jolt in the middle of `frames`, as a share of the source's worst.
+    pub fn worst_jolt_left(&self, frames: &[Vec<u8>]) -> f64 {
+        worst(&self.middle_jolts(frames)) / worst(&self.middle_jolts(&self.frames))
     }
 
     /// Returns the `mean_jolt_left` that a plan gives in the middle, and at the corners.
