@@ -5,24 +5,30 @@ use std::process::Command;
 use steadier::garden::{self, Camera, Garden};
 use steadier::y4m::write_frame;
 
-/// Returns what the program printed, or its complaint, and the output file if there is one.
-fn run(
-    name: &str,
-    clip: &[u8],
-    existing: Option<&[u8]>,
-    readout: Option<&str>,
-) -> (Result<String, String>, Option<Vec<u8>>) {
+/// What the program printed, or its complaint, and the output file if there is one. A warning comes
+/// after what was printed.
+type Ran = (Result<String, String>, Option<Vec<u8>>);
+
+const TINY: &[u8] = b"YUV4MPEG2 W2 H2 F30:1\nFRAME\nabcdef";
+
+fn run(name: &str, clip: &[u8], existing: Option<&[u8]>, readout: Option<&str>) -> Ran {
     run_with(name, &[], clip, existing, readout)
 }
 
-/// The same, with `flags` first. A warning comes after what was printed.
+/// The same, with `flags` first.
 fn run_with(
     name: &str,
     flags: &[&str],
     clip: &[u8],
     existing: Option<&[u8]>,
     readout: Option<&str>,
-) -> (Result<String, String>, Option<Vec<u8>>) {
+) -> Ran {
+    let args = [flags, &["in.y4m", "out.y4m", "10"], readout.as_slice()].concat();
+    run_in_folder(name, &args, clip, existing)
+}
+
+/// Runs the program in a new folder, with `clip` in in.y4m and anything `existing` in out.y4m.
+fn run_in_folder(name: &str, args: &[&str], clip: &[u8], existing: Option<&[u8]>) -> Ran {
     let folder = format!("{}/{name}", env!("CARGO_TARGET_TMPDIR"));
     let (input, output) = (format!("{folder}/in.y4m"), format!("{folder}/out.y4m"));
     let _ = fs::remove_dir_all(&folder);
@@ -33,15 +39,15 @@ fn run_with(
     }
 
     let ran = Command::new(env!("CARGO_BIN_EXE_steadier"))
-        .args(flags)
-        .args([&input, &output, "10"])
-        .args(readout)
+        .current_dir(&folder)
+        .args(args)
         .output()
         .unwrap();
     let text = |bytes| String::from_utf8(bytes).unwrap();
     let said = if ran.status.success() {
         Ok(text(ran.stdout) + &text(ran.stderr))
     } else {
+        assert_eq!(ran.status.code(), Some(1));
         Err(text(ran.stderr))
     };
     (said, fs::read(&output).ok())
@@ -75,6 +81,10 @@ fn a_clip_that_cannot_be_read_leaves_no_output() {
         ("YUV4MPEG2 W2 H2 F30:1\nFRAME\nabc", "can't read a frame"),
         ("YUV4MPEG2 W2 H2 F30:1 It\n", "interlaced"),
         ("YUV4MPEG2 W2 H2 F30:1 C420p10\n", "isn't 8-bit"),
+        ("YUV4MPEG2 W2 H2 F30:1 C444\nFRAME\nabcdef", "C444 isn't 8-bit 4:2:0 or gray"),
+        ("YUV4MPEG2 W2 F30:1\nFRAME\nabcdef", "the header has no H"),
+        ("YUV4MPEG2 W2 H2 F30\nFRAME\nabcdef", "the frame rate has no colon"),
+        ("YUV4MPEG2 W2 H2 F30:1\nFRAMX\nabcdef", "a frame doesn't start with FRAME"),
         ("YUV4MPEG2 W999999 H2 F30:1\n", "width"),
         ("YUV4MPEG2 W2 H2 F0:0\n", "frames_per_second"),
     ] {
@@ -85,9 +95,38 @@ fn a_clip_that_cannot_be_read_leaves_no_output() {
 }
 
 #[test]
+fn a_header_comes_back_as_it_was() {
+    let clip = b"YUV4MPEG2 W2 H2 F25:1 Ip A16:15 C420paldv XCOLORRANGE=FULL\nFRAME\nabcdef";
+    let (said, output) = run("header", clip, None, None);
+    assert!(said.is_ok() && output.unwrap() == clip);
+}
+
+#[test]
+fn the_allowance_has_to_be_a_whole_number_from_0_to_100() {
+    let run = |percent| run_in_folder("percent", &["in.y4m", "out.y4m", percent], TINY, None);
+    for percent in ["0", "100"] {
+        assert_eq!(run(percent).0.unwrap(), "frames: 1, shots: 1, cropped: 0.0%, readout: 0.00\n");
+    }
+    for percent in ["10.5", "ten", ""] {
+        assert_eq!(run(percent), (Err("PERCENT has to be a whole number\n".into()), None));
+    }
+    for percent in ["101", "-1"] {
+        let (said, output) = run(percent);
+        assert!(said.is_err_and(|text| text.contains("allowance")) && output.is_none());
+    }
+}
+
+#[test]
+fn too_few_arguments_or_too_many_get_the_usage() {
+    for args in [&["in.y4m"][..], &["in.y4m", "out.y4m", "10", "0", "0"]] {
+        let (said, output) = run_in_folder("usage", args, TINY, None);
+        assert!(said.is_err_and(|text| text.starts_with("usage: steadier ")) && output.is_none());
+    }
+}
+
+#[test]
 fn an_existing_file_is_never_replaced() {
-    let (said, output) =
-        run("existing", b"YUV4MPEG2 W2 H2 F30:1\nFRAME\nabcdef", Some(b"precious"), None);
+    let (said, output) = run("existing", TINY, Some(b"precious"), None);
     assert!(said.is_err() && output.unwrap() == b"precious");
 }
 
@@ -180,11 +219,10 @@ fn a_name_does_not_have_to_be_utf_8() {
         [b"g\xe4rten-1.y4m", b"g\xe4rten-2.y4m"].map(|name| folder.join(OsStr::from_bytes(name)));
     let _ = fs::remove_dir_all(&folder);
     fs::create_dir_all(&folder).unwrap();
-    let clip = b"YUV4MPEG2 W2 H2 F30:1\nFRAME\nabcdef";
-    fs::write(&input, clip).unwrap();
+    fs::write(&input, TINY).unwrap();
 
     let ran =
         Command::new(env!("CARGO_BIN_EXE_steadier")).arg(input).arg(&output).arg("10").output();
     assert!(ran.unwrap().status.success());
-    assert_eq!(fs::read(output).unwrap(), clip);
+    assert_eq!(fs::read(output).unwrap(), TINY);
 }
