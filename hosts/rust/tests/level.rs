@@ -2,9 +2,9 @@
 
 mod common;
 
-use common::footage::{Footage, Setup, LONG};
+use common::footage::{Footage, Setup, LONG, USUAL};
 use common::jolts::{Place, MIDDLE};
-use common::passes::{render, restarts, survey};
+use common::passes::{render, render_frame, restarts, survey};
 use common::paths::tremor_of;
 use common::scenes::{leaves, scatter};
 use steadier::garden::{self, Camera, Garden};
@@ -83,10 +83,9 @@ fn lamps_in(format: &Format, frame: &[u8]) -> Vec<[Place; 3]> {
 fn check_lamps(format: &Format, plan: &Plan, frames: &[Vec<u8>], degrees: f64) {
     let kept = 1.0 - plan.crop().unwrap() / 100.0;
     let size = kept / plan.level().unwrap().to_radians().cos();
-    let mut output = frames[0].clone();
-    for (index, frame) in frames.iter().enumerate() {
-        plan.render(index, frame, &mut output).unwrap();
-        for [left, middle, right] in lamps_in(format, &output) {
+    let lamps = |index| lamps_in(format, &render_frame(plan, index, &frames[index]));
+    for channels in common::on_every_core(frames.len(), lamps) {
+        for [left, middle, right] in channels {
             assert!((rise(left, right) - degrees).abs() < 0.05, "{left:?} {right:?}");
             assert!(middle[0].hypot(middle[1]) < 0.5, "{middle:?}");
             let apart = (right[0] - left[0]).hypot(right[1] - left[1]);
@@ -221,6 +220,21 @@ fn a_pan_along_the_horizon_stays() {
     assert!(levelled.iter().all(|aim| (aim[1] - levelled[0][1]).abs() < 1.0));
     let distance = |aims: &[Place]| aims[119][0] - aims[0][0];
     assert!((distance(&levelled) / distance(&plain) - 1.0).abs() < 0.01);
+}
+
+/// README.md gives this limit.
+#[test]
+fn a_fast_pan_that_starts_at_once_lessens_the_turn() {
+    for (speed, turns) in [(20.0, 2.0..=2.0), (40.0, 1.0..=1.2)] {
+        let pan = move |time: f64| Camera {
+            x: speed * (time.clamp(60.0, 90.0) - 60.0),
+            ..Camera::default()
+        };
+        let clip =
+            Setup { frames: 150, ..USUAL }.film(move |time| crooked(pan(time), 2.0), leaves(1));
+        let turn = clip.survey.plan_with_level(10, 2.0, None).unwrap().level().unwrap();
+        assert!(turns.contains(&turn), "{turn}");
+    }
 }
 
 /// A turned row crosses many of the source's, and only its two ends are placed by the bend.

@@ -2,7 +2,7 @@
 
 mod common;
 
-use common::footage::{Footage, Setup, HEIGHT, LONG, WIDTH};
+use common::footage::{Footage, Setup, HEIGHT, LONG, USUAL, WIDTH};
 use common::jolts::{worst, CORNERS, MIDDLE};
 use common::passes::{render, survey};
 use common::paths::tremor_of;
@@ -72,6 +72,17 @@ fn the_corners_hold_still() {
             let (middle, corners) = clip.middle_and_corners(&plan);
             assert!(middle < 0.05 && corners < 0.1);
         }
+    }
+}
+
+/// README.md gives this limit.
+#[test]
+fn at_60_frames_a_second_a_readout_takes_a_tremor_of_4_pixels() {
+    let setup = Setup { frames: 120, frames_per_second: 60.0, readout: 0.7, ..USUAL };
+    for (size, readouts) in [(4.0, 0.6..=0.8), (2.0, 0.0..=0.0)] {
+        let clip = setup.film(move |time| tremor_of(size)(time / 2.0), leaves(1));
+        let readout = clip.plan().readout(0).unwrap();
+        assert!(readouts.contains(&readout), "{readout}");
     }
 }
 

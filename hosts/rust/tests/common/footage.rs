@@ -6,7 +6,7 @@ use super::passes::{has_no_readout, render, restarts, survey, Frames};
 use super::rulers::{source_of, Rulers};
 use super::scenes::scatter;
 use steadier::garden::{self, Camera};
-use stet_steady::{Motion, Plan, Survey};
+use stet_steady::{Format, Motion, Plan, Survey};
 
 /// A sensor's noise, in levels.
 #[derive(Clone, Copy, Debug)]
@@ -32,6 +32,7 @@ impl Noise {
 pub struct Setup {
     pub size: [usize; 2],
     pub frames: usize,
+    pub frames_per_second: f64,
     pub readout: f64,
     pub noise: Noise,
     /// How many degrees wide the lens is, if the camera turns in place with the scene wrapped around
@@ -43,6 +44,7 @@ pub struct Setup {
 pub const USUAL: Setup = Setup {
     size: [1280, 720],
     frames: 60,
+    frames_per_second: 30.0,
     readout: 0.0,
     noise: Noise::Even(2.0),
     lens: None,
@@ -112,7 +114,11 @@ impl Setup {
     ) -> Footage {
         let colors = self.rulers.planes(self.size);
         let frames = on_every_core(self.frames, |index| [&expose(index)[..], &colors].concat());
-        let (survey, motions) = survey(&garden::format(self.size[0], self.size[1]), &frames);
+        let format = Format {
+            frames_per_second: self.frames_per_second,
+            ..garden::format(self.size[0], self.size[1])
+        };
+        let (survey, motions) = survey(&format, &frames);
 
         // However hard a scene is to track, a clip that was filmed without wobble mustn't be given one.
         assert!(self.readout != 0.0 || has_no_readout(&survey.plan(10).unwrap()));

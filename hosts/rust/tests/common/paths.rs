@@ -1,4 +1,5 @@
-//! Ways for a camera to move. A path is given a time in frames, at 30 frames a second.
+//! Ways for a camera to move. A path is given a time in frames, and the rates here are for
+//! 30 frames a second.
 
 use std::f64::consts::TAU;
 use steadier::garden::Camera;
