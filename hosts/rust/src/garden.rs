@@ -67,8 +67,9 @@ impl Garden {
     }
 
     /// Returns Y, U or V at a spot, for a `part` of 0, 1 or 2.
+    #[inline]
     pub fn color(&self, x: f64, y: f64, part: usize) -> f64 {
-        let (column, row) = (x.floor() as i64, y.floor() as i64);
+        let (column, row) = (floor(x), floor(y));
         let (right, down) = (x - column as f64, y - row as f64);
         let at = |column, row| f64::from(self.0[place(column, row)][part]);
         let along = |row| at(column, row) * (1.0 - right) + at(column + 1, row) * right;
@@ -78,6 +79,11 @@ impl Garden {
     pub fn film(&self, format: &Format, camera: Camera) -> Vec<u8> {
         film(format, camera, |x, y, part| self.color(x, y, part))
     }
+}
+
+/// `f64::floor` is a call into the C library on x86-64, which would take much of the tests' time.
+fn floor(at: f64) -> i64 {
+    at as i64 - i64::from((at as i64 as f64) > at)
 }
 
 fn place(x: i64, y: i64) -> usize {
