@@ -2,6 +2,7 @@
 // are on moving subjects, or were tracked wrongly.
 
 import random
+import ./lens { Lens }
 import ./point { Point }
 import ./tracking { Track }
 
@@ -45,7 +46,12 @@ pub fn vote(cell: Size, background: [Size]) -> F64 {
 }
 
 // `picked` is the number of patches that were looked for, including those that weren't found.
-pub fn judge(tracks: [Track], picked: Size, background: [Size] = [], lens: F64 = 0.0) -> Verdict {
+pub fn judge(
+  tracks: [Track],
+  picked: Size,
+  background: [Size] = [],
+  lens: Lens = Lens {},
+) -> Verdict {
   claim result.is_sound() and result.picked == picked
 
   flow = best_flow(tracks, background, lens) else return Verdict { picked }
@@ -62,16 +68,8 @@ pub fn conclude(flow: Flow, take agreeing: List<Size>, picked: Size) -> Verdict 
   Verdict { flow, agreeing, picked }
 }
 
-pub fn best_flow(tracks: [Track], background: [Size] = [], lens: F64 = 0.0) -> Flow? {
-  Flow { ..(try best_flat_flow(tracks.map(track => flattened(track, lens)), background)), lens }
-}
-
-// A camera that turns moves a spot further, the further out it is. This returns the track that it
-// would have had through a long lens. Going by the middle of the track makes that exact for a roll.
-fn flattened(track: Track, lens: F64) -> Track {
-  middle = track.from.plus(track.shift.times(0.5))
-  extra = lens * middle.dot(track.shift) / (1.0 + lens * middle.squared_length())
-  Track { ..track, shift: track.shift.minus(middle.times(extra)) }
+pub fn best_flow(tracks: [Track], background: [Size] = [], lens: Lens = Lens {}) -> Flow? {
+  Flow { ..(try best_flat_flow(tracks.map(track => lens.flattened(track)), background)), lens }
 }
 
 fn best_flat_flow(tracks: [Track], background: [Size]) -> Flow? {
@@ -113,15 +111,14 @@ fn best_flat_flow(tracks: [Track], background: [Size]) -> Flow? {
 // How the whole background moved: by `shift` in the middle, and by `per_x` and `per_y` more for
 // each pixel right and down. Only shift and roll are steadied, but patches would seem to disagree
 // if this couldn't also grow as the camera comes closer, and lean as a rolling shutter makes it.
-// All that is as a long lens would show it. `lens` is 1 over the square of the real one's focal
-// length.
+// All that is as a long lens would show it, and `lens` is the real one.
 pub data Flow {
   shift: Point,
   per_x: Point,
   per_y: Point,
   roll: F64,
   footing: Footing,
-  lens: F64 = 0.0,
+  lens: Lens = Lens {},
 }
 
 // Where the tracks were that a flow was fitted to: their mean place, and their covariance.
@@ -166,23 +163,11 @@ pub fn Flow.enlarged(self, levels: Size) -> Flow {
     grain: grain * scale,
   }
 
-  Flow { ..self, shift: @shift.times(scale), footing, lens: @lens / area }
+  Flow { ..self, shift: @shift.times(scale), footing, lens: @lens.enlarged(levels) }
 }
 
 // Returns the shift at a spot that's measured from the middle of the picture.
-pub fn Flow.at(self, spot: Point) -> Point {
-  flat = @flat_at(spot)
-  if @lens == 0.0 { return flat }
-
-  // This undoes `flattened`, and each pass comes about ten times as close.
-  var shift = flat
-  for _ in 0..3 {
-    middle = spot.plus(shift.times(0.5))
-    shift = flat.plus(middle.times(@lens * middle.dot(flat)))
-  }
-
-  shift
-}
+pub fn Flow.at(self, spot: Point) -> Point { @lens.shift_at(spot, @flat_at(spot)) }
 
 fn Flow.flat_at(self, spot: Point) -> Point {
   @shift.plus(@per_x.times(spot.x)).plus(@per_y.times(spot.y))
@@ -197,7 +182,7 @@ pub fn Flow.lean(self) -> Point {
 }
 
 // Returns how much further a track went than the flow says, as a long lens would show it.
-pub fn Flow.error(self, track: Track) -> Point { @flat_error(flattened(track, @lens)) }
+pub fn Flow.error(self, track: Track) -> Point { @flat_error(@lens.flattened(track)) }
 
 fn Flow.flat_error(self, track: Track) -> Point { track.shift.minus(@flat_at(track.from)) }
 
@@ -229,8 +214,8 @@ const supple = 0.005
 const rigid = 1000.0
 
 // Fits a flow through a lens to all of these tracks.
-pub fn Flow.through(lens: F64, tracks: [Track]) -> Flow? {
-  flat = tracks.map(track => flattened(track, lens))
+pub fn Flow.through(lens: Lens, tracks: [Track]) -> Flow? {
+  flat = tracks.map(track => lens.flattened(track))
   Flow { ..(try Flow.fit(flat, List.filled(flat.size, 1.0), supple)), lens }
 }
 

@@ -2,19 +2,20 @@
 // of it.
 
 import ./consensus { Flow, Verdict, judge }
-import ./lens { Lens }
+import ./focus { Estimate }
 import ./patches { Cells, Patch }
 import ./tracking { Sight, Track }
 
 // `background` has the cells that showed background on the way to the latest frame, and `landed`
 // those that it went to. A repeated frame is passed over for both. `agreeing` has the cells whose
-// patches agreed on the latest frame's own motion, and `boards` those whose edges did.
+// patches agreed on the latest frame's own motion, and `boards` those whose edges did. `focus` is
+// what's known of the lens.
 pub data Memory {
   background: List<Size> = [],
   landed: List<Size> = [],
   agreeing: List<Size> = [],
   boards: List<Size> = [],
-  lens: Lens = Lens {},
+  focus: Estimate = Estimate {},
 }
 
 // Returns the patches that count, given the tracks that were found. One that's like noise doesn't,

@@ -126,8 +126,8 @@ fn measure(before: Sight, after: Sight, known: Memory) -> (Verdict, Memory) {
   finest = track_at(0, before, after, known)
   patches = known.counted(before, finest).size
   var level: Size = 0, tracks = finest
-  var (verdict, lens) =
-    known.lens.judge(before.pyramid.finest().center(), finest, patches, known.background)
+  var (verdict, focus) =
+    known.focus.judge(before.pyramid.finest().center(), finest, patches, known.background)
 
   // A fast shake blurs each frame differently, so that only the smaller pictures still match.
   for smaller in 1..after.pyramid.pictures.size {
@@ -135,9 +135,9 @@ fn measure(before: Sight, after: Sight, known: Memory) -> (Verdict, Memory) {
     coarse = track_at(smaller, before, after, known)
     counted = known.counted(before, coarse)
     half = before.pyramid.pictures[smaller].center()
-    (retried, refocused) = known.lens.judge(half, coarse, counted.size, known.background)
+    (retried, refocused) = known.focus.judge(half, coarse, counted.size, known.background)
     if retried.flow is not none and is_convincing(retried, coarse, counted) {
-      (level, tracks, verdict, lens) = (smaller, coarse, retried, refocused)
+      (level, tracks, verdict, focus) = (smaller, coarse, retried, refocused)
     }
   }
 
@@ -149,7 +149,7 @@ fn measure(before: Sight, after: Sight, known: Memory) -> (Verdict, Memory) {
   flow = kept.flow else return (kept, Memory {})
 
   // In a repeated frame a subject agrees with the background, which says nothing about either.
-  seen = Memory { ..known, agreeing: kept.agreeing, boards: heard.boards, lens }
+  seen = Memory { ..known, agreeing: kept.agreeing, boards: heard.boards, focus }
   memory = if is_repeat(finest, patches) { seen } else { seen.moved(before, flow, background) }
   (kept.enlarged(before.pyramid.halvings), memory)
 }

@@ -13,25 +13,26 @@ fn tracks_of(gain: F64, turn: Point) -> List<Track> {
   })
 }
 
-fn Lens.after(self, tracks: [Track]) -> Lens { @judge(half, tracks, tracks.size, []).1 }
+fn Estimate.after(self, tracks: [Track]) -> Estimate { @judge(half, tracks, tracks.size, []).1 }
 
 test "one frame shows the lens, and the flow then says where each spot went" {
   (gain, turn) = (each(0.1, 0.49, 1.42), each(Point { x: 20.0 }, Point { x: 3.0, y: -9.0 }))
   tracks = tracks_of(gain, turn)
-  (verdict, lens) = Lens {}.judge(half, tracks, tracks.size, [])
+  (verdict, estimate) = Estimate {}.judge(half, tracks, tracks.size, [])
   flow = verdict.flow else panic("lost")
-  expect lens.gain.is_near(gain, 0.02) and verdict.agreeing.size == tracks.size
+  expect estimate.gain.is_near(gain, 0.02) and verdict.agreeing.size == tracks.size
   expect tracks.all(track => flow.at(track.from).minus(track.shift).squared_length() < 0.3 * 0.3)
 }
 
 test "a long lens isn't allowed for, and nor is one that the camera hardly turned to show" {
-  expect Lens {}.after(tracks_of(0.01, Point { x: 20.0 })).for_flow(half) == 0.0
-  expect Lens {}.after(tracks_of(1.42, Point { x: 0.05 })).for_flow(half) == 0.0
+  expect Estimate {}.after(tracks_of(0.01, Point { x: 20.0 })).lens(half) == Lens {}
+  expect Estimate {}.after(tracks_of(1.42, Point { x: 0.05 })).lens(half) == Lens {}
 }
 
 test "a lens outlasts a still frame, and a zoom is followed" {
-  var lens = Lens {}.after(tracks_of(1.42, Point { x: 9.0 })).after(tracks_of(1.42, Point {}))
-  expect lens.gain.is_near(1.42, 0.02) and lens.for_flow(half) > 0.0
-  for _ in 0..60 { lens = lens.after(tracks_of(0.49, Point { x: 9.0 })) }
-  expect lens.gain.is_near(0.49, 0.02)
+  var estimate =
+    Estimate {}.after(tracks_of(1.42, Point { x: 9.0 })).after(tracks_of(1.42, Point {}))
+  expect estimate.gain.is_near(1.42, 0.02) and estimate.lens(half).power > 0.0
+  for _ in 0..60 { estimate = estimate.after(tracks_of(0.49, Point { x: 9.0 })) }
+  expect estimate.gain.is_near(0.49, 0.02)
 }
