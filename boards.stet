@@ -2,8 +2,9 @@
 // they can tell how it didn't. Without that, a bush in front of them would be the background.
 
 import ./align { align }
-import ./consensus { Flow, Verdict, best_flow, judge, vote }
+import ./consensus { Verdict, best_flow, judge, vote }
 import ./edges { Edge, are_many }
+import ./flow { Flow }
 import ./patches { Cells, rim, scatter, side }
 import ./point { Point }
 import ./tracking { Sight, Track }
@@ -87,8 +88,7 @@ fn Fence.is_wide(self, group: Group) -> Bool {
   group.spread() * 4.0.powi(@level) >= 0.4 * scatter(@edges.map(edge => edge.patch))
 }
 
-// Returns the mean of the tracks' squared distances from their own middle.
-fn Group.spread(self) -> F64 { @flow.footing.xx + @flow.footing.yy }
+fn Group.spread(self) -> F64 { @flow.footing.spread() }
 
 fn Group.is_among(self, other: Group) -> Bool {
   apart = @flow.footing.center.minus(other.flow.footing.center)
@@ -141,6 +141,6 @@ fn Fence.moved_with(self, edge: Edge, flow: Flow) -> Bool? {
   bow = 0.03 + 0.1 * ((spot.y - flow.footing.center.y) / from.center().y).powi(2)
   allowed = (precision * 2.0.powi(@level)).powi(2)
     + (bow * shift.dot(edge.across)).powi(2)
-    + flow.footing.hidden_wobble(spot).powi(2)
+    + flow.hidden_wobble(spot).powi(2)
   found.likeness >= least_likeness and found.shift.minus(shift).squared_length() <= allowed
 }

@@ -1,7 +1,8 @@
 // Gives a vote to the parts of a picture that are too dim or too soft for their patches to be
 // tracked. Without it, a small sharp subject would be the background for want of anything else.
 
-import ./consensus { Flow, Verdict, best_flow, conclude, vote }
+import ./consensus { Verdict, best_flow, conclude, vote }
+import ./flow { Flow }
 import ./patches { Cells }
 import ./tiles { Tile, Tiling }
 import ./tracking { Sight, Track, glimpses }

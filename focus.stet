@@ -1,7 +1,8 @@
 // Works out how wide the lens is, from how much further the sides of the picture move than its
 // middle. That's the same from frame to frame, so a shot's frames are pooled.
 
-import ./consensus { Flow, Verdict, best_flow, judge }
+import ./consensus { Verdict, best_flow, judge, support }
+import ./flow { Flow }
 import ./lens { Lens }
 import ./point { Point }
 import ./tracking { Track }
@@ -53,8 +54,8 @@ pub fn Estimate.judge(
     for gain in usual_gains {
       start = best_flow(tracks, background, Lens.of_gain(gain, half)) else continue
       other = focus(half, tracks, picked, start)
-      least = 1.25 * (best?.flow.support(tracks, background) else 0.0)
-      if other.flow.support(tracks, background) > least { best = other }
+      least = 1.25 * (best.map(each => support(each.flow, tracks, background)) else 0.0)
+      if support(other.flow, tracks, background) > least { best = other }
     }
   }
 

@@ -1,6 +1,7 @@
 // An endless made-up garden, and a camera to film it with.
 
-import ./consensus { Flow, Footing }
+import ./flow { Flow }
+import ./footing { Footing }
 import ./picture { Length, Picture }
 import ./point { Point }
 

@@ -1,6 +1,6 @@
 // Picks the flow that the whole picture fits, out of several that are whole bricks apart.
 
-import ./consensus { Flow }
+import ./flow { Flow }
 import ./tiles { Tile, Tiling }
 
 // The flows are in the finest picture's pixels, with the shortest first. Each is known by its

@@ -1,7 +1,8 @@
 // What a shot's frames so far have shown about its background and its lens. A restart forgets all
 // of it.
 
-import ./consensus { Flow, Verdict, judge }
+import ./consensus { Verdict, judge }
+import ./flow { Flow }
 import ./focus { Estimate }
 import ./patches { Cells, Patch }
 import ./tracking { Sight, Track }

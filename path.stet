@@ -3,8 +3,8 @@
 part wobble
 
 import ./bend { Bend }
-import ./consensus { Flow, Motion }
 import ./detour
+import ./flow { Flow, Motion }
 import ./format { Format }
 import ./outline { Outline }
 import ./point { Point }

@@ -1,7 +1,8 @@
 // Settles where a pattern went. A patch of brick wall matches at every brick, so it takes the whole
 // picture to say which is the right one. Any pattern is called a wall here.
 
-import ./consensus { Flow, best_flow, judge, vote }
+import ./consensus { best_flow, judge, vote }
+import ./flow { Flow }
 import ./lineup { Lineup }
 import ./tiles { Tiling }
 import ./tracking { Sight, Track, follow_again }

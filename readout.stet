@@ -4,7 +4,7 @@
 // ones. So a flow leans by the readout times how fast the steps are changing. Each flow that's
 // shaken enough says what the readout is, and it's believed if most of them agree.
 
-import ./consensus { Flow }
+import ./flow { Flow }
 import ./format { Format }
 import ./point { Point }
 import ./rates

@@ -1,7 +1,7 @@
 // Works out how a rolling shutter bent each frame of a shot.
 
 import ./bend { Bend, Curve }
-import ./consensus { Flow, Motion }
+import ./flow { Flow, Motion }
 import ./format { Format }
 import ./point { Point }
 import ./rates

@@ -5,8 +5,9 @@ part proved
 
 import crc
 import ./boards
-import ./consensus { Flow, Motion, Verdict }
+import ./consensus { Verdict }
 import ./faint
+import ./flow { Flow, Motion }
 import ./format { Format, Plane, frame_size }
 import ./memory { Memory, could_count }
 import ./patches { Patch, scatter }

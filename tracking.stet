@@ -34,6 +34,9 @@ pub fn Sight.new(take picture: Picture) -> Sight {
   Sight { pyramid, patches: picked, edges, reliefs }
 }
 
+// Good tracks are this exact, in pixels.
+pub const precision = 0.25
+
 // A patch that was found again. `from` is its middle, measured from the middle of the picture. Both
 // it and `shift` are in the pixels of the picture that it was tracked in. It's in doubt if the
 // patch matches nearly as well somewhere else.
