@@ -5,9 +5,10 @@ import ./align { align }
 import ./consensus { Verdict, best_flow, judge, vote }
 import ./edges { Edge, are_many }
 import ./flow { Flow }
-import ./patches { Cells, rim, scatter, side }
+import ./patches { rim, scatter, side }
 import ./point { Point }
-import ./tracking { Sight, Track }
+import ./sight { Sight }
+import ./tracking { Track }
 
 // `subjects` has the cells whose tracks were left out of the verdict, and `boards` those whose
 // edges moved with it.
@@ -29,7 +30,7 @@ pub fn review(
 
   flow = verdict.flow else return Hearing { verdict }
   plain = before.edges.filter(edge => not tracks.any(track => track.cell == edge.patch.cell))
-  if not are_many(plain.size, Cells.new(before.pyramid.finest())) { return Hearing { verdict } }
+  if not are_many(plain.size, before.cells()) { return Hearing { verdict } }
 
   (fence, boards) =
     (Fence { before, after, edges: plain, level }, plain.map(edge => edge.patch.cell))
@@ -112,7 +113,7 @@ fn Fence.bears_out(self, group: Group) -> Bool {
   spots = group.tracks.map(track => track.from.times(2.0.powi(@level)).plus(center))
 
   // An edge that's next to a subject may be its own outline.
-  (cells, own) = (Cells.new(@before.pyramid.finest()), group.tracks.map(track => track.cell))
+  (cells, own) = (@before.cells(), group.tracks.map(track => track.cell))
   nearest = @edges.filter(edge => not cells.touches(edge.patch.cell, own)).sorted_by(edge => {
     spots.map(spot => spot.minus(edge.patch.middle()).squared_length()).min() else 0.0
   })

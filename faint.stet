@@ -3,9 +3,11 @@
 
 import ./consensus { Verdict, best_flow, conclude, vote }
 import ./flow { Flow }
-import ./patches { Cells }
+import ./pair { Pair }
+import ./sight { Sight }
 import ./tiles { Tile, Tiling }
-import ./tracking { Sight, Track, glimpses }
+import ./tracking { Track, glimpses }
+import ./twins { has_look_alikes }
 
 // Puts the verdict on `tracks` to the rest of the picture, unless two thirds of it agree already.
 // The tracks are from the pyramid's picture at `level`, and those in the cells of `subjects` have
@@ -23,13 +25,11 @@ pub fn review(
   claim result.0.picked == verdict.picked
 
   flow = verdict.flow else return (verdict, [])
-  if 3 * verdict.agreeing.size >= 2 * Cells.new(before.pyramid.finest()).size() {
-    return (verdict, verdict.agreeing)
-  }
+  if 3 * verdict.agreeing.size >= 2 * before.cells().size() { return (verdict, verdict.agreeing) }
 
   // A blurred wall can show that the motion was a subject's, but not which brick is which.
   group = recount(before, after, level, tracks, flow, background, subjects)
-  if group.flow.shift.minus(flow.shift).squared_length() > near * near and before.repeats() {
+  if group.flow.shift.minus(flow.shift).squared_length() > near * near and has_look_alikes(before) {
     return (Verdict { picked: verdict.picked }, [])
   }
 
@@ -69,7 +69,8 @@ fn recount(
   // Glimpses are too rough to outvote a subject's tracks, so they only put up rivals.
   shrink = 0.5.powi(level)
   all = tracks + unheard.filter_map(tile => {
-    shift = try glimpses(before, after, tile.middle).last_where(each => tiling.moved_by(tile, each))
+    shift = try glimpses(Pair { before, after }, tile.middle)
+      .last_where(each => tiling.moved_by(tile, each))
     Track { cell: tile.cell, from: tile.middle.times(shrink), shift: shift.times(shrink) }
   })
 

@@ -40,6 +40,9 @@ pub fn bricks(x: F64, y: F64, length: F64, height: F64, shades: F64) -> F64 {
   face + max(mortar(y, height), mortar(along, length)) * (180.0 - face)
 }
 
+// Returns a picture of identical bricks, which are 22.5 by 7.5 pixels.
+pub fn wall() -> Picture { paint(340, 200, (x, y) => bricks(x, y, 22.5, 7.5, 0.0)) }
+
 // Returns how much of a pixel is covered by lines that are `spacing` apart.
 fn mortar(at: F64, spacing: F64) -> F64 {
   (1.125 - (at - (at / spacing).round() * spacing).abs()).clamp(0.0, 1.0)

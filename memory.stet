@@ -5,7 +5,8 @@ import ./consensus { Verdict, judge }
 import ./flow { Flow }
 import ./focus { Estimate }
 import ./patches { Cells, Patch }
-import ./tracking { Sight, Track }
+import ./sight { Sight }
+import ./tracking { Track }
 
 // `background` has the cells that showed background on the way to the latest frame, and `landed`
 // those that it went to. A repeated frame is passed over for both. `agreeing` has the cells whose
@@ -47,7 +48,7 @@ pub fn Memory.keep_background(
   verdict: Verdict,
   take group: List<Size>,
 ) -> (Verdict, List<Size>) {
-  cells = Cells.new(before.pyramid.finest())
+  cells = before.cells()
   var flow = verdict.flow?.enlarged(level) else return (verdict, []), suspects = group
 
   // A smaller picture can't tell a slow subject from the background, but the finest still may.
@@ -89,7 +90,7 @@ fn Memory.is_takeover(self, cells: Cells, tracks: [Track], flow: Flow, group: [S
 
 // Returns what's known once `background` has moved as `flow` says, in the finest picture.
 pub fn Memory.moved(self, before: Sight, flow: Flow, take background: List<Size>) -> Memory {
-  (cells, center) = (Cells.new(before.pyramid.finest()), before.pyramid.finest().center())
+  (cells, center) = (before.cells(), before.pyramid.finest().center())
   landed = background.filter_map(cell => {
     spot = cells.middle(cell).middle()
     cells.around(spot.plus(flow.at(spot.minus(center))))

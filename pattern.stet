@@ -4,52 +4,41 @@
 import ./consensus { best_flow, judge, vote }
 import ./flow { Flow }
 import ./lineup { Lineup }
-import ./tiles { Tiling }
-import ./tracking { Sight, Track, follow_again }
+import ./pair { Pair }
+import ./tracking { Track, follow_again }
+import ./twins { steps_to_twins }
 
 // Moves the tracks that are in doubt to where the whole picture fits, and drops those that aren't
-// there. The tracks are from the pyramid's picture at `level`.
-pub fn settle(
-  before: Sight,
-  after: Sight,
-  level: Size,
-  take tracks: List<Track>,
-  background: [Size],
-) -> List<Track> {
+// there.
+pub fn settle(pair: Pair, take tracks: List<Track>, background: [Size]) -> List<Track> {
   doubtful = tracks.filter(track => track.is_in_doubt)
-  wall = find_wall(before, after, level, doubtful, background) else return tracks
+  wall = find_wall(pair, doubtful, background) else return tracks
   sure = tracks.filter(track => not track.is_in_doubt)
-  flows = wall.twins(before, after, level)
+  flows = wall.twins(pair)
   others = sure.filter(track => not flows.any(flow => flow.agrees_with(track)))
   has_subject = judge(others, others.size).flow is not none
 
-  tiling = Tiling.new(before.pyramid.finest(), after.pyramid.finest())
+  tiling = pair.tiling()
   cells = wall.tracks.map(track => track.cell)
-  lineup = Lineup.new(tiling, flows.map(flow => flow.enlarged(level)), cells)
+  lineup = Lineup.new(tiling, flows.map(flow => flow.enlarged(pair.level)), cells)
   chosen = lineup.choose(has_subject) else return sure
 
   // Tracks from a smaller picture may have followed a false pattern, which the tiles don't show.
-  if level > 0 and not lineup.is_borne_out(chosen) { return sure }
-  sure + gather(before, after, level, doubtful, flows[chosen])
+  if pair.level > 0 and not lineup.is_borne_out(chosen) { return sure }
+  sure + gather(pair, doubtful, flows[chosen])
 }
 
 // A pattern's tracks, all on one flow. That may be some bricks out, but it has the right roll.
 data Wall { flow: Flow, tracks: List<Track> }
 
 // A wall's tracks are split among its bricks, so a subject's can be the largest group.
-fn find_wall(
-  before: Sight,
-  after: Sight,
-  level: Size,
-  doubtful: [Track],
-  background: [Size],
-) -> Wall? {
+fn find_wall(pair: Pair, doubtful: [Track], background: [Size]) -> Wall? {
   largest = try best_flow(doubtful, background)
-  var tracks = gather(before, after, level, doubtful, largest)
+  var tracks = gather(pair, doubtful, largest)
   rest = doubtful.filter(track => not tracks.any(found => found.cell == track.cell))
   if votes(rest, background) > votes(tracks, background)
       and best_flow(rest, background) is some(next) {
-    others = gather(before, after, level, doubtful, next)
+    others = gather(pair, doubtful, next)
     if votes(others, background) > votes(tracks, background) { tracks = others }
   }
 
@@ -61,9 +50,9 @@ fn votes(tracks: [Track], background: [Size]) -> F64 {
 }
 
 // Returns new tracks for the patches that are found where `flow` puts them.
-fn gather(before: Sight, after: Sight, level: Size, tracks: [Track], flow: Flow) -> List<Track> {
+fn gather(pair: Pair, tracks: [Track], flow: Flow) -> List<Track> {
   tracks
-    .filter_map(track => follow_again(before, after, level, track, flow.at(track.from)))
+    .filter_map(track => follow_again(pair, track, flow.at(track.from)))
     .filter(track => flow.agrees_with(track))
 }
 
@@ -75,11 +64,11 @@ const scouts = 5
 const most_twins = 400
 
 // Returns the wall's flow and those that are whole bricks away from it, the shortest first.
-fn Wall.twins(self, before: Sight, after: Sight, level: Size) -> List<Flow> {
+fn Wall.twins(self, pair: Pair) -> List<Flow> {
   spread = List.filled_by(scouts, at => @tracks[(2 * at + 1) * @tracks.size / (2 * scouts)].cell)
   var flows: List<Flow> = [@flow]
-  for twin in before.twins(spread, @flow.enlarged(level).shift.times(-1.0)) {
-    step = twin.times(0.5.powi(level))
+  for twin in steps_to_twins(pair.before, spread, @flow.enlarged(pair.level).shift.times(-1.0)) {
+    step = pair.shrunk(twin)
     flows.push(Flow { ..@flow, shift: step.plus(@flow.at(step)) })
   }
 
@@ -88,9 +77,7 @@ fn Wall.twins(self, before: Sight, after: Sight, level: Size) -> List<Flow> {
 
   // A wall that's seen at an angle has no one step that suits all of it. That mustn't count against
   // the shortest flow, so it's fitted afresh.
-  if best_flow(gather(before, after, level, @tracks, flows[0])) is some(fitted) {
-    flows[0] = fitted
-  }
+  if best_flow(gather(pair, @tracks, flows[0])) is some(fitted) { flows[0] = fitted }
 
   flows
 }

@@ -10,13 +10,15 @@ import ./faint
 import ./flow { Flow, Motion }
 import ./format { Format, Plane, frame_size }
 import ./memory { Memory, could_count }
+import ./pair { Pair }
 import ./patches { Patch, scatter }
 import ./path
 import ./path { Level }
 import ./pattern
 import ./picture { Picture }
 import ./shutter { Readout }
-import ./tracking { Sight, Track }
+import ./sight { Sight }
+import ./tracking { Track }
 import ./warp { Samples, warp }
 import ./window { Allowance, Pose, Window }
 
@@ -157,7 +159,8 @@ fn measure(before: Sight, after: Sight, known: Memory) -> (Verdict, Memory) {
 
 // Tracks the patches in the pyramid's picture at `level`, and settles which brick each went to.
 fn track_at(level: Size, before: Sight, after: Sight, known: Memory) -> List<Track> {
-  pattern.settle(before, after, level, tracking.track(before, after, level), known.background)
+  pair = Pair { before, after, level }
+  pattern.settle(pair, tracking.track(pair), known.background)
 }
 
 // Whether nine in ten of the patches are within a quarter of a pixel of where they were.
