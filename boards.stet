@@ -2,13 +2,13 @@
 // they can tell how it didn't. Without that, a bush in front of them would be the background.
 
 import ./align { align }
-import ./consensus { Verdict, best_flow, judge, vote }
+import ./consensus { Verdict, best_flow, judge, votes }
 import ./edges { Edge, are_many }
 import ./flow { Flow }
-import ./patches { rim, scatter, side }
+import ./patches { is_widely_spread, rim, side }
 import ./point { Point }
 import ./sight { Sight }
-import ./tracking { Track }
+import ./tracking { Track, cells_of }
 
 // `subjects` has the cells whose tracks were left out of the verdict, and `boards` those whose
 // edges moved with it.
@@ -26,7 +26,7 @@ pub fn review(
   background: [Size],
 ) -> Hearing {
   claim identical(result.verdict, verdict) or result.verdict.is_sound()
-  claim result.verdict.picked == verdict.picked
+  claim result.verdict.counted == verdict.counted
 
   flow = verdict.flow else return Hearing { verdict }
   plain = before.edges.filter(edge => not tracks.any(track => track.cell == edge.patch.cell))
@@ -40,12 +40,9 @@ pub fn review(
   }
 
   kept = fence.sift(tracks, flow)
-  subjects =
-    tracks.map(track => track.cell).filter(cell => not kept.any(track => track.cell == cell))
-  Hearing { verdict: judge(kept, verdict.picked, background, flow.lens), subjects, boards }
+  subjects = cells_of(tracks).filter(cell => not kept.any(track => track.cell == cell))
+  Hearing { verdict: judge(kept, verdict.counted, background, flow.lens), subjects, boards }
 }
-
-fn votes(cells: [Size], background: [Size]) -> F64 { cells.sum(cell => vote(cell, background)) }
 
 // The edges that have no track, and the level of the tracks that they're compared with.
 data Fence { before: read Sight, after: read Sight, edges: List<Edge>, level: Size }
@@ -53,9 +50,7 @@ data Fence { before: read Sight, after: read Sight, edges: List<Edge>, level: Si
 // A flow, and the tracks that agree with it.
 data Group { flow: Flow, tracks: List<Track> }
 
-fn Group.new(flow: Flow, tracks: [Track]) -> Group {
-  Group { flow, tracks: tracks.filter(track => flow.agrees_with(track)) }
-}
+fn Group.new(flow: Flow, tracks: [Track]) -> Group { Group { flow, tracks: flow.agreeing(tracks) } }
 
 // Returns the tracks of the background, if any. A bush can outnumber the lawn below the boards, and
 // is borne out too while it sways along them. But it's bunched together.
@@ -86,7 +81,7 @@ fn runner_up(tracks: [Track], winner: Flow) -> Group? {
 
 // Whether a group is spread over the picture nearly as the boards are.
 fn Fence.is_wide(self, group: Group) -> Bool {
-  group.spread() * 4.0.powi(@level) >= 0.4 * scatter(@edges.map(edge => edge.patch))
+  is_widely_spread(group.flow.enlarged(@level).footing.spread(), @edges.map(edge => edge.patch))
 }
 
 fn Group.spread(self) -> F64 { @flow.footing.spread() }
@@ -113,7 +108,7 @@ fn Fence.bears_out(self, group: Group) -> Bool {
   spots = group.tracks.map(track => track.from.times(2.0.powi(@level)).plus(center))
 
   // An edge that's next to a subject may be its own outline.
-  (cells, own) = (@before.cells(), group.tracks.map(track => track.cell))
+  (cells, own) = (@before.cells(), cells_of(group.tracks))
   nearest = @edges.filter(edge => not cells.touches(edge.patch.cell, own)).sorted_by(edge => {
     spots.map(spot => spot.minus(edge.patch.middle()).squared_length()).min() else 0.0
   })

@@ -5,15 +5,16 @@ import random
 import ./flow { Flow, Motion, rigid, supple }
 import ./lens { Lens }
 import ./point { Point }
-import ./tracking { Track, precision }
+import ./tracking { Track, cells_of, precision }
 
-// `agreeing` has the cells whose patches moved together, out of the `picked` that count. If they're
-// too few, there's no flow.
-pub data Verdict { flow: Flow? = none, agreeing: List<Size> = [], picked: Size }
+// `agreeing` has the cells whose patches moved together. If they're too few, there's no flow.
+// `counted` is the number of patches that they're measured against, which takes in those that were
+// lost, but may leave out any that are like noise (see `Memory.counted`).
+pub data Verdict { flow: Flow? = none, agreeing: List<Size> = [], counted: Size }
 
 // A motion is believed exactly when eight patches agree on it, and a fifth of those that count.
 pub spec fn Verdict.is_sound(self) -> Bool {
-  (@flow is not none) == (@agreeing.size >= 8 and 5 * @agreeing.size >= @picked)
+  (@flow is not none) == (@agreeing.size >= 8 and 5 * @agreeing.size >= @counted)
 }
 
 pub fn Verdict.motion(self) -> Motion? { @flow.map(flow => flow.motion()) }
@@ -35,31 +36,33 @@ const refinements = 5
 const stranger_vote = 0.25
 
 // `background` has the cells that agreed in the frame before.
-pub fn vote(cell: Size, background: [Size]) -> F64 {
+fn vote(cell: Size, background: [Size]) -> F64 {
   if background.has(cell) { 1.0 } else { stranger_vote }
 }
 
-// `picked` is the number of patches that were looked for, including those that weren't found.
+pub fn votes(cells: [Size], background: [Size]) -> F64 { cells.sum(cell => vote(cell, background)) }
+
+// Returns the verdict on the flow with the most votes. `counted` is as a Verdict has it.
 pub fn judge(
   tracks: [Track],
-  picked: Size,
+  counted: Size,
   background: [Size] = [],
   lens: Lens = Lens {},
 ) -> Verdict {
-  claim result.is_sound() and result.picked == picked
+  claim result.is_sound() and result.counted == counted
 
-  flow = best_flow(tracks, background, lens) else return Verdict { picked }
-  agreeing = tracks.filter(track => flow.agrees_with(track)).map(track => track.cell)
-  conclude(flow, agreeing, picked)
+  flow = best_flow(tracks, background, lens) else return Verdict { counted }
+  agreeing = cells_of(flow.agreeing(tracks))
+  conclude(flow, agreeing, counted)
 }
 
 // Returns the verdict on a flow, given the cells whose patches agree with it.
-pub fn conclude(flow: Flow, take agreeing: List<Size>, picked: Size) -> Verdict {
-  if agreeing.size < least_agreeing or 5 * agreeing.size < picked {
-    return Verdict { agreeing, picked }
+pub fn conclude(flow: Flow, take agreeing: List<Size>, counted: Size) -> Verdict {
+  if agreeing.size < least_agreeing or 5 * agreeing.size < counted {
+    return Verdict { agreeing, counted }
   }
 
-  Verdict { flow, agreeing, picked }
+  Verdict { flow, agreeing, counted }
 }
 
 pub fn best_flow(tracks: [Track], background: [Size] = [], lens: Lens = Lens {}) -> Flow? {
@@ -68,7 +71,7 @@ pub fn best_flow(tracks: [Track], background: [Size] = [], lens: Lens = Lens {})
 
 fn best_flat_flow(tracks: [Track], background: [Size]) -> Flow? {
   if tracks.size < 3 { return none }
-  votes = tracks.map(track => vote(track.cell, background))
+  own_votes = tracks.map(track => vote(track.cell, background))
 
   // The seed is fixed, so that a clip is always steadied in the same way.
   var rng = random.new(1), best: Flow? = none, best_backing = 0.0
@@ -81,7 +84,7 @@ fn best_flat_flow(tracks: [Track], background: [Size]) -> Flow? {
       flow = Flow.fit([tracks[a], tracks[b], tracks[c]], [1.0; 3], stiffness) else continue
       var backing = 0.0
       for at, track in tracks {
-        backing += worth * votes[at] * closeness(flow.flat_error(track))
+        backing += worth * own_votes[at] * closeness(flow.flat_error(track))
       }
 
       if backing > best_backing { (best, best_backing) = (flow, backing) }

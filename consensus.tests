@@ -109,8 +109,8 @@ test "patches that all disagree give no motion" (seed: u32) {
   expect judge(tracks, 144).motion() is none
 }
 
-fn is_believed(found: Size, picked: Size) -> Bool {
-  judge(tracks_of(background)[..found], picked).motion() is not none
+fn is_believed(found: Size, counted: Size) -> Bool {
+  judge(tracks_of(background)[..found], counted).motion() is not none
 }
 
 test is_believed {

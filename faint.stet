@@ -1,12 +1,12 @@
 // Gives a vote to the parts of a picture that are too dim or too soft for their patches to be
 // tracked. Without it, a small sharp subject would be the background for want of anything else.
 
-import ./consensus { Verdict, best_flow, conclude, vote }
+import ./consensus { Verdict, best_flow, conclude, votes }
 import ./flow { Flow }
 import ./pair { Pair }
 import ./sight { Sight }
 import ./tiles { Tile, Tiling }
-import ./tracking { Track, glimpses }
+import ./tracking { Track, cells_of, glimpses }
 import ./twins { has_look_alikes }
 
 // Puts the verdict on `tracks` to the rest of the picture, unless two thirds of it agree already.
@@ -22,31 +22,31 @@ pub fn review(
   subjects: [Size],
 ) -> (Verdict, List<Size>) {
   claim identical(result.0, verdict) or result.0.is_sound()
-  claim result.0.picked == verdict.picked
+  claim result.0.counted == verdict.counted
 
   flow = verdict.flow else return (verdict, [])
   if 3 * verdict.agreeing.size >= 2 * before.cells().size() { return (verdict, verdict.agreeing) }
 
   // A blurred wall can show that the motion was a subject's, but not which brick is which.
-  group = recount(before, after, level, tracks, flow, background, subjects)
-  if group.flow.shift.minus(flow.shift).squared_length() > near * near and has_look_alikes(before) {
-    return (Verdict { picked: verdict.picked }, [])
+  tally = recount(before, after, level, tracks, flow, background, subjects)
+  if tally.flow.shift.minus(flow.shift).squared_length() > near * near and has_look_alikes(before) {
+    return (Verdict { counted: verdict.counted }, [])
   }
 
-  agreeing = group.cells.filter(cell => before.patches.any(patch => patch.cell == cell))
-  (conclude(group.flow, agreeing, verdict.picked), group.cells)
+  agreeing = tally.cells.filter(cell => before.patches.any(patch => patch.cell == cell))
+  (conclude(tally.flow, agreeing, verdict.counted), tally.cells)
 }
 
 // Shifts that are within this many pixels look much the same once a picture is softened.
 const near = 3.0
 
 // The cells that moved as `flow` says, the sum of their votes, and how many of them are dim.
-data Group { flow: Flow, cells: List<Size>, votes: F64, dim: Size }
+data Tally { flow: Flow, cells: List<Size>, votes: F64, dim: Size }
 
 // A sharp subject takes every cell that it touches, so a dim cell stands for more of the picture.
 const dim_worth = 1.5
 
-// Returns the group with the most votes, when cells that have no track are counted too.
+// Returns the tally with the most votes, when cells that have no track are counted too.
 fn recount(
   before: Sight,
   after: Sight,
@@ -55,7 +55,7 @@ fn recount(
   winner: Flow,
   background: [Size],
   subjects: [Size],
-) -> Group {
+) -> Tally {
   tracks = found.filter(track => not subjects.has(track.cell))
   tiling = Tiling.new(before.pyramid.finest(), after.pyramid.finest())
 
@@ -80,19 +80,18 @@ fn recount(
       rival => rival
     )
   enlarged = flows.map(flow => flow.enlarged(level))
-  groups = flows.map(flow => {
-    sharp = tracks.filter(track => flow.agrees_with(track)).map(track => track.cell)
+  tallies = flows.map(flow => {
+    sharp = cells_of(flow.agreeing(tracks))
     backers = unheard.filter(tile => backs(tiling, tile, flow.enlarged(level), enlarged))
     dim = backers.map(tile => tile.cell)
-    votes = sharp.sum(cell => vote(cell, background))
-      + dim_worth * dim.sum(cell => vote(cell, background))
-    Group { flow, cells: sharp + dim, votes, dim: dim.size }
+    total = votes(sharp, background) + dim_worth * votes(dim, background)
+    Tally { flow, cells: sharp + dim, votes: total, dim: dim.size }
   })
 
   // A rival has to be well backed by dim cells, or it could win just by leaning so as to take in
   // both a hedge and a bird above it.
-  backed = groups[..1] + groups[1..].filter(group => group.dim >= groups[0].dim + 16)
-  backed.max_by(group => group.votes) else panic("the winner has a group")
+  backed = tallies[..1] + tallies[1..].filter(tally => tally.dim >= tallies[0].dim + 16)
+  backed.max_by(tally => tally.votes) else panic("the winner has a tally")
 }
 
 // A dim tile can seem to follow a slow subject as well as the garden. So where two flows are only a

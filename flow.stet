@@ -66,6 +66,10 @@ pub fn Flow.agrees_with(self, track: Track) -> Bool {
   @error(track).squared_length() <= 1.0 + 0.05 * 0.05 * @shift.squared_length()
 }
 
+pub fn Flow.agreeing(self, tracks: [Track]) -> List<Track> {
+  tracks.filter(track => @agrees_with(track))
+}
+
 // Whether a track is no further out than a rolling shutter would leave one just beside those that
 // agree.
 pub fn Flow.nearly_agrees_with(self, track: Track) -> Bool {

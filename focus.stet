@@ -39,21 +39,21 @@ pub fn Estimate.judge(
   self,
   half: Point,
   tracks: [Track],
-  picked: Size,
+  counted: Size,
   background: [Size],
 ) -> (Verdict, Estimate) {
-  claim result.0.is_sound() and result.0.picked == picked
+  claim result.0.is_sound() and result.0.counted == counted
 
   assumed = @lens(half)
-  verdict = judge(tracks, picked, background, assumed)
-  var best = verdict.flow.map(flow => focus(half, tracks, picked, flow))
+  verdict = judge(tracks, counted, background, assumed)
+  var best = verdict.flow.map(flow => focus(half, tracks, counted, flow))
 
   // Through the wrong lens, only a part of the garden agrees, and that may not lead to the rest.
   is_known = @weight * slightest * slightest > 1.0
   if best is none or (not is_known and 3 * verdict.agreeing.size < 2 * tracks.size) {
     for gain in usual_gains {
       start = best_flow(tracks, background, Lens.of_gain(gain, half)) else continue
-      other = focus(half, tracks, picked, start)
+      other = focus(half, tracks, counted, start)
       least = 1.25 * (best.map(each => support(each.flow, tracks, background)) else 0.0)
       if support(other.flow, tracks, background) > least { best = other }
     }
@@ -62,7 +62,7 @@ pub fn Estimate.judge(
   pooled = @pooled_with(best?.estimate else Estimate {})
   found = pooled.lens(half)
   if (found.power - assumed.power).abs() <= 0.01 * assumed.power { return (verdict, pooled) }
-  (judge(tracks, picked, background, found), pooled)
+  (judge(tracks, counted, background, found), pooled)
 }
 
 fn Estimate.pooled_with(self, latest: Estimate) -> Estimate {
@@ -84,10 +84,10 @@ const readings = 4.0
 const least_error = 0.05
 
 // Changes a flow's lens until the tracks that agree with it fit best.
-fn focus(half: Point, tracks: [Track], picked: Size, start: Flow) -> Focus {
+fn focus(half: Point, tracks: [Track], counted: Size, start: Flow) -> Focus {
   var best = Focus { flow: start, estimate: Estimate {} }
   for _ in 0..refinements {
-    agreeing = tracks.filter(track => best.flow.agrees_with(track))
+    agreeing = best.flow.agreeing(tracks)
     if agreeing.size < least_tracks { break }
 
     // This is a step of Gauss and Newton's method. It only goes by movement across, since a rolling
@@ -111,7 +111,7 @@ fn focus(half: Point, tracks: [Track], picked: Size, start: Flow) -> Focus {
   // Some lens fits a subject in the middle and a ring of the garden, but a real one fits the rest
   // too.
   fitting = tracks.count(track => best.flow.agrees_with(track))
-  if fitting >= least_tracks and 2 * fitting >= picked {
+  if fitting >= least_tracks and 2 * fitting >= counted {
     best
   } else {
     Focus { flow: start, estimate: Estimate {} }

@@ -53,7 +53,7 @@ pub fn Memory.keep_background(
 
   // A smaller picture can't tell a slow subject from the background, but the finest still may.
   if level > 0 {
-    sharp = judge(finest.filter(track => group.has(track.cell)), verdict.picked, [], flow.lens)
+    sharp = judge(finest.filter(track => group.has(track.cell)), verdict.counted, [], flow.lens)
     if sharp.flow is some(own) { (flow, suspects) = (own, sharp.agreeing) }
   }
 
@@ -61,12 +61,12 @@ pub fn Memory.keep_background(
 
   rest = judge(
     finest.filter(track => not suspects.has(track.cell)),
-    verdict.picked,
+    verdict.counted,
     @background,
     flow.lens,
   )
   if rest.flow is some(other) and @is_takeover(cells, finest, other, rest.agreeing) {
-    return (Verdict { picked: verdict.picked }, [])
+    return (Verdict { counted: verdict.counted }, [])
   }
 
   (rest, rest.agreeing)

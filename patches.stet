@@ -107,6 +107,12 @@ pub fn scatter(patches: [Patch]) -> F64 {
   patches.sum(patch => (F64(patch.x) - x).powi(2) + (F64(patch.y) - y).powi(2)) / count
 }
 
+// Whether a group with this much scatter is spread over the picture nearly as `all` are, as a
+// background is. A subject's patches are bunched together.
+pub fn is_widely_spread(own_scatter: F64, all: [Patch]) -> Bool {
+  own_scatter >= 0.4 * scatter(all)
+}
+
 // Returns the middle of part `index`, when `length` is cut into `count` equal parts.
 fn spread(index: Int, count: Int, length: Int) -> Int { (2 * index + 1) * length / (2 * count) }
 

@@ -1,11 +1,11 @@
 // Settles where a pattern went. A patch of brick wall matches at every brick, so it takes the whole
 // picture to say which is the right one. Any pattern is called a wall here.
 
-import ./consensus { best_flow, judge, vote }
+import ./consensus { best_flow, judge, votes }
 import ./flow { Flow }
 import ./lineup { Lineup }
 import ./pair { Pair }
-import ./tracking { Track, follow_again }
+import ./tracking { Track, cells_of, follow_again }
 import ./twins { steps_to_twins }
 
 // Moves the tracks that are in doubt to where the whole picture fits, and drops those that aren't
@@ -19,7 +19,7 @@ pub fn settle(pair: Pair, take tracks: List<Track>, background: [Size]) -> List<
   has_subject = judge(others, others.size).flow is not none
 
   tiling = pair.tiling()
-  cells = wall.tracks.map(track => track.cell)
+  cells = cells_of(wall.tracks)
   lineup = Lineup.new(tiling, flows.map(flow => flow.enlarged(pair.level)), cells)
   chosen = lineup.choose(has_subject) else return sure
 
@@ -36,24 +36,18 @@ fn find_wall(pair: Pair, doubtful: [Track], background: [Size]) -> Wall? {
   largest = try best_flow(doubtful, background)
   var tracks = gather(pair, doubtful, largest)
   rest = doubtful.filter(track => not tracks.any(found => found.cell == track.cell))
-  if votes(rest, background) > votes(tracks, background)
-      and best_flow(rest, background) is some(next) {
+  to_beat = votes(cells_of(tracks), background)
+  if votes(cells_of(rest), background) > to_beat and best_flow(rest, background) is some(next) {
     others = gather(pair, doubtful, next)
-    if votes(others, background) > votes(tracks, background) { tracks = others }
+    if votes(cells_of(others), background) > to_beat { tracks = others }
   }
 
   Wall { flow: try best_flow(tracks), tracks }
 }
 
-fn votes(tracks: [Track], background: [Size]) -> F64 {
-  tracks.sum(track => vote(track.cell, background))
-}
-
 // Returns new tracks for the patches that are found where `flow` puts them.
 fn gather(pair: Pair, tracks: [Track], flow: Flow) -> List<Track> {
-  tracks
-    .filter_map(track => follow_again(pair, track, flow.at(track.from)))
-    .filter(track => flow.agrees_with(track))
+  flow.agreeing(tracks.filter_map(track => follow_again(pair, track, flow.at(track.from))))
 }
 
 // This many patches, spread over the wall, look for their twins. One alone would miss those that

@@ -11,7 +11,7 @@ import ./flow { Flow, Motion }
 import ./format { Format, Plane, frame_size }
 import ./memory { Memory, could_count }
 import ./pair { Pair }
-import ./patches { Patch, scatter }
+import ./patches { Patch, is_widely_spread, scatter }
 import ./path
 import ./path { Level }
 import ./pattern
@@ -104,13 +104,17 @@ export fn Survey.add(edit self, frame: [u8]) -> Measurement fails Problem {
   sight = Sight.new(Picture.of(frame, @format.first_plane()))
   (verdict, memory) = match @latest {
     some(before) => measure(before.sight, sight, before.memory)
-    none => (Verdict { picked: 0 }, Memory {})
+    none => (Verdict { counted: 0 }, Memory {})
   }
 
   @flows.push(verdict.flow)
   @checksums.push(checksum(frame))
   @latest = Latest { sight, memory }
-  Measurement { motion: verdict.motion(), patches: verdict.picked, agreeing: verdict.agreeing.size }
+  Measurement {
+    motion: verdict.motion(),
+    patches: verdict.counted,
+    agreeing: verdict.agreeing.size,
+  }
 }
 
 fn checksum(frame: [u8]) -> u32 { crc.crc32c(0, frame) }
@@ -181,8 +185,8 @@ fn is_convincing(verdict: Verdict, tracks: [Track], patches: [Patch]) -> Bool {
   if moved.size < 16 or 5 * moved.size < patches.size { return false }
 
   // The outer patches don't fit there, and noise may hide the rest, so a subject can outnumber the
-  // background. But its patches are bunched together.
-  scatter(moved) >= 0.4 * scatter(patches)
+  // background.
+  is_widely_spread(scatter(moved), patches)
 }
 
 // Plans a smooth path for the frames so far. `allowance` is the most that may be cropped, as a

@@ -18,6 +18,8 @@ pub const precision = 0.25
 // patch matches nearly as well somewhere else.
 pub data Track { cell: Size, from: Point, shift: Point, is_in_doubt: Bool = false }
 
+pub fn cells_of(tracks: [Track]) -> List<Size> { tracks.map(track => track.cell) }
+
 pub fn track(pair: Pair) -> List<Track> {
   // Other scenes aren't searched for every match, which is slow, and finds more by chance across a
   // cut.
