@@ -2,50 +2,44 @@
 // they can tell how it didn't. Without that, a bush in front of them would be the background.
 
 import ./align { align }
-import ./consensus { Verdict, best_flow, judge, votes }
+import ./consensus { best_flow, judge, votes }
 import ./edges { Edge, are_many }
+import ./finding { Finding }
 import ./flow { Flow }
+import ./pair { Pair }
 import ./patches { is_widely_spread, rim, side }
 import ./point { Point }
-import ./sight { Sight }
 import ./tracking { Track, cells_of }
 
 // `subjects` has the cells whose tracks were left out of the verdict, and `boards` those whose
 // edges moved with it.
-pub data Hearing { verdict: Verdict, subjects: List<Size> = [], boards: List<Size> = [] }
+pub data Hearing { finding: Finding, subjects: List<Size> = [], boards: List<Size> = [] }
 
-// Puts the verdict on `tracks` to the boards, if there's more of them than of what agreed. The
-// tracks are from the pyramid's picture at `level`. `background` has the cells that showed
-// background in the frame before, boards included.
-pub fn review(
-  before: Sight,
-  after: Sight,
-  level: Size,
-  tracks: [Track],
-  verdict: Verdict,
-  background: [Size],
-) -> Hearing {
-  claim identical(result.verdict, verdict) or result.verdict.is_sound()
-  claim result.verdict.counted == verdict.counted
+// Puts a finding to the boards, if there's more of them than of what agreed. `background` has the
+// cells that showed background in the frame before, boards included.
+pub fn review(take finding: Finding, background: [Size]) -> Hearing {
+  claim identical(result.finding.verdict, finding.verdict) or result.finding.verdict.is_sound()
+  claim result.finding.verdict.counted == finding.verdict.counted
 
-  flow = verdict.flow else return Hearing { verdict }
-  plain = before.edges.filter(edge => not tracks.any(track => track.cell == edge.patch.cell))
-  if not are_many(plain.size, before.cells()) { return Hearing { verdict } }
+  Finding { pair, tracks, verdict } = finding
+  flow = verdict.flow else return Hearing { finding }
+  plain = pair.before.edges.filter(edge => not tracks.any(track => track.cell == edge.patch.cell))
+  if not are_many(plain.size, pair.before.cells()) { return Hearing { finding } }
 
-  (fence, boards) =
-    (Fence { before, after, edges: plain, level }, plain.map(edge => edge.patch.cell))
+  (fence, boards) = (Fence { pair, edges: plain }, plain.map(edge => edge.patch.cell))
   if votes(boards, background) <= votes(verdict.agreeing, background) {
     is_borne_out = fence.bears_out(Group.new(flow, tracks))
-    return Hearing { verdict, boards: if is_borne_out { boards } else { [] } }
+    return Hearing { finding, boards: if is_borne_out { boards } else { [] } }
   }
 
   kept = fence.sift(tracks, flow)
   subjects = cells_of(tracks).filter(cell => not kept.any(track => track.cell == cell))
-  Hearing { verdict: judge(kept, verdict.counted, background, flow.lens), subjects, boards }
+  sifted = judge(kept, verdict.counted, background, flow.lens)
+  Hearing { finding: Finding { ..finding, verdict: sifted }, subjects, boards }
 }
 
-// The edges that have no track, and the level of the tracks that they're compared with.
-data Fence { before: read Sight, after: read Sight, edges: List<Edge>, level: Size }
+// The edges that have no track, and the pair whose tracks they're compared with.
+data Fence { pair: Pair, edges: List<Edge> }
 
 // A flow, and the tracks that agree with it.
 data Group { flow: Flow, tracks: List<Track> }
@@ -59,7 +53,7 @@ fn Fence.sift(self, tracks: [Track], winner: Flow) -> List<Track> {
   if not @is_wide(largest) {
     // A patch that has some of a bush and some of an edge moves across with the edge, and along
     // with the bush. In a smaller picture they're all like that, and otherwise those at its rim.
-    if @level > 0 { return [] }
+    if @pair.level > 0 { return [] }
     if runner_up(tracks, winner) is some(next) {
       if @is_wide(next) and next.spread() > 3.0 * largest.spread() {
         if next.is_near(largest) and @bears_out(next) { return next.tracks }
@@ -81,7 +75,7 @@ fn runner_up(tracks: [Track], winner: Flow) -> Group? {
 
 // Whether a group is spread over the picture nearly as the boards are.
 fn Fence.is_wide(self, group: Group) -> Bool {
-  is_widely_spread(group.flow.enlarged(@level).footing.spread(), @edges.map(edge => edge.patch))
+  is_widely_spread(@pair.in_finest(group.flow).footing.spread(), @edges.map(edge => edge.patch))
 }
 
 fn Group.spread(self) -> F64 { @flow.footing.spread() }
@@ -104,11 +98,11 @@ const witnesses = 16
 
 // Whether most of the edges that are near a group moved as it did.
 fn Fence.bears_out(self, group: Group) -> Bool {
-  (flow, center) = (group.flow.enlarged(@level), @before.pyramid.finest().center())
-  spots = group.tracks.map(track => track.from.times(2.0.powi(@level)).plus(center))
+  (flow, center) = (@pair.in_finest(group.flow), @pair.at(0).center())
+  spots = group.tracks.map(track => @pair.enlarged(track.from).plus(center))
 
   // An edge that's next to a subject may be its own outline.
-  (cells, own) = (@before.cells(), cells_of(group.tracks))
+  (cells, own) = (@pair.before.cells(), cells_of(group.tracks))
   nearest = @edges.filter(edge => not cells.touches(edge.patch.cell, own)).sorted_by(edge => {
     spots.map(spot => spot.minus(edge.patch.middle()).squared_length()).min() else 0.0
   })
@@ -125,7 +119,7 @@ const least_likeness = 0.5
 
 // Whether an edge is where `flow` puts it in the finest picture, or none if that's outside.
 fn Fence.moved_with(self, edge: Edge, flow: Flow) -> Bool? {
-  (from, to) = (@before.pyramid.finest(), @after.pyramid.finest())
+  (from, to) = (@pair.before.pyramid.finest(), @pair.after.pyramid.finest())
   spot = edge.patch.middle().minus(from.center())
   shift = flow.at(spot)
   room = to.center().minus(Point { x: F64(side / 2 + rim), y: F64(side / 2 + rim) })
@@ -135,7 +129,7 @@ fn Fence.moved_with(self, edge: Edge, flow: Flow) -> Bool? {
 
   // A rolling shutter bows a fast movement, the more so the further it is from the flow's own rows.
   bow = 0.03 + 0.1 * ((spot.y - flow.footing.center.y) / from.center().y).powi(2)
-  allowed = (precision * 2.0.powi(@level)).powi(2)
+  allowed = (precision * 2.0.powi(@pair.level)).powi(2)
     + (bow * shift.dot(edge.across)).powi(2)
     + flow.hidden_wobble(spot).powi(2)
   found.likeness >= least_likeness and found.shift.minus(shift).squared_length() <= allowed

@@ -19,10 +19,6 @@ pub spec fn Verdict.is_sound(self) -> Bool {
 
 pub fn Verdict.motion(self) -> Motion? { @flow.map(flow => flow.motion()) }
 
-pub fn Verdict.enlarged(self, levels: Size) -> Verdict {
-  Verdict { ..self, flow: @flow.map(flow => flow.enlarged(levels)) }
-}
-
 // Three patches always agree, and a few more can by chance, or because they're on a date stamp.
 const least_agreeing = 8
 

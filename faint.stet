@@ -1,40 +1,37 @@
 // Gives a vote to the parts of a picture that are too dim or too soft for their patches to be
 // tracked. Without it, a small sharp subject would be the background for want of anything else.
 
-import ./consensus { Verdict, best_flow, conclude, votes }
+import ./consensus { best_flow, conclude, votes }
+import ./finding { Finding }
 import ./flow { Flow }
-import ./pair { Pair }
-import ./sight { Sight }
 import ./tiles { Tile, Tiling }
 import ./tracking { Track, cells_of, glimpses }
 import ./twins { has_look_alikes }
 
-// Puts the verdict on `tracks` to the rest of the picture, unless two thirds of it agree already.
-// The tracks are from the pyramid's picture at `level`, and those in the cells of `subjects` have
-// no vote. Also returns the cells that showed background, including any that have no patch.
+// Puts a finding to the rest of the picture, unless two thirds of it agree already. The tracks in
+// the cells of `subjects` have no vote. Also returns the cells that showed background, including
+// any that have no patch.
 pub fn review(
-  before: Sight,
-  after: Sight,
-  level: Size,
-  tracks: [Track],
-  verdict: Verdict,
+  take finding: Finding,
   background: [Size],
   subjects: [Size],
-) -> (Verdict, List<Size>) {
-  claim identical(result.0, verdict) or result.0.is_sound()
-  claim result.0.counted == verdict.counted
+) -> (Finding, List<Size>) {
+  claim identical(result.0.verdict, finding.verdict) or result.0.verdict.is_sound()
+  claim result.0.verdict.counted == finding.verdict.counted
 
-  flow = verdict.flow else return (verdict, [])
-  if 3 * verdict.agreeing.size >= 2 * before.cells().size() { return (verdict, verdict.agreeing) }
+  (before, verdict) = (finding.pair.before, finding.verdict)
+  flow = verdict.flow else return (finding, [])
+  if 3 * verdict.agreeing.size >= 2 * before.cells().size() { return (finding, verdict.agreeing) }
 
   // A blurred wall can show that the motion was a subject's, but not which brick is which.
-  tally = recount(before, after, level, tracks, flow, background, subjects)
+  tally = recount(finding, flow, background, subjects)
   if tally.flow.shift.minus(flow.shift).squared_length() > near * near and has_look_alikes(before) {
-    return (Verdict { counted: verdict.counted }, [])
+    return (finding.refused(), [])
   }
 
   agreeing = tally.cells.filter(cell => before.patches.any(patch => patch.cell == cell))
-  (conclude(tally.flow, agreeing, verdict.counted), tally.cells)
+  recounted = conclude(tally.flow, agreeing, verdict.counted)
+  (Finding { ..finding, verdict: recounted }, tally.cells)
 }
 
 // Shifts that are within this many pixels look much the same once a picture is softened.
@@ -47,31 +44,22 @@ data Tally { flow: Flow, cells: List<Size>, votes: F64, dim: Size }
 const dim_worth = 1.5
 
 // Returns the tally with the most votes, when cells that have no track are counted too.
-fn recount(
-  before: Sight,
-  after: Sight,
-  level: Size,
-  found: [Track],
-  winner: Flow,
-  background: [Size],
-  subjects: [Size],
-) -> Tally {
+fn recount(finding: Finding, winner: Flow, background: [Size], subjects: [Size]) -> Tally {
+  (pair, found) = (finding.pair, finding.tracks)
   tracks = found.filter(track => not subjects.has(track.cell))
-  tiling = Tiling.new(before.pyramid.finest(), after.pyramid.finest())
+  tiling = pair.tiling()
 
   // A plain board seems to go along with anything that moves along it.
   unheard = tiling.tiles.filter(tile => {
     not tile.is_blank()
       and not found.any(track => track.cell == tile.cell)
-      and not before.edges.any(edge => edge.patch.cell == tile.cell)
+      and not pair.before.edges.any(edge => edge.patch.cell == tile.cell)
   })
 
   // Glimpses are too rough to outvote a subject's tracks, so they only put up rivals.
-  shrink = 0.5.powi(level)
   all = tracks + unheard.filter_map(tile => {
-    shift = try glimpses(Pair { before, after }, tile.middle)
-      .last_where(each => tiling.moved_by(tile, each))
-    Track { cell: tile.cell, from: tile.middle.times(shrink), shift: shift.times(shrink) }
+    shift = try glimpses(pair, tile.middle).last_where(each => tiling.moved_by(tile, each))
+    Track { cell: tile.cell, from: pair.shrunk(tile.middle), shift: pair.shrunk(shift) }
   })
 
   dissenting = all.filter(track => not winner.agrees_with(track))
@@ -79,10 +67,10 @@ fn recount(
     + [best_flow(all, [], winner.lens), best_flow(dissenting, [], winner.lens)].filter_map(
       rival => rival
     )
-  enlarged = flows.map(flow => flow.enlarged(level))
+  enlarged = flows.map(flow => pair.in_finest(flow))
   tallies = flows.map(flow => {
     sharp = cells_of(flow.agreeing(tracks))
-    backers = unheard.filter(tile => backs(tiling, tile, flow.enlarged(level), enlarged))
+    backers = unheard.filter(tile => backs(tiling, tile, pair.in_finest(flow), enlarged))
     dim = backers.map(tile => tile.cell)
     total = votes(sharp, background) + dim_worth * votes(dim, background)
     Tally { flow, cells: sharp + dim, votes: total, dim: dim.size }

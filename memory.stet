@@ -1,7 +1,8 @@
 // What a shot's frames so far have shown about its background and its lens. A restart forgets all
 // of it.
 
-import ./consensus { Verdict, judge }
+import ./consensus { judge }
+import ./finding { Finding }
 import ./flow { Flow }
 import ./focus { Estimate }
 import ./patches { Cells, Patch }
@@ -38,38 +39,32 @@ pub spec fn could_count(sight: Sight, patches: Int) -> Bool {
 }
 
 // Leaves out a subject that has outvoted the background. If too little remains, smoothing restarts.
-// `verdict` is from the pyramid's picture at `level`, and `group` has the cells that back it.
-// Returns a verdict in the finest picture, and the cells that showed background.
+// `group` has the cells that back the finding, and `finest` has tracks in the finest picture.
+// Returns the finding that stands, and the cells that showed background.
 pub fn Memory.keep_background(
   self,
-  before: Sight,
-  finest: [Track],
-  level: Size,
-  verdict: Verdict,
+  take finding: Finding,
   take group: List<Size>,
-) -> (Verdict, List<Size>) {
-  cells = before.cells()
-  var flow = verdict.flow?.enlarged(level) else return (verdict, []), suspects = group
+  finest: [Track],
+) -> (Finding, List<Size>) {
+  (cells, counted) = (finding.pair.before.cells(), finding.verdict.counted)
+  var flow = finding.finest_flow() else return (finding, []), suspects = group
 
   // A smaller picture can't tell a slow subject from the background, but the finest still may.
-  if level > 0 {
-    sharp = judge(finest.filter(track => group.has(track.cell)), verdict.counted, [], flow.lens)
+  if finding.pair.level > 0 {
+    sharp = judge(finest.filter(track => group.has(track.cell)), counted, [], flow.lens)
     if sharp.flow is some(own) { (flow, suspects) = (own, sharp.agreeing) }
   }
 
-  if not @is_takeover(cells, finest, flow, suspects) { return (verdict.enlarged(level), group) }
+  if not @is_takeover(cells, finest, flow, suspects) { return (finding, group) }
 
-  rest = judge(
-    finest.filter(track => not suspects.has(track.cell)),
-    verdict.counted,
-    @background,
-    flow.lens,
-  )
+  tracks = finest.filter(track => not suspects.has(track.cell))
+  rest = judge(tracks, counted, @background, flow.lens)
   if rest.flow is some(other) and @is_takeover(cells, finest, other, rest.agreeing) {
-    return (Verdict { counted: verdict.counted }, [])
+    return (finding.refused(), [])
   }
 
-  (rest, rest.agreeing)
+  (Finding { pair: finding.pair.at(0), tracks, verdict: rest }, rest.agreeing)
 }
 
 // Whether the cells that moved as `flow` says are something other than the background that was

@@ -1,6 +1,7 @@
 // Sets two frames side by side, and matches a patch of the first with places in the second.
 
 import ./align { Alignment, align, soft_likeness }
+import ./flow { Flow }
 import ./patches { Patch, rim, side }
 import ./point { Point }
 import ./search { look_alikes }
@@ -29,6 +30,8 @@ pub fn Pair.shrunk(self, point: Point) -> Point { point.times(0.5.powi(@level)) 
 
 // Returns what a spot or a shift in this picture comes to in the finest.
 pub fn Pair.enlarged(self, point: Point) -> Point { point.times(2.0.powi(@level)) }
+
+pub fn Pair.in_finest(self, flow: Flow) -> Flow { flow.enlarged(@level) }
 
 // The middle of the picture, measured from its top left corner.
 pub fn Pair.center(self) -> Point { @before.pyramid.pictures[@level].center() }

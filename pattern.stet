@@ -20,7 +20,7 @@ pub fn settle(pair: Pair, take tracks: List<Track>, background: [Size]) -> List<
 
   tiling = pair.tiling()
   cells = cells_of(wall.tracks)
-  lineup = Lineup.new(tiling, flows.map(flow => flow.enlarged(pair.level)), cells)
+  lineup = Lineup.new(tiling, flows.map(flow => pair.in_finest(flow)), cells)
   chosen = lineup.choose(has_subject) else return sure
 
   // Tracks from a smaller picture may have followed a false pattern, which the tiles don't show.
@@ -61,7 +61,7 @@ const most_twins = 400
 fn Wall.twins(self, pair: Pair) -> List<Flow> {
   spread = List.filled_by(scouts, at => @tracks[(2 * at + 1) * @tracks.size / (2 * scouts)].cell)
   var flows: List<Flow> = [@flow]
-  for twin in steps_to_twins(pair.before, spread, @flow.enlarged(pair.level).shift.times(-1.0)) {
+  for twin in steps_to_twins(pair.before, spread, pair.in_finest(@flow).shift.times(-1.0)) {
     step = pair.shrunk(twin)
     flows.push(Flow { ..@flow, shift: step.plus(@flow.at(step)) })
   }

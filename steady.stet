@@ -7,6 +7,7 @@ import crc
 import ./boards
 import ./consensus { Verdict }
 import ./faint
+import ./finding { Finding }
 import ./flow { Flow, Motion }
 import ./format { Format, Plane, frame_size }
 import ./memory { Memory, could_count }
@@ -148,17 +149,17 @@ fn measure(before: Sight, after: Sight, known: Memory) -> (Verdict, Memory) {
     }
   }
 
-  heard = boards.review(before, after, level, tracks, verdict, known.background + known.boards)
-  (reviewed, group) =
-    faint.review(before, after, level, tracks, heard.verdict, known.background, heard.subjects)
+  finding = Finding { pair: Pair { before, after, level }, tracks, verdict }
+  heard = boards.review(finding, known.background + known.boards)
+  (reviewed, group) = faint.review(heard.finding, known.background, heard.subjects)
   sharp = finest.filter(track => not heard.subjects.has(track.cell))
-  (kept, background) = known.keep_background(before, sharp, level, reviewed, group)
-  flow = kept.flow else return (kept, Memory {})
+  (kept, background) = known.keep_background(reviewed, group, sharp)
+  flow = kept.finest_flow() else return (kept.verdict, Memory {})
 
   // In a repeated frame a subject agrees with the background, which says nothing about either.
-  seen = Memory { ..known, agreeing: kept.agreeing, boards: heard.boards, focus }
+  seen = Memory { ..known, agreeing: kept.verdict.agreeing, boards: heard.boards, focus }
   memory = if is_repeat(finest, patches) { seen } else { seen.moved(before, flow, background) }
-  (kept.enlarged(before.pyramid.halvings), memory)
+  (Verdict { ..kept.verdict, flow: kept.frame_flow() }, memory)
 }
 
 // Tracks the patches in the pyramid's picture at `level`, and settles which brick each went to.
