@@ -2,7 +2,7 @@
 // are on moving subjects, or were tracked wrongly.
 
 import random
-import ./flow { Flow, Motion, rigid, supple }
+import ./flow { Flow, rigid, supple }
 import ./lens { Lens }
 import ./point { Point }
 import ./tracking { Track, cells_of, precision }
@@ -16,8 +16,6 @@ pub data Verdict { flow: Flow? = none, agreeing: List<Size> = [], counted: Size 
 pub spec fn Verdict.is_sound(self) -> Bool {
   (@flow is not none) == (@agreeing.size >= 8 and 5 * @agreeing.size >= @counted)
 }
-
-pub fn Verdict.motion(self) -> Motion? { @flow.map(flow => flow.motion()) }
 
 // Three patches always agree, and a few more can by chance, or because they're on a date stamp.
 const least_agreeing = 8

@@ -1,3 +1,7 @@
+import ./flow { Motion }
+
+fn Verdict.motion(self) -> Motion? { @flow.map(flow => flow.motion()) }
+
 // Makes tracks in 16 columns and 9 rows, each with an error of up to a tenth of a pixel.
 fn tracks_of(shift_at: fn(Point) -> Point) -> List<Track> {
   var rng = random.new(7), tracks = List<Track>()

@@ -4,22 +4,15 @@
 part proved
 
 import crc
-import ./boards
-import ./consensus { Verdict }
-import ./faint
-import ./finding { Finding }
 import ./flow { Flow, Motion }
 import ./format { Format, Plane, frame_size }
+import ./measure { Step, measure }
 import ./memory { Memory, could_count }
-import ./pair { Pair }
-import ./patches { Patch, is_widely_spread, scatter }
 import ./path
 import ./path { Level }
-import ./pattern
 import ./picture { Picture }
 import ./shutter { Readout }
 import ./sight { Sight }
-import ./tracking { Track }
 import ./warp { Samples, warp }
 import ./window { Allowance, Pose, Window }
 
@@ -103,19 +96,16 @@ export fn Survey.add(edit self, frame: [u8]) -> Measurement fails Problem {
 
   check_size(@format, frame)
   sight = Sight.new(Picture.of(frame, @format.first_plane()))
-  (verdict, memory) = match @latest {
+  (step, memory) = match @latest {
     some(before) => measure(before.sight, sight, before.memory)
-    none => (Verdict { counted: 0 }, Memory {})
+    none => (Step {}, Memory {})
   }
 
-  @flows.push(verdict.flow)
+  @flows.push(step.flow)
   @checksums.push(checksum(frame))
   @latest = Latest { sight, memory }
-  Measurement {
-    motion: verdict.motion(),
-    patches: verdict.counted,
-    agreeing: verdict.agreeing.size,
-  }
+  motion = step.flow.map(flow => flow.motion())
+  Measurement { motion, patches: step.counted, agreeing: step.agreeing }
 }
 
 fn checksum(frame: [u8]) -> u32 { crc.crc32c(0, frame) }
@@ -123,71 +113,6 @@ fn checksum(frame: [u8]) -> u32 { crc.crc32c(0, frame) }
 fn check_size(format: Format, buffer: [u8]) fails Problem {
   expected = frame_size(format)
   if buffer.size != expected { fail :wrong_size(WrongSize { expected, given: buffer.size }) }
-}
-
-// Returns a verdict in the frame's own pixels, and what's then known of the shot. A cut needs no
-// test of its own, since the old scene's patches aren't in the new one.
-fn measure(before: Sight, after: Sight, known: Memory) -> (Verdict, Memory) {
-  // Nothing is remembered across a restart.
-  claim if result.0.flow is none { identical(result.1, Memory {}) }
-
-  finest = track_at(0, before, after, known)
-  patches = known.counted(before, finest).size
-  var level: Size = 0, tracks = finest
-  var (verdict, focus) =
-    known.focus.judge(before.pyramid.finest().center(), finest, patches, known.background)
-
-  // A fast shake blurs each frame differently, so that only the smaller pictures still match.
-  for smaller in 1..after.pyramid.pictures.size {
-    if verdict.flow is not none { break }
-    coarse = track_at(smaller, before, after, known)
-    counted = known.counted(before, coarse)
-    half = before.pyramid.pictures[smaller].center()
-    (retried, refocused) = known.focus.judge(half, coarse, counted.size, known.background)
-    if retried.flow is not none and is_convincing(retried, coarse, counted) {
-      (level, tracks, verdict, focus) = (smaller, coarse, retried, refocused)
-    }
-  }
-
-  finding = Finding { pair: Pair { before, after, level }, tracks, verdict }
-  heard = boards.review(finding, known.background + known.boards)
-  (reviewed, group) = faint.review(heard.finding, known.background, heard.subjects)
-  sharp = finest.filter(track => not heard.subjects.has(track.cell))
-  (kept, background) = known.keep_background(reviewed, group, sharp)
-  flow = kept.finest_flow() else return (kept.verdict, Memory {})
-
-  // In a repeated frame a subject agrees with the background, which says nothing about either.
-  seen = Memory { ..known, agreeing: kept.verdict.agreeing, boards: heard.boards, focus }
-  memory = if is_repeat(finest, patches) { seen } else { seen.moved(before, flow, background) }
-  (Verdict { ..kept.verdict, flow: kept.frame_flow() }, memory)
-}
-
-// Tracks the patches in the pyramid's picture at `level`, and settles which brick each went to.
-fn track_at(level: Size, before: Sight, after: Sight, known: Memory) -> List<Track> {
-  pair = Pair { before, after, level }
-  pattern.settle(pair, tracking.track(pair), known.background)
-}
-
-// Whether nine in ten of the patches are within a quarter of a pixel of where they were.
-fn is_repeat(tracks: [Track], patches: Size) -> Bool {
-  10 * tracks.count(track => track.shift.squared_length() < 0.25 * 0.25) >= 9 * patches
-}
-
-// Whether a verdict from one of the smaller pictures can be believed.
-fn is_convincing(verdict: Verdict, tracks: [Track], patches: [Patch]) -> Bool {
-  // Each patch overlaps its neighbors there, so more of them agree by chance. And a caption holds
-  // every patch near it still, which could hide a cut. Still patches do get a vote, though, or
-  // anything that moves would beat a still garden.
-  moved = patches.filter(patch => {
-    verdict.agreeing.has(patch.cell)
-      and tracks.any(track => track.cell == patch.cell and track.shift.squared_length() >= 1.0)
-  })
-
-  if moved.size < 16 or 5 * moved.size < patches.size { return false }
-
-  // The outer patches don't fit there, and noise may hide the rest, so a subject can outnumber the
-  // background.
-  is_widely_spread(scatter(moved), patches)
 }
 
 // Plans a smooth path for the frames so far. `allowance` is the most that may be cropped, as a
