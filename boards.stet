@@ -111,11 +111,20 @@ fn Fence.bears_out(self, group: Group) -> Bool {
   2 * answers.count(is_borne_out => is_borne_out) >= answers.size
 }
 
-// A right flow puts an edge beside its tracks within this many pixels.
+// A right flow puts an edge beside its tracks within this many pixels of the picture that they were
+// tracked in. That's a little more than a good track's own error, since the edge has one too.
 const precision = 0.4
 
 // An edge that's less alike than this has been covered up, or is another part of the board.
 const least_likeness = 0.5
+
+// A rolling shutter bows a fast movement, so that a row's step is off a straight line by a share of
+// itself. Half a picture from the flow's own rows, a readout of 0.7 is 0.35 of a frame, in which a
+// tremor of 6 Hz goes through 0.44 radians. The share there is half of that squared.
+const far_bow = 0.1
+
+// A straight fit splits the difference, so it's out by about a third as much in its own middle.
+const near_bow = 0.03
 
 // Whether an edge is where `flow` puts it in the finest picture, or none if that's outside.
 fn Fence.moved_with(self, edge: Edge, flow: Flow) -> Bool? {
@@ -127,8 +136,8 @@ fn Fence.moved_with(self, edge: Edge, flow: Flow) -> Bool? {
 
   found = align(from, to, edge.patch.x, edge.patch.y, shift, edge.across) else return false
 
-  // A rolling shutter bows a fast movement, the more so the further it is from the flow's own rows.
-  bow = 0.03 + 0.1 * ((spot.y - flow.footing.center.y) / from.center().y).powi(2)
+  // The three errors have nothing to do with each other, so it's their squares that add up.
+  bow = near_bow + far_bow * ((spot.y - flow.footing.center.y) / from.center().y).powi(2)
   allowed = (precision * 2.0.powi(@pair.level)).powi(2)
     + (bow * shift.dot(edge.across)).powi(2)
     + flow.hidden_wobble(spot).powi(2)

@@ -62,14 +62,22 @@ data Slopes { patch: Patch, steepest: Point, most: F64, least: F64 }
 // The bands that rounding leaves in a clean sky are straight too, but far fainter.
 fn Slopes.are_over(self, ratio: F64) -> Bool { @most >= max(ratio * @least, least_texture) }
 
-// Noise that has the least texture for a patch comes to this much in these slopes.
+// Noise has the least texture for a patch at a variance of 3, and 0.23 of a variance gets into
+// these slopes.
 const least_grain = 0.7
+
+// A plain edge changes this many times as much across itself as along, so its slopes are 7 times as
+// steep. It's a choice, set well above `straight` so that a blurred garden's streaks fall short.
+const very_straight = 50.0
 
 // Whether an edge has too little grain to be tracked along. A strong one needs more, and above all
 // if it slants, since it's then a little jagged.
 fn Slopes.are_plain(self) -> Bool {
+  // This is the share of `most` that may show in `least` with no grain at all. It's a rule of thumb
+  // that covers the tests' sharp boards, which show 1/1500 at a slant of 4° and 1/260 at 15°, where
+  // they're worst. It allows 1/1500 for an upright or a flat edge, and 1/250 at 15°.
   jagged = 1.0 / 1500.0 + (@steepest.x * @steepest.y).abs() / 75.0
-  @are_over(50.0) and @least < least_grain + jagged * @most
+  @are_over(very_straight) and @least < least_grain + jagged * @most
 }
 
 // These are Scharr's slopes, which unlike a patch's texture point the right way on a slanting line.

@@ -41,7 +41,13 @@ const near = 3.0
 data Tally { flow: Flow, cells: List<Size>, votes: F64, dim: Size }
 
 // A sharp subject takes every cell that it touches, so a dim cell stands for more of the picture.
+// One that's 4 or 5 cells each way touches a row and a column more, which is half as many again.
 const dim_worth = 1.5
+
+// A rival has to have this many more dim cells than the winner, or it could win just by leaning so
+// as to take in both a hedge and a bird above it. It's a choice: a tenth of a picture's 160 cells,
+// and as many as it takes to believe a blurred frame.
+const least_dim_lead = 16
 
 // Returns the tally with the most votes, when cells that have no track are counted too.
 fn recount(finding: Finding, winner: Flow, background: [Size], subjects: [Size]) -> Tally {
@@ -76,9 +82,7 @@ fn recount(finding: Finding, winner: Flow, background: [Size], subjects: [Size])
     Tally { flow, cells: sharp + dim, votes: total, dim: dim.size }
   })
 
-  // A rival has to be well backed by dim cells, or it could win just by leaning so as to take in
-  // both a hedge and a bird above it.
-  backed = tallies[..1] + tallies[1..].filter(tally => tally.dim >= tallies[0].dim + 16)
+  backed = tallies[..1] + tallies[1..].filter(tally => tally.dim >= tallies[0].dim + least_dim_lead)
   backed.max_by(tally => tally.votes) else panic("the winner has a tally")
 }
 

@@ -59,20 +59,31 @@ simd fn specks(picture: Picture, patch: Patch) -> F64 {
 // A patch is cut into this many blocks each way, and a block is as many pixels.
 const blocks = 4
 
+// So this is both the number of blocks and the pixels in each.
+const area = F64(blocks * blocks)
+
+// Blocks are 0.5 or 1.5 blocks from a patch's middle, along either axis. `leverage` is the square
+// of that, summed over all of the patch's pixels.
+const middle_block = F64(blocks - 1) / 2.0
+const leverage = area * area * (0.5 * 0.5 + 1.5 * 1.5) / 2.0
+
 // Noise averages out, and a scene doesn't. So this returns how much a patch's blocks differ from an
 // even slope of light, as a multiple of what the specks within them would explain.
 fn shape(pyramid: Pyramid, patch: Patch, level: Size) -> F64 {
   (sums, squares) = block_sums(pyramid.pictures[level], patch, level)
   var total = 0.0, across = 0.0, down = 0.0, block_squares = 0.0
   for at, sum in sums {
-    (total, block_squares) = (total + F64(sum), block_squares + F64(sum * sum) / 16.0)
-    across += F64(sum) * (F64(at % blocks) - 1.5)
-    down += F64(sum) * (F64(at / blocks) - 1.5)
+    (total, block_squares) = (total + F64(sum), block_squares + F64(sum * sum) / area)
+    across += F64(sum) * (F64(at % blocks) - middle_block)
+    down += F64(sum) * (F64(at / blocks) - middle_block)
   }
 
-  // Each is a sum of squares over its degrees of freedom.
-  light = total * total / 256.0 + (across * across + down * down) / 320.0
-  (between, within) = ((block_squares - light) / 13.0, (F64(squares) - block_squares) / 240.0)
+  // This is an analysis of variance, so each sum of squares goes over its degrees of freedom. The
+  // light takes 3 from the blocks, for its mean and two slopes, and each block takes 1 from its
+  // pixels.
+  light = total * total / (area * area) + (across * across + down * down) / leverage
+  between = (block_squares - light) / (area - 3.0)
+  within = (F64(squares) - block_squares) / (area * (area - 1.0))
   if within > 0.0 { between / within } else { F64.infinity() }
 }
 
