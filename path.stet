@@ -2,15 +2,15 @@
 
 part wobble
 
+import ./axis
+import ./axis { Leeway, Part }
 import ./bend { Bend }
-import ./detour
 import ./flow { Flow, Motion }
 import ./format { Format }
 import ./outline { Outline }
 import ./point { Point }
 import ./readout { work_out }
 import ./shutter { Readout }
-import ./smoothing
 import ./window { Allowance, Pose }
 
 // Movement is averaged over about this long. It leaves under 1% of a swing that takes a second, and
@@ -24,12 +24,21 @@ pub type Level = F64 where -10.0 <= it <= 10.0
 // shift.
 const roll_share = 0.7
 
-// Sway and the easing of pans may use this much of an axis's room, so that some is left for tremor.
-const sway_share = 0.75
-
 // Levelling may keep this much of the border from a bump or a rough shot, which would otherwise
 // leave the whole clip tilted.
 const level_share = 1.0 / 3.0
+
+// What a path is planned for, and so how much of the roll and of the shift it follows. Only the
+// path for viewing is shown. The other two ask how much border the tremor needs, **and their
+// answers differ:**
+// - The turn gives way to all of the roll, since a slow one would look like rocking, and to the
+//   sharpest part of a pan's start or stop.
+// - The wobble gives way to neither, and has all the border that the tremor alone leaves.
+table Purpose   | roll: Part | shift: Part {
+  viewing       | :all       | :all
+  before_turn   | :all       | :quick
+  before_wobble | :quick     | :tremor
+}
 
 // Returns a pose for each frame. `flows` has none where smoothing restarts. `given` is the
 // readout, if the caller knows it, and otherwise each shot's is worked out. The picture is turned
@@ -60,7 +69,7 @@ pub fn plan(
   }
 
   room = Room.new(format, allowance, level_that_fits(format, allowance, flows, given, level))
-  corrections = correct_clip(room, given, flows)
+  corrections = correct_clip(room, :viewing, given, flows)
 
   // One size serves the whole clip, so that the picture never zooms in and out. It's the largest
   // that every correction leaves room for, so a clip that shakes little loses little.
@@ -86,31 +95,33 @@ fn level_that_fits(
 
   if level == 0.0 { return level }
 
-  // These follow just the roll, the tremor and its wobble, with the whole frame to do it in. Sway
-  // and the easing of pans are left out, since they take nearly any border that they're given.
-  tremors = correct_clip(Room { ..Room.new(format, 100, 0.0), shift_sway: 0.0 }, given, flows)
-  if can_level(format, allowance, tremors, level) { return level }
+  // This is what has to fit beside the turn, with the whole frame to do it in. Sway and most of the
+  // easing of pans are left out, since they take nearly any border that they're given.
+  needs = correct_clip(Room.new(format, 100, 0.0), :before_turn, given, flows)
+  if can_level(format, allowance, needs, level) { return level }
 
   var low = 0.0, high: F64 = level
   while (high - low).abs() > 0.0001 {
     invariant if level > 0.0 { 0.0 <= low <= high <= level } else { level <= high <= low <= 0.0 }
 
     between = (low + high) / 2.0
-    if can_level(format, allowance, tremors, between) { low = between } else { high = between }
+    if can_level(format, allowance, needs, between) { low = between } else { high = between }
   }
 
   low
 }
 
-// Whether `level` leaves room for the tremor. If it's a small turn, half of the clip is enough.
-fn can_level(format: Format, allowance: Allowance, tremors: [Correction], level: F64) -> Bool {
+// Whether `level` leaves room for these corrections. If it's a small turn, half of the clip is
+// enough.
+fn can_level(format: Format, allowance: Allowance, needs: [Correction], level: F64) -> Bool {
   (room, border) = (Room.new(format, allowance, level), F64(allowance) / 100.0)
 
   // A tremor has frames that need no room, so it's judged a stretch at a time.
   is_small = border_for(room.half, level) <= level_share * border
-  var excused = if is_small { tremors.size / 2 } else { 0 }
-  for frames in tremors.chunks(room.stretch(tremors.size)) {
-    if not room.holds(frames) { excused -= frames.size }
+  var excused = if is_small { needs.size / 2 } else { 0 }
+  for frames in needs.chunks(room.stretch(needs.size)) {
+    can_roll = frames.all(each => each.roll.abs() <= room.most_roll)
+    if not (can_roll and room.holds(frames)) { excused -= frames.size }
     if excused < 0 { return false }
   }
 
@@ -154,7 +165,8 @@ pub fn poses_alone(
   level: F64,
   shot: [Flow?],
 ) -> List<Pose> {
-  correct_shot(Room.new(format, allowance, level), given, shot).map(each => each.pose(1.0, level))
+  room = Room.new(format, allowance, level)
+  correct_shot(room, :viewing, given, shot).map(each => each.pose(1.0, level))
 }
 
 pub spec fn differ_only_in_size(poses: [Pose], others: [Pose]) -> Bool {
@@ -163,14 +175,14 @@ pub spec fn differ_only_in_size(poses: [Pose], others: [Pose]) -> Bool {
   }
 }
 
-fn correct_clip(room: Room, given: Readout?, flows: [Flow?]) -> List<Correction> {
+fn correct_clip(room: Room, purpose: Purpose, given: Readout?, flows: [Flow?]) -> List<Correction> {
   claim result.size == flows.size
 
   // **One shot never drags or bends the next.** Each is corrected just as if it were the whole
   // clip.
   claim every start in 0..flows.size, end in 0..=flows.size {
     if is_shot(flows, start, end) {
-      identical(result[start..end], correct_shot(room, given, flows[start..end]))
+      identical(result[start..end], correct_shot(room, purpose, given, flows[start..end]))
     }
   }
 
@@ -188,14 +200,14 @@ fn correct_clip(room: Room, given: Readout?, flows: [Flow?]) -> List<Correction>
     invariant if at == flows.size { corrections.size == at }
 
     if at + 1 == flows.size or flows[at + 1] is none {
-      corrections.append(correct_shot(room, given, flows[corrections.size..at + 1]))
+      corrections.append(correct_shot(room, purpose, given, flows[corrections.size..at + 1]))
     }
   }
 
   corrections
 }
 
-fn correct_shot(room: Room, given: Readout?, shot: [Flow?]) -> List<Correction> {
+fn correct_shot(room: Room, purpose: Purpose, given: Readout?, shot: [Flow?]) -> List<Correction> {
   claim result.size == shot.size
 
   // A readout that's given is the one that's used. One that isn't doesn't depend on the level.
@@ -212,69 +224,75 @@ fn correct_shot(room: Room, given: Readout?, shot: [Flow?]) -> List<Correction> 
   flows = shot.filter_map(flow => flow)
   motions = shot.map(flow => flow?.motion() else Motion {})
   readout = given else work_out(room.format, flows)
-  var corrections = steady_shot(room, motions)
+  var corrections = steer(room, purpose, motions)
   if readout == 0.0 or flows.is_empty() {
     return corrections.map(each => Correction { ..each, readout, bend: none })
   }
 
   bends = shutter.bends(room.format, readout, room.span, flows)
-  if room.shift_sway > 0.0 and not room.straightens(corrections, bends) {
-    corrections = steady_beside_wobble(room, motions, bends)
+
+  // Only the path for viewing has sway to give up to the wobble.
+  if purpose is :viewing and not room.holds(fully_bent(corrections, bends)) {
+    reserve = Reserve.new(room, steer(room, :before_wobble, motions), bends)
+    corrections = steer(room, purpose, motions, reserve)
   }
 
   room.bent(corrections, bends).map(each => Correction { ..each, readout })
 }
 
-fn steady_shot(room: Room, motions: [Motion]) -> List<Correction> {
+// Plans a shot's rolls and shifts, in what any `reserve` leaves of the room.
+fn steer(
+  room: Room,
+  purpose: Purpose,
+  motions: [Motion],
+  reserve: Reserve? = none,
+) -> List<Correction> {
   claim result.size == motions.size
 
-  // Roll comes first, since it decides the room that's left.
-  rolls = room.rolls(motions, sway_share)
-  (shifts, margins) = (along_window(motions, rolls), rolls.map(roll => room.margins(roll)))
-  xs = room.follow(shifts.map(shift => shift.x), margins.map(margin => margin.x), room.shift_sway)
-  ys = room.follow(shifts.map(shift => shift.y), margins.map(margin => margin.y), room.shift_sway)
-  corrections_of(xs, ys, rolls)
-}
+  // Roll comes first, since it decides the room that's left. It's planned as the distance that it
+  // moves a corner, so that every axis is in pixels.
+  roll_leeways =
+    List.filled_by(motions.size, at => reserve?.roll_leeway(room, at) else room.roll_leeway())
+  arcs = motions.map(motion => motion.roll * room.radius)
+  rolls = axis.follow(purpose.roll, arcs, roll_leeways, room.span).map(arc => arc / room.radius)
 
-// Roll is planned as the distance that it moves a corner, so that every axis is in pixels.
-fn Room.rolls(self, motions: [Motion], sway: F64) -> List<F64> {
-  claim result.size == motions.size
+  // Shift is planned along the window's own axes, as they are before it's levelled.
+  shifts = List.filled_by(motions.size, at => motions[at].shift.turned(-rolls[at]))
+  leeways = List.filled_by(motions.size, at => {
+    reserve?.shift_leeways(room, at, rolls[at]) else room.shift_leeways(rolls[at])
+  })
 
-  radius = @half.squared_length().sqrt()
-  limits = List.filled(motions.size, @most_roll * radius)
-  @follow(motions.map(motion => motion.roll * radius), limits, sway).map(arc => arc / radius)
-}
-
-// Shift is planned along the window's own axes, as they are before it's levelled.
-fn along_window(motions: [Motion], rolls: [F64]) -> List<Point> {
-  claim result.size == motions.size
-
-  List.filled_by(motions.size, at => motions[at].shift.turned(-rolls[at]))
-}
-
-fn corrections_of(xs: [F64], ys: [F64], rolls: [F64]) -> List<Correction> {
-  claim result.size == rolls.size
-
-  List.filled_by(rolls.size, at => Correction {
+  xs = axis.follow(
+    purpose.shift,
+    shifts.map(each => each.x),
+    leeways.map(each => each.0),
+    room.span,
+  )
+  ys = axis.follow(
+    purpose.shift,
+    shifts.map(each => each.y),
+    leeways.map(each => each.1),
+    room.span,
+  )
+  List.filled_by(motions.size, at => Correction {
     offset: Point { x: xs[at], y: ys[at] }.turned(rolls[at]),
     roll: rolls[at],
   })
 }
 
 // What a clip's format, allowance and level leave to plan with. `half` goes from the frame's middle
-// to its corner, `kept` is the share of each row and column that has to be kept, `least_size` is
-// the smallest window that's allowed, and `span` is in frames. `most_roll` is negative if the
-// allowance has no room for the level, and `shift_sway` is the share of a shift's room that sway
-// may use.
+// to its corner, and `radius` is how far that is. `kept` is the share of each row and column that
+// has to be kept, `least_size` is the smallest window that's allowed, and `span` is in frames.
+// `most_roll` is negative if the allowance has no room for the level.
 data Room {
   format: Format,
   level: F64,
   half: Point,
+  radius: F64,
   kept: F64,
   least_size: F64,
   most_roll: F64,
   span: F64,
-  shift_sway: F64 = sway_share,
 }
 
 fn half_of(format: Format) -> Point {
@@ -295,30 +313,9 @@ fn Room.new(format: Format, allowance: Allowance, level: F64) -> Room {
   // A window spans less of the frame's width when it's turned.
   least_size = (1.0 - border) / (most_roll + level.abs().to_radians()).cos()
   span = smoothing_seconds * format.frames_per_second
-  Room { format, level, half, kept: 1.0 - border, least_size, most_roll, span }
+  radius = half.squared_length().sqrt()
+  Room { format, level, half, radius, kept: 1.0 - border, least_size, most_roll, span }
 }
-
-// Returns the offsets by which the window follows the shake in one axis's steps, within `limits`.
-// `sway` is the share of those that slower movement may use.
-fn Room.follow(self, steps: [F64], limits: [F64], sway: F64) -> List<F64> {
-  require limits.size == steps.size
-  claim result.size == steps.size
-
-  usual_limit = limits.sum() / F64(max(limits.size, 1))
-  wanted = smoothing.shake_within(positions_of(steps), @span, sway * usual_limit)
-  detour.confine(wanted, limits, @stiffness())
-}
-
-fn positions_of(steps: [F64]) -> List<F64> {
-  claim result.size == steps.size
-
-  var positions = copy steps
-  for at in 1..positions.size { positions[at] += positions[at - 1] }
-  positions
-}
-
-// A detour is eased over about as many frames as the path is smoothed over.
-fn Room.stiffness(self) -> F64 { @span.powi(4) / 4.0 }
 
 // Returns how many of `count` frames take in a few swings of a tremor.
 fn Room.stretch(self, count: Size) -> Int { @span.ceil().to_int_clamped(1, max(count, 1)) }
@@ -330,11 +327,14 @@ fn Room.reach(self, roll: F64) -> Point {
   Point { x: cos * @half.x + sin * @half.y, y: sin * @half.x + cos * @half.y }
 }
 
+// Returns how far a roll may move a corner.
+fn Room.roll_leeway(self) -> Leeway { Leeway.each_way(@most_roll * @radius) }
+
 // Returns how far the smallest window can slide along each of its own axes.
-fn Room.margins(self, roll: F64) -> Point {
+fn Room.shift_leeways(self, roll: F64) -> (Leeway, Leeway) {
   upright = @half.minus(@reach(roll).times(@least_size))
   (x, y, sin) = (max(upright.x, 0.0), max(upright.y, 0.0), roll.sin().abs())
-  Point { x: max(x - sin * y, 0.0), y: max(y - sin * x, 0.0) }
+  (Leeway.each_way(max(x - sin * y, 0.0)), Leeway.each_way(max(y - sin * x, 0.0)))
 }
 
 fn Room.outline(self, correction: Correction, size: F64) -> Outline {
@@ -344,7 +344,7 @@ fn Room.outline(self, correction: Correction, size: F64) -> Outline {
 // Whether there's one size at which a window can follow all of these, and keep to the allowance.
 fn Room.holds(self, corrections: [Correction]) -> Bool {
   size = @size_to_stretch(corrections)
-  corrections.all(each => each.roll.abs() <= @most_roll and @outline(each, size).is_inside())
+  corrections.all(each => @outline(each, size).is_inside())
 }
 
 // A frame that the shutter squashed needs a larger window than the smallest.
@@ -373,31 +373,4 @@ fn Room.largest_bent_size(self, correction: Correction, most: F64) -> F64 {
   }
 
   low
-}
-
-// Returns how much of each frame's bend the smallest window has room for, across and down.
-fn Room.shares(self, corrections: [Correction], bends: [Bend]) -> List<Point> {
-  require bends.size == corrections.size
-  claim result.size == bends.size
-
-  List.filled_by(bends.size, at => @outline(corrections[at], @least_size).room_for(bends[at]))
-}
-
-// Gives each frame the share of its bend that there's room for. A share changes slowly, or the
-// steady lean of a pan would come and go with the tremor.
-fn Room.bent(self, corrections: [Correction], bends: [Bend]) -> List<Correction> {
-  require bends.size == corrections.size
-  claim result.size == bends.size
-
-  var shares = @shares(corrections, bends)
-  for at in 1..shares.size { shares[at] = @eased(shares[at], shares[at - 1]) }
-  for at in reverse 1..shares.size { shares[at - 1] = @eased(shares[at - 1], shares[at]) }
-  List.filled_by(bends.size, at => Correction {
-    ..corrections[at],
-    bend: bends[at].part(shares[at]),
-  })
-}
-
-fn Room.eased(self, share: Point, neighbor: Point) -> Point {
-  Point { x: min(share.x, neighbor.x + 1.0 / @span), y: min(share.y, neighbor.y + 1.0 / @span) }
 }

@@ -7,6 +7,7 @@ import ./point { Point }
 import ./rates
 import ./rates { Rate }
 import ./smoothing
+import ./smoothing { positions_of }
 
 // The time from the top row to the bottom one, as a share of the time between frames. It's negative
 // if the bottom row comes first, and 0 for a camera that takes all its rows at once.
@@ -73,23 +74,15 @@ fn curves(
   changes = rates.of(measured)
   steps = List.filled_by(flows.size, at => timings[at].at_middle_row(measured[at], changes[at]))
 
-  // The path is the same for any readout, so some of the middle row's own shake is left in it.
+  // The path follows each flow's own motion, which isn't quite the middle row's. So some of that
+  // row's shake is left for the bend to take out. A shot's first frame has no step.
   missed =
     List.filled_by(flows.size, at => steps[at] / timings[at].duration - pick(flows[at].motion()))
-  levels = smoothing.shake(totals(missed), span)
-  moving = rates.of(totals(steps))
+  levels = smoothing.shake(positions_of([0.0] + missed), span)
+  moving = rates.of(positions_of([0.0] + steps))
   List.filled_by(levels.size, at => Curve {
     level: levels[at],
     slope: moving[at].speed * delay,
     bow: moving[at].acceleration * delay * delay / 2.0,
   })
-}
-
-// Returns the positions that `steps` lead through, starting from 0.
-fn totals(steps: [F64]) -> List<F64> {
-  claim result.size == steps.size + 1
-
-  var sums = List.filled(steps.size + 1, 0.0)
-  for at, step in steps { sums[at + 1] = sums[at] + step }
-  sums
 }

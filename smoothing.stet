@@ -1,13 +1,30 @@
 // Separates shake from deliberate movement, along one axis.
 
+// Returns the positions that `steps` lead to, one for each.
+pub fn positions_of(take steps: List<F64>) -> List<F64> {
+  claim result.size == steps.size
+
+  var positions = steps
+  for at in 1..positions.size { positions[at] += positions[at - 1] }
+  positions
+}
+
 // Returns the shake, with its slower part kept under `limit`. A sudden pan is far from the smooth
 // path, and a detour around all of that would first swing the wrong way. This gives way to a
 // quicker average instead, and any blend of the two still only moves forward.
 pub fn shake_within(positions: [F64], span: F64, limit: F64) -> List<F64> {
   claim result.size == positions.size
 
-  (whole, quick) = (shake(positions, span), shake(positions, span / 4.0))
+  (whole, quick) = (shake(positions, span), quick_shake(positions, span))
   List.filled_by(positions.size, at => quick[at] + soften(whole[at] - quick[at], limit))
+}
+
+// Returns the quick part of the shake. That's the tremor, and the sharpest part of a pan's start or
+// stop, with no slow sway.
+pub fn quick_shake(positions: [F64], span: F64) -> List<F64> {
+  claim result.size == positions.size
+
+  shake(positions, span / 4.0)
 }
 
 // Returns the quick part of the shake, less the easing of any pan. Where a pan starts or stops, all
@@ -15,7 +32,7 @@ pub fn shake_within(positions: [F64], span: F64, limit: F64) -> List<F64> {
 pub fn tremor(positions: [F64], span: F64) -> List<F64> {
   claim result.size == positions.size
 
-  (whole, quick) = (shake(positions, span), shake(positions, span / 4.0))
+  (whole, quick) = (shake(positions, span), quick_shake(positions, span))
   List.filled_by(positions.size, at => {
     easing = (whole[at] - 1.5 * quick[at]) / (4.0 - 1.5)
     quick[at] - easing.clamp(min(quick[at], 0.0), max(quick[at], 0.0))
