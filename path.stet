@@ -1,28 +1,19 @@
 // Plans where the window goes in each frame of a clip.
 
-part wobble
-
 import ./axis
-import ./axis { Leeway, Part }
-import ./bend { Bend }
+import ./axis { Part }
 import ./flow { Flow, Motion }
 import ./format { Format }
 import ./outline { Outline }
 import ./point { Point }
 import ./readout { work_out }
+import ./room { Correction, Room, border_for, half_of }
 import ./shutter { Readout }
 import ./window { Allowance, Pose }
-
-// Movement is averaged over about this long. It leaves under 1% of a swing that takes a second, and
-// starts a pan about this much early.
-const smoothing_seconds = 0.5
+import ./wobble { Reserve, fully_bent, partly_bent }
 
 // The degrees by which to turn the picture clockwise, so as to level its horizon.
 pub type Level = F64 where -10.0 <= it <= 10.0
-
-// Roll may use this much of the border that levelling leaves, so that there's always some for
-// shift.
-const roll_share = 0.7
 
 // Levelling may keep this much of the border from a bump or a rough shot, which would otherwise
 // leave the whole clip tilted.
@@ -142,13 +133,6 @@ pub fn crop(format: Format, allowance: Allowance, poses: [Pose]) -> F64 {
   most
 }
 
-// How far one frame's window is from the middle, and how it's turned and bent.
-data Correction { offset: Point, roll: F64, readout: F64 = 0.0, bend: Bend? = none }
-
-fn Correction.pose(self, size: F64, level: F64) -> Pose {
-  Pose { size, roll: @roll, x: @offset.x, y: @offset.y, readout: @readout, bend: @bend, level }
-}
-
 // Whether the frames from `start` up to `end` run from one restart to the next.
 pub spec fn is_shot(flows: [Flow?], start: Int, end: Int) -> Bool {
   0 <= start < end <= flows.size
@@ -237,7 +221,7 @@ fn correct_shot(room: Room, purpose: Purpose, given: Readout?, shot: [Flow?]) ->
     corrections = steer(room, purpose, motions, reserve)
   }
 
-  room.bent(corrections, bends).map(each => Correction { ..each, readout })
+  partly_bent(room, corrections, bends).map(each => Correction { ..each, readout })
 }
 
 // Plans a shot's rolls and shifts, in what any `reserve` leaves of the room.
@@ -262,115 +246,11 @@ fn steer(
     reserve?.shift_leeways(room, at, rolls[at]) else room.shift_leeways(rolls[at])
   })
 
-  xs = axis.follow(
-    purpose.shift,
-    shifts.map(each => each.x),
-    leeways.map(each => each.0),
-    room.span,
-  )
-  ys = axis.follow(
-    purpose.shift,
-    shifts.map(each => each.y),
-    leeways.map(each => each.1),
-    room.span,
-  )
+  (across, down) = (leeways.map(pair => pair.0), leeways.map(pair => pair.1))
+  xs = axis.follow(purpose.shift, shifts.map(shift => shift.x), across, room.span)
+  ys = axis.follow(purpose.shift, shifts.map(shift => shift.y), down, room.span)
   List.filled_by(motions.size, at => Correction {
     offset: Point { x: xs[at], y: ys[at] }.turned(rolls[at]),
     roll: rolls[at],
   })
-}
-
-// What a clip's format, allowance and level leave to plan with. `half` goes from the frame's middle
-// to its corner, and `radius` is how far that is. `kept` is the share of each row and column that
-// has to be kept, `least_size` is the smallest window that's allowed, and `span` is in frames.
-// `most_roll` is negative if the allowance has no room for the level.
-data Room {
-  format: Format,
-  level: F64,
-  half: Point,
-  radius: F64,
-  kept: F64,
-  least_size: F64,
-  most_roll: F64,
-  span: F64,
-}
-
-fn half_of(format: Format) -> Point {
-  Point { x: F64(max(format.width - 1, 1)), y: F64(max(format.height - 1, 1)) }.times(0.5)
-}
-
-// Returns the share of each row and column that's lost by turning the picture, and nothing else.
-fn border_for(half: Point, level: F64) -> F64 {
-  1.0 - 1.0 / (1.0 + level.abs().to_radians().tan() * max(half.x, half.y) / min(half.x, half.y))
-}
-
-fn Room.new(format: Format, allowance: Allowance, level: F64) -> Room {
-  half = half_of(format)
-  border = F64(allowance) / 100.0
-  spare = border - border_for(half, level)
-  most_roll = (roll_share * spare * min(half.x, half.y) / max(half.x, half.y)).asin()
-
-  // A window spans less of the frame's width when it's turned.
-  least_size = (1.0 - border) / (most_roll + level.abs().to_radians()).cos()
-  span = smoothing_seconds * format.frames_per_second
-  radius = half.squared_length().sqrt()
-  Room { format, level, half, radius, kept: 1.0 - border, least_size, most_roll, span }
-}
-
-// Returns how many of `count` frames take in a few swings of a tremor.
-fn Room.stretch(self, count: Size) -> Int { @span.ceil().to_int_clamped(1, max(count, 1)) }
-
-// Returns how far from its middle a window of full size reaches, when it's rolled and levelled.
-fn Room.reach(self, roll: F64) -> Point {
-  angle = Pose { roll, level: @level }.angle()
-  (cos, sin) = (angle.cos(), angle.sin().abs())
-  Point { x: cos * @half.x + sin * @half.y, y: sin * @half.x + cos * @half.y }
-}
-
-// Returns how far a roll may move a corner.
-fn Room.roll_leeway(self) -> Leeway { Leeway.each_way(@most_roll * @radius) }
-
-// Returns how far the smallest window can slide along each of its own axes.
-fn Room.shift_leeways(self, roll: F64) -> (Leeway, Leeway) {
-  upright = @half.minus(@reach(roll).times(@least_size))
-  (x, y, sin) = (max(upright.x, 0.0), max(upright.y, 0.0), roll.sin().abs())
-  (Leeway.each_way(max(x - sin * y, 0.0)), Leeway.each_way(max(y - sin * x, 0.0)))
-}
-
-fn Room.outline(self, correction: Correction, size: F64) -> Outline {
-  Outline.new(@half, correction.pose(size, @level))
-}
-
-// Whether there's one size at which a window can follow all of these, and keep to the allowance.
-fn Room.holds(self, corrections: [Correction]) -> Bool {
-  size = @size_to_stretch(corrections)
-  corrections.all(each => @outline(each, size).is_inside())
-}
-
-// A frame that the shutter squashed needs a larger window than the smallest.
-fn Room.size_to_stretch(self, corrections: [Correction]) -> F64 {
-  var size = @least_size
-  for each in corrections { size = max(size, @kept / @outline(each, 1.0).least_span()) }
-  size
-}
-
-// Returns the largest size, up to `most`, at which a window is inside the frame.
-fn Room.largest_size(self, correction: Correction, most: F64) -> F64 {
-  if correction.bend is not none { return @largest_bent_size(correction, most) }
-
-  (reach, offset) = (@reach(correction.roll), correction.offset)
-  min(most, min((@half.x - offset.x.abs()) / reach.x, (@half.y - offset.y.abs()) / reach.y))
-}
-
-// A window has only as much of its bend as fits at the least size, so the search starts from there.
-fn Room.largest_bent_size(self, correction: Correction, most: F64) -> F64 {
-  if most <= @least_size or @outline(correction, most).is_inside() { return most }
-
-  var low = @least_size, high = most
-  while high - low > 1.0 / F64(window.unit) {
-    size = (low + high) / 2.0
-    if @outline(correction, size).is_inside() { low = size } else { high = size }
-  }
-
-  low
 }

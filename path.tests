@@ -1,5 +1,6 @@
 import math { tau }
 import random
+import ./bend { Bend }
 import ./garden { Camera, rigid_flow }
 import ./window { Window, unit }
 
