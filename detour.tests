@@ -36,7 +36,7 @@ fn cost(offsets: [F64], wanted: [F64], stiffness: F64) -> F64 {
 data Frame { wanted: i8, limit: u8 }
 type Frames = List<Frame> where it.size <= 9
 
-test "it agrees with a slow search" (frames: Frames) {
+test "a detour's offsets agree with a slow search's" (frames: Frames) {
   (wanted, limits) =
     (frames.map(frame => F64(frame.wanted)), frames.map(frame => F64(frame.limit) / 4.0))
   expected = slow_confine(wanted, limits, 3.0)

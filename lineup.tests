@@ -29,17 +29,17 @@ test "where every flow fits, the shortest is chosen" {
   expect chosen(90.0, false, identical_bricks, (x, y) => identical_bricks(x - 42.0, y)) == 2.0
 }
 
-test "the bricks' shades, or a flower bed, single out a longer one" {
+test "the bricks' shades, or a flower bed, single out a longer flow than the shortest" {
   expect chosen(90.0, false, shaded_bricks, (x, y) => shaded_bricks(x - 42.0, y)) == 42.0
   expect chosen(20.0, false, above_a_bed, (x, y) => above_a_bed(x - 42.0, y)) == 42.0
 }
 
-test "none is chosen if the bricks are other bricks" {
+test "no flow is chosen if the bricks are other bricks" {
   expect chosen(90.0, each(false, true), shaded_bricks, (x, y) => shaded_bricks(x - 1002.0, y))
     is none
 }
 
-test "none is chosen if the flower bed is gone, unless it's a subject that was seen to move" {
+test "no flow is chosen if the flower bed is gone, unless it's a subject that was seen to move" {
   expect chosen(20.0, false, above_a_bed, (x, y) => above_a_bed(x - 1002.0, y)) is none
   expect chosen(20.0, true, above_a_bed, (x, y) => above_a_bed(x - 1002.0, y)) == 2.0
 }

@@ -309,7 +309,7 @@ test "patches that have both a flower and an edge aren't taken for the boards" {
   expect Fence { spacing, degrees, depth }.is_measured_or_lost(flower, slide, across, down)
 }
 
-test "a flower's own outline doesn't bear it out" {
+test "a flower's own outline doesn't pass for boards that moved with it" {
   flower = Flower { width: 90, height: 86, x: -77, y: 32, stride: 9 }
   expect Fence { spacing: 33, degrees: 0, depth: 43 }.is_measured_or_lost(flower, 58, 22, 92)
 }

@@ -18,7 +18,7 @@ fn trembling(frame: Int, size: F64) -> Camera {
 fn panned(camera: Camera, x: F64) -> Camera { Camera { ..camera, x: camera.x + x } }
 
 // Returns what a perfect tracker would measure.
-fn motions_of(cameras: [Camera]) -> List<Flow?> {
+fn flows_of(cameras: [Camera]) -> List<Flow?> {
   List.filled_by(cameras.size, at => {
     before = try cameras.get(at - 1)
     after = cameras[at]
@@ -29,7 +29,7 @@ fn motions_of(cameras: [Camera]) -> List<Flow?> {
 
 // Returns the cameras that the output seems to have been filmed with.
 fn steadied(cameras: [Camera], allowance: Allowance, level: Level = 0.0) -> List<Camera> {
-  poses = plan(hd, allowance, motions_of(cameras), none, level)
+  poses = plan(hd, allowance, flows_of(cameras), none, level)
   List.filled_by(cameras.size, at => {
     (camera, pose) = (cameras[at], poses[at])
     offset = Point { x: pose.x, y: pose.y }.turned(camera.roll)
@@ -38,7 +38,7 @@ fn steadied(cameras: [Camera], allowance: Allowance, level: Level = 0.0) -> List
 }
 
 // Returns the sharpest change of speed, in pixels per frame per frame at the picture's side.
-fn worst_jerk(cameras: [Camera]) -> F64 {
+fn worst_jolt(cameras: [Camera]) -> F64 {
   var worst = 0.0
   for at in 2..cameras.size {
     (a, b, c) = (cameras[at - 2], cameras[at - 1], cameras[at])
@@ -53,7 +53,7 @@ test "a tremor goes, and a pan stays" {
   speed = each(0.0, 1.0, -12.0)
   cameras = List.filled_by(200, at => panned(trembling(at, 20.0), speed * F64(at)))
   output = steadied(cameras, 10)
-  expect worst_jerk(cameras) > 30.0 and worst_jerk(output) < 0.1
+  expect worst_jolt(cameras) > 30.0 and worst_jolt(output) < 0.1
   for at, camera in output { expect camera.x.is_near(speed * F64(at), 3.0) }
 }
 
@@ -61,25 +61,25 @@ test "a pan that's too sudden for the border is eased, doesn't swing back, and a
   cameras =
     List.filled_by(300, at => panned(trembling(at, 10.0), 30.0 * F64(at.clamp(120, 180) - 120)))
   output = steadied(cameras, 10)
-  expect worst_jerk(output) < 4.0
+  expect worst_jolt(output) < 4.0
   for at in 1..300 { expect output[at].x > output[at - 1].x - 0.5 }
   expect output[0].x.is_near(0.0, 2.0) and output[299].x.is_near(1800.0, 2.0)
 }
 
 test "a tremor that's too large for the border is still lessened" {
   cameras = List.filled_by(200, at => trembling(at, 20.0))
-  expect worst_jerk(steadied(cameras, 6)) < worst_jerk(cameras) / 2.0
+  expect worst_jolt(steadied(cameras, 6)) < worst_jolt(cameras) / 2.0
 }
 
 test "no more is cropped than the shake needs" {
-  expect plan(hd, 30, motions_of(List.filled(50, Camera {}))).all(pose => pose == Pose {})
-  slight = plan(hd, 30, motions_of(List.filled_by(50, at => trembling(at, 3.0))))
+  expect plan(hd, 30, flows_of(List.filled(50, Camera {}))).all(pose => pose == Pose {})
+  slight = plan(hd, 30, flows_of(List.filled_by(50, at => trembling(at, 3.0))))
   expect slight.all(pose => pose.size == slight[0].size and 0.98 < pose.size < 0.995)
 }
 
 test "a pan before a cut doesn't move the shot after it" {
-  pan = motions_of(List.filled_by(40, at => panned(trembling(at, 10.0), 15.0 * F64(at))))
-  poses = plan(hd, 10, pan + motions_of(List.filled(40, Camera {})) + pan)
+  pan = flows_of(List.filled_by(40, at => panned(trembling(at, 10.0), 15.0 * F64(at))))
+  poses = plan(hd, 10, pan + flows_of(List.filled(40, Camera {})) + pan)
   expect poses[40..80].all(pose => (pose.x, pose.y, pose.roll) == (0.0, 0.0, 0.0))
   expect poses[..40] == plan(hd, 10, pan) and poses[80..] == poses[..40]
 }
@@ -89,7 +89,7 @@ test "a clip with no frames has no poses, and a lone frame is left alone" {
 }
 
 test "a lone frame isn't straightened, whatever the readout" {
-  pan = motions_of(List.filled_by(9, at => Camera { x: 20.0 * F64(at) }))
+  pan = flows_of(List.filled_by(9, at => Camera { x: 20.0 * F64(at) }))
   poses = plan(hd, 10, pan + [none] + pan, 0.7)
   expect poses.all(pose => pose.readout == 0.7)
   expect poses.find_where(pose => pose.bend is none) == 9 and poses[10..] == poses[..9]
@@ -102,14 +102,14 @@ fn lean_of(allowance: Allowance, pose: Pose) -> F64 {
 }
 
 test "a lean that's too large for the border is straightened by all that there is" {
-  poses = plan(hd, 2, motions_of(List.filled_by(30, at => Camera { x: 60.0 * F64(at) })), 1.0)
+  poses = plan(hd, 2, flows_of(List.filled_by(30, at => Camera { x: 60.0 * F64(at) })), 1.0)
   expect poses.all(pose => lean_of(2, pose).is_near(-25.5, 0.1))
     and 1.99 < crop(hd, 2, poses) <= 2.0
 }
 
 test "a pan's lean doesn't come and go with a tremor that fills the border" {
   cameras = List.filled_by(90, at => Camera { x: 20.0 * F64(at) + 30.0 * (0.4 * F64(at)).sin() })
-  leans = plan(hd, 3, motions_of(cameras), 0.7).map(pose => lean_of(3, pose))
+  leans = plan(hd, 3, flows_of(cameras), 0.7).map(pose => lean_of(3, pose))
   for at in 1..90 { expect leans[at].is_near(leans[at - 1], 2.0) }
 }
 
@@ -123,8 +123,8 @@ fn height_of(view: Window) -> F64 {
 }
 
 test "a violent shot only takes from another the height that stretching it needs" {
-  shot = motions_of(List.filled_by(30, at => trembling(at, 8.0)))
-  violent = motions_of(List.filled_by(30, at => trembling(at, 90.0)))
+  shot = flows_of(List.filled_by(30, at => trembling(at, 8.0)))
+  violent = flows_of(List.filled_by(30, at => trembling(at, 90.0)))
   (alone, joined) = (plan(hd, 10, shot, 0.7), plan(hd, 10, violent + shot, 0.7)[30..])
   expect joined == alone.map(pose => Pose { ..pose, size: joined[0].size })
   for at, view in windows_of(10, joined) {
@@ -153,7 +153,7 @@ fn worst_loss(views: [Window]) -> F64 {
 
 test "the crop includes what a roll takes from each row and column" {
   cameras = List.filled_by(30, at => Camera { roll: 0.06 * (1.3 * F64(at)).sin() })
-  poses = plan(hd, 30, motions_of(cameras))
+  poses = plan(hd, 30, flows_of(cameras))
   expect crop(hd, 30, poses).is_near(worst_loss(windows_of(30, poses)), 0.001)
 }
 
@@ -171,7 +171,7 @@ test "a bent window is inside the frame as it's planned, and loses no more than 
     Camera { ..camera, y: camera.y + F64(pan.1) / 2.0 * F64(at) }
   })
 
-  poses = plan(hd, allowance, motions_of(cameras), readout, each(0.0, level))
+  poses = plan(hd, allowance, flows_of(cameras), readout, each(0.0, level))
   kept = 1.0 - crop(hd, allowance, poses) / 100.0
   for at, view in windows_of(allowance, poses) {
     if poses[at].bend is none { continue }
@@ -184,21 +184,21 @@ test "a bent window is inside the frame as it's planned, and loses no more than 
   }
 }
 
-// If it did, the picture would be safe, but would jerk.
+// If it did, the picture would be safe, but would jolt.
 test "the window never has to overrule the plan" (
   format: Format,
   allowance: Allowance,
   seed: u32,
   level: Level,
 ) {
-  var rng = random.new(seed), motions: List<Flow?> = [none]
+  var rng = random.new(seed), flows: List<Flow?> = [none]
   (width, height) = (F64(format.width), F64(format.height))
   for _ in 0..60 {
     shift = Point { x: 0.05 * width * rng.normal(), y: 0.05 * height * rng.normal() }
-    motions.push(if rng.chance(0.05) { none } else { rigid_flow(shift, 0.03 * rng.normal()) })
+    flows.push(if rng.chance(0.05) { none } else { rigid_flow(shift, 0.03 * rng.normal()) })
   }
 
-  for pose in plan(format, allowance, motions, none, each(0.0, level)) {
+  for pose in plan(format, allowance, flows, none, each(0.0, level)) {
     first = Window.fit(format.width, format.height, allowance, pose).lines[0]
     (x, y) = ((width - 1.0) / 2.0, (height - 1.0) / 2.0)
     expect F64(first.along).is_near(pose.size * pose.angle().cos() * F64(unit), 1.0)
@@ -223,7 +223,7 @@ test "a tripod is turned in full if the allowance has room, and otherwise as far
   allowance: Allowance,
   level: Level,
 ) {
-  poses = plan(hd, allowance, motions_of(List.filled(3, Camera {})) + [none], none, level)
+  poses = plan(hd, allowance, flows_of(List.filled(3, Camera {})) + [none], none, level)
   most = (F64(allowance) / F64(100 - allowance) * 719.0 / 1279.0).atan().to_degrees()
   expect poses.all(pose => pose.level.is_near(level.clamp(-most, most), 0.001))
   expect crop(hd, allowance, poses).is_near(worst_loss(windows_of(allowance, poses)), 0.002)
@@ -232,12 +232,12 @@ test "a tripod is turned in full if the allowance has room, and otherwise as far
 test "a turn gives way to a tremor, takes what that leaves, and doesn't rock" {
   (allowance, level) = (each(7, 8, 10), each(-10.0, 2.0, 4.0))
   cameras = List.filled_by(120, at => trembling(at, 16.0))
-  poses = plan(hd, allowance, motions_of(cameras), none, level)
+  poses = plan(hd, allowance, flows_of(cameras), none, level)
   expect 0.0 < poses[0].level / level < 1.0 and crop(hd, allowance, poses) > F64(allowance) - 0.3
 
   // Under 9%, what's left is a small turn, which the roughest stretches may have to make room for.
   output = steadied(cameras, allowance, level)
-  expect worst_jerk(cameras) > 30.0 and worst_jerk(output) < if allowance < 9 { 0.3 } else { 0.1 }
+  expect worst_jolt(cameras) > 30.0 and worst_jolt(output) < if allowance < 9 { 0.3 } else { 0.1 }
   expect output.all(camera => camera.roll.to_degrees().is_near(-poses[0].level, 0.1))
 }
 
@@ -248,8 +248,8 @@ test "a turn gives way to a slow roll, which would look like rocking" {
   expect output[0].roll.to_degrees() < -6.0
 }
 
-test "a turn gives way to the wobble too" {
-  flows = motions_of(List.filled_by(120, at => trembling(at, 16.0)))
+test "a turn gives way to a tremor's wobble" {
+  flows = flows_of(List.filled_by(120, at => trembling(at, 16.0)))
   (plain, levelled) = (plan(hd, 12, flows, 0.7), plan(hd, 12, flows, 0.7, 10.0))
   expect 0.5 < levelled[0].level < plan(hd, 12, flows, 0.0, 10.0)[0].level
   for at, pose in levelled {
@@ -264,22 +264,22 @@ test "a pan that starts and stops takes nothing from the turn, and arrives" {
     List.filled_by(300, at => panned(trembling(at, 10.0), 30.0 * F64(at.clamp(120, 180) - 120)))
   output = steadied(cameras, 20, 5.0)
   expect output.all(camera => camera.roll.to_degrees().is_near(-5.0, 0.1))
-  expect worst_jerk(output) < 4.0
+  expect worst_jolt(output) < 4.0
   for at in 1..300 { expect output[at].x > output[at - 1].x - 0.5 }
   expect output[0].x.is_near(0.0, 2.0) and output[299].x.is_near(1800.0, 2.0)
 }
 
 test "a bump or a rough shot leaves the turn a third of the allowance" {
-  calm = motions_of(List.filled_by(60, at => trembling(at, 8.0)))
-  rough = motions_of(List.filled_by(60, at => trembling(at, 90.0)))
-  bumped = motions_of(List.filled_by(120, at => Camera { y: if at == 50 { 100.0 } else { 0.0 } }))
+  calm = flows_of(List.filled_by(60, at => trembling(at, 8.0)))
+  rough = flows_of(List.filled_by(60, at => trembling(at, 90.0)))
+  bumped = flows_of(List.filled_by(120, at => Camera { y: if at == 50 { 100.0 } else { 0.0 } }))
   flows = each(calm + rough, bumped)
   expect plan(hd, 20, flows, none, 2.0).all(pose => pose.level == 2.0)
   expect plan(hd, 20, flows, none, -5.0).all(pose => pose.level.is_near(-2.299, 0.001))
 }
 
 test "a clip that's too rough for its border all through isn't turned at the shake's cost" {
-  flows = motions_of(List.filled_by(60, at => trembling(at, 90.0)))
+  flows = flows_of(List.filled_by(60, at => trembling(at, 90.0)))
   expect plan(hd, 20, flows, none, 2.0) == plan(hd, 20, flows)
 }
 
@@ -330,7 +330,7 @@ test "no sway or pan takes the border that the wobble needs, with an angle or wi
   is_upside_down: Bool,
 ) {
   readout = if is_upside_down { -0.7 } else { 0.7 }
-  flows = motions_of(List.filled_by(105, at => drift.added_to(trembling(at, 10.0), at)))
+  flows = flows_of(List.filled_by(105, at => drift.added_to(trembling(at, 10.0), at)))
   poses = plan(hd, allowance, flows, readout, each(0.0, level))
   bends = shutter.bends(hd, readout, 15.0, flows.filter_map(flow => flow))
   expect wobble_left(allowance, poses, bends) < 0.25

@@ -52,7 +52,7 @@ test "any readout is worked out from two seconds of tremor, and a slight one is 
   expect found == 0.0 or percent.abs() >= 9
 }
 
-test "a tremor that keeps time with the frames tells too" {
+test "a readout is worked out from a tremor that keeps time with the frames" {
   swing = Swing { size: 9, pace: each(50, 60, 75, 77), phase: u8(each(0..7)) }
   expect work_out(hd, flows_of(24, -0.79, (time, _) => Point { y: swing.at(time) }))
     .is_near(-0.79, 0.1)
@@ -75,29 +75,29 @@ test "near ground is never taken for a rolling shutter, however the camera moves
   expect work_out(hd, flows) == 0.0
 }
 
-test "nor is it in a pan that only gathers speed" {
+test "near ground isn't taken for a rolling shutter in a pan that only gathers speed" {
   flows = flows_of(24, 0.0, (time, y) => Point { x: time * time * (1.0 + 0.05 * y / 719.0) })
   expect work_out(hd, flows) == 0.0
 }
 
-test "a tripod and a steady pan can't tell" {
+test "no readout is worked out from a tripod or a steady pan" {
   speed = each(0.0, 20.0)
   expect work_out(hd, flows_of(40, 0.7, (time, _) => Point { x: speed * time })) == 0.0
 }
 
-test "under 14 frames can't tell" {
+test "no readout is worked out from under 14 frames" {
   flows = flows_of(each(1..14), 0.7, (time, _) => Point { x: usual.at(time) })
   expect work_out(hd, flows) == 0.0
 }
 
-test "a few flows that are wrong don't change the answer" {
+test "a few flows that are wrong don't change the readout" {
   var flows = flows_of(90, 0.7, (time, _) => Point { x: usual.at(time) })
   flows[20].shift.x += 45.0
   flows[60].per_y.x += 0.2
   expect work_out(hd, flows).is_near(0.7, 0.03)
 }
 
-test "a lean that no readout could cause is 0, and not the nearest one" {
+test "a lean that no readout could cause gives a readout of 0, and not the nearest one" {
   expect work_out(hd, flows_of(40, 0.0, (time, y) => Point { x: usual.at(time + y / 400.0) }))
     == 0.0
 }

@@ -145,7 +145,7 @@ fn shots(lengths_and_readouts: &[(u32, f64)]) -> Vec<u8> {
 }
 
 #[test]
-fn the_line_ends_with_the_readout_of_the_first_of_the_longest_shots() {
+fn the_summary_ends_with_the_readout_of_the_first_of_the_longest_shots() {
     let said = run("longest", &shots(&[(20, 0.0), (30, -0.6), (30, 0.6)]), None, None).0.unwrap();
     let (start, readout) = said.trim_end().split_once("%, readout: ").unwrap();
     assert!(start.starts_with("frames: 80, shots: 3, cropped: "));
@@ -211,7 +211,7 @@ fn a_bad_or_missing_angle_leaves_no_output() {
 /// Older disks and memory cards have names in Latin-1.
 #[cfg(target_os = "linux")]
 #[test]
-fn a_name_does_not_have_to_be_utf_8() {
+fn a_file_name_does_not_have_to_be_utf_8() {
     use std::{ffi::OsStr, os::unix::ffi::OsStrExt, path::Path};
 
     let folder = Path::new(env!("CARGO_TARGET_TMPDIR")).join("latin");

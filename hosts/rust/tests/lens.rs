@@ -22,7 +22,7 @@ fn pan(
 }
 
 #[test]
-fn the_middle_holds_still_and_the_readout_is_found() {
+fn through_a_wide_lens_the_middle_holds_still_and_the_readout_is_found() {
     // README.md gives what the corners keep.
     for (degrees, corners) in [(70.0, 0.2), (100.0, 0.4)] {
         for speed in [0.0, 20.0] {
@@ -49,7 +49,7 @@ fn a_lens_is_not_taken_for_a_rolling_shutter() {
 }
 
 #[test]
-fn a_fast_pan_is_followed() {
+fn a_fast_pan_is_followed_through_a_wide_lens() {
     assert!(pan(WIDE, 0.0, 40.0, leaves(1)).restarts().len() <= 5);
 }
 

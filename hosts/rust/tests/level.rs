@@ -163,7 +163,7 @@ fn slopes(clip: &Footage, plan: &Plan) -> Vec<f64> {
 }
 
 #[test]
-fn the_shake_still_goes() {
+fn the_shake_goes_from_a_levelled_clip() {
     let clip = LONG.film(|time| crooked(tremor_of(16.0)(time), 2.0), leaves(1));
     let survey = &clip.survey;
     let plan = survey.plan_with_level(20, 2.0, None).unwrap();
@@ -186,7 +186,7 @@ fn the_shake_still_goes() {
 }
 
 #[test]
-fn the_wobble_still_goes() {
+fn the_wobble_goes_from_a_levelled_clip() {
     let clip =
         Setup { readout: 0.7, ..LONG }.film(|time| crooked(tremor_of(16.0)(time), 2.0), leaves(1));
     let survey = &clip.survey;

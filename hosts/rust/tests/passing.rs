@@ -40,7 +40,7 @@ fn a_passer_by_does_not_move_a_tripod() {
 }
 
 #[test]
-fn nor_does_one_in_an_upright_clip() {
+fn a_passer_by_does_not_move_a_tripod_in_an_upright_clip() {
     assert_still(&passer_by(Setup { size: [720, 1280], ..USUAL }, 0.0, 0.7, 30.0));
 }
 
@@ -54,7 +54,7 @@ fn smoothing_restarts_when_the_garden_is_hidden_and_when_it_is_back() {
 }
 
 #[test]
-fn one_who_leaves_enough_of_the_garden_is_ignored() {
+fn a_passer_by_who_leaves_enough_of_the_garden_is_ignored() {
     for speed in [20.0, 60.0] {
         let clip = passer_by(USUAL, 0.0, 0.6, speed);
         assert_eq!((clip.restarts(), clip.out_by(1.0)), (vec![], vec![]));

@@ -34,7 +34,7 @@ fn a_sway_does_not_bring_the_wobble_back() {
 }
 
 #[test]
-fn nor_does_it_with_an_angle() {
+fn a_sway_does_not_bring_the_wobble_back_in_a_levelled_clip() {
     let clip = film(|time| Camera { roll: 2f64.to_radians(), ..sway(time) });
     for (allowance, least) in [(15, 2.0), (12, 1.2)] {
         let plan = clip.survey.plan_with_level(allowance, 2.0, None).unwrap();
@@ -44,7 +44,7 @@ fn nor_does_it_with_an_angle() {
 }
 
 #[test]
-fn nor_does_the_easing_of_a_pan() {
+fn the_easing_of_a_pan_does_not_bring_the_wobble_back() {
     let clip =
         film(|time| Camera { x: 20.0 * (time.clamp(30.0, 75.0) - 30.0), ..Camera::default() });
     for allowance in [12, 15, 25] {

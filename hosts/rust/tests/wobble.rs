@@ -55,7 +55,7 @@ fn a_clip_without_wobble_is_only_steadied() {
 }
 
 #[test]
-fn the_corners_hold_still() {
+fn straightening_holds_the_corners_still() {
     for readout in [0.3, 0.7, -0.7] {
         let clip = Setup { readout, ..LONG }.film(tremor_of(16.0), leaves(1));
         for spots in [&MIDDLE[..], &CORNERS] {
@@ -122,7 +122,7 @@ fn each_shot_has_its_own_readout() {
 }
 
 #[test]
-fn steadying_comes_first() {
+fn the_tremor_has_the_border_before_its_wobble() {
     let clip = Setup { readout: 0.7, ..LONG }.film(tremor_of(16.0), leaves(1));
     let survey = &clip.survey;
     for allowance in [1, 3, 5] {
