@@ -19,7 +19,7 @@ test "a tremor is taken out of a pan" {
     smoothed(List.filled_by(300, at => 3.0 * F64(at) + 20.0 * (tau * hertz * F64(at) / 30.0).sin()))
   for at in 60..240 { expect path[at].is_near(3.0 * F64(at), 0.01) }
 
-  // At an end, half a swing can't be told from a pan. It may leave a drift, but not a jerk.
+  // At an end, half a swing can't be told from a pan. It may leave a drift, but not a jolt.
   for at in 1..299 {
     expect (path[at + 1] - 2.0 * path[at] + path[at - 1]).abs() < 0.1
   }
