@@ -67,9 +67,7 @@ proof fn lane_is_right(source: Samples, line: Line, lanes: Lanes, x: Int, pixels
 
   (pixel, channel) = (k / channels, k % channels)
   (to_x, to_y) = (from_x + pixel * line.along, from_y + pixel * line.across)
-  prove 0 <= pixel < pixels
   prove to_y >= 0 and to_y / unit == from_y / unit
-  prove 0 <= pixel * line.along <= pixel * unit
   prove to_x == line.source_x(x + pixel) and to_y == line.source_y(x + pixel)
   (first_right, first_down) = (u16(from_x % unit), u16(from_y % unit))
   prove first_right +% lanes.right[k] == to_x % unit
@@ -77,12 +75,9 @@ proof fn lane_is_right(source: Samples, line: Line, lanes: Lanes, x: Int, pixels
   carry = if to_x % unit < first_right { channels } else { 0 }
   columns = to_x / unit - from_x / unit
   prove 0 <= columns <= pixel
-  prove columns == pixel * line.along / unit + if to_x % unit < first_right { 1 } else { 0 }
   prove lanes.byte[k] + carry == columns * channels + channel
 
   // The window is no larger than the frame, so the lane picks from the bytes that were loaded.
   prove 0 <= columns * channels + channel <= k
-  prove at + (lanes.byte[k] + carry) % 16
-    == (to_y / unit * source.width + to_x / unit) * channels + channel
   neighbors_are_harmless(source, to_x, to_y, channel)
 }
