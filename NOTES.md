@@ -12,12 +12,13 @@
 9. **Levelling never makes the picture rock.** The turn is the same from the first frame to the last.
 
 ## Other rules that a user would notice
+README.md has the limits of these.
 
 ### Planning
 - **The crop** is the least that the planned path, the straightening and the turn need, so with no angle a clip of identical frames comes back unchanged. Shake that's too large for the allowance is lessened as far as the border lets it be, and the rest stays.
 - **Shake** is movement that takes less than about two seconds to swing and return. A pan starts about half a second early and ends as much late, and goes the same distance. But one that's within a second of a shot's start or end is carried on to it, and can go further, by as much as the border.
 - **The border** that the turn leaves goes first to the tremor, then to its wobble, and then to a slow sway, a slow roll or the easing of a pan. Roll may use 70% of it, which is 2.3° each way at 16:9 with an allowance of 10% and no angle.
-- **The turn** is lessened, for the whole clip, until all of the roll, the tremor and its wobble fit beside it. It also gives way to a pan that starts or stops at once. It doesn't give way to a slow sway or to the rest of a pan's easing, so a pan can start more suddenly than with no angle. A turn that takes up to a third of the allowance is kept if at least half of the clip has room for it, and the rough part is steadied less.
+- **The turn** is lessened, for the whole clip, until all of the roll, the tremor and its wobble fit beside it. It also gives way to the sharpest part of a pan's start or stop, but not to the rest of its easing or to a slow sway, so a pan can start more suddenly than with no angle. A turn that takes up to a third of the allowance is kept if at least half of the clip has room for it, and the rough part is steadied less.
 - **Straightening** changes a shot's path only if the shot has no room for everything, or by lessening the turn. Where the tremor leaves too little for the wobble, straightening fades out and in over about half a second, separately across and down. A frame that the shutter squashed is stretched only as far as the allowance lets its columns be cropped. So once any shot's shake uses the whole allowance, some up-and-down wobble stays all through the clip, though each shot's lean and readout are still its own.
 - **A readout** that's worked out is believed only if most of the shot's frames agree, both while the camera speeds up and while it slows down. One that's given is used however small it is.
 - **At a restart** nothing fades, and each side is steadied right up to it. A frame with a restart on both sides, such as a blank one, is cropped and turned like the rest, and reports any readout that was given, but isn't moved or straightened. Frames that are too small for 8 patches are all like that.
@@ -33,17 +34,3 @@
 
 ### The command
 - It prints the readout of the longest shot, the first one's on a tie, and 0.00 if there are no frames. It never prints -0.00.
-
-### Limits
-- The allowance is a whole percentage from 0 to 100, for two opposite edges together. So 10% keeps at least 90% of the width and 90% of the height, and can lose 19% of the area. With 0, every frame comes back unchanged, whatever the angle.
-- A pan that's too sudden for the border swings back: the picture first drifts the wrong way, and at the end it overshoots and returns. At 720p with an allowance of 10%, that's nothing for a pan of 20 pixels a frame, 24 pixels for one of 60 that lasts a second, and 68 if it lasts a fifth of a second. At 2% it's 14 pixels for the slower pan. Straightening can add about 10 pixels, since it has the border first.
-- A jump of more than 10% to 20% of the picture's longer side between two frames, depending on the frame size, can't be tracked, so smoothing restarts there.
-- A cut is noticed by the old scene's patches being gone. So a cut to nearly the same view counts as shake. In a thumbnail that's mostly sky, with about 40 patches, about one cut in 300 is missed by chance.
-- There's no way to mark an overlay. One with over a fifth of the patches can hide a cut, and may then be taken for the background, so that the shot after it isn't steadied.
-- A subject that has most of the picture when a shot starts, or that stops there, may be taken for the background. Clouds that race by over 2 pixels a frame can outvote a hedge.
-- A subject that moves by less than about 2 pixels a frame at 720p can't be told from the background, and may pull the picture by that much. In a strong tremor, one that moves by up to about 4 may take over unnoticed.
-- In very noisy footage a slight tremor stays. Noise that comes in blotches of several pixels, or that lies over soft clouds or a very dim garden, still counts against the patches that agree.
-- Before identical bricks, a flower bed in a gale can make smoothing restart.
-- The lens is taken to keep straight lines straight.
-- Pixels are taken to be square, and the command ignores a file's aspect. With widescreen DV, about 30% of the roll stays as a wobble, and a turn skews the picture a little.
-- Frames are taken to be evenly spaced in time, at up to 1,000 a second.

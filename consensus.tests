@@ -67,7 +67,7 @@ test "a smaller subject is left out, wherever it is and however much is empty sk
     if subject.covers(track.cell) { track.shift = track.shift.plus(own) }
   }
 
-  // Patches that are within about a pixel of each other agree, as NOTES.md says.
+  // Patches that are within about a pixel of each other agree, as README.md says under Limits.
   covered = tracks.count(track => subject.covers(track.cell))
   if 5 * covered <= 2 * tracks.size and own.squared_length() >= 2.0 * 2.0 {
     rest = tracks.filter(track => not subject.covers(track.cell))
