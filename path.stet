@@ -24,7 +24,8 @@ const level_share = 1.0 / 3.0
 // answers differ:**
 // - The turn gives way to all of the roll, since a slow one would look like rocking, and to the
 //   sharpest part of a pan's start or stop.
-// - The wobble gives way to neither, and has all the border that the tremor alone leaves.
+// - The wobble gives way to no slow roll and to no part of a pan. It has all the border that the
+//   tremor alone leaves.
 table Purpose   | roll: Part | shift: Part {
   viewing       | :all       | :all
   before_turn   | :all       | :quick
